@@ -1,0 +1,34 @@
+// The order in which the sheets lie on the table, and which of them have been lifted off it.
+import ./ink { Ink }
+
+// The order runs from the top down.
+pub type Stack { pub readonly order: List<Ink>, lifted: Set<Ink> }
+  // No sheet is ever lost or doubled.
+  claim is_permutation(@order, Ink.all)
+
+pub fn Stack.new() -> Stack { Stack { order: Ink.all, lifted: Set<Ink>() } }
+
+pub fn Stack.is_on_table(self, ink: Ink) -> Bool { not @lifted.has(ink) }
+
+// The sheets that print, from the top down.
+pub fn Stack.on_table(self) -> List<Ink> { @order.filter(ink => @is_on_table(ink)) }
+
+pub fn Stack.set_on_table(edit self, ink: Ink, is_on_table: Bool) {
+  if is_on_table { @lifted.swap_remove(ink) } else { @lifted.add(ink) }
+}
+
+// Slides the sheet at one place in the order to another.
+pub fn Stack.move(edit self, from: Size, to: Size) {
+  require from < @order.size, to < @order.size
+
+  ink = @order.remove(from)
+  @order.insert(to, ink)
+}
+
+// The pairs of sheets that touch, with the upper one first.
+pub fn Stack.touching(self) -> List<(Ink, Ink)> {
+  inks = @on_table()
+  var pairs = List<(Ink, Ink)>()
+  for i in 1..inks.size { pairs.push((inks[i - 1], inks[i])) }
+  pairs
+}
