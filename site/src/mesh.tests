@@ -1,0 +1,43 @@
+// A shape in which the rubber from each home has gone to `move(home)`.
+pub fn shape_of(move: fn(Point) -> Point) -> Shape {
+  Shape { nodes: Shape.flat().nodes.map(home => move(home)) }
+}
+
+// A whirl round the middle, which dies away toward the edges.
+pub fn whirl(radians: F64) -> Shape {
+  shape_of(home => {
+    fade = max(0.0, 1.0 - home.distance_to(middle) / 480.0)
+    middle + (home - middle).turned(radians * fade)
+  })
+}
+
+fn somewhere(x: u8, y: u8) -> Point { point(F64(x), F64(y)) * (side / 255.0) }
+
+test "on a flat sheet, every place is at home" (x: u8, y: u8) {
+  home = somewhere(x, y)
+  expect Shape.flat().position_of(place_at(home)).distance_to(home) < 1e-9
+}
+
+test "a place moves by its shares of the nodes round it" (x: u8, y: u8) {
+  (shape, place) = (whirl(1.0), place_at(somewhere(x, y)))
+  var sum = Point {}
+  for (node, share) in place.shares() { sum += shape.nodes[node] * share }
+  expect sum.distance_to(shape.position_of(place)) < 1e-9
+}
+
+test "a sheared sheet has the same stretch everywhere" (x: u8, y: u8) {
+  shape = shape_of(home => point(2.0 * home.x + 0.5 * home.y, home.y))
+  stretch = shape.stretch_at(place_at(somewhere(x, y)))
+  expect stretch.right.distance_to(point(2.0, 0.0)) < 1e-9
+  expect stretch.down.distance_to(point(0.5, 1.0)) < 1e-9
+}
+
+test "the place under a point of a twisted sheet is found" (x: u8, y: u8) {
+  (shape, position) = (whirl(1.0), somewhere(x, y))
+  expect shape.position_of(shape.place_under(position)).distance_to(position) < 0.001
+}
+
+test "a sheet that's crushed to a point still has a place under the pointer" {
+  shape = shape_of(_ => middle)
+  expect shape.position_of(shape.place_under(point(3.0, 4.0))) == middle
+}
