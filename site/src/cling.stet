@@ -1,0 +1,74 @@
+// Where sheets have been pressed together, and when they come apart.
+import ./ink { Ink }
+import ./mesh { Node, Place }
+import ./point { Point }
+import ./sheet { Sheet }
+
+// A spot at which one sheet clings to another.
+pub data Bond { upper: Ink, upper_place: Place, lower: Ink, lower_place: Place }
+
+pub fn Bond.position(self, sheets: [Sheet]) -> Point {
+  sheets[Int(@upper)].shape.position_of(@upper_place)
+}
+
+fn Bond.gap(self, sheets: [Sheet]) -> Point {
+  sheets[Int(@lower)].shape.position_of(@lower_place) - @position(sheets)
+}
+
+// A bond is closed at every tick, so the gap that opens by the next one measures the force on it.
+// Pull and cling are both given as that length.
+pub fn Bond.pull(self, sheets: [Sheet]) -> F64 { @gap(sheets).length() }
+
+// Only this file can change the bonds, and only `part` takes any away.
+pub type Bonds { pub readonly all: List<Bond> }
+
+pub fn Bonds.new() -> Bonds { Bonds { all: [] } }
+
+// Rubber that's further apart than this isn't touching.
+const touching_gap = 0.01
+
+// Presses two sheets together under a round thumb.
+pub fn Bonds.press(edit self, sheets: [Sheet], pair: (Ink, Ink), center: Point, radius: F64) {
+  claim @all.size >= old @all.size and identical(@all[..old @all.size], old @all[..])
+
+  (upper, lower) = pair
+  var fresh = List<Bond>()
+  for node, position in sheets[Int(upper)].shape.nodes {
+    if position.distance_to(center) > radius or mesh.is_on_edge(node) { continue }
+    upper_place = mesh.place_at(mesh.home_of(node))
+    if @all.any(it => it.upper == upper and it.lower == lower and it.upper_place == upper_place) {
+      continue
+    }
+
+    lower_place = sheets[Int(lower)].shape.place_under(position)
+    bond = Bond { upper, upper_place, lower, lower_place }
+    if bond.pull(sheets) <= touching_gap { fresh.push(bond) }
+  }
+
+  @all.append(fresh)
+}
+
+// Parts the sheets wherever their pull exceeds their cling, and returns the bonds that gave way.
+pub fn Bonds.part(edit self, sheets: [Sheet], cling: F64) -> List<Bond> {
+  claim identical(result, (old @all).filter(bond => bond.pull(sheets) > cling))
+  claim identical(@all, (old @all).filter(bond => not (bond.pull(sheets) > cling)))
+
+  parted = @all.filter(bond => bond.pull(sheets) > cling)
+  @all.retain(bond => not (bond.pull(sheets) > cling))
+  parted
+}
+
+// Draws the two ends of each bond together, with equal and opposite pushes.
+pub fn Bonds.close(self, edit sheets: [Sheet]) {
+  claim every i in 0..sheets.size { sheet.pins_held(old sheets[i], sheets[i]) }
+
+  for bond in @all {
+    give = sheets[Int(bond.upper)].give_at(bond.upper_place)
+      + sheets[Int(bond.lower)].give_at(bond.lower_place)
+
+    // Where both sheets are nearly fixed, a push that closed the gap would fling the nodes nearby.
+    push = bond.gap(sheets) / max(give, 0.25)
+    sheets[Int(bond.upper)].push(bond.upper_place, push)
+    sheets[Int(bond.lower)].push(bond.lower_place, -push)
+  }
+}

@@ -1,0 +1,47 @@
+import ./point { point }
+
+fn flat_sheets() -> List<Sheet> { Ink.all.map(_ => Sheet()) }
+
+// Cyan and magenta, pressed together at the middle node and the four that are 25 units from it.
+fn five_bonds(sheets: [Sheet]) -> Bonds {
+  var bonds = Bonds()
+  bonds.press(sheets, (:cyan, :magenta), mesh.middle, 30.0)
+  bonds
+}
+
+test "pressing bonds the nodes under the thumb, and pressing again adds nothing" {
+  sheets = flat_sheets()
+  var bonds = five_bonds(sheets)
+  expect bonds.all.size == 5
+  bonds.press(sheets, (:cyan, :magenta), mesh.middle, 30.0)
+  expect bonds.all.size == 5
+  bonds.press(sheets, (:magenta, :black), mesh.middle, 30.0)
+  expect bonds.all.size == 10
+}
+
+test "a stretched sheet bonds to whatever rubber is under it now" {
+  var sheets = flat_sheets()
+  sheets[0].push(mesh.place_at(mesh.middle), point(8.0, -6.0))
+  var bonds = Bonds()
+  bonds.press(sheets, (:cyan, :magenta), mesh.middle, 12.0)
+  [bond] = bonds.all else panic("only the middle node is under the thumb")
+  expect Sheet().shape.position_of(bond.lower_place).distance_to(point(508.0, 494.0)) < 1e-6
+}
+
+test "a bond holds a pull that equals its cling, and only the one that's pulled harder parts" {
+  var sheets = flat_sheets()
+  var bonds = five_bonds(sheets)
+  sheets[0].push(mesh.place_at(mesh.middle), point(3.0, 4.0))
+  expect bonds.part(sheets, 5.0).is_empty()
+  expect bonds.part(sheets, 4.99).map(bond => bond.position(sheets)) == [point(503.0, 504.0)]
+  expect bonds.all.size == 4
+}
+
+test "closing a bond brings both sheets halfway" {
+  var sheets = flat_sheets()
+  bonds = five_bonds(sheets)
+  place = mesh.place_at(mesh.middle)
+  sheets[0].push(place, point(4.0, 0.0))
+  bonds.close(edit sheets)
+  expect sheets.map(sheet => sheet.shape.position_of(place).x) == [502.0, 502.0, 500.0, 500.0]
+}
