@@ -1,0 +1,37 @@
+// A hand that has hold of one sheet, whether it's a person's or one that plays by itself.
+import ./grip { Grip, Pose }
+import ./ink { Ink }
+import ./mesh { Place, Shape }
+import ./point { Point }
+
+// A twist is broad and firm, so that a wide disc of the screen turns as one.
+pub table Hold | reach: F64 | firmness: F64 {
+  pull         | 330.0      | 2500.0
+  twist        | 440.0      | 12_000.0
+  tack         | 130.0      | 6000.0
+}
+
+// A hand that has been told to leave does so after this many seconds.
+pub data Leaving { seconds: F64, leaves_pin: Bool = false }
+
+// `place` is the rubber that the hand took hold of. The grip eases toward `goal`, at the rate
+// `pace`, because a pointer moves in jumps, and those would rip pressed sheets apart.
+pub data Hand {
+  ink: Ink,
+  place: Place,
+  grip: Grip,
+  goal: Pose = Pose {},
+  pace: F64 = 22.0,
+  leaving: Leaving? = none,
+}
+
+pub fn Hand.new(ink: Ink, shape: Shape, at: Point, hold: Hold) -> Hand {
+  Hand { ink, place: shape.place_under(at), grip: Grip(shape, at, hold.reach, hold.firmness) }
+}
+
+pub fn Hand.move(edit self, seconds: F64) {
+  @grip.pose += (@goal - @grip.pose) * (@pace * seconds)
+  if edit @leaving is some(leaving) { leaving.seconds -= seconds }
+}
+
+pub fn Hand.has_left(self) -> Bool { @leaving is some(leaving) and leaving.seconds <= 0.0 }

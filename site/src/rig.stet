@@ -1,0 +1,96 @@
+// The four sheets on their frame, with the hands that hold them and the bonds between them.
+import ./cling { Bond, Bonds }
+import ./grip { Pose }
+import ./hand { Hand, Hold, Leaving }
+import ./ink { Ink }
+import ./mesh { Shape }
+import ./point { Point }
+import ./sheet { Pin, Sheet, pins_held, tick }
+
+// The sheets are in the order of `Ink.all`. A hand that leaves a pin passes its id on to it.
+pub type Rig {
+  pub readonly sheets: List<Sheet>,
+  pub readonly bonds: Bonds,
+  pub readonly hands: Map<Int, Hand>,
+  next_id: Int,
+}
+  claim @sheets.size == Ink.all.size
+
+pub fn Rig.new() -> Rig {
+  Rig { sheets: Ink.all.map(_ => Sheet()), bonds: Bonds(), hands: Map(), next_id: 1 }
+}
+
+pub fn Rig.visible_shapes(self) -> List<Shape> { @sheets.map(sheet => sheet.visible_shape()) }
+
+// Takes hold of a sheet, and returns the new hand's id.
+pub fn Rig.grab(edit self, ink: Ink, at: Point, hold: Hold, pace: F64 = 22.0) -> Int {
+  claim identical(@bonds, old @bonds) and identical(@sheets, old @sheets)
+
+  @hands[@next_id] = Hand { ..Hand(ink, @sheets[Int(ink)].shape, at, hold), pace }
+  @next_id += 1
+  @next_id - 1
+}
+
+pub fn Rig.steer(edit self, id: Int, goal: Pose) {
+  claim identical(@bonds, old @bonds) and identical(@sheets, old @sheets)
+
+  if edit @hands.get(id) is some(hand) { hand.goal = goal }
+}
+
+pub fn Rig.let_go(edit self, id: Int, leaving: Leaving = Leaving { seconds: 0.0 }) {
+  claim identical(@bonds, old @bonds) and identical(@sheets, old @sheets)
+
+  if edit @hands.get(id) is some(hand) { hand.leaving = leaving }
+}
+
+pub fn Rig.press(edit self, pair: (Ink, Ink), center: Point, radius: F64) {
+  claim every bond in old @bonds.all { @bonds.all.count_of(bond) > 0 }
+  claim identical(@sheets, old @sheets)
+
+  @bonds.press(@sheets, pair, center, radius)
+}
+
+pub fn Rig.remove_pin(edit self, id: Int) {
+  claim identical(@bonds, old @bonds)
+
+  for edit sheet in @sheets { sheet.remove_pin(id) }
+}
+
+// Counts the pins that are in, and those that hands are about to leave.
+pub fn Rig.pin_count(self) -> Int {
+  @sheets.sum(sheet => sheet.pins.size)
+    + @hands.count((_, hand) => hand.leaving?.leaves_pin == true)
+}
+
+// Moves everything on by one tick, and returns the bonds that gave way.
+pub fn Rig.step(edit self, cling: F64) -> List<Bond> {
+  // Pressed sheets come apart exactly where their pull exceeds their cling.
+  claim identical(@bonds.all, (old @bonds.all).filter(bond => not (bond.pull(old @sheets) > cling)))
+
+  parted = @bonds.part(@sheets, cling)
+  @dismiss_hands()
+  for _, edit hand in @hands { hand.move(tick) }
+  move_sheets(edit @sheets, @bonds, @hands)
+  parted
+}
+
+fn Rig.dismiss_hands(edit self) {
+  claim identical(@bonds, old @bonds)
+
+  for id, hand in @hands {
+    if hand.has_left() and hand.leaving?.leaves_pin == true {
+      @sheets[Int(hand.ink)].add_pin(Pin { id, place: hand.place, grip: hand.grip })
+    }
+  }
+
+  @hands.retain((_, hand) => not hand.has_left())
+}
+
+fn move_sheets(edit sheets: [Sheet], bonds: Bonds, hands: Map<Int, Hand>) {
+  // No hand, bond or swing moves the rubber under a pin.
+  claim every i in 0..sheets.size { pins_held(old sheets[i], sheets[i]) }
+
+  bonds.close(edit sheets)
+  for _, hand in hands { sheets[Int(hand.ink)].feel(hand.grip) }
+  for edit sheet in sheets { sheet.swing() }
+}
