@@ -1,27 +1,23 @@
-import browser
 import site
 import ./ink { Ink }
-import ./mesh { Shape }
-import ./plate { Frame }
-import ./printer { Job }
+import ./stage { Stage }
+import ./studio
+import ./tool { Tool }
 
 const config = site.Config { base: "./", wasm: ["site/src/printer"] }
 
-const pixels = 760
-
-fn show_print(canvas: HTMLCanvasElement) {
-  pen = canvas.get_context("2d") else return
-  var press = printer.new_printer()
-  job = Job { shapes: Ink.all.map(_ => Shape.flat()), inks: Ink.all, frame: Frame { pixels } }
-  pen.put_image_data(ImageData(Uint8ClampedArray(printer.print(edit press, job)), pixels), 0, 0)
-}
-
 view Page() {
-  <canvas
-    width={pixels}
-    height={pixels}
-    role="img"
-    aria-label="The print"
-    on.mount={show_print(element)}
-  ></canvas>
+  <main>
+    <Stage/>
+    for ink in Ink.all {
+      <button aria-pressed={studio.ink == ink} on.click={studio.choose_ink(ink)}>
+        {ink.label}
+      </button>
+    }
+    for tool in Tool.all {
+      <button aria-pressed={studio.tool == tool} on.click={studio.choose_tool(tool)}>
+        {tool.label}
+      </button>
+    }
+  </main>
 }

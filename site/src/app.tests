@@ -1,9 +1,61 @@
-import test_tabs { open_tab, role }
+import test_tabs { wait }
+import ./visitor { fingerprint, hold, is_black_at, jaw, neck, open_studio, pupil, settle }
 
-test "the page shows the parrot's black pupil" with test_tabs {
-  tab = open_tab("/")
+with test_tabs
 
-  // Other inks show through the pinholes of the black screen, so this takes an average.
-  reds = List.filled_by(10, i => tab.color_at(role(:img, "The print"), 338.0 + F64(i), 229.0).r)
-  expect reds.sum() / 10 < 60
+test "the page shows the parrot's black pupil and jaw, and its red neck" {
+  tab = open_studio()
+  expect is_black_at(tab, pupil) and is_black_at(tab, jaw) and not is_black_at(tab, neck)
+}
+
+test "pulling black carries the jaw along, and the print shivers back to just what it was" {
+  tab = open_studio()
+  before = fingerprint(tab)
+  hold(tab, jaw, neck)
+  expect is_black_at(tab, neck) and not is_black_at(tab, pupil)
+  tab.pointer_up()
+  wait(1s)
+  expect fingerprint(tab) != before
+  settle()
+  expect fingerprint(tab) == before
+}
+
+test "pulling another sheet leaves the black where it is" {
+  tab = open_studio()
+  before = fingerprint(tab)
+  tab.click("Yellow")
+  hold(tab, jaw, neck)
+  expect fingerprint(tab) != before
+  expect is_black_at(tab, pupil) and not is_black_at(tab, neck)
+}
+
+test "dragging to the right twists the sheet clockwise" {
+  tab = open_studio()
+  tab.click("Twist")
+
+  // A quarter turn about this point takes the jaw from its left to above it.
+  hold(tab, (485, 465), (990, 465))
+  expect is_black_at(tab, (485, 325)) and not is_black_at(tab, (485, 605))
+}
+
+test "a click flicks the sheet, which then settles" {
+  tab = open_studio()
+  before = fingerprint(tab)
+  tab.click(visitor.print())
+  wait(300ms)
+  expect fingerprint(tab) != before
+  settle()
+  expect fingerprint(tab) == before
+}
+
+test "a touch that's interrupted lets go of its sheet" {
+  tab = open_studio()
+  before = fingerprint(tab)
+  tab.finger_down(visitor.print(), 300.0, 300.0)
+  tab.finger_move(visitor.print(), 400.0, 350.0)
+  wait(1s)
+  expect fingerprint(tab) != before
+  tab.cancel_touch()
+  settle()
+  expect fingerprint(tab) == before
 }

@@ -1,18 +1,18 @@
 // Turns the four sheets into pixels. This is the page's heavy work, so it runs as Wasm.
 import ./art/parrot
 import ./ink { Color, Film, Ink }
-import ./mesh { Shape }
 import ./plate { Frame, Plate }
 import ./screen { Screen }
+import ./snapshot { Snapshot }
 
 // What to print: the shape of each ink's sheet, in the order of `Ink.all`, and the inks that are on
 // the table, from the top down.
-pub data Job { shapes: List<Shape>, inks: List<Ink>, frame: Frame }
+pub data Job { sheets: List<Snapshot>, inks: List<Ink>, frame: Frame }
 
 // A printer remembers its last job, and only stamps a plate again if that sheet has moved.
 pub unique type Printer { screens: List<Screen>, plates: List<Stamped?>, swatches: Swatches }
 
-data Stamped { shape: Shape, frame: Frame, plate: Plate }
+data Stamped { sheet: Snapshot, frame: Frame, plate: Plate }
 
 export fn new_printer() -> Printer {
   picture = parrot.portrait()
@@ -29,10 +29,10 @@ export fn print(edit printer: Printer, job: Job) -> List<u8> {
 
   var mixes = List.filled(job.frame.pixels * job.frame.pixels, u16(0))
   for ink in job.inks {
-    (shape, frame) = (job.shapes[Int(ink)], job.frame)
+    (sheet, frame) = (job.sheets[Int(ink)], job.frame)
     edit kept = printer.plates[Int(ink)]
-    if not (kept is some(last) and last.frame == frame and last.shape == shape) {
-      kept = Stamped { shape, frame, plate: Plate(printer.screens[Int(ink)], shape, frame) }
+    if not (kept is some(last) and last.frame == frame and last.sheet == sheet) {
+      kept = Stamped { sheet, frame, plate: Plate(printer.screens[Int(ink)], sheet.shape(), frame) }
     }
 
     if kept is some(stamped) { add_film(edit mixes, stamped.plate.cover) }

@@ -1,9 +1,9 @@
-import ./mesh
+import ./mesh { Shape }
 
 fn even_printer() -> Printer { printer_for(Ink.all.map(ink => Screen(ink.angle, _ => 0.4))) }
 
 fn flat_job(inks: [Ink]) -> Job {
-  Job { shapes: Ink.all.map(_ => Shape.flat()), inks, frame: close_up }
+  Job { sheets: Ink.all.map(_ => Snapshot(Shape.flat())), inks, frame: close_up }
 }
 
 const close_up = Frame { corner: mesh.middle, side: 60.0, pixels: 60 }
@@ -15,7 +15,11 @@ fn color_at(pixels: [u8], at: Int) -> Color {
 test "all 24 stacking orders print the same pixels" {
   set_time_limit(120s)
   var printer = even_printer()
-  job = Job { ..flat_job(Ink.all), shapes: [0.5, -1.0, 0.0, 2.0].map(turn => mesh.whirl(turn)) }
+  job = Job {
+    ..flat_job(Ink.all),
+    sheets: [0.5, -1.0, 0.0, 2.0].map(turn => Snapshot(mesh.whirl(turn))),
+  }
+
   expected = print(edit printer, job)
   for number in 0..24 {
     var left: List<Ink> = Ink.all
@@ -46,7 +50,7 @@ test "what a printer remembers never shows in its next print" {
   _ = print(edit used, flat_job([:cyan, :black]))
   var job = flat_job([:cyan, :black])
   match each(0..4) {
-    0 => job.shapes[0] = mesh.whirl(0.3)
+    0 => job.sheets[0] = Snapshot(mesh.whirl(0.3))
     1 => job.frame.pixels = 61
     2 => job.frame.corner.x += 1.0
     else => job.inks = [:yellow, :cyan]

@@ -3,9 +3,9 @@ import ./cling { Bond, Bonds }
 import ./grip { Pose }
 import ./hand { Hand, Hold, Leaving }
 import ./ink { Ink }
-import ./mesh { Shape }
 import ./point { Point }
 import ./sheet { Pin, Sheet, pins_held, tick }
+import ./snapshot { Snapshot }
 
 // The sheets are in the order of `Ink.all`. A hand that leaves a pin passes its id on to it.
 pub type Rig {
@@ -20,7 +20,7 @@ pub fn Rig.new() -> Rig {
   Rig { sheets: Ink.all.map(_ => Sheet()), bonds: Bonds(), hands: Map(), next_id: 1 }
 }
 
-pub fn Rig.visible_shapes(self) -> List<Shape> { @sheets.map(sheet => sheet.visible_shape()) }
+pub fn Rig.snapshots(self) -> List<Snapshot> { @sheets.map(sheet => Snapshot(sheet.shape)) }
 
 // Takes hold of a sheet, and returns the new hand's id.
 pub fn Rig.grab(edit self, ink: Ink, at: Point, hold: Hold, pace: F64 = 22.0) -> Int {

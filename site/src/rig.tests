@@ -1,4 +1,4 @@
-import ./mesh
+import ./mesh { Shape }
 import ./point { point }
 
 // Runs the rig, and returns how many bonds gave way.
@@ -41,7 +41,7 @@ test "a gentle pull carries the pressed sheet along, and they come home together
   expect shift_of(rig, :magenta).distance_to(shift_of(rig, :cyan)) < 1.0
   rig.let_go(id)
   expect run(edit rig, 7.0) == 0
-  expect rig.visible_shapes() == Rig().visible_shapes()
+  expect rig.snapshots() == Rig().snapshots()
 }
 
 test "a hard pull peels weak cling from its edge inward, and strong cling holds" {
@@ -113,7 +113,7 @@ test "no rough handling takes rubber off the frame" (moves: [Move; 3]) {
     _ = run(edit rig, 0.05, cling: 30.0)
   }
 
-  for shape in rig.visible_shapes() {
-    expect shape.nodes.all(node => node == node.clamped(0.0, mesh.side))
+  for sheet in rig.sheets {
+    expect sheet.shape.nodes.all(node => node == node.clamped(0.0, mesh.side))
   }
 }

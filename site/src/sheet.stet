@@ -1,7 +1,7 @@
 // One rubber sheet, which is stretched on a frame like a drumhead. It knows nothing of its dots.
 import ./grip { Grip }
 import ./mesh { Node, Place, Shape, node_count, nodes_across }
-import ./point { Point, point }
+import ./point { Point }
 
 // The rubber moves in steps of this many seconds.
 pub const tick = 1.0 / 240.0
@@ -121,13 +121,3 @@ pub fn Sheet.push(edit self, place: Place, push: Point) {
     @speeds[node] += push * (share / tick)
   }
 }
-
-const finest_step = 1.0 / 32.0
-
-// The shape to print. It's rounded to far less than a pixel, so that a swing that's dying away
-// ends, and ends exactly where it began.
-pub fn Sheet.visible_shape(self) -> Shape {
-  Shape { nodes: @shape.nodes.map(node => point(rounded(node.x), rounded(node.y))) }
-}
-
-fn rounded(length: F64) -> F64 { (length / finest_step + 0.5).floor() * finest_step }

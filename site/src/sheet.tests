@@ -1,4 +1,6 @@
 import ./grip { Pose }
+import ./point { point }
+import ./snapshot { Snapshot }
 
 fn run(edit sheet: Sheet, seconds: F64, grip: Grip? = none) {
   for _ in 0..(seconds / tick).to_int_clamped(0, 100_000) {
@@ -28,7 +30,7 @@ test "a plucked sheet swings past its home, and ends exactly as it began" {
   run(edit sheet, 0.3)
   expect middle_of(sheet).x < 480.0
   run(edit sheet, 7.0)
-  expect sheet.visible_shape() == Shape.flat()
+  expect Snapshot(sheet.shape) == Snapshot(Shape.flat())
 }
 
 test "a turned grip twists the rubber clockwise" {
@@ -48,7 +50,7 @@ test "a pin holds the whole distortion until it's pulled out" {
   for node, position in sheet.shape.nodes { expect position.distance_to(held.nodes[node]) < 0.5 }
   sheet.remove_pin(1)
   run(edit sheet, 7.0)
-  expect sheet.visible_shape() == Shape.flat()
+  expect Snapshot(sheet.shape) == Snapshot(Shape.flat())
 }
 
 test "the edges stay on the frame, and the rest inside it, however hard it's pulled" {

@@ -1,0 +1,33 @@
+// A sheet's shape, packed small enough to keep hundreds of. It's rounded to far less than a pixel,
+// which also means that a swing that's dying away ends, and ends exactly where it began.
+import ./mesh { Shape, node_count }
+import ./point { point }
+
+const steps_in_a_unit = 32.0
+
+// This has the x and then the y of each node.
+pub data Snapshot { steps: List<u16> } where steps.size == 2 * node_count
+
+pub fn Snapshot.new(shape: Shape) -> Snapshot {
+  var steps = List.filled(2 * node_count, u16(0))
+  for node, position in shape.nodes {
+    steps[2 * node] = packed(position.x)
+    steps[2 * node + 1] = packed(position.y)
+  }
+
+  Snapshot { steps }
+}
+
+fn packed(length: F64) -> u16 {
+  u16((length * steps_in_a_unit + 0.5).to_int_clamped(0, 65_535))
+}
+
+pub fn Snapshot.shape(self) -> Shape {
+  Shape {
+    nodes: List.filled_by(node_count, node => {
+      point(F64(@steps[2 * node]), F64(@steps[2 * node + 1])) / steps_in_a_unit
+    }),
+  }
+}
+
+expect Snapshot(Shape.flat()).shape() == Shape.flat()

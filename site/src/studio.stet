@@ -1,0 +1,73 @@
+// The state of the studio, and the clock that moves it.
+import ./ink { Ink }
+import ./point { Point }
+import ./rig { Rig }
+import ./sheet { tick }
+import ./stack { Stack }
+import ./tool { Stroke, Tool }
+
+var rig = Rig()
+var strokes = Map<Int, Stroke>()
+
+pub var sheets = Rig().snapshots()
+pub var stack = Stack()
+pub var ink = Ink.black
+pub var tool = Tool.pull
+pub var is_moving = false
+
+pub fn choose_ink(chosen: Ink) { @ink = chosen }
+pub fn choose_tool(chosen: Tool) { @tool = chosen }
+
+pub fn touch(pointer: Int, at: Point) {
+  cancel(pointer)
+  @strokes[pointer] = Stroke.begin(edit @rig, @tool, @ink, at)
+  @is_moving = true
+}
+
+pub fn drag(pointer: Int, to: Point) {
+  if edit @strokes.get(pointer) is some(stroke) { stroke.follow(edit @rig, to) }
+}
+
+pub fn lift(pointer: Int) {
+  if @strokes.swap_remove(pointer) is some(stroke) { stroke.finish(edit @rig) }
+}
+
+pub fn cancel(pointer: Int) {
+  if @strokes.swap_remove(pointer) is some(stroke) { stroke.cancel(edit @rig) }
+}
+
+// A button that's let go in another window is never reported.
+task let_go_on_blur {
+  loop {
+    await Window.wait_for(["blur"])
+    for pointer in @strokes.keys() { cancel(pointer) }
+  }
+}
+
+// A hidden tab gets no frames, so a longer gap than this counts as this many seconds.
+const longest_frame = 0.1
+
+// Once nothing has been seen to move for this many seconds, the page stops working.
+const settling_time = 0.4
+
+task animate {
+  run while @is_moving
+
+  var last_frame = await Window.next_frame(), owed = 0.0, quiet = 0.0
+  while quiet < settling_time {
+    now = await Window.next_frame()
+    seconds = min((now - last_frame) / 1000.0, longest_frame)
+    last_frame = now
+    owed += seconds
+    while owed >= tick {
+      _ = @rig.step(3.0)
+      owed -= tick
+    }
+
+    seen = @rig.snapshots()
+    quiet = if seen == @sheets and @rig.hands.is_empty() { quiet + seconds } else { 0.0 }
+    if seen != @sheets { @sheets = seen }
+  }
+
+  @is_moving = false
+}

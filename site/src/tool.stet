@@ -1,0 +1,53 @@
+// What a press, a drag and a release do to the rig, with each tool.
+import math { pi }
+import ./grip { Pose }
+import ./hand { Leaving }
+import ./ink { Ink }
+import ./point { Point }
+import ./rig { Rig }
+import ./mesh
+
+pub table Tool | label: Str | hint: Str {
+  pull         | "Pull"     | "Drag the print to stretch the sheet, and let go to pluck it."
+  twist        | "Twist"    | "Drag left or right to turn the sheet round the spot that you took hold of."
+}
+
+// A pointer that's down. It keeps the tool that it began with.
+pub data Stroke { tool: Tool, hand: Int, start: Point, is_tap: Bool = true }
+
+// A pointer that strays no further than this is a tap.
+const tap_reach = 8.0
+
+const turn_per_unit = pi / 900.0
+const furthest_turn = pi / 2.0
+
+pub fn Stroke.begin(edit rig: Rig, tool: Tool, ink: Ink, at: Point) -> Stroke {
+  Stroke { tool, hand: rig.grab(ink, at, if tool == :twist { :twist } else { :pull }), start: at }
+}
+
+pub fn Stroke.follow(edit self, edit rig: Rig, to: Point) {
+  if to.distance_to(@start) > tap_reach { @is_tap = false }
+  rig.steer(@hand, @pose_at(to))
+}
+
+fn Stroke.pose_at(self, to: Point) -> Pose {
+  match @tool {
+    :pull => Pose { shift: to.clamped(0.0, mesh.side) - @start }
+    :twist => Pose {
+      turn: ((to.x - @start.x) * turn_per_unit).clamp(-furthest_turn, furthest_turn),
+    }
+  }
+}
+
+// A tap gives the sheet a quick flick, so that even a click does something.
+pub fn Stroke.finish(self, edit rig: Rig) {
+  if @is_tap {
+    rig.steer(@hand, Pose { turn: 1.0 })
+    rig.let_go(@hand, leaving: Leaving { seconds: 0.2 })
+  } else {
+    rig.let_go(@hand)
+  }
+}
+
+// Ends a stroke that was interrupted, and leaves nothing behind.
+pub fn Stroke.cancel(self, edit rig: Rig) { rig.let_go(@hand) }

@@ -1,0 +1,50 @@
+// What the page tests share: a visitor's gestures, and ways to read the canvases back.
+import test_tabs { BrowserTab, TestColor, css, open_tab, wait }
+
+pub fn print() -> Text { css("canvas.print") }
+
+// Opens the page with few frames a second, so that long swings are quick to test.
+pub fn open_studio() -> BrowserTab {
+  tab = open_tab("/")
+  tab.set_frame_rate(10)
+  tab
+}
+
+// The number of the screen's pixels in one of the print's units.
+pub fn scale(tab: BrowserTab) -> F64 { tab.bounding_box(print()).width / 1000.0 }
+
+pub fn point_at(tab: BrowserTab, at: (Int, Int)) {
+  tab.point_at(print(), F64(at.0) * scale(tab), F64(at.1) * scale(tab))
+}
+
+// Drags from one point of the print to another, and keeps the button down.
+pub fn hold(tab: BrowserTab, from: (Int, Int), to: (Int, Int)) {
+  point_at(tab, from)
+  tab.pointer_down()
+  point_at(tab, to)
+  wait(1s)
+}
+
+pub fn settle() { wait(10s) }
+
+// The pixels along a short slanting line from a point of the print, which crosses several dots.
+pub fn pixels_at(tab: BrowserTab, at: (Int, Int)) -> List<TestColor> {
+  (x, y) = (F64(at.0) * scale(tab), F64(at.1) * scale(tab))
+  List.filled_by(12, i => tab.color_at(print(), x + F64(i - 6), y + F64(i - 6) / 3.0))
+}
+
+// Enough pixels, from the eye, the neck and the sky, to tell any two prints apart.
+pub fn fingerprint(tab: BrowserTab) -> List<TestColor> {
+  [pupil, (600, 500), (740, 200)].flat_map(at => pixels_at(tab, at))
+}
+
+pub const pupil = (450, 302)
+
+// Only solid black ink is this dark in red light.
+pub fn is_black_at(tab: BrowserTab, at: (Int, Int)) -> Bool {
+  pixels_at(tab, at).sum(color => color.r) / 12 < 60
+}
+
+// The middle of the lower beak, which is the largest patch of black, and a clear patch of red neck.
+pub const jaw = (335, 465)
+pub const neck = (585, 465)
