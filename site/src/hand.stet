@@ -6,9 +6,9 @@ import ./point { Point }
 
 // A twist is broad and firm, so that a wide disc of the screen turns as one.
 pub table Hold | reach: F64 | firmness: F64 {
-  pull         | 330.0      | 2500.0
-  twist        | 440.0      | 12_000.0
-  tack         | 130.0      | 6000.0
+  pull         | 330.0      | 1500.0
+  twist        | 440.0      | 6000.0
+  tack         | 130.0      | 3000.0
 }
 
 // A hand that has been told to leave does so after this many seconds.

@@ -1,12 +1,12 @@
 // The four process inks, and the color that they make where they overlap.
 
-// The angles, in degrees, are the ones that printers use. The last three columns say how much of
-// the red, green and blue light a solid film of the ink lets through.
-pub table Ink | label: Str | angle: F64 | red: F64 | green: F64 | blue: F64 {
-  cyan        | "Cyan"     | 15.0       | 0.01     | 0.45       | 0.88
-  magenta     | "Magenta"  | 75.0       | 0.88     | 0.015      | 0.26
-  yellow      | "Yellow"   | 0.0        | 1.0      | 0.87       | 0.01
-  black       | "Black"    | 45.0       | 0.012    | 0.011      | 0.016
+// The last three columns say how much of the red, green and blue light a solid film of the ink lets
+// through.
+pub table Ink | label: Str | red: F64 | green: F64 | blue: F64 {
+  cyan        | "Cyan"     | 0.01     | 0.45       | 0.88
+  magenta     | "Magenta"  | 0.88     | 0.015      | 0.26
+  yellow      | "Yellow"   | 1.0      | 0.87       | 0.01
+  black       | "Black"    | 0.012    | 0.011      | 0.016
 }
 
 // How much of a pixel an ink covers, in fifteenths.

@@ -1,30 +1,38 @@
 // Turns the four sheets into pixels. This is the page's heavy work, so it runs as Wasm.
+import ./art/painting { Painting }
 import ./art/parrot
 import ./ink { Color, Film, Ink }
 import ./plate { Frame, Plate }
+import ./ruling { Ruling }
 import ./screen { Screen }
+import ./separation
 import ./snapshot { Snapshot }
 
 // What to print: the shape of each ink's sheet, in the order of `Ink.all`, and the inks that are on
 // the table, from the top down.
-pub data Job { sheets: List<Snapshot>, inks: List<Ink>, frame: Frame }
+pub data Job { sheets: List<Snapshot>, inks: List<Ink>, ruling: Ruling, frame: Frame }
 
 // A printer remembers its last job, and only stamps a plate again if that sheet has moved.
-pub unique type Printer { screens: List<Screen>, plates: List<Stamped?>, swatches: Swatches }
+pub unique type Printer {
+  picture: Painting,
+  ruling: Ruling? = none,
+  screens: List<Screen> = [],
+  plates: List<Stamped?> = [],
+  swatches: Swatches = Swatches([]),
+}
 
 data Stamped { sheet: Snapshot, frame: Frame, plate: Plate }
 
-export fn new_printer() -> Printer {
-  picture = parrot.portrait()
-  printer_for(Ink.all.map(ink => Screen(ink.angle, home => picture.tint_at(home).of_ink(ink))))
-}
-
-fn printer_for(take screens: List<Screen>) -> Printer {
-  Printer { screens, plates: List.filled(Ink.all.size, none), swatches: Swatches([]) }
-}
+export fn new_printer() -> Printer { Printer { picture: parrot.portrait() } }
 
 // Gives four bytes for each pixel, which are red, green, blue and opacity.
 export fn print(edit printer: Printer, job: Job) -> List<u8> {
+  if printer.ruling != job.ruling {
+    printer.ruling = job.ruling
+    printer.screens = separation.screens_of(printer.picture, job.ruling)
+    printer.plates = List.filled(Ink.all.size, none)
+  }
+
   if printer.swatches.inks != job.inks { printer.swatches = Swatches(job.inks) }
 
   var mixes = List.filled(job.frame.pixels * job.frame.pixels, u16(0))

@@ -1,9 +1,12 @@
+import ./art/painting
 import ./mesh { Shape }
+import ./point { point }
 
-fn even_printer() -> Printer { printer_for(Ink.all.map(ink => Screen(ink.angle, _ => 0.4))) }
+fn gray() -> Painting { Painting(:plain(painting.cmyk(40, 40, 40, 40))) }
+fn even_printer() -> Printer { Printer { picture: gray() } }
 
 fn flat_job(inks: [Ink]) -> Job {
-  Job { sheets: Ink.all.map(_ => Snapshot(Shape.flat())), inks, frame: close_up }
+  Job { sheets: Ink.all.map(_ => Snapshot(Shape.flat())), inks, ruling: :printers, frame: close_up }
 }
 
 const close_up = Frame { corner: mesh.middle, side: 60.0, pixels: 60 }
@@ -32,7 +35,8 @@ test "each pixel is the overprint of what the plates have there" {
   var printer = even_printer()
   inks: List<Ink> = [:black, :cyan, :yellow]
   pixels = print(edit printer, flat_job(inks))
-  plates = inks.map(ink => Plate(Screen(ink.angle, _ => 0.4), Shape.flat(), close_up))
+  screens = separation.screens_of(gray(), :printers)
+  plates = inks.map(ink => Plate(screens[Int(ink)], Shape.flat(), close_up))
   for at in 0..60 * 60 {
     films = List.filled_by(3, i => Film { ink: inks[i], cover: Int(plates[i].cover[at]) / 16 })
     expect color_at(pixels, at) == ink.overprint(films) and pixels[at * 4 + 3] == 255
@@ -49,12 +53,41 @@ test "what a printer remembers never shows in its next print" {
   var used = even_printer(), fresh = even_printer()
   _ = print(edit used, flat_job([:cyan, :black]))
   var job = flat_job([:cyan, :black])
-  match each(0..4) {
+  match each(0..5) {
     0 => job.sheets[0] = Snapshot(mesh.whirl(0.3))
     1 => job.frame.pixels = 61
     2 => job.frame.corner.x += 1.0
+    3 => job.ruling = :fanned
     else => job.inks = [:yellow, :cyan]
   }
 
   expect print(edit used, job) == print(edit fresh, job)
+}
+
+// How much the green light differs from one square of 20 units to another, out of 255.
+fn blotchiness(ruling: Ruling, turn: F64) -> Int {
+  var printer = even_printer()
+  frame = Frame { corner: point(400.0, 400.0), side: 200.0, pixels: 200 }
+  var job = Job { ..flat_job(Ink.all), ruling, frame }
+  job.sheets[3] = Snapshot(mesh.shape_of(home => {
+    (mesh.middle + (home - mesh.middle).turned(turn.to_radians())).clamped(0.0, mesh.side)
+  }))
+
+  pixels = print(edit printer, job)
+  var greens = List.filled(100, 0)
+  for at in 0..200 * 200 {
+    greens[at / 4000 * 10 + at % 200 / 20] += color_at(pixels, at).green
+  }
+
+  greens.sort()
+  (greens[99] - greens[0]) / 400
+}
+
+test "a small twist makes giant patterns on screens that are a hair apart" {
+  expect blotchiness(:hairline, 3.0) > 2 * blotchiness(:hairline, 0.0)
+  expect blotchiness(:hairline, 3.0) > 2 * blotchiness(:printers, 3.0)
+}
+
+test "at a printer's angles, they come when black is twisted nearly onto magenta" {
+  expect blotchiness(:printers, 27.0) > 2 * blotchiness(:printers, 0.0)
 }

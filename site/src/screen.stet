@@ -13,15 +13,16 @@ pub data Dot { place: Place, radius: F64 }
 pub type Screen { pub readonly dots: List<Dot> }
 
 // Rules a screen at an angle. `tone` says how much of the paper to cover at each point, from 0
-// to 1.
-pub fn Screen.new(degrees: F64, tone: fn(Point) -> F64) -> Screen {
+// to 1. There's a dot in the middle of the print, unless `nudge` shifts them all by a share of the
+// pitch.
+pub fn Screen.new(degrees: F64, tone: fn(Point) -> F64, nudge: Point = Point {}) -> Screen {
   reach = (mesh.side / pitch).to_int_clamped(0, 1000)
   along = point(pitch, 0.0).turned(degrees.to_radians())
   across = point(-along.y, along.x)
   var dots = List<Dot>()
   for row in -reach..=reach {
     for column in -reach..=reach {
-      home = mesh.middle + along * F64(column) + across * F64(row)
+      home = mesh.middle + along * (F64(column) + nudge.x) + across * (F64(row) + nudge.y)
       if home != home.clamped(0.0, mesh.side) { continue }
       radius = radius_for(tone(home))
       if radius > 0.0 { dots.push(Dot { place: mesh.place_at(home), radius }) }

@@ -31,3 +31,8 @@ test "a dot covers its tone's share of its square, and a solid one reaches the c
 test "a darker tone never has a smaller dot" (a: u8, b: u8) {
   expect radius_for(F64(min(a, b)) / 255.0) <= radius_for(F64(max(a, b)) / 255.0)
 }
+
+test "a nudge shifts the dots along the screen's own rows" {
+  screen = Screen(90.0, _ => 0.5, nudge: point(0.5, 0.0))
+  expect homes(screen).any(home => home.distance_to(point(500.0, 503.5)) < 1e-9)
+}

@@ -6,12 +6,13 @@ import ./point { Point }
 // The rubber moves in steps of this many seconds.
 pub const tick = 1.0 / 240.0
 
-// With this tension, a plucked sheet swings about three times in two seconds.
-const tension = 7200.0
+// With this tension, a plucked sheet swings about once a second, which is slow enough to follow the
+// bands.
+const tension = 3200.0
 
 // Drag slows every swing, and viscosity smooths away the smallest ripples.
-const drag = 3.2
-const viscosity = 5.0
+const drag = 2.5
+const viscosity = 4.0
 
 // A pin nails down the cell that it goes through, and its grip holds up the rubber round that.
 pub data Pin { id: Int, place: Place, grip: Grip }

@@ -27,7 +27,7 @@ test "a plucked sheet swings past its home, and ends exactly as it began" {
   var sheet = Sheet()
   run(edit sheet, 1.0, grip: grip_at(mesh.middle, to_the_right))
   expect 590.0 < middle_of(sheet).x <= 600.0
-  run(edit sheet, 0.3)
+  run(edit sheet, 0.5)
   expect middle_of(sheet).x < 480.0
   run(edit sheet, 7.0)
   expect Snapshot(sheet.shape) == Snapshot(Shape.flat())
@@ -43,7 +43,7 @@ test "a turned grip twists the rubber clockwise" {
 test "a pin holds the whole distortion until it's pulled out" {
   var sheet = Sheet()
   grip = grip_at(mesh.middle, Pose { ..to_the_right, turn: 0.4 })
-  run(edit sheet, 2.0, grip: grip)
+  run(edit sheet, 4.0, grip: grip)
   held = sheet.shape
   sheet.add_pin(Pin { id: 1, place: mesh.place_at(mesh.middle), grip })
   run(edit sheet, 2.0)

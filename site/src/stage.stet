@@ -18,7 +18,12 @@ fn measure(canvas: HTMLCanvasElement) {
 }
 
 live job = @pixels.map(size => {
-  Job { sheets: studio.sheets, inks: studio.stack.on_table(), frame: Frame { pixels: size } }
+  Job {
+    sheets: studio.sheets,
+    inks: studio.stack.on_table(),
+    ruling: studio.ruling,
+    frame: Frame { pixels: size },
+  }
 })
 
 fn keep_printing(canvas: HTMLCanvasElement) {

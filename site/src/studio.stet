@@ -2,6 +2,7 @@
 import ./ink { Ink }
 import ./point { Point }
 import ./rig { Rig }
+import ./ruling { Ruling }
 import ./sheet { tick }
 import ./stack { Stack }
 import ./tool { Stroke, Tool }
@@ -11,11 +12,13 @@ var strokes = Map<Int, Stroke>()
 
 pub var sheets = Rig().snapshots()
 pub var stack = Stack()
+pub var ruling = Ruling.hairline
 pub var ink = Ink.black
 pub var tool = Tool.pull
 pub var is_moving = false
 
 pub fn choose_ink(chosen: Ink) { @ink = chosen }
+pub fn choose_ruling(chosen: Ruling) { @ruling = chosen }
 pub fn choose_tool(chosen: Tool) { @tool = chosen }
 
 pub fn touch(pointer: Int, at: Point) {

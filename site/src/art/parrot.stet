@@ -5,8 +5,8 @@ import ./jungle
 import ./outline { Blade, Outline, circle, loop_through }
 import ./painting { Painting, Tint, cmyk }
 
-const scarlet = cmyk(6, 90, 84, 3)
-const flame = cmyk(2, 72, 88, 1)
+const scarlet = cmyk(6, 90, 90, 3)
+const flame = cmyk(2, 70, 96, 1)
 const crimson = cmyk(26, 92, 72, 34)
 const shadow = cmyk(50, 74, 50, 66)
 const jet = cmyk(60, 55, 45, 94)
@@ -47,7 +47,9 @@ fn paint_body(edit scene: Painting) {
     var x = 920.0 - size * chance.float()
     while x > 300.0 {
       root = point(x, y + size * 0.5 * chance.float())
-      if outline.depth_at(root) > size * 0.35 { plume(edit scene, root, size, chance.float()) }
+      if outline.depth_at(root) > size * 0.35 + max(0.0, 260.0 - y) * 0.2 {
+        plume(edit scene, root, size, chance.float())
+      }
 
       x -= size * 0.85
     }
@@ -67,7 +69,7 @@ fn plume(edit scene: Painting, root: Point, size: F64, variety: F64) {
     Blade { root, tip, width: size * 1.05, bend: -0.04 },
     scarlet.toward(crimson, dusk + 0.1),
     lit.toward(crimson, dusk * 0.5),
-    0.16 + root.y * 0.0002,
+    0.3 + root.y * 0.0002,
   )
 }
 
@@ -87,7 +89,7 @@ fn row(y: F64, count: Int, length: F64, at_root: Tint, at_tip: Tint) -> Row {
 }
 
 fn paint_wing(edit scene: Painting) {
-  (navy, azure) = (cmyk(92, 70, 8, 30), cmyk(88, 34, 2, 3))
+  (navy, azure) = (cmyk(100, 62, 4, 28), cmyk(100, 20, 2, 2))
   (gold, green) = (cmyk(2, 24, 96, 2), cmyk(72, 8, 84, 6))
   rows = [
     row(880.0, 8, 300.0, navy, azure),
