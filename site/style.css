@@ -1,5 +1,129 @@
 @import "stet/look";
 
-/* The build works out the page's colors from this one. `stet doc PAGE-PARTS.look` has the other settings, and the classes. */
-@palette { color: #2a5bd7 }
-.print { width: 750px; height: 750px; touch-action: none }
+@palette { color: #ec1872; gray: neutral; buttons: ink }
+
+:root {
+  --radius: 8px;
+  --paper: #fdf9f0;
+  --cyan: #2db4f0;
+  --magenta: #ff4d97;
+  --yellow: #fde013;
+}
+
+body { display: grid; align-content: center; min-height: 100dvh; background: #161418 }
+
+.ink-cyan { --ink: var(--cyan); --on-ink: #161418 }
+.ink-magenta { --ink: var(--magenta); --on-ink: #161418 }
+.ink-yellow { --ink: var(--yellow); --on-ink: #161418 }
+.ink-black { --ink: var(--paper); --on-ink: #161418 }
+
+/* The print takes all the room that the desk leaves, in whole pixels so that it isn't resampled. */
+.studio {
+  --desk: 27rem;
+  --mat: 16px;
+  --room: min(100dvh - 2rem, 100vw - var(--desk) - 5rem);
+  display: grid;
+  grid-template: "print title" auto "print desk" 1fr / auto var(--desk);
+  justify-content: center;
+  gap: 0.75rem 2rem;
+  max-width: none;
+  padding: 1rem;
+  background: none;
+}
+
+.masthead { grid-area: title }
+.masthead p { margin: 0.25rem 0 0; color: var(--muted-foreground) }
+.masthead h1 {
+  margin: 0;
+  font: italic 700 2.25rem/1.1 Georgia, "Iowan Old Style", "Liberation Serif", serif;
+  letter-spacing: 0;
+  color: var(--paper);
+  text-shadow: -2px -1px var(--cyan), 2px 1px var(--magenta);
+}
+.masthead h1 span { font-size: 1.5rem; font-weight: 400; text-shadow: none; white-space: nowrap }
+
+/* The print */
+
+.mat {
+  grid-area: print;
+  align-self: start;
+  position: sticky;
+  top: 1rem;
+  padding: var(--mat);
+  border-radius: 3px;
+  background: var(--paper);
+  box-shadow: 0 12px 48px #000;
+}
+
+.stage {
+  position: relative;
+  width: calc(var(--room) - 2 * var(--mat));
+  width: round(down, var(--room) - 2 * var(--mat), 2px);
+  aspect-ratio: 1;
+  user-select: none;
+  -webkit-user-select: none;
+}
+
+.print { position: absolute; inset: 0; width: 100%; height: 100%; touch-action: none }
+.tool-pull .print { cursor: grab }
+.tool-pull .print:active { cursor: grabbing }
+.tool-twist .print { cursor: ew-resize }
+
+.bare { position: absolute; inset: 45% 1rem auto; text-align: center; color: #5b5560; pointer-events: none }
+
+/* The desk */
+
+.desk { grid-area: desk; display: grid; gap: 0.875rem; align-content: start; min-width: 0 }
+.desk section { display: grid; gap: 0.5rem; min-width: 0 }
+.desk header { display: flex; flex-wrap: wrap; justify-content: space-between; align-items: baseline; gap: 0 1rem }
+.desk h2 { margin: 0; font-size: 0.75rem; letter-spacing: 0.08em; text-transform: uppercase }
+.desk small, .hint { margin: 0; font-size: 0.8125rem; line-height: 1.3; color: var(--muted-foreground) }
+.desk .segmented { display: flex; width: 100% }
+.desk .segmented button { flex: 1 1 auto; padding-inline: 0.5rem }
+.desk .segmented [aria-pressed="true"] { background: var(--paper); color: #161418 }
+
+.sheets ul { display: grid; grid-template-columns: repeat(4, minmax(0, 1fr)); gap: 0.5rem }
+.sheets li { position: relative; display: block; padding: 0; border: 0; background: none }
+.tile .choose {
+  display: grid;
+  gap: 0;
+  width: 100%;
+  padding: 3px 3px 0;
+  border-radius: var(--radius);
+  background: var(--muted);
+  color: var(--ink);
+  text-align: start;
+}
+.tile .choose[aria-pressed="true"] { background: var(--ink); color: var(--on-ink) }
+.tile canvas { width: 100%; aspect-ratio: 1; border-radius: 5px; background: var(--paper) }
+.tile b { padding: 0.2rem 0.3rem; font-size: 0.8125rem }
+.tile.lifted canvas { opacity: 0.2 }
+
+/* The sheet's two small buttons sit on the top corners of its picture. */
+.tile .lift, .sheets li > button {
+  position: absolute;
+  z-index: 1;
+  top: 5px;
+  width: 1.625rem;
+  height: 1.625rem;
+  min-width: 0;
+  min-height: 0;
+  padding: 0;
+  border-radius: 5px;
+  background-color: #161418a0;
+  color: var(--paper);
+}
+.tile .lift { right: 5px }
+.sheets li > button { left: 5px }
+
+@media (max-width: 56rem) {
+  .studio {
+    --mat: 8px;
+    --room: min(100vw - 1.5rem, 100svh - 1.5rem, 40rem);
+    grid-template: "title" auto "print" auto "desk" 1fr / minmax(0, 40rem);
+    padding: 0.75rem;
+  }
+  .mat { position: static; justify-self: center }
+  .masthead h1 { font-size: 1.875rem }
+  .masthead h1 span { font-size: 1.25rem }
+}

@@ -1,23 +1,21 @@
 import site
-import ./ink { Ink }
+import ./sheets_panel { AnglesPanel, SheetsPanel }
 import ./stage { Stage }
-import ./studio
-import ./tool { Tool }
+import ./tools_panel { ToolsPanel }
 
 const config = site.Config { base: "./", wasm: ["site/src/printer"] }
 
 view Page() {
-  <main>
+  <main class="studio dark">
+    <header class="masthead">
+      <h1>"Parrot " <span>"on Four Rubber Sheets"</span></h1>
+      <p>"This picture is four screens of dots, and they stretch. Grab one."</p>
+    </header>
     <Stage/>
-    for ink in Ink.all {
-      <button aria-pressed={studio.ink == ink} on.click={studio.choose_ink(ink)}>
-        {ink.label}
-      </button>
-    }
-    for tool in Tool.all {
-      <button aria-pressed={studio.tool == tool} on.click={studio.choose_tool(tool)}>
-        {tool.label}
-      </button>
-    }
+    <div class="desk">
+      <SheetsPanel/>
+      <ToolsPanel/>
+      <AnglesPanel/>
+    </div>
   </main>
 }

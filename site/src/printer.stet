@@ -8,17 +8,26 @@ import ./screen { Screen }
 import ./separation
 import ./snapshot { Snapshot }
 
+// The places on the page that are printed to.
+pub type Surface = stage | thumbnail | loupe
+
 // What to print: the shape of each ink's sheet, in the order of `Ink.all`, and the inks that are on
 // the table, from the top down.
-pub data Job { sheets: List<Snapshot>, inks: List<Ink>, ruling: Ruling, frame: Frame }
+pub data Job {
+  sheets: List<Snapshot>,
+  inks: List<Ink>,
+  ruling: Ruling,
+  frame: Frame,
+  surface: Surface = :stage,
+}
 
-// A printer remembers its last job, and only stamps a plate again if that sheet has moved.
+// A printer remembers each surface's plates, and only stamps one again if its sheet has moved.
 pub unique type Printer {
   picture: Painting,
   ruling: Ruling? = none,
   screens: List<Screen> = [],
-  plates: List<Stamped?> = [],
-  swatches: Swatches = Swatches([]),
+  plates: Map<(Surface, Ink), Stamped> = Map(),
+  swatches: Map<List<Ink>, Swatches> = Map(),
 }
 
 data Stamped { sheet: Snapshot, frame: Frame, plate: Plate }
@@ -27,26 +36,29 @@ export fn new_printer() -> Printer { Printer { picture: parrot.portrait() } }
 
 // Gives four bytes for each pixel, which are red, green, blue and opacity.
 export fn print(edit printer: Printer, job: Job) -> List<u8> {
-  if printer.ruling != job.ruling {
-    printer.ruling = job.ruling
-    printer.screens = separation.screens_of(printer.picture, job.ruling)
-    printer.plates = List.filled(Ink.all.size, none)
-  }
-
-  if printer.swatches.inks != job.inks { printer.swatches = Swatches(job.inks) }
-
+  printer.rule(job.ruling)
   var mixes = List.filled(job.frame.pixels * job.frame.pixels, u16(0))
   for ink in job.inks {
-    (sheet, frame) = (job.sheets[Int(ink)], job.frame)
-    edit kept = printer.plates[Int(ink)]
-    if not (kept is some(last) and last.frame == frame and last.sheet == sheet) {
-      kept = Stamped { sheet, frame, plate: Plate(printer.screens[Int(ink)], sheet.shape(), frame) }
-    }
-
-    if kept is some(stamped) { add_film(edit mixes, stamped.plate.cover) }
+    printer.stamp(job, ink)
+    add_film(edit mixes, printer.plates[(job.surface, ink)].plate.cover)
   }
 
-  printer.swatches.pixels_for(mixes)
+  if not printer.swatches.has(job.inks) { printer.swatches[job.inks] = Swatches(job.inks) }
+  printer.swatches[job.inks].pixels_for(mixes)
+}
+
+fn Printer.rule(edit self, ruling: Ruling) {
+  if @ruling == ruling { return }
+  @ruling = ruling
+  @screens = separation.screens_of(@picture, ruling)
+  @plates.clear()
+}
+
+fn Printer.stamp(edit self, job: Job, ink: Ink) {
+  (sheet, frame) = (job.sheets[Int(ink)], job.frame)
+  key = (job.surface, ink)
+  if @plates.get(key) is some(last) and last.frame == frame and last.sheet == sheet { return }
+  @plates[key] = Stamped { sheet, frame, plate: Plate(@screens[Int(ink)], sheet.shape(), frame) }
 }
 
 // A pixel's *mix* has four bits for the cover of each ink, and the top ink's are the highest.
@@ -57,10 +69,10 @@ fn add_film(edit mixes: [u16], cover: [u8]) {
 }
 
 // The color of every mix of some inks, as the four bytes of a pixel.
-data Swatches { inks: List<Ink>, colors: List<u32> }
+data Swatches { colors: List<u32> }
 
 fn Swatches.new(inks: [Ink]) -> Swatches {
-  Swatches { inks, colors: List.filled_by(16.pow(inks.size), mix => packed(color_of(mix, inks))) }
+  Swatches { colors: List.filled_by(16.pow(inks.size), mix => packed(color_of(mix, inks))) }
 }
 
 fn color_of(mix: Int, inks: [Ink]) -> Color {

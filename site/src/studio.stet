@@ -17,12 +17,24 @@ pub var ink = Ink.black
 pub var tool = Tool.pull
 pub var is_moving = false
 
-pub fn choose_ink(chosen: Ink) { @ink = chosen }
+// A sheet that's been lifted off the table is put back when it's chosen.
+pub fn choose_ink(chosen: Ink) {
+  @ink = chosen
+  @stack.set_on_table(chosen, true)
+}
+
+pub fn set_on_table(which: Ink, is_on_table: Bool) {
+  @stack.set_on_table(which, is_on_table)
+  if not @stack.is_on_table(@ink) { @ink = @stack.on_table().last() else @ink }
+}
+
+pub fn restack(from: Size, to: Size) { @stack.move(from, to) }
 pub fn choose_ruling(chosen: Ruling) { @ruling = chosen }
 pub fn choose_tool(chosen: Tool) { @tool = chosen }
 
 pub fn touch(pointer: Int, at: Point) {
   cancel(pointer)
+  if not @stack.is_on_table(@ink) { return }
   @strokes[pointer] = Stroke.begin(edit @rig, @tool, @ink, at)
   @is_moving = true
 }

@@ -1,0 +1,69 @@
+// The four sheets, to choose from, to lift off the table and to restack.
+import icons { Icon }
+import extra/sortable { Sortable }
+import ./ink { Ink }
+import ./proof_canvas { ProofCanvas }
+import ./ruling { Ruling }
+import ./studio
+
+pub view SheetsPanel() {
+  <section class="sheets">
+    <header>
+      <h2>"Sheet in hand"</h2>
+      <small>"Top first. Restack them, and no color changes."</small>
+    </header>
+    <Sortable
+      items={studio.stack.order}
+      id={ink => ink}
+      name={ink => ink.label}
+      label="The stack of sheets"
+      flow={:across}
+      on.move={studio.restack(value.from.index, value.to.index)}
+    >
+      view row(ink) { <SheetTile ink={ink}/> }
+    </Sortable>
+  </section>
+}
+
+view SheetTile(ink: Ink) {
+  live is_on_table = studio.stack.is_on_table(ink)
+
+  <div class="tile ink-{ink.name}" class.lifted={not @is_on_table}>
+    <button
+      class="plain choose"
+      aria-label={ink.label}
+      aria-pressed={studio.ink == ink and @is_on_table}
+      on.click={studio.choose_ink(ink)}
+    >
+      <ProofCanvas surface={:thumbnail} inks={[ink]} aria-label="The {ink.name} sheet by itself"/>
+      <b>{ink.label}</b>
+    </button>
+    <button
+      class="ghost icon small lift"
+      aria-label={if @is_on_table { "Lift {ink.name} off" } else { "Put {ink.name} back" }}
+      on.click={studio.set_on_table(ink, not @is_on_table)}
+    >
+      <Icon name={if @is_on_table { icons.eye } else { icons.eye_off }}/>
+    </button>
+  </div>
+}
+
+pub view AnglesPanel() {
+  <section class="angles">
+    <h2>"Screen angles"</h2>
+    <div class="segmented" role="group" aria-label="Screen angles">
+      for ruling in Ruling.all {
+        <button aria-pressed={studio.ruling == ruling} on.click={studio.choose_ruling(ruling)}>
+          {ruling.label}
+        </button>
+      }
+    </div>
+    <p class="hint">{about(studio.ruling)}</p>
+  </section>
+}
+
+table about(ruling: Ruling) -> Str {
+  :hairline => "Nearly in step, so the lightest pluck blooms."
+  :fanned   => "A few degrees apart, they weave a plaid by themselves."
+  :printers => "Far apart, for tiny rosettes. Twist black 30° to wake them."
+}
