@@ -69,6 +69,32 @@ body { display: grid; align-content: center; min-height: 100dvh; background: #16
 .tool-pull .print:active { cursor: grabbing }
 .tool-twist .print { cursor: ew-resize }
 
+/* A pin is a glossy bead on a larger, invisible button. */
+.pin {
+  position: absolute;
+  display: grid;
+  place-items: center;
+  width: 36px;
+  height: 36px;
+  padding: 0;
+  translate: -50% -50%;
+  border-radius: 50%;
+  background: none;
+  cursor: pointer;
+}
+.pin.ink-black { --ink: #26232a }
+.pin::before {
+  content: "";
+  width: 22px;
+  height: 22px;
+  border: 2px solid #fff;
+  border-radius: 50%;
+  background: radial-gradient(circle at 35% 30%, #fff 0 8%, var(--ink) 45%);
+  box-shadow: 3px 5px 6px #000c;
+  transition: scale 120ms;
+}
+.pin:hover::before { scale: 1.25 }
+
 .bare { position: absolute; inset: 45% 1rem auto; text-align: center; color: #5b5560; pointer-events: none }
 
 /* The desk */
@@ -81,6 +107,9 @@ body { display: grid; align-content: center; min-height: 100dvh; background: #16
 .desk .segmented { display: flex; width: 100% }
 .desk .segmented button { flex: 1 1 auto; padding-inline: 0.5rem }
 .desk .segmented [aria-pressed="true"] { background: var(--paper); color: #161418 }
+
+.setting { display: flex; align-items: center; justify-content: space-between; gap: 0.75rem; min-height: 1.75rem }
+.setting label { display: flex; align-items: center; gap: 0.5rem; white-space: nowrap }
 
 .sheets ul { display: grid; grid-template-columns: repeat(4, minmax(0, 1fr)); gap: 0.5rem }
 .sheets li { position: relative; display: block; padding: 0; border: 0; background: none }

@@ -1,4 +1,5 @@
 import site
+import widgets/toasts
 import ./sheets_panel { AnglesPanel, SheetsPanel }
 import ./stage { Stage }
 import ./tools_panel { ToolsPanel }
@@ -17,5 +18,6 @@ view Page() {
       <ToolsPanel/>
       <AnglesPanel/>
     </div>
+    <toasts.ToastList/>
   </main>
 }

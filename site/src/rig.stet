@@ -56,6 +56,30 @@ pub fn Rig.remove_pin(edit self, id: Int) {
   for edit sheet in @sheets { sheet.remove_pin(id) }
 }
 
+// This also stops any hand that was about to leave one.
+pub fn Rig.remove_all_pins(edit self) {
+  claim identical(@bonds, old @bonds)
+
+  for mark in @pin_marks() { @remove_pin(mark.id) }
+  for _, edit hand in @hands {
+    if edit hand.leaving is some(leaving) { leaving.leaves_pin = false }
+  }
+}
+
+pub data PinMark { key id: Int, ink: Ink, position: Point }
+
+pub fn Rig.pin_marks(self) -> List<PinMark> {
+  var marks = List<PinMark>()
+  for ink in Ink.all {
+    sheet = @sheets[Int(ink)]
+    for pin in sheet.pins {
+      marks.push(PinMark { id: pin.id, ink, position: sheet.shape.position_of(pin.place) })
+    }
+  }
+
+  marks
+}
+
 // Counts the pins that are in, and those that hands are about to leave.
 pub fn Rig.pin_count(self) -> Int {
   @sheets.sum(sheet => sheet.pins.size)

@@ -2,13 +2,14 @@
 import ./mesh
 import ./point { Point, point }
 import ./proof_canvas { ProofCanvas }
+import ./rig { PinMark }
 import ./studio
 
 fn position_of(event: PointerEvent) -> Point { point(event.x, event.y) * (mesh.side / event.width) }
 
 pub view Stage() {
   <div class="mat">
-    <div class="stage tool-{studio.tool.name}">
+    <div class="stage tool-{studio.tool.name}" tabindex="-1">
       <ProofCanvas
         surface={:stage}
         inks={studio.stack.on_table()}
@@ -19,9 +20,22 @@ pub view Stage() {
         on.pointerup={studio.lift(event.id)}
         on.pointercancel={studio.cancel(event.id)}
       />
+      for pin in studio.pins {
+        if studio.stack.is_on_table(pin.ink) { <PinHead pin={pin}/> }
+      }
       if studio.stack.on_table().is_empty() {
         <p class="bare">"All four sheets are lifted. Choose one to put it back."</p>
       }
     </div>
   </div>
+}
+
+view PinHead(pin: PinMark) {
+  <button
+    class="plain pin ink-{pin.ink.name}"
+    style.left="{100.0 * pin.position.x / mesh.side}%"
+    style.top="{100.0 * pin.position.y / mesh.side}%"
+    aria-label="Pull out this {pin.ink.name} pin"
+    on.click={studio.remove_pin(pin.id)}
+  ></button>
 }

@@ -1,11 +1,12 @@
 // The state of the studio, and the clock that moves it.
+import widgets/toasts
 import ./ink { Ink }
 import ./point { Point }
 import ./rig { Rig }
 import ./ruling { Ruling }
 import ./sheet { tick }
 import ./stack { Stack }
-import ./tool { Stroke, Tool }
+import ./tool { Stroke, Tool, most_pins }
 
 var rig = Rig()
 var strokes = Map<Int, Stroke>()
@@ -15,7 +16,10 @@ pub var stack = Stack()
 pub var ruling = Ruling.hairline
 pub var ink = Ink.black
 pub var tool = Tool.pull
+pub var leaves_pins = false
 pub var is_moving = false
+
+pub live pins = @rig.pin_marks()
 
 // A sheet that's been lifted off the table is put back when it's chosen.
 pub fn choose_ink(chosen: Ink) {
@@ -30,6 +34,7 @@ pub fn set_on_table(which: Ink, is_on_table: Bool) {
 
 pub fn restack(from: Size, to: Size) { @stack.move(from, to) }
 pub fn choose_ruling(chosen: Ruling) { @ruling = chosen }
+pub fn set_leaves_pins(leaves: Bool) { @leaves_pins = leaves }
 pub fn choose_tool(chosen: Tool) { @tool = chosen }
 
 pub fn touch(pointer: Int, at: Point) {
@@ -44,11 +49,26 @@ pub fn drag(pointer: Int, to: Point) {
 }
 
 pub fn lift(pointer: Int) {
-  if @strokes.swap_remove(pointer) is some(stroke) { stroke.finish(edit @rig) }
+  stroke = @strokes.swap_remove(pointer) else return
+  if not @leaves_pins {
+    stroke.finish(edit @rig)
+  } else if not stroke.pin(edit @rig) {
+    toasts.show("All {most_pins} pins are in. Click one to pull it out.")
+  }
 }
 
 pub fn cancel(pointer: Int) {
   if @strokes.swap_remove(pointer) is some(stroke) { stroke.cancel(edit @rig) }
+}
+
+pub fn remove_pin(id: Int) {
+  @rig.remove_pin(id)
+  @is_moving = true
+}
+
+pub fn remove_all_pins() {
+  @rig.remove_all_pins()
+  @is_moving = true
 }
 
 // A button that's let go in another window is never reported.

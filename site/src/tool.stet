@@ -13,7 +13,7 @@ pub table Tool | label: Str | hint: Str {
 }
 
 // A pointer that's down. It keeps the tool that it began with.
-pub data Stroke { tool: Tool, hand: Int, start: Point, is_tap: Bool = true }
+pub data Stroke { tool: Tool, ink: Ink, hand: Int, start: Point, is_tap: Bool = true }
 
 // A pointer that strays no further than this is a tap.
 const tap_reach = 8.0
@@ -22,7 +22,12 @@ const turn_per_unit = pi / 900.0
 const furthest_turn = pi / 2.0
 
 pub fn Stroke.begin(edit rig: Rig, tool: Tool, ink: Ink, at: Point) -> Stroke {
-  Stroke { tool, hand: rig.grab(ink, at, if tool == :twist { :twist } else { :pull }), start: at }
+  Stroke {
+    tool,
+    ink,
+    hand: rig.grab(ink, at, if tool == :twist { :twist } else { :pull }),
+    start: at,
+  }
 }
 
 pub fn Stroke.follow(edit self, edit rig: Rig, to: Point) {
@@ -47,6 +52,31 @@ pub fn Stroke.finish(self, edit rig: Rig) {
   } else {
     rig.let_go(@hand)
   }
+}
+
+// The hand waits for the rubber to catch up with it before the pin goes in.
+const pinning = Leaving { seconds: 0.5, leaves_pin: true }
+
+// Each pin costs time in every frame.
+pub const most_pins = 24
+
+// Ends a stroke by pinning what it holds. Returns false, and just lets go, if no pins are left.
+pub fn Stroke.pin(self, edit rig: Rig) -> Bool {
+  if rig.pin_count() >= most_pins {
+    rig.let_go(@hand)
+    return false
+  }
+
+  if @is_tap {
+    // There's no distortion to hold up, so a small grip leaves the rest of the sheet free.
+    rig.let_go(@hand)
+    tack = rig.grab(@ink, @start, :tack)
+    rig.let_go(tack, leaving: Leaving { ..pinning, seconds: 0.0 })
+  } else {
+    rig.let_go(@hand, leaving: pinning)
+  }
+
+  true
 }
 
 // Ends a stroke that was interrupted, and leaves nothing behind.

@@ -14,6 +14,29 @@ pub view ToolsPanel() {
       }
     </div>
     <p class="hint">{studio.tool.hint}</p>
+    <div class="setting">
+      <label>
+        <input
+          type="checkbox"
+          role="switch"
+          checked={studio.leaves_pins}
+          on.change={studio.set_leaves_pins(checked)}
+        />
+        "Pin where I let go"
+      </label>
+      <button
+        class="ghost small"
+        disabled={studio.pins.is_empty()}
+        on.click={studio.remove_all_pins()}
+      >
+        <Icon name={icons.pin_off}/>
+        if studio.pins.is_empty() {
+          "No pins"
+        } else {
+          "Pull out {studio.pins.size.with_noun("pin", "pins")}"
+        }
+      </button>
+    </div>
   </section>
 }
 

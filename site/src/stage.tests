@@ -1,0 +1,80 @@
+import test_tabs { BrowserTab, css, wait }
+import ./visitor { fingerprint, hold, is_black_at, jaw, neck, open_studio, print, settle }
+
+with test_tabs
+
+// Where the only pin is, in the print's units.
+fn pin_position(tab: BrowserTab) -> Point {
+  (head, frame) = (tab.bounding_box(css(".pin")), tab.bounding_box(print()))
+  point(head.x + head.width / 2.0 - frame.x, head.y + head.height / 2.0 - frame.y)
+    / visitor.scale(tab)
+}
+
+test "a pin holds a pull until it's clicked" {
+  tab = open_studio()
+  before = fingerprint(tab)
+  tab.click("Pin where I let go")
+  hold(tab, jaw, neck)
+  tab.pointer_up()
+  settle()
+  expect is_black_at(tab, neck)
+  expect pin_position(tab).distance_to(point(585.0, 465.0)) < 35.0
+  tab.click("Pull out this black pin")
+  settle()
+  expect fingerprint(tab) == before and tab.is_disabled("No pins")
+}
+
+test "a click pins the sheet just there, and a later pull doesn't move the pin" {
+  tab = open_studio()
+  tab.click("Pin where I let go")
+  hold(tab, (310, 690), (310, 690))
+  tab.pointer_up()
+  wait(500ms)
+  pinned = pin_position(tab)
+  expect pinned.distance_to(point(310.0, 690.0)) < 2.0
+  hold(tab, (400, 600), (700, 300))
+  expect pin_position(tab) == pinned
+}
+
+test "pins are counted across the sheets, hidden with a lifted one, and all pulled out at once" {
+  tab = open_studio()
+  before = fingerprint(tab)
+  tab.click("Pin where I let go")
+  for ink in ["Cyan", "Magenta"] {
+    tab.click(ink)
+    hold(tab, jaw, neck)
+    tab.pointer_up()
+    wait(1s)
+  }
+
+  tab.click("Lift cyan off")
+  expect tab.count(css(".pin")) == 1 and tab.is_visible("Pull out this magenta pin")
+  tab.click("Pull out 2 pins")
+  tab.click("Put cyan back")
+  settle()
+  expect fingerprint(tab) == before
+}
+
+test "an interrupted touch leaves no pin" {
+  tab = open_studio()
+  tab.click("Pin where I let go")
+  tab.finger_down(print(), 300.0, 300.0)
+  tab.finger_move(print(), 400.0, 350.0)
+  tab.cancel_touch()
+  wait(1s)
+  expect tab.is_visible("No pins")
+}
+
+test "two fingers each pull, and each leave a pin" {
+  tab = open_studio()
+  tab.click("Pin where I let go")
+  tab.finger_down(print(), 200.0, 300.0)
+  tab.finger_down(print(), 500.0, 300.0, finger: 2)
+  tab.finger_move(print(), 200.0, 200.0)
+  tab.finger_move(print(), 500.0, 400.0, finger: 2)
+  tab.finger_up()
+  tab.finger_up(finger: 2)
+  wait(1s)
+  [first, second] = tab.bounding_boxes(css(".pin")) else panic("there should be two pins")
+  expect second.y - first.y > 140.0
+}

@@ -1,0 +1,32 @@
+import ./point { point }
+
+fn tap_a_pin(edit rig: Rig, at: Point) -> Bool {
+  Stroke.begin(edit rig, :pull, :cyan, at).pin(edit rig)
+}
+
+test "pins run out at the limit, counting those that aren't in yet" {
+  var rig = Rig()
+  for i in 0..most_pins {
+    expect tap_a_pin(edit rig, point(100.0 + 30.0 * F64(i), 500.0))
+  }
+
+  expect not tap_a_pin(edit rig, point(500.0, 200.0))
+  _ = rig.step(1.0)
+  expect rig.pin_marks().size == 24 and rig.hands.is_empty()
+}
+
+test "pulling out all the pins stops one that was on its way" {
+  var rig = Rig()
+  expect tap_a_pin(edit rig, mesh.middle)
+  rig.remove_all_pins()
+  _ = rig.step(1.0)
+  expect rig.pin_marks().is_empty()
+}
+
+test "a pull stops at the frame, and a twist at a quarter turn" {
+  var rig = Rig()
+  far = point(9000.0, -9000.0)
+  expect Stroke.begin(edit rig, :pull, :cyan, mesh.middle).pose_at(far).shift
+    == point(500.0, -500.0)
+  expect Stroke.begin(edit rig, :twist, :cyan, mesh.middle).pose_at(far).turn == pi / 2.0
+}
