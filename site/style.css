@@ -64,10 +64,13 @@ body { display: grid; align-content: center; min-height: 100dvh; background: #16
   -webkit-user-select: none;
 }
 
-.print { position: absolute; inset: 0; width: 100%; height: 100%; touch-action: none }
+.print, .marks { position: absolute; inset: 0; width: 100%; height: 100% }
+.print { touch-action: none }
+.marks { pointer-events: none }
 .tool-pull .print { cursor: grab }
 .tool-pull .print:active { cursor: grabbing }
 .tool-twist .print { cursor: ew-resize }
+.tool-press .print { cursor: cell }
 
 /* A pin is a glossy bead on a larger, invisible button. */
 .pin {
@@ -110,6 +113,10 @@ body { display: grid; align-content: center; min-height: 100dvh; background: #16
 
 .setting { display: flex; align-items: center; justify-content: space-between; gap: 0.75rem; min-height: 1.75rem }
 .setting label { display: flex; align-items: center; gap: 0.5rem; white-space: nowrap }
+
+.setting label:has([type="range"]) { flex: 1 }
+.setting [type="range"] { flex: 1; width: 4rem }
+.bonds { width: 11.5rem; text-align: end }
 
 .sheets ul { display: grid; grid-template-columns: repeat(4, minmax(0, 1fr)); gap: 0.5rem }
 .sheets li { position: relative; display: block; padding: 0; border: 0; background: none }

@@ -50,6 +50,19 @@ pub fn Rig.press(edit self, pair: (Ink, Ink), center: Point, radius: F64) {
   @bonds.press(@sheets, pair, center, radius)
 }
 
+// Where any of these sheets clings to another. Bonds that lie on top of each other give one spot.
+pub fn Rig.clinging(self, inks: [Ink]) -> List<Point> {
+  var spots = Map<(Int, Int), Point>()
+  for bond in @bonds.all {
+    if not (inks.has(bond.upper) or inks.has(bond.lower)) { continue }
+    at = bond.position(@sheets)
+    near = at / 12.5
+    spots[(near.x.round().to_int_clamped(0, 80), near.y.round().to_int_clamped(0, 80))] = at
+  }
+
+  spots.values()
+}
+
 pub fn Rig.remove_pin(edit self, id: Int) {
   claim identical(@bonds, old @bonds)
 

@@ -1,4 +1,5 @@
 // The print itself, which is where the pointer takes hold.
+import ./cling_marks { ClingMarks }
 import ./mesh
 import ./point { Point, point }
 import ./proof_canvas { ProofCanvas }
@@ -20,6 +21,7 @@ pub view Stage() {
         on.pointerup={studio.lift(event.id)}
         on.pointercancel={studio.cancel(event.id)}
       />
+      <ClingMarks/>
       for pin in studio.pins {
         if studio.stack.is_on_table(pin.ink) { <PinHead pin={pin}/> }
       }

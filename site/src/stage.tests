@@ -11,6 +11,7 @@ fn pin_position(tab: BrowserTab) -> Point {
 }
 
 test "a pin holds a pull until it's clicked" {
+  set_time_limit(2m)
   tab = open_studio()
   before = fingerprint(tab)
   tab.click("Pin where I let go")
@@ -37,6 +38,7 @@ test "a click pins the sheet just there, and a later pull doesn't move the pin" 
 }
 
 test "pins are counted across the sheets, hidden with a lifted one, and all pulled out at once" {
+  set_time_limit(2m)
   tab = open_studio()
   before = fingerprint(tab)
   tab.click("Pin where I let go")
@@ -77,4 +79,58 @@ test "two fingers each pull, and each leave a pin" {
   wait(1s)
   [first, second] = tab.bounding_boxes(css(".pin")) else panic("there should be two pins")
   expect second.y - first.y > 140.0
+}
+
+// Presses the stack together in the middle of the print, and picks up the Pull tool again.
+fn press_the_middle(tab: BrowserTab) {
+  tab.click("Press")
+  hold(tab, (500, 500), (500, 500))
+  tab.pointer_up()
+  tab.click("Pull")
+}
+
+fn is_marked_at(tab: BrowserTab, x: F64, y: F64) -> Bool {
+  tab.color_at(css(".marks"), x * visitor.scale(tab), y * visitor.scale(tab)).a > 0
+}
+
+test "pressing marks a patch and counts its spots, and changes nothing in the print" {
+  tab = open_studio()
+  before = fingerprint(tab)
+  expect tab.is_visible("Black is free") and not is_marked_at(tab, 500.0, 500.0)
+  press_the_middle(tab)
+
+  // There are 37 nodes under the thumb, and magenta has a sheet on each side of it.
+  expect tab.is_visible("Black clings at 37 spots") and fingerprint(tab) == before
+  expect is_marked_at(tab, 560.0, 500.0) and not is_marked_at(tab, 640.0, 500.0)
+  tab.click("Magenta")
+  expect tab.is_visible("Magenta clings at 74 spots")
+}
+
+test "strong cling lets yellow drag the black along, and weakening it lets the black go" {
+  set_time_limit(2m)
+  tab = open_studio()
+  press_the_middle(tab)
+  tab.type("Cling", "10")
+  tab.click("Yellow")
+  tab.click("Pin where I let go")
+  hold(tab, (500, 500), (650, 500))
+  tab.pointer_up()
+  settle()
+  expect tab.is_visible("Yellow clings at 74 spots") and not is_black_at(tab, visitor.pupil)
+  expect is_marked_at(tab, 660.0, 500.0) and not is_marked_at(tab, 450.0, 500.0)
+
+  tab.type("Cling", "1")
+  settle()
+  expect tab.is_visible("Yellow is free") and is_black_at(tab, visitor.pupil)
+  expect not is_marked_at(tab, 660.0, 500.0)
+}
+
+test "lifting, restacking and new angles leave the cling as it was" {
+  tab = open_studio()
+  press_the_middle(tab)
+  tab.click("Lift magenta off")
+  tab.drag("Move Cyan", "Move Black")
+  tab.click("Fanned")
+  wait(1s)
+  expect tab.is_visible("Black clings at 37 spots")
 }

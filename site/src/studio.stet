@@ -6,10 +6,17 @@ import ./rig { Rig }
 import ./ruling { Ruling }
 import ./sheet { tick }
 import ./stack { Stack }
+import ./thumb { Stickiness }
 import ./tool { Stroke, Tool, most_pins }
 
+// What a pointer that's down is doing.
+type Touch = holding(Stroke) | pressing(at: Point)
+
+// A spot that has just come apart. Its freshness fades from 1 to 0.
+pub data Tear { position: Point, freshness: F64 = 1.0 }
+
 var rig = Rig()
-var strokes = Map<Int, Stroke>()
+var touches = Map<Int, Touch>()
 
 pub var sheets = Rig().snapshots()
 pub var stack = Stack()
@@ -17,8 +24,13 @@ pub var ruling = Ruling.hairline
 pub var ink = Ink.black
 pub var tool = Tool.pull
 pub var leaves_pins = false
+pub var stickiness: Stickiness = 6
+pub var tears: List<Tear> = []
 pub var is_moving = false
 
+pub live clinging = @rig.clinging(@stack.on_table())
+pub live clinging_in_hand = @rig.clinging([@ink])
+pub live bonds_in_hand = @rig.bonds.all.count(bond => bond.upper == @ink or bond.lower == @ink)
 pub live pins = @rig.pin_marks()
 
 // A sheet that's been lifted off the table is put back when it's chosen.
@@ -35,21 +47,39 @@ pub fn set_on_table(which: Ink, is_on_table: Bool) {
 pub fn restack(from: Size, to: Size) { @stack.move(from, to) }
 pub fn choose_ruling(chosen: Ruling) { @ruling = chosen }
 pub fn set_leaves_pins(leaves: Bool) { @leaves_pins = leaves }
+
+pub fn set_stickiness(chosen: Stickiness) {
+  @stickiness = chosen
+  @is_moving = true
+}
+
 pub fn choose_tool(chosen: Tool) { @tool = chosen }
 
 pub fn touch(pointer: Int, at: Point) {
   cancel(pointer)
   if not @stack.is_on_table(@ink) { return }
-  @strokes[pointer] = Stroke.begin(edit @rig, @tool, @ink, at)
   @is_moving = true
+  if @tool == :press {
+    @touches[pointer] = :pressing(at)
+    drag(pointer, at)
+  } else {
+    @touches[pointer] = :holding(Stroke.begin(edit @rig, @tool, @ink, at))
+  }
 }
 
 pub fn drag(pointer: Int, to: Point) {
-  if edit @strokes.get(pointer) is some(stroke) { stroke.follow(edit @rig, to) }
+  edit touch = @touches.get(pointer) else return
+  match edit touch {
+    :holding(stroke) => stroke.follow(edit @rig, to)
+    :pressing(at) => {
+      thumb.rub(edit @rig, @stack, at, to)
+      at = to
+    }
+  }
 }
 
 pub fn lift(pointer: Int) {
-  stroke = @strokes.swap_remove(pointer) else return
+  some(:holding(stroke)) = @touches.swap_remove(pointer) else return
   if not @leaves_pins {
     stroke.finish(edit @rig)
   } else if not stroke.pin(edit @rig) {
@@ -58,7 +88,7 @@ pub fn lift(pointer: Int) {
 }
 
 pub fn cancel(pointer: Int) {
-  if @strokes.swap_remove(pointer) is some(stroke) { stroke.cancel(edit @rig) }
+  if @touches.swap_remove(pointer) is some(:holding(stroke)) { stroke.cancel(edit @rig) }
 }
 
 pub fn remove_pin(id: Int) {
@@ -75,7 +105,7 @@ pub fn remove_all_pins() {
 task let_go_on_blur {
   loop {
     await Window.wait_for(["blur"])
-    for pointer in @strokes.keys() { cancel(pointer) }
+    for pointer in @touches.keys() { cancel(pointer) }
   }
 }
 
@@ -84,6 +114,16 @@ const longest_frame = 0.1
 
 // Once nothing has been seen to move for this many seconds, the page stops working.
 const settling_time = 0.4
+
+const tear_seconds = 0.35
+
+fn step() {
+  for edit tear in @tears { tear.freshness -= tick / tear_seconds }
+  @tears.retain(tear => tear.freshness > 0.0)
+  for bond in @rig.step(thumb.cling_for(@stickiness)) {
+    @tears.push(Tear { position: bond.position(@rig.sheets) })
+  }
+}
 
 task animate {
   run while @is_moving
@@ -95,7 +135,7 @@ task animate {
     last_frame = now
     owed += seconds
     while owed >= tick {
-      _ = @rig.step(3.0)
+      step()
       owed -= tick
     }
 

@@ -1,4 +1,4 @@
-// What a press, a drag and a release do to the rig, with each tool.
+// The tools, and what a drag and a release do to the rig when the tool takes hold of a sheet.
 import math { pi }
 import ./grip { Pose }
 import ./hand { Leaving }
@@ -10,9 +10,10 @@ import ./mesh
 pub table Tool | label: Str | hint: Str {
   pull         | "Pull"     | "Drag the print to stretch the sheet, and let go to pluck it."
   twist        | "Twist"    | "Drag left or right to turn the sheet round the spot that you took hold of."
+  press        | "Press"    | "Rub the print to stick the sheets together. Then pull, and peel them apart."
 }
 
-// A pointer that's down. It keeps the tool that it began with.
+// A pointer that has hold of a sheet. It keeps the tool and the sheet that it began with.
 pub data Stroke { tool: Tool, ink: Ink, hand: Int, start: Point, is_tap: Bool = true }
 
 // A pointer that strays no further than this is a tap.
@@ -36,12 +37,8 @@ pub fn Stroke.follow(edit self, edit rig: Rig, to: Point) {
 }
 
 fn Stroke.pose_at(self, to: Point) -> Pose {
-  match @tool {
-    :pull => Pose { shift: to.clamped(0.0, mesh.side) - @start }
-    :twist => Pose {
-      turn: ((to.x - @start.x) * turn_per_unit).clamp(-furthest_turn, furthest_turn),
-    }
-  }
+  if @tool != :twist { return Pose { shift: to.clamped(0.0, mesh.side) - @start } }
+  Pose { turn: ((to.x - @start.x) * turn_per_unit).clamp(-furthest_turn, furthest_turn) }
 }
 
 // A tap gives the sheet a quick flick, so that even a click does something.

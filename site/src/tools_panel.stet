@@ -3,6 +3,11 @@ import icons { Icon }
 import ./studio
 import ./tool { Tool }
 
+live cling_report = match studio.bonds_in_hand {
+  0 => "{studio.ink.label} is free"
+  else => "{studio.ink.label} clings at {studio.bonds_in_hand.with_noun("spot", "spots")}"
+}
+
 pub view ToolsPanel() {
   <section class="tools">
     <div class="segmented" role="group" aria-label="Tool">
@@ -37,6 +42,19 @@ pub view ToolsPanel() {
         }
       </button>
     </div>
+    <div class="setting">
+      <label>
+        "Cling"
+        <input
+          type="range"
+          min="1"
+          max="10"
+          value={studio.stickiness}
+          on.input={studio.set_stickiness(value)}
+        />
+      </label>
+      <small class="number bonds">{@cling_report}</small>
+    </div>
   </section>
 }
 
@@ -44,5 +62,6 @@ view ToolIcon(tool: Tool) {
   match tool {
     :pull => <Icon name={icons.hand}/>
     :twist => <Icon name={icons.rotate_cw}/>
+    :press => <Icon name={icons.stamp}/>
   }
 }
