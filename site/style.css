@@ -98,6 +98,18 @@ body { display: grid; align-content: center; min-height: 100dvh; background: #16
 }
 .pin:hover::before { scale: 1.25 }
 
+.frozen {
+  position: absolute;
+  top: 0.75rem;
+  left: 0.75rem;
+  margin: 0;
+  padding: 0.25rem 0.75rem;
+  border-radius: 1rem;
+  background: #161418;
+  font-weight: 600;
+  pointer-events: none;
+}
+
 .bare { position: absolute; inset: 45% 1rem auto; text-align: center; color: #5b5560; pointer-events: none }
 
 /* The desk */
@@ -117,6 +129,8 @@ body { display: grid; align-content: center; min-height: 100dvh; background: #16
 .setting label:has([type="range"]) { flex: 1 }
 .setting [type="range"] { flex: 1; width: 4rem }
 .bonds { width: 11.5rem; text-align: end }
+
+.freeze { flex: none; width: 6.5rem }
 
 .sheets ul { display: grid; grid-template-columns: repeat(4, minmax(0, 1fr)); gap: 0.5rem }
 .sheets li { position: relative; display: block; padding: 0; border: 0; background: none }

@@ -1,5 +1,6 @@
 import site
 import widgets/toasts
+import ./moment_panel { MomentPanel }
 import ./sheets_panel { AnglesPanel, SheetsPanel }
 import ./stage { Stage }
 import ./tools_panel { ToolsPanel }
@@ -17,6 +18,7 @@ view Page() {
       <SheetsPanel/>
       <ToolsPanel/>
       <AnglesPanel/>
+      <MomentPanel/>
     </div>
     <toasts.ToastList/>
   </main>

@@ -3,6 +3,7 @@ import browser
 import ./ink { Ink }
 import ./mesh
 import ./plate { Frame, Pixels }
+import ./playback
 import ./point { Point }
 import ./printer { Job, Surface }
 import ./studio
@@ -45,7 +46,7 @@ pub view ProofCanvas(
   var pixels: Pixels? = none
   live job = @pixels.map(size => {
     Job {
-      sheets: studio.sheets,
+      sheets: playback.sheets,
       inks,
       ruling: studio.ruling,
       frame: Frame { corner, side, pixels: size },

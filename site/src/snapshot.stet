@@ -30,4 +30,11 @@ pub fn Snapshot.shape(self) -> Shape {
   }
 }
 
+// The furthest that any node is from where it is in `other`, either across or down.
+pub fn Snapshot.furthest_from(self, other: Snapshot) -> F64 {
+  var furthest = 0
+  for i, step in @steps { furthest = max(furthest, (Int(step) - other.steps[i]).abs()) }
+  F64(furthest) / steps_in_a_unit
+}
+
 expect Snapshot(Shape.flat()).shape() == Shape.flat()

@@ -1,6 +1,7 @@
 // The print itself, which is where the pointer takes hold.
 import ./cling_marks { ClingMarks }
 import ./mesh
+import ./playback
 import ./point { Point, point }
 import ./proof_canvas { ProofCanvas }
 import ./rig { PinMark }
@@ -21,9 +22,15 @@ pub view Stage() {
         on.pointerup={studio.lift(event.id)}
         on.pointercancel={studio.cancel(event.id)}
       />
-      <ClingMarks/>
-      for pin in studio.pins {
-        if studio.stack.is_on_table(pin.ink) { <PinHead pin={pin}/> }
+
+      // A frozen moment is shown bare, as it would be on a poster.
+      if playback.is_frozen {
+        <p class="frozen">"Frozen"</p>
+      } else {
+        <ClingMarks/>
+        for pin in studio.pins {
+          if studio.stack.is_on_table(pin.ink) { <PinHead pin={pin}/> }
+        }
       }
       if studio.stack.on_table().is_empty() {
         <p class="bare">"All four sheets are lifted. Choose one to put it back."</p>

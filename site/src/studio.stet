@@ -1,6 +1,7 @@
 // The state of the studio, and the clock that moves it.
 import widgets/toasts
 import ./ink { Ink }
+import ./playback
 import ./point { Point }
 import ./rig { Rig }
 import ./ruling { Ruling }
@@ -18,7 +19,6 @@ pub data Tear { position: Point, freshness: F64 = 1.0 }
 var rig = Rig()
 var touches = Map<Int, Touch>()
 
-pub var sheets = Rig().snapshots()
 pub var stack = Stack()
 pub var ruling = Ruling.hairline
 pub var ink = Ink.black
@@ -55,10 +55,16 @@ pub fn set_stickiness(chosen: Stickiness) {
 
 pub fn choose_tool(chosen: Tool) { @tool = chosen }
 
+// Whatever is done to the sheets is done in the present, so it starts time again.
+fn wake() {
+  playback.resume()
+  @is_moving = true
+}
+
 pub fn touch(pointer: Int, at: Point) {
   cancel(pointer)
   if not @stack.is_on_table(@ink) { return }
-  @is_moving = true
+  wake()
   if @tool == :press {
     @touches[pointer] = :pressing(at)
     drag(pointer, at)
@@ -93,12 +99,12 @@ pub fn cancel(pointer: Int) {
 
 pub fn remove_pin(id: Int) {
   @rig.remove_pin(id)
-  @is_moving = true
+  wake()
 }
 
 pub fn remove_all_pins() {
   @rig.remove_all_pins()
-  @is_moving = true
+  wake()
 }
 
 // A button that's let go in another window is never reported.
@@ -126,7 +132,7 @@ fn step() {
 }
 
 task animate {
-  run while @is_moving
+  run while @is_moving and not playback.is_frozen
 
   var last_frame = await Window.next_frame(), owed = 0.0, quiet = 0.0
   while quiet < settling_time {
@@ -140,8 +146,9 @@ task animate {
     }
 
     seen = @rig.snapshots()
-    quiet = if seen == @sheets and @rig.hands.is_empty() { quiet + seconds } else { 0.0 }
-    if seen != @sheets { @sheets = seen }
+    has_moved = seen != playback.present
+    if has_moved { playback.advance(seen, now) }
+    quiet = if has_moved or not @rig.hands.is_empty() { 0.0 } else { quiet + seconds }
   }
 
   @is_moving = false

@@ -1,0 +1,33 @@
+// Stopping time, and winding it back.
+import icons { Icon }
+import ./playback
+
+pub view MomentPanel() {
+  <section class="moment">
+    <header>
+      <h2>"Keep a moment"</h2>
+      <small>"Missed it? Wind back to it."</small>
+    </header>
+    <div class="setting">
+      <button class="freeze" on.click={playback.toggle()}>
+        if playback.is_frozen {
+          <Icon name={icons.play}/>
+          "Resume"
+        } else {
+          <Icon name={icons.pause}/>
+          "Freeze"
+        }
+      </button>
+      <input
+        type="range"
+        aria-label="Wind back"
+        min="0"
+        max={playback.last_position}
+        disabled={playback.last_position == 0}
+        value={playback.position}
+        on.pointerdown={playback.freeze()}
+        on.input={playback.wind_to(value)}
+      />
+    </div>
+  </section>
+}
