@@ -166,6 +166,13 @@ body { display: grid; align-content: center; min-height: 100dvh; background: #16
 .tile .lift { right: 5px }
 .sheets li > button { left: 5px }
 
+/* The poster */
+
+dialog.poster { width: fit-content; max-width: calc(100vw - 1.5rem) }
+dialog.poster[open] { display: flex; flex-flow: row wrap; align-items: center; justify-content: center; gap: 1.5rem }
+.poster canvas { width: min(80dvh * 0.8, 100vw - 5rem); aspect-ratio: 4 / 5; margin: 0; background: var(--paper) }
+.poster form { flex: 0 1 17rem }
+
 @media (max-width: 56rem) {
   .studio {
     --mat: 8px;

@@ -1,6 +1,7 @@
 import site
 import widgets/toasts
 import ./moment_panel { MomentPanel }
+import ./poster_dialog { PosterDialog }
 import ./sheets_panel { AnglesPanel, SheetsPanel }
 import ./stage { Stage }
 import ./tools_panel { ToolsPanel }
@@ -20,6 +21,7 @@ view Page() {
       <AnglesPanel/>
       <MomentPanel/>
     </div>
+    <PosterDialog/>
     <toasts.ToastList/>
   </main>
 }

@@ -1,6 +1,7 @@
-// Stopping time, and winding it back.
+// Stopping time, winding it back, and making a poster of it.
 import icons { Icon }
 import ./playback
+import ./poster_dialog
 
 pub view MomentPanel() {
   <section class="moment">
@@ -28,6 +29,9 @@ pub view MomentPanel() {
         on.pointerdown={playback.freeze()}
         on.input={playback.wind_to(value)}
       />
+      <button class="primary" on.click={poster_dialog.open()}>
+        <Icon name={icons.image}/>"Poster"
+      </button>
     </div>
   </section>
 }

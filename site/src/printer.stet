@@ -47,6 +47,12 @@ export fn print(edit printer: Printer, job: Job) -> List<u8> {
   printer.swatches[job.inks].pixels_for(mixes)
 }
 
+// This is for a job that's too large to be worth remembering.
+export fn print_once(job: Job) -> List<u8> {
+  var printer = new_printer()
+  print(edit printer, job)
+}
+
 fn Printer.rule(edit self, ruling: Ruling) {
   if @ruling == ruling { return }
   @ruling = ruling

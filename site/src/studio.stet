@@ -97,6 +97,10 @@ pub fn cancel(pointer: Int) {
   if @touches.swap_remove(pointer) is some(:holding(stroke)) { stroke.cancel(edit @rig) }
 }
 
+pub fn let_go_of_everything() {
+  for pointer in @touches.keys() { cancel(pointer) }
+}
+
 pub fn remove_pin(id: Int) {
   @rig.remove_pin(id)
   wake()
@@ -111,7 +115,7 @@ pub fn remove_all_pins() {
 task let_go_on_blur {
   loop {
     await Window.wait_for(["blur"])
-    for pointer in @touches.keys() { cancel(pointer) }
+    let_go_of_everything()
   }
 }
 

@@ -1,0 +1,76 @@
+import test_tabs { BrowserTab, TestColor, becomes_true, css, role, wait }
+import ./visitor { hold, jaw, neck, open_studio, pupil, settle }
+
+with test_tabs
+
+fn preview() -> Text { css(".poster canvas") }
+
+fn open_poster(tab: BrowserTab) {
+  tab.click("Poster")
+  expect becomes_true(5s, () => tab.is_visible("Download"))
+}
+
+// `x` and `y` are in the poster's own pixels.
+fn color_at(tab: BrowserTab, x: F64, y: F64) -> TestColor {
+  scale = tab.bounding_box(preview()).width / 2400.0
+  tab.color_at(preview(), x * scale, y * scale)
+}
+
+// The print starts 140 pixels in, and has 2.12 pixels to a unit.
+fn is_black_at(tab: BrowserTab, at: (Int, Int)) -> Bool {
+  (x, y) = (140.0 + 2.12 * F64(at.0), 140.0 + 2.12 * F64(at.1))
+  List.filled_by(12, i => color_at(tab, x + 3.0 * F64(i - 6), y + F64(i - 6)).r).sum() / 12 < 60
+}
+
+test "a poster is of the moment that was wound back to, and downloads as a PNG" {
+  set_time_limit(2m)
+  tab = open_studio()
+  hold(tab, jaw, neck)
+  tab.pointer_up()
+  settle()
+  tab.type("Wind back", "6")
+  open_poster(tab)
+  expect is_black_at(tab, neck) and not is_black_at(tab, pupil)
+
+  tab.type("Title", " Startled ")
+  tab.click("Download")
+  expect becomes_true(10s, () => tab.downloads().size == 1)
+  file = tab.downloads()[0]
+  expect file.name == "Startled.png" and file.body[1..4] == "PNG".bytes
+  expect file.body.be32(16) == 2400 and file.body.be32(20) == 3000
+
+  // A blank sheet of that size would be a small fraction of this.
+  expect file.body.size > 1_000_000
+}
+
+test "the caption lists the inks that are on the table, in their order" {
+  tab = open_studio()
+  tab.click("Printer’s")
+  tab.click("Lift cyan off")
+  open_poster(tab)
+  expect tab.name_of(preview()) == "A poster in Magenta 75.0°, Yellow 0.0°, Black 45.0°"
+  expect color_at(tab, 184.0, 2790.0) == TestColor { r: 236, g: 24, b: 114, a: 255 }
+  expect color_at(tab, 1774.0, 2790.0) == TestColor { r: 253, g: 249, b: 240, a: 255 }
+}
+
+fn has_a_title(tab: BrowserTab) -> Bool {
+  List.filled_by(30, i => color_at(tab, 150.0 + 11.0 * F64(i), 2500.0)).any(color => color.r < 100)
+}
+
+test "the title follows its field" {
+  tab = open_studio()
+  open_poster(tab)
+  expect has_a_title(tab)
+  tab.type("Title", "")
+  wait(200ms)
+  expect not has_a_title(tab)
+}
+
+test "a poster can be closed before it's ready, and another one made" {
+  tab = open_studio()
+  tab.click("Poster")
+  tab.press("escape")
+  expect tab.count(role(:dialog)) == 0
+  open_poster(tab)
+  expect is_black_at(tab, pupil)
+}
