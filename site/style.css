@@ -72,6 +72,17 @@ body { display: grid; align-content: center; min-height: 100dvh; background: #16
 .tool-twist .print { cursor: ew-resize }
 .tool-press .print { cursor: cell }
 
+.fingertip {
+  position: absolute;
+  width: 44px;
+  height: 44px;
+  translate: -50% -50%;
+  border: 5px solid var(--ink);
+  border-radius: 50%;
+  box-shadow: 0 0 0 2px #fff, inset 0 0 0 2px #fff, 0 4px 12px #000;
+  pointer-events: none;
+}
+
 /* A pin is a glossy bead on a larger, invisible button. */
 .pin {
   position: absolute;
@@ -85,7 +96,7 @@ body { display: grid; align-content: center; min-height: 100dvh; background: #16
   background: none;
   cursor: pointer;
 }
-.pin.ink-black { --ink: #26232a }
+.stage .ink-black { --ink: #26232a }
 .pin::before {
   content: "";
   width: 22px;
@@ -130,6 +141,9 @@ body { display: grid; align-content: center; min-height: 100dvh; background: #16
 .setting [type="range"] { flex: 1; width: 4rem }
 .bonds { width: 11.5rem; text-align: end }
 
+.tricks header { align-items: center; margin-block: -0.375rem }
+.choices { display: flex; gap: 0.375rem }
+.choices button { flex: 1 1 auto; padding-inline: 0.25rem }
 .freeze { flex: none; width: 6.5rem }
 
 .sheets ul { display: grid; grid-template-columns: repeat(4, minmax(0, 1fr)); gap: 0.5rem }
@@ -165,6 +179,9 @@ body { display: grid; align-content: center; min-height: 100dvh; background: #16
 }
 .tile .lift { right: 5px }
 .sheets li > button { left: 5px }
+
+/* Toasts go over the print, where they hide no control. */
+.toasts { --toasts-inset: auto auto 2rem 2rem }
 
 /* The poster */
 

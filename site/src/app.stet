@@ -5,6 +5,7 @@ import ./poster_dialog { PosterDialog }
 import ./sheets_panel { AnglesPanel, SheetsPanel }
 import ./stage { Stage }
 import ./tools_panel { ToolsPanel }
+import ./tricks_panel { TricksPanel }
 
 const config = site.Config { base: "./", wasm: ["site/src/printer"] }
 
@@ -19,6 +20,7 @@ view Page() {
       <SheetsPanel/>
       <ToolsPanel/>
       <AnglesPanel/>
+      <TricksPanel/>
       <MomentPanel/>
     </div>
     <PosterDialog/>

@@ -7,7 +7,7 @@ import ./point { Point }
 // A twist is broad and firm, so that a wide disc of the screen turns as one.
 pub table Hold | reach: F64 | firmness: F64 {
   pull         | 330.0      | 1500.0
-  twist        | 440.0      | 6000.0
+  twist        | 440.0      | 20_000.0
   tack         | 130.0      | 3000.0
 }
 

@@ -79,18 +79,27 @@ pub fn Rig.remove_all_pins(edit self) {
   }
 }
 
-pub data PinMark { key id: Int, ink: Ink, position: Point }
+// Where a pin or a hand is on the print.
+pub data Mark { key id: Int, ink: Ink, position: Point }
 
-pub fn Rig.pin_marks(self) -> List<PinMark> {
-  var marks = List<PinMark>()
+pub fn Rig.pin_marks(self) -> List<Mark> {
+  var marks = List<Mark>()
   for ink in Ink.all {
     sheet = @sheets[Int(ink)]
     for pin in sheet.pins {
-      marks.push(PinMark { id: pin.id, ink, position: sheet.shape.position_of(pin.place) })
+      marks.push(Mark { id: pin.id, ink, position: sheet.shape.position_of(pin.place) })
     }
   }
 
   marks
+}
+
+pub fn Rig.hand_marks(self) -> List<Mark> {
+  @hands.map((id, hand) => Mark {
+    id,
+    ink: hand.ink,
+    position: @sheets[Int(hand.ink)].shape.position_of(hand.place),
+  })
 }
 
 // Counts the pins that are in, and those that hands are about to leave.

@@ -27,7 +27,7 @@ fn seat(ink: Ink) -> Point {
   }
 }
 
-const black_in_a_color = 0.22
+const black_in_a_color = 0.25
 
 // Black is the one ink that interferes strongly with all the others. So every rich color gets some
 // black dots, and gives up a little of its own ink to make room for them.
@@ -39,5 +39,5 @@ fn with_black(tint: Tint) -> Tint {
 }
 
 expect with_black(Tint {}) == Tint {}
-expect with_black(Tint { magenta: 1.0 }) == Tint { magenta: 0.868, black: 0.22 }
+expect with_black(Tint { magenta: 1.0 }) == Tint { magenta: 0.85, black: 0.25 }
 expect with_black(Tint { cyan: 1.0, black: 1.0 }).black == 1.0

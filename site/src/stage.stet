@@ -4,7 +4,7 @@ import ./mesh
 import ./playback
 import ./point { Point, point }
 import ./proof_canvas { ProofCanvas }
-import ./rig { PinMark }
+import ./rig { Mark }
 import ./studio
 
 fn position_of(event: PointerEvent) -> Point { point(event.x, event.y) * (mesh.side / event.width) }
@@ -28,6 +28,7 @@ pub view Stage() {
         <p class="frozen">"Frozen"</p>
       } else {
         <ClingMarks/>
+        for hand in studio.hands { <Fingertip hand={hand}/> }
         for pin in studio.pins {
           if studio.stack.is_on_table(pin.ink) { <PinHead pin={pin}/> }
         }
@@ -39,11 +40,21 @@ pub view Stage() {
   </div>
 }
 
-view PinHead(pin: PinMark) {
+fn percent(length: F64) -> F64 { 100.0 * length / mesh.side }
+
+view Fingertip(hand: Mark) {
+  <div
+    class="fingertip ink-{hand.ink.name}"
+    style.left="{percent(hand.position.x)}%"
+    style.top="{percent(hand.position.y)}%"
+  ></div>
+}
+
+view PinHead(pin: Mark) {
   <button
     class="plain pin ink-{pin.ink.name}"
-    style.left="{100.0 * pin.position.x / mesh.side}%"
-    style.top="{100.0 * pin.position.y / mesh.side}%"
+    style.left="{percent(pin.position.x)}%"
+    style.top="{percent(pin.position.y)}%"
     aria-label="Pull out this {pin.ink.name} pin"
     on.click={studio.remove_pin(pin.id)}
   ></button>

@@ -9,6 +9,7 @@ import ./sheet { tick }
 import ./stack { Stack }
 import ./thumb { Stickiness }
 import ./tool { Stroke, Tool, most_pins }
+import ./trick { Trick }
 
 // What a pointer that's down is doing.
 type Touch = holding(Stroke) | pressing(at: Point)
@@ -16,21 +17,25 @@ type Touch = holding(Stroke) | pressing(at: Point)
 // A spot that has just come apart. Its freshness fades from 1 to 0.
 pub data Tear { position: Point, freshness: F64 = 1.0 }
 
+const usual_stickiness = 6
+
 var rig = Rig()
 var touches = Map<Int, Touch>()
+var is_touched = false
 
 pub var stack = Stack()
 pub var ruling = Ruling.hairline
 pub var ink = Ink.black
 pub var tool = Tool.pull
 pub var leaves_pins = false
-pub var stickiness: Stickiness = 6
+pub var stickiness: Stickiness = usual_stickiness
 pub var tears: List<Tear> = []
 pub var is_moving = false
 
 pub live clinging = @rig.clinging(@stack.on_table())
 pub live clinging_in_hand = @rig.clinging([@ink])
 pub live bonds_in_hand = @rig.bonds.all.count(bond => bond.upper == @ink or bond.lower == @ink)
+pub live hands = @rig.hand_marks()
 pub live pins = @rig.pin_marks()
 
 // A sheet that's been lifted off the table is put back when it's chosen.
@@ -65,6 +70,7 @@ pub fn touch(pointer: Int, at: Point) {
   cancel(pointer)
   if not @stack.is_on_table(@ink) { return }
   wake()
+  @is_touched = true
   if @tool == :press {
     @touches[pointer] = :pressing(at)
     drag(pointer, at)
@@ -110,6 +116,42 @@ pub fn remove_all_pins() {
   @rig.remove_all_pins()
   wake()
 }
+
+// Everything that starting over replaces.
+pub data Setup {
+  rig: Rig,
+  stack: Stack = Stack(),
+  ruling: Ruling = :hairline,
+  ink: Ink = :black,
+  stickiness: Stickiness = usual_stickiness,
+  is_touched: Bool = false,
+}
+
+// What a trick left by itself isn't worth asking about.
+pub fn Setup.has_work(self) -> Bool {
+  @is_touched and (@rig.pin_count() > 0 or not @rig.bonds.all.is_empty())
+}
+
+// No pointer would ever let go of a hand that was brought back with the rig, so they're all let go.
+pub fn setup() -> Setup {
+  let_go_of_everything()
+  Setup { rig: @rig, stack: @stack, ruling: @ruling, ink: @ink, stickiness: @stickiness, is_touched: @is_touched }
+}
+
+pub fn restore(setup: Setup) {
+  @touches.clear()
+  @tears.clear()
+  @rig = setup.rig
+  @stack = setup.stack
+  @ruling = setup.ruling
+  @ink = setup.ink
+  @stickiness = setup.stickiness
+  @is_touched = setup.is_touched
+  wake()
+}
+
+pub fn start_over() { restore(Setup { rig: Rig(), ruling: @ruling, ink: @ink, stickiness: @stickiness }) }
+pub fn perform(trick: Trick) { restore(Setup { rig: trick.set_up() }) }
 
 // A button that's let go in another window is never reported.
 task let_go_on_blur {

@@ -20,4 +20,4 @@ pub type Stickiness = Int where 1 <= it <= 10
 
 // At the weakest, any pull peels the sheets apart. At the strongest, they can be dragged across a
 // quarter of the print.
-pub fn cling_for(stickiness: Stickiness) -> F64 { 0.07 * F64(stickiness * stickiness) }
+pub fn cling_for(stickiness: Stickiness) -> F64 { 0.1 * F64(stickiness * stickiness) }

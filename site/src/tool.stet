@@ -19,8 +19,8 @@ pub data Stroke { tool: Tool, ink: Ink, hand: Int, start: Point, is_tap: Bool = 
 // A pointer that strays no further than this is a tap.
 const tap_reach = 8.0
 
-const turn_per_unit = pi / 900.0
-const furthest_turn = pi / 2.0
+// A drag of this length twists a sheet as far as it goes, which is a quarter turn.
+const full_twist = 500.0
 
 pub fn Stroke.begin(edit rig: Rig, tool: Tool, ink: Ink, at: Point) -> Stroke {
   Stroke {
@@ -38,13 +38,16 @@ pub fn Stroke.follow(edit self, edit rig: Rig, to: Point) {
 
 fn Stroke.pose_at(self, to: Point) -> Pose {
   if @tool != :twist { return Pose { shift: to.clamped(0.0, mesh.side) - @start } }
-  Pose { turn: ((to.x - @start.x) * turn_per_unit).clamp(-furthest_turn, furthest_turn) }
+
+  // The largest patterns come in the first few degrees, so a twist starts slowly.
+  share = ((to.x - @start.x) / full_twist).clamp(-1.0, 1.0)
+  Pose { turn: share * share.abs().sqrt() * pi / 2.0 }
 }
 
 // A tap gives the sheet a quick flick, so that even a click does something.
 pub fn Stroke.finish(self, edit rig: Rig) {
   if @is_tap {
-    rig.steer(@hand, Pose { turn: 1.0 })
+    rig.steer(@hand, Pose { turn: 0.14 })
     rig.let_go(@hand, leaving: Leaving { seconds: 0.2 })
   } else {
     rig.let_go(@hand)

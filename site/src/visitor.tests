@@ -1,11 +1,14 @@
 // What the page tests share: a visitor's gestures, and ways to read the canvases back.
-import test_tabs { BrowserTab, TestColor, css, open_tab, wait }
+import test_tabs { BrowserTab, TestColor, css, open_blank_tab, wait }
 
 pub fn print() -> Text { css("canvas.print") }
 
-// Opens the page with few frames a second, so that long swings are quick to test.
+// Opens the page with few frames a second, so that long swings are quick to test. Asking for less
+// motion leaves out the opening pluck.
 pub fn open_studio() -> BrowserTab {
-  tab = open_tab("/")
+  tab = open_blank_tab()
+  tab.set_reduced_motion(true)
+  tab.visit("/")
   tab.set_frame_rate(10)
   tab
 }

@@ -1,0 +1,36 @@
+// Things to try, and a way back to flat sheets.
+import icons { Icon }
+import widgets/toasts
+import ./studio
+import ./trick { Trick }
+
+// The page opens with a pluck, to show what it's for.
+task greet {
+  if not Window.matches_media("(prefers-reduced-motion: reduce)") { studio.perform(:ripples) }
+}
+
+// Performs a trick, or with none just starts over. Both clear the table, so both can be undone.
+action begin(trick: Trick?) {
+  overlap if running
+
+  before = studio.setup()
+  if trick is some(chosen) { studio.perform(chosen) } else { studio.start_over() }
+  if not before.has_work() { return }
+  if await toasts.show_with_button("The pins and cling were cleared.", "Undo") {
+    studio.restore(before)
+  }
+}
+
+pub view TricksPanel() {
+  <section class="tricks">
+    <header>
+      <h2>"Show me"</h2>
+      <button class="ghost small" on.click={begin(none)}>
+        <Icon name={icons.rotate_ccw}/>"Start over"
+      </button>
+    </header>
+    <div class="choices">
+      for trick in Trick.all { <button on.click={begin(trick)}>{trick.label}</button> }
+    </div>
+  </section>
+}
