@@ -141,6 +141,16 @@ body { display: grid; align-content: center; min-height: 100dvh; background: #16
 .setting [type="range"] { flex: 1; width: 4rem }
 .bonds { width: 11.5rem; text-align: end }
 
+.desk .angles { grid-template-columns: minmax(0, 1fr) auto; column-gap: 1rem }
+.loupe { grid-area: 1 / 2 / 5; align-self: center; padding: 4px; border-radius: 50%; background: var(--paper) }
+.loupe canvas { display: block; width: 120px; height: 120px; border-radius: 50% }
+.angles > :not(.loupe) { grid-column-start: 1 }
+.angles .hint { min-height: 2.6em }
+.readings { display: grid; grid-template-columns: repeat(4, 1fr); gap: 0; margin: 0 }
+.readings div { display: block }
+.readings dt { font-size: 0.75rem; color: var(--ink) }
+.readings dd { margin: 0; font-weight: 600; text-align: start }
+
 .tricks header { align-items: center; margin-block: -0.375rem }
 .choices { display: flex; gap: 0.375rem }
 .choices button { flex: 1 1 auto; padding-inline: 0.25rem }
@@ -198,6 +208,9 @@ dialog.poster[open] { display: flex; flex-flow: row wrap; align-items: center; j
     padding: 0.75rem;
   }
   .mat { position: static; justify-self: center }
+  .angles .segmented { grid-column: 1 / 3 }
+  .loupe { grid-row: 3 / 5 }
+  .loupe canvas { width: 88px; height: 88px }
   .masthead h1 { font-size: 1.875rem }
   .masthead h1 span { font-size: 1.25rem }
 }

@@ -1,8 +1,9 @@
 import site
 import widgets/toasts
+import ./angles_panel { AnglesPanel }
 import ./moment_panel { MomentPanel }
 import ./poster_dialog { PosterDialog }
-import ./sheets_panel { AnglesPanel, SheetsPanel }
+import ./sheets_panel { SheetsPanel }
 import ./stage { Stage }
 import ./tools_panel { ToolsPanel }
 import ./tricks_panel { TricksPanel }

@@ -90,6 +90,17 @@ pub fn Shape.place_under(self, position: Point) -> Place {
   best
 }
 
+// The angle at `position` of a line that's ruled at `degrees` on the flat sheet. It's rounded to a
+// tenth of a degree, and is within half a turn of `degrees`.
+pub fn Shape.angle_at(self, position: Point, degrees: F64) -> F64 {
+  ruled = point(1.0, 0.0).turned(degrees.to_radians())
+  stretch = @stretch_at(@place_under(position))
+  now = stretch.right * ruled.x + stretch.down * ruled.y
+
+  // Adding zero turns a negative zero into a plain one.
+  (degrees + ruled.cross(now).atan2(ruled.dot(now)).to_degrees()).round_to(1) + 0.0
+}
+
 fn Shape.miss(self, place: Place, position: Point) -> F64 {
   @position_of(place).distance_to(position)
 }

@@ -41,3 +41,12 @@ test "a sheet that's crushed to a point still has a place under the pointer" {
   shape = shape_of(_ => middle)
   expect shape.position_of(shape.place_under(point(3.0, 4.0))) == middle
 }
+
+test "a ruled line turns with the rubber, and leans when that's stretched" {
+  turned = shape_of(home => middle + (home - middle).turned((-20.0).to_radians()))
+  expect turned.angle_at(point(450.0, 520.0), 15.0) == -5.0
+
+  // A line at 45° on rubber that's twice as wide rises by 1 in 2.
+  widened = shape_of(home => point(2.0 * home.x, home.y))
+  expect widened.angle_at(middle, 45.0) == 26.6
+}

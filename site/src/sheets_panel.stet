@@ -3,7 +3,6 @@ import icons { Icon }
 import extra/sortable { Sortable }
 import ./ink { Ink }
 import ./proof_canvas { ProofCanvas }
-import ./ruling { Ruling }
 import ./studio
 
 pub view SheetsPanel() {
@@ -46,24 +45,4 @@ view SheetTile(ink: Ink) {
       <Icon name={if @is_on_table { icons.eye } else { icons.eye_off }}/>
     </button>
   </div>
-}
-
-pub view AnglesPanel() {
-  <section class="angles">
-    <h2>"Screen angles"</h2>
-    <div class="segmented" role="group" aria-label="Screen angles">
-      for ruling in Ruling.all {
-        <button aria-pressed={studio.ruling == ruling} on.click={studio.choose_ruling(ruling)}>
-          {ruling.label}
-        </button>
-      }
-    </div>
-    <p class="hint">{about(studio.ruling)}</p>
-  </section>
-}
-
-table about(ruling: Ruling) -> Str {
-  :hairline => "Nearly in step, so the lightest pluck blooms."
-  :fanned   => "A few degrees apart, they weave a plaid by themselves."
-  :printers => "Far apart, for tiny rosettes. Twist black 30° to wake them."
 }

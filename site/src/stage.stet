@@ -1,5 +1,6 @@
 // The print itself, which is where the pointer takes hold.
 import ./cling_marks { ClingMarks }
+import ./loupe
 import ./mesh
 import ./playback
 import ./point { Point, point }
@@ -9,6 +10,18 @@ import ./studio
 
 fn position_of(event: PointerEvent) -> Point { point(event.x, event.y) * (mesh.side / event.width) }
 
+fn touch(event: PointerEvent) {
+  if event.button != 0 { return }
+  loupe.aim(position_of(event))
+  studio.touch(event.id, position_of(event))
+}
+
+// A twist turns round the spot where it began, so the loupe stays there to show the angle.
+fn move(event: PointerEvent) {
+  studio.drag(event.id, position_of(event))
+  if not (studio.is_touching and studio.tool == :twist) { loupe.aim(position_of(event)) }
+}
+
 pub view Stage() {
   <div class="mat">
     <div class="stage tool-{studio.tool.name}" tabindex="-1">
@@ -17,8 +30,8 @@ pub view Stage() {
         inks={studio.stack.on_table()}
         class="print"
         aria-label="A scarlet macaw, printed in dots"
-        on.pointerdown={if event.button == 0 { studio.touch(event.id, position_of(event)) }}
-        on.pointermove={studio.drag(event.id, position_of(event))}
+        on.pointerdown={touch(event)}
+        on.pointermove={move(event)}
         on.pointerup={studio.lift(event.id)}
         on.pointercancel={studio.cancel(event.id)}
       />

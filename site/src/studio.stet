@@ -35,6 +35,7 @@ pub var is_moving = false
 pub live clinging = @rig.clinging(@stack.on_table())
 pub live clinging_in_hand = @rig.clinging([@ink])
 pub live bonds_in_hand = @rig.bonds.all.count(bond => bond.upper == @ink or bond.lower == @ink)
+pub live is_touching = not @touches.is_empty()
 pub live hands = @rig.hand_marks()
 pub live pins = @rig.pin_marks()
 
@@ -135,7 +136,14 @@ pub fn Setup.has_work(self) -> Bool {
 // No pointer would ever let go of a hand that was brought back with the rig, so they're all let go.
 pub fn setup() -> Setup {
   let_go_of_everything()
-  Setup { rig: @rig, stack: @stack, ruling: @ruling, ink: @ink, stickiness: @stickiness, is_touched: @is_touched }
+  Setup {
+    rig: @rig,
+    stack: @stack,
+    ruling: @ruling,
+    ink: @ink,
+    stickiness: @stickiness,
+    is_touched: @is_touched,
+  }
 }
 
 pub fn restore(setup: Setup) {
@@ -150,7 +158,10 @@ pub fn restore(setup: Setup) {
   wake()
 }
 
-pub fn start_over() { restore(Setup { rig: Rig(), ruling: @ruling, ink: @ink, stickiness: @stickiness }) }
+pub fn start_over() {
+  restore(Setup { rig: Rig(), ruling: @ruling, ink: @ink, stickiness: @stickiness })
+}
+
 pub fn perform(trick: Trick) { restore(Setup { rig: trick.set_up() }) }
 
 // A button that's let go in another window is never reported.
