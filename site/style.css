@@ -25,14 +25,15 @@ body { display: grid; align-content: center; min-height: 100dvh; background: #16
   display: grid;
   grid-template: "print title" auto "print desk" 1fr / auto var(--desk);
   justify-content: center;
-  gap: 0.75rem 2rem;
+  gap: 1.125rem 2rem;
   max-width: none;
   padding: 1rem;
   background: none;
 }
 
-.masthead { grid-area: title }
-.masthead p { margin: 0.25rem 0 0; color: var(--muted-foreground) }
+.masthead { grid-area: title; position: relative }
+.keys { position: absolute; top: 0.5rem; right: 0 }
+.masthead > p { margin: 0.25rem 0 0; color: var(--muted-foreground) }
 .masthead h1 {
   margin: 0;
   font: italic 700 2.25rem/1.1 Georgia, "Iowan Old Style", "Liberation Serif", serif;
@@ -71,6 +72,20 @@ body { display: grid; align-content: center; min-height: 100dvh; background: #16
 .tool-pull .print:active { cursor: grabbing }
 .tool-twist .print { cursor: ew-resize }
 .tool-press .print { cursor: cell }
+
+/* This shows where the keyboard would take hold. */
+.sight {
+  display: none;
+  position: absolute;
+  width: 18px;
+  height: 18px;
+  translate: -50% -50%;
+  border: 3px solid #fff;
+  border-radius: 50%;
+  box-shadow: 0 0 0 3px #161418;
+  pointer-events: none;
+}
+.stage:focus-visible .sight { display: block }
 
 .fingertip {
   position: absolute;
@@ -125,7 +140,7 @@ body { display: grid; align-content: center; min-height: 100dvh; background: #16
 
 /* The desk */
 
-.desk { grid-area: desk; display: grid; gap: 0.875rem; align-content: start; min-width: 0 }
+.desk { grid-area: desk; display: grid; gap: 1.375rem; align-content: start; min-width: 0 }
 .desk section { display: grid; gap: 0.5rem; min-width: 0 }
 .desk header { display: flex; flex-wrap: wrap; justify-content: space-between; align-items: baseline; gap: 0 1rem }
 .desk h2 { margin: 0; font-size: 0.75rem; letter-spacing: 0.08em; text-transform: uppercase }
@@ -208,6 +223,7 @@ dialog.poster[open] { display: flex; flex-flow: row wrap; align-items: center; j
     padding: 0.75rem;
   }
   .mat { position: static; justify-self: center }
+  .keys { display: none }
   .angles .segmented { grid-column: 1 / 3 }
   .loupe { grid-row: 3 / 5 }
   .loupe canvas { width: 88px; height: 88px }

@@ -1,6 +1,7 @@
 import site
 import widgets/toasts
 import ./angles_panel { AnglesPanel }
+import ./keys { KeysHelp }
 import ./moment_panel { MomentPanel }
 import ./poster_dialog { PosterDialog }
 import ./sheets_panel { SheetsPanel }
@@ -11,10 +12,11 @@ import ./tricks_panel { TricksPanel }
 const config = site.Config { base: "./", wasm: ["site/src/printer"] }
 
 view Page() {
-  <main class="studio dark">
+  <main class="studio dark" on.keydown={keys.run_shortcut(event)}>
     <header class="masthead">
       <h1>"Parrot " <span>"on Four Rubber Sheets"</span></h1>
       <p>"This picture is four screens of dots, and they stretch. Grab one."</p>
+      <KeysHelp/>
     </header>
     <Stage/>
     <div class="desk">

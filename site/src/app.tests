@@ -59,3 +59,8 @@ test "a touch that's interrupted lets go of its sheet" {
   settle()
   expect fingerprint(tab) == before
 }
+
+test "random clicks and keys don't break the page" {
+  set_time_limit(3m)
+  open_studio().run_random_steps(60)
+}

@@ -14,6 +14,11 @@ pub var target = point(720.0, 250.0)
 
 pub fn aim(at: Point) { @target = at.clamped(0.0, mesh.side) }
 
+// A twist turns round the spot where it began, so the loupe stays there to show the angle.
+pub fn follow(to: Point) {
+  if not (studio.is_touching and studio.tool == :twist) { aim(to) }
+}
+
 fn angle_of(ink: Ink) -> F64 {
   playback.sheets[Int(ink)].shape().angle_at(@target, studio.ruling.angle(ink))
 }

@@ -1,5 +1,6 @@
 // The print itself, which is where the pointer takes hold.
 import ./cling_marks { ClingMarks }
+import ./keys
 import ./loupe
 import ./mesh
 import ./playback
@@ -16,15 +17,21 @@ fn touch(event: PointerEvent) {
   studio.touch(event.id, position_of(event))
 }
 
-// A twist turns round the spot where it began, so the loupe stays there to show the angle.
 fn move(event: PointerEvent) {
   studio.drag(event.id, position_of(event))
-  if not (studio.is_touching and studio.tool == :twist) { loupe.aim(position_of(event)) }
+  loupe.follow(position_of(event))
 }
 
 pub view Stage() {
   <div class="mat">
-    <div class="stage tool-{studio.tool.name}" tabindex="-1">
+    <div
+      class="stage tool-{studio.tool.name}"
+      tabindex="0"
+      role="application"
+      aria-label="The print. Aim with the arrow keys, and press Space to take hold or let go."
+      on.keydown={keys.work_the_print(event)}
+      on.blur={keys.drop()}
+    >
       <ProofCanvas
         surface={:stage}
         inks={studio.stack.on_table()}
@@ -35,6 +42,11 @@ pub view Stage() {
         on.pointerup={studio.lift(event.id)}
         on.pointercancel={studio.cancel(event.id)}
       />
+      <div
+        class="sight"
+        style.left="{percent(loupe.target.x)}%"
+        style.top="{percent(loupe.target.y)}%"
+      ></div>
 
       // A frozen moment is shown bare, as it would be on a poster.
       if playback.is_frozen {

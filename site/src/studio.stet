@@ -67,6 +67,8 @@ fn wake() {
   @is_moving = true
 }
 
+pub fn is_down(pointer: Int) -> Bool { @touches.has(pointer) }
+
 pub fn touch(pointer: Int, at: Point) {
   cancel(pointer)
   if not @stack.is_on_table(@ink) { return }

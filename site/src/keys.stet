@@ -1,0 +1,110 @@
+// The keyboard: shortcuts that work anywhere, and a hand that the arrow keys move on the print.
+import widgets/dialog
+import widgets/shortcuts { Command }
+import ./ink { Ink }
+import ./loupe
+import ./mesh
+import ./playback
+import ./point { Point, point }
+import ./poster_dialog
+import ./studio
+import ./tool { Tool }
+
+type Shortcut = ink(Ink) | tool(Tool) | pin | freeze | poster | help
+
+const commands: List<Command<Shortcut>> = [
+  Command { id: :ink(:cyan), label: "Take cyan", keys: "c" },
+  Command { id: :ink(:magenta), label: "Take magenta", keys: "m" },
+  Command { id: :ink(:yellow), label: "Take yellow", keys: "y" },
+  Command { id: :ink(:black), label: "Take black", keys: "k" },
+  Command { id: :tool(:pull), label: "Pull", keys: "1" },
+  Command { id: :tool(:twist), label: "Twist", keys: "2" },
+  Command { id: :tool(:press), label: "Press", keys: "3" },
+  Command { id: :pin, label: "Pin where I let go", keys: "p" },
+  Command { id: :freeze, label: "Freeze or resume", keys: "f" },
+  Command { id: :poster, label: "Make a poster", keys: "s" },
+  Command { id: :help, label: "Show these keys", keys: "?" },
+]
+
+var listener = shortcuts.Listener()
+var shows_help = false
+
+pub fn run_shortcut(event: KeyEvent) {
+  shortcut = @listener.press(event, commands) else return
+  if event.repeat { return }
+  match shortcut {
+    :ink(ink) => studio.choose_ink(ink)
+    :tool(tool) => studio.choose_tool(tool)
+    :pin => studio.set_leaves_pins(not studio.leaves_pins)
+    :freeze => playback.toggle()
+    :poster => poster_dialog.open()
+    :help => show_help()
+  }
+}
+
+fn show_help() {
+  studio.let_go_of_everything()
+  @shows_help = true
+}
+
+// No real pointer has this id.
+const key_pointer = -100
+const stride = 15.0
+
+fn direction_of(key: Str) -> Point? {
+  match key {
+    "ArrowLeft" => point(-1.0, 0.0)
+    "ArrowRight" => point(1.0, 0.0)
+    "ArrowUp" => point(0.0, -1.0)
+    "ArrowDown" => point(0.0, 1.0)
+    else => none
+  }
+}
+
+// Where the keyboard's hand is, while it has hold.
+var hand = Point {}
+
+pub fn work_the_print(event: KeyEvent) {
+  if not event.target_is_self or event.ctrl or event.alt or event.meta { return }
+  if direction_of(event.key) is some(direction) {
+    move_hand(direction * (if event.shift { 4.0 * stride } else { stride }))
+  } else if event.key is " " | "Enter" {
+    if not event.repeat { take_hold_or_let_go() }
+  } else if event.key == "Escape" {
+    drop()
+  } else {
+    return
+  }
+
+  event.prevent_default()
+}
+
+fn move_hand(step: Point) {
+  from = if studio.is_down(key_pointer) { @hand } else { loupe.target }
+  @hand = (from + step).clamped(0.0, mesh.side)
+  studio.drag(key_pointer, @hand)
+  loupe.follow(@hand)
+}
+
+fn take_hold_or_let_go() {
+  if studio.is_down(key_pointer) { return studio.lift(key_pointer) }
+  @hand = loupe.target
+  studio.touch(key_pointer, @hand)
+}
+
+pub fn drop() { studio.cancel(key_pointer) }
+
+pub view KeysHelp() {
+  <button class="ghost small keys" on.click={show_help()}>"Keys"</button>
+  if @shows_help {
+    <dialog.Dialog aria-label="Keys" on.close={@shows_help = false}>
+      <h2>"Keys"</h2>
+      <p>
+        "Tab to the print and aim with the arrow keys, or with Shift for longer steps. "
+        "Space takes hold, and Space again lets go. The keys below work anywhere."
+      </p>
+      <shortcuts.Sheet commands={commands}/>
+      <footer><button on.click={@shows_help = false}>"Close"</button></footer>
+    </dialog.Dialog>
+  }
+}

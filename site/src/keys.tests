@@ -1,0 +1,75 @@
+import test_tabs { BrowserTab, css, role, wait }
+import ./visitor { fingerprint, hold, is_black_at, jaw, neck, open_studio, point_at, settle }
+
+with test_tabs
+
+fn chosen(tab: BrowserTab) -> List<Text> { tab.texts(css("[aria-pressed=true]")) }
+
+test "shortcuts choose a sheet and a tool, but not while a title is typed" {
+  tab = open_studio()
+  tab.press("m")
+  tab.press("2")
+  expect chosen(tab) == ["Magenta", "Twist", "A hair apart"]
+  tab.press("s")
+  tab.type("Title", "cky 13 pfs")
+  tab.click("Close")
+  expect chosen(tab) == ["Magenta", "Twist", "A hair apart"] and tab.is_visible("Freeze")
+}
+
+// Takes hold of the jaw, and moves it 240 units to the right.
+fn pull_by_keys(tab: BrowserTab) {
+  point_at(tab, jaw)
+  tab.press_in(css(".stage"), "space")
+  for _ in 0..4 { tab.press("shift+right") }
+  wait(1s)
+}
+
+test "the keyboard pulls a sheet and pins it" {
+  tab = open_studio()
+  pull_by_keys(tab)
+  tab.press("p")
+  tab.press("space")
+  wait(2s)
+  expect is_black_at(tab, neck) and tab.is_visible("Pull out 1 pin")
+  tab.press_in("Pull out this black pin", "enter")
+  expect tab.is_visible("No pins") and tab.count(css(".fingertip")) == 0
+}
+
+test "the keyboard's hand lets go on Escape, or when the focus leaves" {
+  tab = open_studio()
+  pull_by_keys(tab)
+  expect tab.count(css(".fingertip")) == 1
+  tab.press(each("escape", "tab"))
+  wait(300ms)
+  expect tab.count(css(".fingertip")) == 0
+}
+
+test "F freezes in the middle of a drag, and the moment outlasts the button" {
+  tab = open_studio()
+  before = fingerprint(tab)
+  hold(tab, jaw, neck)
+  tab.press("f")
+  tab.pointer_up()
+  wait(2s)
+  expect is_black_at(tab, neck)
+  tab.press("f")
+  settle()
+  expect fingerprint(tab) == before
+}
+
+test "a poster that's asked for in the middle of a drag leaves no hand behind" {
+  tab = open_studio()
+  hold(tab, jaw, neck)
+  tab.press("s")
+  tab.pointer_up()
+  wait(500ms)
+  expect tab.count(role(:dialog)) == 1
+  tab.press("escape")
+  expect tab.count(css(".fingertip")) == 0
+}
+
+test "the keys are listed" {
+  tab = open_studio()
+  tab.click("Keys")
+  expect tab.has_text(role(:dialog), "Freeze or resume")
+}
