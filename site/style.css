@@ -219,14 +219,23 @@ dialog.poster[open] { display: flex; flex-flow: row wrap; align-items: center; j
   .studio {
     --mat: 8px;
     --room: min(100vw - 1.5rem, 100svh - 1.5rem, 40rem);
-    grid-template: "title" auto "print" auto "desk" 1fr / minmax(0, 40rem);
+    display: flex;
+    flex-direction: column;
+    width: min(100%, 41.5rem);
+    margin-inline: auto;
     padding: 0.75rem;
   }
-  .mat { position: static; justify-self: center }
+  .mat { position: static; align-self: center }
   .keys { display: none }
   .angles .segmented { grid-column: 1 / 3 }
   .loupe { grid-row: 3 / 5 }
   .loupe canvas { width: 88px; height: 88px }
   .masthead h1 { font-size: 1.875rem }
   .masthead h1 span { font-size: 1.25rem }
+}
+
+/* On a tall phone the print stays in sight, so that the controls below it can be seen to work. */
+@media (max-width: 56rem) and (max-aspect-ratio: 3 / 5) {
+  html { scroll-padding-top: 100vw }
+  .mat { position: sticky; top: 0; z-index: 2 }
 }

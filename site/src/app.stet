@@ -22,9 +22,9 @@ view Page() {
     <div class="desk">
       <SheetsPanel/>
       <ToolsPanel/>
-      <AnglesPanel/>
       <TricksPanel/>
       <MomentPanel/>
+      <AnglesPanel/>
     </div>
     <PosterDialog/>
     <toasts.ToastList/>

@@ -7,7 +7,7 @@ import ./proof_canvas { ProofCanvas }
 import ./studio
 
 // How much of the print the loupe takes in.
-const side = 70.0
+const side = 50.0
 
 // This is also where the keyboard takes hold.
 pub var target = point(720.0, 250.0)

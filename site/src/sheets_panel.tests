@@ -70,3 +70,11 @@ test "the page fits a phone" {
   expect not tab.overflows_horizontally(css("html"))
   expect tab.bounding_box(role(:img, "A scarlet macaw, printed in dots")).width >= 320.0
 }
+
+test "on a phone, the print is still in sight when the last control is" {
+  tab = open_studio()
+  tab.resize(390, 800)
+  tab.click("Fanned")
+  expect tab.bounding_box(visitor.print()).y >= 0.0
+  expect not tab.bounding_box(visitor.print()).overlaps(tab.bounding_box("Fanned"))
+}
