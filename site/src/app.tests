@@ -64,3 +64,14 @@ test "random clicks and keys don't break the page" {
   set_time_limit(3m)
   open_studio().run_random_steps(60)
 }
+
+test "a slow device gets a smaller print while it moves, and a sharp one when it's frozen" {
+  tab = open_studio()
+  tab.resize(1280, 800, pixel_ratio: 2.0)
+  wait(300ms)
+  expect tab.attribute(visitor.print(), "width") == "1472"
+  hold(tab, jaw, neck)
+  expect tab.attribute(visitor.print(), "width") == "800" and is_black_at(tab, neck)
+  tab.press("f")
+  expect tab.attribute(visitor.print(), "width") == "1472" and is_black_at(tab, neck)
+}

@@ -1,5 +1,5 @@
-// Shows where the sheets cling, as a wet patch over the print, and where they've just parted. The
-// patch is bright where it's the sheet in hand that clings.
+// Shows a bead at each spot where the sheets cling, and a ring where they've just parted. The beads
+// are bright where it's the sheet in hand that clings.
 import browser
 import math { tau }
 import ./mesh
@@ -11,12 +11,13 @@ pub view ClingMarks() {
 
   fn keep_drawing(canvas: HTMLCanvasElement) {
     pen = canvas.get_context("2d") else return
+    bead = new_bead()
     loop {
       drawn = @marks
       pen.clear_rect(0, 0, mesh.side, mesh.side)
       (all, in_hand, tears) = drawn
-      if all.size > in_hand.size { draw_patch(pen, all, opacity: 0.25) }
-      draw_patch(pen, in_hand)
+      if all.size > in_hand.size { draw_beads(pen, bead, all, opacity: 0.35) }
+      draw_beads(pen, bead, in_hand)
       draw_tears(pen, tears)
       await until @marks != drawn
     }
@@ -31,25 +32,33 @@ pub view ClingMarks() {
   ></canvas>
 }
 
-// The discs run together into one patch. Wiping out slightly smaller ones leaves its rim, and then
-// the inside gets a faint sheen.
-fn draw_patch(pen: CanvasRenderingContext2D, spots: [Point], opacity: F64 = 1.0) {
-  pen.fill_style = "rgb(255 255 255 / {opacity})"
-  fill_discs(pen, spots, 26.0)
-  pen.global_composite_operation = :destination_out
+const bead_side = 16.0
+
+// Copying one picture of a bead is many times faster than drawing thousands of circles.
+fn new_bead() -> OffscreenCanvas {
+  bead = OffscreenCanvas(bead_side, bead_side)
+  pen = bead.get_context("2d") else return bead
+  pen.arc(bead_side / 2.0, bead_side / 2.0, 5.5, 0, tau)
   pen.fill_style = "white"
-  fill_discs(pen, spots, 23.0)
-  pen.global_composite_operation = :source_over
-  pen.fill_style = "rgb(255 255 255 / {0.06 * opacity})"
-  fill_discs(pen, spots, 23.0)
+  pen.fill()
+  pen.stroke_style = "#161418"
+  pen.line_width = 2.5
+  pen.stroke()
+  bead
 }
 
-fn fill_discs(pen: CanvasRenderingContext2D, centers: [Point], radius: F64) {
-  for center in centers {
-    pen.begin_path()
-    pen.arc(center.x, center.y, radius, 0, tau)
-    pen.fill()
+fn draw_beads(
+  pen: CanvasRenderingContext2D,
+  bead: OffscreenCanvas,
+  spots: [Point],
+  opacity: F64 = 1.0,
+) {
+  pen.global_alpha = opacity
+  for spot in spots {
+    pen.draw_image(bead, spot.x - bead_side / 2.0, spot.y - bead_side / 2.0)
   }
+
+  pen.global_alpha = 1.0
 }
 
 fn draw_tears(pen: CanvasRenderingContext2D, tears: [Tear]) {

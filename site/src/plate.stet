@@ -14,9 +14,22 @@ pub data Frame { corner: Point = Point {}, side: F64 = mesh.side, pixels: Pixels
 pub data Plate { cover: List<u8> }
 
 pub fn Plate.new(screen: Screen, shape: Shape, frame: Frame) -> Plate {
-  var cover = List.filled(frame.pixels * frame.pixels, u8(0))
-  for spot in screen.spots_on(shape) { stamp(edit cover, frame.pixels, blot_of(spot, frame)) }
+  var cover = List.filled(frame.pixels * frame.pixels + lanes, u8(0))
+  for spot in screen.spots_on(shape) {
+    if frame.may_show(spot) { stamp(edit cover, frame.pixels, blot_of(spot, frame)) }
+  }
+
+  cover.truncate(frame.pixels * frame.pixels)
   Plate { cover }
+}
+
+// This is a quick and generous test, which saves a close-up from working out every dot.
+fn Frame.may_show(self, spot: Spot) -> Bool {
+  (right, down) = (spot.stretch.right, spot.stretch.down)
+  stretch = right.x.abs() + right.y.abs() + down.x.abs() + down.y.abs()
+  reach = 2.0 * spot.dot.radius * stretch + @side * (0.5 + 2.0 / F64(@pixels))
+  offset = spot.center - @corner - Point { x: @side, y: @side } / 2.0
+  offset.x.abs() <= reach and offset.y.abs() <= reach
 }
 
 // A spot, measured in pixels. An offset (x, y) from its center is on its rim when
@@ -74,17 +87,45 @@ fn span(center: F64, reach: F64, pixels: Pixels) -> (Int, Int) {
   )
 }
 
-fn stamp(edit cover: [u8], pixels: Pixels, blot: Blot) {
+// A row of a blot is inked this many pixels at a time, as one vector.
+const lanes = 8
+const lane_offsets: [F32; lanes] = [0.0, 1.0, 2.0, 3.0, 4.0, 5.0, 6.0, 7.0]
+
+// `cover` has to have `lanes` spare bytes at its end.
+simd fn stamp(edit cover: [u8], pixels: Pixels, blot: Blot) {
   (left, right) = span(blot.center.x, blot.half_size.x, pixels)
   (top, bottom) = span(blot.center.y, blot.half_size.y, pixels)
-  for row in top..bottom {
-    y = F64(row) + 0.5 - blot.center.y
-    var x = F64(left) + 0.5 - blot.center.x
-    for edit pixel in cover[row * pixels + left..row * pixels + right] {
-      rim = (blot.xx * x + blot.xy * y) * x + blot.yy * y * y
-      ink = ((1.0 - rim) * blot.sharpness + 0.5).clamp(0.0, 1.0) * blot.strength
-      pixel = u8(min(255, Int(pixel) + (ink + 0.5).to_int_clamped(0, 255)))
-      x += 1.0
+  (xx, xy, yy) = (F32(blot.xx), F32(blot.xy), F32(blot.yy))
+  (sharpness, strength) = (F32(blot.sharpness), F32(blot.strength))
+  for column in left..right by lanes {
+    // The lanes that are past the blot's span get no ink, since they may be on the next row.
+    var xs = [F32(0); lanes], strengths = [F32(0); lanes]
+    (first_x, width) = (F32(F64(column) + 0.5 - blot.center.x), F32(right - column))
+    for k in 0..lanes {
+      xs[k] = first_x + lane_offsets[k]
+      strengths[k] = if lane_offsets[k] < width { strength } else { 0.0 }
+    }
+
+    for row in top..bottom {
+      y = F32(F64(row) + 0.5 - blot.center.y)
+      var inks = [F32(0); lanes]
+      for k in 0..lanes {
+        rim = (xx * xs[k] + xy * y) * xs[k] + yy * y * y
+        share = (1.0 - rim) * sharpness + 0.5
+        inks[k] = (if share < 0.0 { 0.0 } else if share > 1.0 { 1.0 } else { share }) * strengths[k]
+      }
+
+      at = row * pixels + column
+      add_ink(edit cover[at..at + lanes], inks)
     }
   }
+}
+
+inline fn add_ink(edit cover: [u8], inks: [F32; lanes]) {
+  require cover.size == lanes
+
+  // Adding 2²³ to a small F32 leaves it rounded in the low bits, and a vector can do that at once.
+  var amounts = [u8(0); lanes]
+  for k in 0..lanes { amounts[k] = u8.wrap((inks[k] + 8_388_608.0).bits()) }
+  for k in 0..lanes { cover[k] = cover[k].saturating_add(amounts[k]) }
 }

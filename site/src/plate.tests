@@ -69,3 +69,12 @@ test "a sheet that's crushed to a point covers nothing" {
   plate = Plate(patch_screen(0.0), mesh.shape_of(_ => mesh.middle), Frame { pixels: 50 })
   expect tone_of(plate) == 0.0
 }
+
+test "a close-up is just a part of the whole plate" {
+  (screen, shape) = (Screen(15.0, _ => 0.7), mesh.whirl(2.0))
+  whole = Plate(screen, shape, Frame { pixels: 1000 })
+  part = Plate(screen, shape, Frame { corner: point(600.0, 300.0), side: 53.0, pixels: 53 })
+  for at, cover in part.cover {
+    expect (Int(cover) - whole.cover[(300 + at / 53) * 1000 + 600 + at % 53]).abs() <= 1
+  }
+}

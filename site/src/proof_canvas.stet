@@ -36,6 +36,28 @@ fn paint(canvas: HTMLCanvasElement, colors: [u8], pixels: Pixels) {
 // A larger print than this would be too slow to move.
 const most_pixels = 1600
 
+// While the sheets move too fast for the device, the print is no larger than this.
+const draft_pixels = 800
+
+var pixel_ratio = window.device_pixel_ratio
+
+// The ratio changes when the page is zoomed, or its window is moved to another screen.
+task follow_pixel_ratio {
+  loop {
+    _ = await window.match_media("(resolution: {@pixel_ratio}dppx)").next_change()
+    @pixel_ratio = window.device_pixel_ratio
+  }
+}
+
+// A canvas has a pixel for each of the screen's, since scaling it would add a moiré of its own.
+fn pixels_for(width: Int) -> Pixels {
+  limit: Pixels = if studio.is_hurried { draft_pixels } else { most_pixels }
+  (F64(width) * @pixel_ratio).round().to_int_clamped(1, limit)
+}
+
+// A thumbnail costs nearly as much as the print, since it has as many dots.
+const thumbnail_rest = 100ms
+
 pub view ProofCanvas(
   surface: Surface,
   inks: List<Ink>,
@@ -43,31 +65,20 @@ pub view ProofCanvas(
   side: F64 = mesh.side,
   ...canvas,
 ) {
-  var pixels: Pixels? = none
-  live job = @pixels.map(size => {
-    Job {
-      sheets: playback.sheets,
-      inks,
-      ruling: studio.ruling,
-      frame: Frame { corner, side, pixels: size },
-      surface,
-    }
+  var width: Int? = none
+  live job = @width.map(it => {
+    frame = Frame { corner, side, pixels: pixels_for(it) }
+    Job { sheets: playback.sheets, inks, ruling: studio.ruling, frame, surface }
   })
 
-  // The canvas has a pixel for each of the screen's, since scaling it would add a moiré of its own.
-  fn measure(element: HTMLCanvasElement) {
-    width = F64(element.client_width) * window.device_pixel_ratio
-    @pixels = width.round().to_int_clamped(1, most_pixels)
-  }
-
   fn keep_printing(element: HTMLCanvasElement) {
-    ResizeObserver(_ => measure(element)).observe(element)
-    window.on_resize(_ => measure(element))
+    ResizeObserver(_ => @width = element.client_width).observe(element)
     var printed: Job? = none
     loop {
       await until @job != printed
       printed = @job
       if printed is some(next) { @orders.push(Order { canvas: element, job: next }) }
+      if surface == :thumbnail { await sleep(thumbnail_rest) }
     }
   }
 

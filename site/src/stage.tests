@@ -89,8 +89,12 @@ fn press_the_middle(tab: BrowserTab) {
   tab.click("Pull")
 }
 
+// Beads are 25 units apart, so this looks over a square of that size.
 fn is_marked_at(tab: BrowserTab, x: F64, y: F64) -> Bool {
-  tab.color_at(css(".marks"), x * visitor.scale(tab), y * visitor.scale(tab)).a > 0
+  scale = visitor.scale(tab)
+  List
+    .filled_by(9, i => point(x + F64(i % 3 - 1) * 8.0, y + F64(i / 3 - 1) * 8.0) * scale)
+    .any(at => tab.color_at(css(".marks"), at.x, at.y).a > 0)
 }
 
 test "pressing marks a patch and counts its spots, and changes nothing in the print" {

@@ -30,12 +30,16 @@ pub var tool = Tool.pull
 pub var leaves_pins = false
 pub var stickiness: Stickiness = usual_stickiness
 pub var tears: List<Tear> = []
-pub var is_moving = false
+var is_moving = false
+
+// How many of the frames have come late, since the sheets began to move.
+var late_frames = 0
 
 pub live clinging = @rig.clinging(@stack.on_table())
 pub live clinging_in_hand = @rig.clinging([@ink])
 pub live bonds_in_hand = @rig.bonds.all.count(bond => bond.upper == @ink or bond.lower == @ink)
 pub live is_touching = not @touches.is_empty()
+pub live is_hurried = @late_frames >= 5 and @is_moving and not playback.is_frozen
 pub live hands = @rig.hand_marks()
 pub live pins = @rig.pin_marks()
 
@@ -177,6 +181,8 @@ task let_go_on_blur {
 // A hidden tab gets no frames, so a longer gap than this counts as this many seconds.
 const longest_frame = 0.1
 
+const late_frame = 1.0 / 40.0
+
 // Once nothing has been seen to move for this many seconds, the page stops working.
 const settling_time = 0.4
 
@@ -198,6 +204,7 @@ task animate {
     now = await Window.next_frame()
     seconds = min((now - last_frame) / 1000.0, longest_frame)
     last_frame = now
+    if seconds > late_frame { @late_frames += 1 }
     owed += seconds
     while owed >= tick {
       step()
@@ -211,4 +218,5 @@ task animate {
   }
 
   @is_moving = false
+  @late_frames = 0
 }
