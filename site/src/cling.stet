@@ -19,6 +19,15 @@ fn Bond.gap(self, sheets: [Sheet]) -> Point {
 // Pull and cling are both given as that length.
 pub fn Bond.pull(self, sheets: [Sheet]) -> F64 { @gap(sheets).length() }
 
+// Sheets that aren't being pulled apart never come apart, however weak their cling.
+pub proof fn no_gap_is_no_pull(bond: Bond, sheets: [Sheet], cling: F64) {
+  require sheets.size == Ink.all.size, cling >= 0.0
+
+  spec upper = sheets[Int(bond.upper)].shape.position_of(bond.upper_place)
+  spec lower = sheets[Int(bond.lower)].shape.position_of(bond.lower_place)
+  claim if upper.x == lower.x and upper.y == lower.y { not (bond.pull(sheets) > cling) }
+}
+
 // Only this file can change the bonds, and only `part` takes any away.
 pub type Bonds { pub readonly all: List<Bond> }
 

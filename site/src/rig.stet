@@ -113,6 +113,16 @@ pub fn Rig.step(edit self, cling: F64) -> List<Bond> {
   // Pressed sheets come apart exactly where their pull exceeds their cling.
   claim identical(@bonds.all, (old @bonds.all).filter(bond => not (bond.pull(old @sheets) > cling)))
 
+  // The rubber under a pin stays exactly where it is.
+  claim every i in 0..Ink.all.size {
+    every pin in (old @sheets)[i].pins {
+      identical(
+        @sheets[i].shape.position_of(pin.place),
+        (old @sheets)[i].shape.position_of(pin.place),
+      )
+    }
+  }
+
   parted = @bonds.part(@sheets, cling)
   @dismiss_hands()
   for _, edit hand in @hands { hand.move(tick) }
