@@ -22,6 +22,11 @@ fn move(event: PointerEvent) {
   loupe.follow(position_of(event))
 }
 
+// A long press or a Ctrl-click would open a menu, which swallows the release and strands the hand.
+fn keep_menu_shut(event: PointerEvent) {
+  if studio.is_touching { event.prevent_default() }
+}
+
 pub view Stage() {
   <div class="mat">
     <div
@@ -40,6 +45,7 @@ pub view Stage() {
         on.pointerdown={touch(event)}
         on.pointermove={move(event)}
         on.pointerup={studio.lift(event.id)}
+        on.contextmenu={keep_menu_shut(event)}
         on.pointercancel={studio.cancel(event.id)}
       />
       <div

@@ -138,3 +138,21 @@ test "lifting, restacking and new angles leave the cling as it was" {
   wait(1s)
   expect tab.is_visible("Black clings at 37 spots")
 }
+
+test "a right click takes hold of nothing" {
+  tab = open_studio()
+  tab.click("Pin where I let go")
+  tab.right_click(print())
+  wait(1s)
+  expect tab.is_visible("No pins")
+}
+
+test "changing sheet and tool in the middle of a drag leaves that drag as it began" {
+  tab = open_studio()
+  hold(tab, jaw, (400, 465))
+  tab.press("y")
+  tab.press("3")
+  visitor.point_at(tab, neck)
+  wait(1s)
+  expect is_black_at(tab, neck) and tab.is_visible("Yellow is free")
+}

@@ -214,7 +214,8 @@ task animate {
     seen = @rig.snapshots()
     has_moved = seen != playback.present
     if has_moved { playback.advance(seen, now) }
-    quiet = if has_moved or not @rig.hands.is_empty() { 0.0 } else { quiet + seconds }
+    is_busy = has_moved or not @rig.hands.is_empty() or not @tears.is_empty()
+    quiet = if is_busy { 0.0 } else { quiet + seconds }
   }
 
   @is_moving = false

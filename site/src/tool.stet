@@ -8,7 +8,7 @@ import ./rig { Rig }
 import ./mesh
 
 pub table Tool | label: Str | hint: Str {
-  pull         | "Pull"     | "Drag the print to stretch the sheet, and let go to pluck it."
+  pull         | "Pull"     | "Drag the print to stretch the sheet. Short pulls make the largest bands."
   twist        | "Twist"    | "Drag left or right to turn the sheet round the spot that you took hold of."
   press        | "Press"    | "Rub the print to stick the sheets together. Then pull, and peel them apart."
 }
