@@ -42,3 +42,14 @@ test "the loupe shows what's under the pointer" {
   wait(200ms)
   expect brightness(tab) > 200
 }
+
+test "the readings are of the moment that's wound back to" {
+  tab = open_studio()
+  tab.click("Twist")
+  hold(tab, (500, 500), (625, 500))
+  tab.press("f")
+  tab.pointer_up()
+  expect readings(tab)[3] != "45.0°"
+  tab.type("Wind back", "0")
+  expect readings(tab)[3] == "45.0°"
+}

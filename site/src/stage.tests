@@ -156,3 +156,13 @@ test "changing sheet and tool in the middle of a drag leaves that drag as it beg
   wait(1s)
   expect is_black_at(tab, neck) and tab.is_visible("Yellow is free")
 }
+
+test "a rub follows the pointer round a corner" {
+  tab = open_studio()
+  tab.click("Press")
+  hold(tab, (200, 200), (800, 200))
+  visitor.point_at(tab, (800, 800))
+  tab.pointer_up()
+  expect is_marked_at(tab, 500.0, 200.0) and is_marked_at(tab, 800.0, 500.0)
+  expect not is_marked_at(tab, 500.0, 500.0)
+}

@@ -32,6 +32,9 @@ pub var stickiness: Stickiness = usual_stickiness
 pub var tears: List<Tear> = []
 var is_moving = false
 
+// How long it is, in seconds, since anything moved or was given a reason to.
+var quiet = 0.0
+
 // How many of the frames have come late, since the sheets began to move.
 var late_frames = 0
 
@@ -60,7 +63,7 @@ pub fn set_leaves_pins(leaves: Bool) { @leaves_pins = leaves }
 
 pub fn set_stickiness(chosen: Stickiness) {
   @stickiness = chosen
-  @is_moving = true
+  stir()
 }
 
 pub fn choose_tool(chosen: Tool) { @tool = chosen }
@@ -68,7 +71,12 @@ pub fn choose_tool(chosen: Tool) { @tool = chosen }
 // Whatever is done to the sheets is done in the present, so it starts time again.
 fn wake() {
   playback.resume()
+  stir()
+}
+
+fn stir() {
   @is_moving = true
+  @quiet = 0.0
 }
 
 pub fn is_down(pointer: Int) -> Bool { @touches.has(pointer) }
@@ -183,7 +191,7 @@ const longest_frame = 0.1
 
 const late_frame = 1.0 / 40.0
 
-// Once nothing has been seen to move for this many seconds, the page stops working.
+// Once nothing has been seen to move for this many seconds, the frames stop.
 const settling_time = 0.4
 
 const tear_seconds = 0.35
@@ -199,8 +207,8 @@ fn step() {
 task animate {
   run while @is_moving and not playback.is_frozen
 
-  var last_frame = await Window.next_frame(), owed = 0.0, quiet = 0.0
-  while quiet < settling_time {
+  var last_frame = await Window.next_frame(), owed = 0.0
+  while @quiet < settling_time {
     now = await Window.next_frame()
     seconds = min((now - last_frame) / 1000.0, longest_frame)
     last_frame = now
@@ -215,7 +223,7 @@ task animate {
     has_moved = seen != playback.present
     if has_moved { playback.advance(seen, now) }
     is_busy = has_moved or not @rig.hands.is_empty() or not @tears.is_empty()
-    quiet = if is_busy { 0.0 } else { quiet + seconds }
+    @quiet = if is_busy { 0.0 } else { @quiet + seconds }
   }
 
   @is_moving = false
