@@ -11,13 +11,14 @@ pub fn screens_of(picture: Painting, ruling: Ruling) -> List<Screen> {
     Screen(
       ruling.angle(ink),
       home => with_black(picture.tint_at(home)).of_ink(ink),
-      nudge: seat(ink),
+      nudge: if ruling == :printers { Point {} } else { seat(ink) },
     )
   })
 }
 
 // Each ink's dots sit between those of the others. So where the black screen slides over them, it
-// hides one color after another, and its bands are iridescent and not just gray.
+// hides one color after another, and its bands are iridescent and not just gray. At a printer's
+// angles the screens share a center instead, which makes the familiar rosette.
 fn seat(ink: Ink) -> Point {
   match ink {
     :cyan => point(0.5, 0.0)
