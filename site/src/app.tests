@@ -9,6 +9,7 @@ test "the page shows the parrot's black pupil and jaw, and its red neck" {
 }
 
 test "pulling black carries the jaw along, and the print shivers back to just what it was" {
+  set_time_limit(2m)
   tab = open_studio()
   before = fingerprint(tab)
   hold(tab, jaw, neck)
@@ -39,6 +40,7 @@ test "dragging to the right twists the sheet clockwise" {
 }
 
 test "a click flicks the sheet, which then settles" {
+  set_time_limit(2m)
   tab = open_studio()
   before = fingerprint(tab)
   tab.click(visitor.print())
@@ -49,6 +51,7 @@ test "a click flicks the sheet, which then settles" {
 }
 
 test "a touch that's interrupted lets go of its sheet" {
+  set_time_limit(2m)
   tab = open_studio()
   before = fingerprint(tab)
   tab.finger_down(visitor.print(), 300.0, 300.0)

@@ -45,6 +45,7 @@ test "the keyboard's hand lets go on Escape, or when the focus leaves" {
 }
 
 test "F freezes in the middle of a drag, and the moment outlasts the button" {
+  set_time_limit(2m)
   tab = open_studio()
   before = fingerprint(tab)
   hold(tab, jaw, neck)

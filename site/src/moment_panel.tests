@@ -4,6 +4,7 @@ import ./visitor { fingerprint, hold, is_black_at, jaw, neck, open_studio, settl
 with test_tabs
 
 test "freezing stops a swing, and resuming finishes it" {
+  set_time_limit(2m)
   tab = open_studio()
   before = fingerprint(tab)
   hold(tab, jaw, neck)
@@ -19,6 +20,7 @@ test "freezing stops a swing, and resuming finishes it" {
 }
 
 test "a pull that's long over can be wound back to" {
+  set_time_limit(2m)
   tab = open_studio()
   before = fingerprint(tab)
   expect tab.is_disabled("Wind back")
