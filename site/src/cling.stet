@@ -67,17 +67,24 @@ pub fn Bonds.part(edit self, sheets: [Sheet], cling: F64) -> List<Bond> {
   parted
 }
 
-// Draws the two ends of each bond together, with equal and opposite pushes.
+// Draws the two ends of each bond together. Bonds share nodes, so closing one reopens others. One
+// pass would always favor the later ones, and on distorted sheets that bias feeds a buzz that grows
+// until they tear. A second pass, in the other direction, cancels it.
 pub fn Bonds.close(self, edit sheets: [Sheet]) {
   claim every i in 0..sheets.size { sheet.pins_held(old sheets[i], sheets[i]) }
 
-  for bond in @all {
-    give = sheets[Int(bond.upper)].give_at(bond.upper_place)
-      + sheets[Int(bond.lower)].give_at(bond.lower_place)
+  for bond in reverse @all { bond.close(edit sheets) }
+  for bond in @all { bond.close(edit sheets) }
+}
 
-    // Where both sheets are nearly fixed, a push that closed the gap would fling the nodes nearby.
-    push = bond.gap(sheets) / max(give, 0.25)
-    sheets[Int(bond.upper)].push(bond.upper_place, push)
-    sheets[Int(bond.lower)].push(bond.lower_place, -push)
-  }
+// The pushes on the two ends are equal and opposite.
+fn Bond.close(self, edit sheets: [Sheet]) {
+  claim every i in 0..sheets.size { sheet.pins_held(old sheets[i], sheets[i]) }
+
+  give = sheets[Int(@upper)].give_at(@upper_place) + sheets[Int(@lower)].give_at(@lower_place)
+
+  // Where both sheets are nearly fixed, a push that closed the gap would fling the nodes nearby.
+  push = @gap(sheets) / max(give, 0.25)
+  sheets[Int(@upper)].push(@upper_place, push)
+  sheets[Int(@lower)].push(@lower_place, -push)
 }

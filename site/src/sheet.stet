@@ -104,21 +104,30 @@ fn toward_neighbors(values: [Point], node: Int) -> Point {
 
 // How far a place moves for a push of 1. It's less beside a pin or the frame.
 pub fn Sheet.give_at(self, place: Place) -> F64 {
-  var give = 0.0
-  for (node, share) in place.shares() {
-    if not @is_fixed[node] { give += share * share }
-  }
+  (left, up, below) = (1.0 - place.right, 1.0 - place.down, place.corner + nodes_across)
+  @give_of(place.corner, left * up)
+    + @give_of(place.corner + 1, place.right * up)
+    + @give_of(below, left * place.down)
+    + @give_of(below + 1, place.right * place.down)
+}
 
-  give
+fn Sheet.give_of(self, node: Node, share: F64) -> F64 {
+  if @is_fixed[node] { 0.0 } else { share * share }
 }
 
 // Moves the rubber at one place within this tick, as another sheet that clings to it does.
 pub fn Sheet.push(edit self, place: Place, push: Point) {
   claim pins_held(old self, self)
 
-  for (node, share) in place.shares() {
-    if @is_fixed[node] { continue }
-    @shape.nodes[node] = (@shape.nodes[node] + push * share).clamped(0.0, mesh.side)
-    @speeds[node] += push * (share / tick)
-  }
+  (left, up, below) = (1.0 - place.right, 1.0 - place.down, place.corner + nodes_across)
+  @push_node(place.corner, push, left * up)
+  @push_node(place.corner + 1, push, place.right * up)
+  @push_node(below, push, left * place.down)
+  @push_node(below + 1, push, place.right * place.down)
+}
+
+fn Sheet.push_node(edit self, node: Node, push: Point, share: F64) {
+  if share == 0.0 or @is_fixed[node] { return }
+  @shape.nodes[node] = (@shape.nodes[node] + push * share).clamped(0.0, mesh.side)
+  @speeds[node] += push * (share / tick)
 }

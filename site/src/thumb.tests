@@ -1,5 +1,7 @@
+import ./handling { Drag, Handling, dragged, handled }
 import ./mesh
 import ./point { point }
+import ./rig { run }
 
 test "one press bonds each sheet to the next at the 37 nodes under the thumb" {
   var rig = Rig()
@@ -22,4 +24,35 @@ test "a quick rub leaves no gaps" {
   for x in 100..=900 by 25 {
     expect rig.bonds.all.any(bond => bond.position(rig.sheets) == point(F64(x), 500.0))
   }
+}
+
+fn rub_all_over(edit rig: Rig) {
+  for y in 100..=900 by 100 {
+    rub(edit rig, Stack(), point(0.0, F64(y)), point(1000.0, F64(y)))
+  }
+}
+
+// Lets the sheets come to rest, presses them, and leaves them alone at the weakest cling.
+fn expect_a_quiet_press(take rig: Rig) {
+  _ = run(edit rig, 8.0)
+  still = rig.snapshots()
+  rub_all_over(edit rig)
+
+  // There are 4,563 nodes to bond, and only those in a crease find nothing to touch.
+  expect rig.bonds.all.size > 4000
+  expect run(edit rig, 2.0, cling: cling_for(1)) == 0
+  for i, sheet in rig.snapshots() { expect sheet.furthest_from(still[i]) < 0.1 }
+}
+
+// Closing the bonds in one direction only used to tear these apart within a second.
+test "folded sheets that are pressed while they lie still never part" {
+  set_time_limit(3m)
+
+  // Magenta has a sheet on each side of it.
+  expect_a_quiet_press(handled(each(Handling.all), :magenta))
+}
+
+test "nor do sheets that have been dragged anyhow" (drags: [Drag; 3]) {
+  set_time_limit(3m)
+  expect_a_quiet_press(dragged(drags))
 }

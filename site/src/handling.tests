@@ -1,0 +1,50 @@
+// What the tests of the rules share: sheets that have been bent by the page's own tools.
+import ./ink { Ink }
+import ./mesh { middle }
+import ./point { Point, point }
+import ./rig { Rig, run }
+import ./tool { Stroke, Tool }
+
+// Drags a sheet with a tool, and pins it there.
+pub fn pin_a_drag(edit rig: Rig, tool: Tool, ink: Ink, from: Point, to: Point) {
+  var stroke = Stroke.begin(edit rig, tool, ink, from)
+  stroke.follow(edit rig, to)
+  _ = run(edit rig, 0.3)
+  expect stroke.pin(edit rig)
+  _ = run(edit rig, 0.6)
+}
+
+// The hardest that a person can be on a sheet. Most of these fold it.
+pub type Handling = pull_to_frame | pull_across | quarter_turn | pull_against_pin
+
+// A rig in which one sheet has been handled like this, and pinned.
+pub fn handled(handling: Handling, ink: Ink) -> Rig {
+  var rig = Rig()
+  match handling {
+    :pull_to_frame => pin_a_drag(edit rig, :pull, ink, middle, point(1000.0, 500.0))
+    :pull_across => pin_a_drag(edit rig, :pull, ink, point(100.0, 100.0), point(1000.0, 1000.0))
+    :quarter_turn => pin_a_drag(edit rig, :twist, ink, middle, point(1000.0, 500.0))
+    :pull_against_pin => {
+      pin_a_drag(edit rig, :pull, ink, middle, middle)
+      pin_a_drag(edit rig, :pull, ink, point(300.0, 500.0), point(800.0, 500.0))
+    }
+  }
+
+  rig
+}
+
+// A drag for a test to generate. Its ends are on a grid that takes in the frame.
+pub data Drag { ink: Ink, twists: Bool, from: (Tenth, Tenth), to: (Tenth, Tenth) }
+pub type Tenth = Int where 0 <= it <= 10
+
+pub fn on_grid(at: (Tenth, Tenth)) -> Point { point(F64(at.0), F64(at.1)) * 100.0 }
+
+pub fn dragged(drags: [Drag]) -> Rig {
+  var rig = Rig()
+  for drag in drags {
+    tool: Tool = if drag.twists { :twist } else { :pull }
+    pin_a_drag(edit rig, tool, drag.ink, on_grid(drag.from), on_grid(drag.to))
+  }
+
+  rig
+}
