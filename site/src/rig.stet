@@ -15,6 +15,34 @@ pub type Rig {
   next_id: Int,
 }
   claim @sheets.size == Ink.all.size
+  // A pin holds until it's pulled out.
+  claim every method except [remove_pin, remove_all_pins] {
+    every i in 0..Ink.all.size { keeps_pins((old @sheets)[i], @sheets[i]) }
+  }
+  // No two pins have the same id, so pulling one out takes no other with it.
+  claim ids_are_distinct(@sheets)
+  claim every sheet in @sheets {
+    every pin in sheet.pins { pin.id < @next_id and not @hands.has(pin.id) }
+  }
+  claim every id, _ in @hands { id < @next_id }
+
+// Whether each pin of `before` is still in `after`, with the rubber under it exactly where it was.
+spec fn keeps_pins(before: Sheet, after: Sheet) -> Bool {
+  after.pins.size >= before.pins.size and every k, pin in before.pins {
+    identical(after.pins[k], pin)
+      and identical(after.shape.position_of(pin.place), before.shape.position_of(pin.place))
+  }
+}
+
+spec fn ids_are_distinct(sheets: [Sheet]) -> Bool {
+  every i in 0..sheets.size {
+    every j in 0..sheets.size {
+      every a, first in sheets[i].pins {
+        every b, second in sheets[j].pins { first.id != second.id or (i == j and a == b) }
+      }
+    }
+  }
+}
 
 pub fn Rig.new() -> Rig {
   Rig { sheets: Ink.all.map(_ => Sheet()), bonds: Bonds(), hands: Map(), next_id: 1 }
@@ -65,6 +93,10 @@ pub fn Rig.clinging(self, inks: [Ink]) -> List<Point> {
 
 pub fn Rig.remove_pin(edit self, id: Int) {
   claim identical(@bonds, old @bonds)
+  claim every i in 0..Ink.all.size {
+    identical(@sheets[i].pins, (old @sheets)[i].pins.filter(pin => pin.id != id))
+      and identical(@sheets[i].shape, (old @sheets)[i].shape)
+  }
 
   for edit sheet in @sheets { sheet.remove_pin(id) }
 }
@@ -72,8 +104,20 @@ pub fn Rig.remove_pin(edit self, id: Int) {
 // This also stops any hand that was about to leave one.
 pub fn Rig.remove_all_pins(edit self) {
   claim identical(@bonds, old @bonds)
+  claim every sheet in @sheets { sheet.pins.is_empty() }
+  claim every _, hand in @hands { hand.leaving?.leaves_pin != true }
 
-  for mark in @pin_marks() { @remove_pin(mark.id) }
+  marks = @pin_marks()
+  for at, mark in marks {
+    invariant every ink: Ink {
+      every pin in @sheets[Int(ink)].pins {
+        any left in marks[at..] { left.id == pin.id }
+      }
+    }
+
+    @remove_pin(mark.id)
+  }
+
   for _, edit hand in @hands {
     if edit hand.leaving is some(leaving) { leaving.leaves_pin = false }
   }
@@ -83,6 +127,18 @@ pub fn Rig.remove_all_pins(edit self) {
 pub data Mark { key id: Int, ink: Ink, position: Point }
 
 pub fn Rig.pin_marks(self) -> List<Mark> {
+  // Every pin gets a head, which is on that pin and pulls out that pin.
+  claim result.size == @sheets.sum(sheet => sheet.pins.size)
+  claim every ink: Ink {
+    every pin in @sheets[Int(ink)].pins {
+      any mark in result {
+        mark.id == pin.id
+          and mark.ink == ink
+          and identical(mark.position, @sheets[Int(ink)].shape.position_of(pin.place))
+      }
+    }
+  }
+
   var marks = List<Mark>()
   for ink in Ink.all {
     sheet = @sheets[Int(ink)]
@@ -113,13 +169,12 @@ pub fn Rig.step(edit self, cling: F64) -> List<Bond> {
   // Pressed sheets come apart exactly where their pull exceeds their cling.
   claim identical(@bonds.all, (old @bonds.all).filter(bond => not (bond.pull(old @sheets) > cling)))
 
-  // The rubber under a pin stays exactly where it is.
-  claim every i in 0..Ink.all.size {
-    every pin in (old @sheets)[i].pins {
-      identical(
-        @sheets[i].shape.position_of(pin.place),
-        (old @sheets)[i].shape.position_of(pin.place),
-      )
+  // A hand that leaves a pin puts it through the rubber that it held, and hands it its grip.
+  claim every id, hand in old @hands {
+    if hand.has_left() and hand.leaving?.leaves_pin == true {
+      any pin in @sheets[Int(hand.ink)].pins {
+        identical(pin, Pin { id, place: hand.place, grip: hand.grip })
+      }
     }
   }
 
@@ -134,6 +189,11 @@ fn Rig.dismiss_hands(edit self) {
   claim identical(@bonds, old @bonds)
 
   for id, hand in @hands {
+    invariant ids_are_distinct(@sheets)
+    invariant every sheet in @sheets {
+      every pin in sheet.pins { not _rest.has(pin.id) }
+    }
+
     if hand.has_left() and hand.leaving?.leaves_pin == true {
       @sheets[Int(hand.ink)].add_pin(Pin { id, place: hand.place, grip: hand.grip })
     }

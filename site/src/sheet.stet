@@ -35,6 +35,7 @@ pub type Sheet {
   claim every node in 0..node_count {
     @is_fixed[node] == (mesh.is_on_edge(node) or @pins.any(pin => pin.nails(node)))
   }
+  claim every method except [add_pin, remove_pin] { pins_held(old self, self) }
 
 pub fn Sheet.new() -> Sheet {
   Sheet {
@@ -53,26 +54,24 @@ pub spec fn pins_held(before: Sheet, after: Sheet) -> Bool {
 }
 
 pub fn Sheet.add_pin(edit self, take pin: Pin) {
+  claim identical(@pins, old @pins + [pin]) and identical(@shape, old @shape)
+
   @pins.push(pin)
   @is_fixed = fixed_nodes(@pins)
 }
 
 pub fn Sheet.remove_pin(edit self, id: Int) {
+  claim identical(@pins, (old @pins).filter(pin => pin.id != id)) and identical(@shape, old @shape)
+
   @pins.retain(pin => pin.id != id)
   @is_fixed = fixed_nodes(@pins)
 }
 
 // Lets a hand's grip pull on the sheet for one tick.
-pub fn Sheet.feel(edit self, grip: Grip) {
-  claim pins_held(old self, self)
-
-  grip.tug(@shape, edit @speeds, tick)
-}
+pub fn Sheet.feel(edit self, grip: Grip) { grip.tug(@shape, edit @speeds, tick) }
 
 // Moves the rubber on by one tick.
 pub fn Sheet.swing(edit self) {
-  claim pins_held(old self, self)
-
   for pin in @pins { pin.grip.tug(@shape, edit @speeds, tick) }
   pull_together(@shape.nodes, edit @speeds)
   for node in 0..node_count {
@@ -117,8 +116,6 @@ fn Sheet.give_of(self, node: Node, share: F64) -> F64 {
 
 // Moves the rubber at one place within this tick, as another sheet that clings to it does.
 pub fn Sheet.push(edit self, place: Place, push: Point) {
-  claim pins_held(old self, self)
-
   (left, up, below) = (1.0 - place.right, 1.0 - place.down, place.corner + nodes_across)
   @push_node(place.corner, push, left * up)
   @push_node(place.corner + 1, push, place.right * up)

@@ -166,3 +166,20 @@ test "a rub follows the pointer round a corner" {
   expect is_marked_at(tab, 500.0, 200.0) and is_marked_at(tab, 800.0, 500.0)
   expect not is_marked_at(tab, 500.0, 500.0)
 }
+
+test "clicking a pin pulls out that one, and the earlier and later ones go on holding" {
+  set_time_limit(2m)
+  tab = open_studio()
+  tab.click("Pin where I let go")
+  for (from, to) in [((150, 850), (100, 900)), ((850, 850), (900, 900)), (jaw, neck)] {
+    hold(tab, from, to)
+    tab.pointer_up()
+    wait(1s)
+  }
+
+  [first, second, third] = tab.bounding_boxes(css(".pin")) else panic("there should be three pins")
+  expect first.x < third.x < second.x
+  tab.click(css(".pin:nth-of-type(2)"))
+  wait(3s)
+  expect tab.bounding_boxes(css(".pin")) == [first, third] and is_black_at(tab, neck)
+}

@@ -62,6 +62,9 @@ pub const most_pins = 24
 
 // Ends a stroke by pinning what it holds. Returns false, and just lets go, if no pins are left.
 pub fn Stroke.pin(self, edit rig: Rig) -> Bool {
+  claim result == (old rig.pin_count() < 24)
+  claim rig.pin_count() <= max(old rig.pin_count(), 24)
+
   if rig.pin_count() >= most_pins {
     rig.let_go(@hand)
     return false
