@@ -19,6 +19,22 @@ fn Bond.gap(self, sheets: [Sheet]) -> Point {
 // Pull and cling are both given as that length.
 pub fn Bond.pull(self, sheets: [Sheet]) -> F64 { @gap(sheets).length() }
 
+// The pull is the distance between the bond's two ends, give or take a rounding.
+pub proof fn pull_is_the_distance(bond: Bond, sheets: [Sheet]) {
+  require sheets.size == Ink.all.size
+
+  spec upper = sheets[Int(bond.upper)].shape.position_of(bond.upper_place)
+  spec lower = sheets[Int(bond.lower)].shape.position_of(bond.lower_place)
+  spec across = lower.x - upper.x
+  spec down = lower.y - upper.y
+  spec pull = bond.pull(sheets)
+  claim if across.abs() <= 2000.0 and down.abs() <= 2000.0 {
+    pull >= 0.0 and (pull * pull - across * across - down * down).abs() <= 1e-7
+  }
+
+  prove identical(bond.gap(sheets), Point { x: across, y: down })
+}
+
 // Sheets that aren't being pulled apart never come apart, however weak their cling.
 pub proof fn no_gap_is_no_pull(bond: Bond, sheets: [Sheet], cling: F64) {
   require sheets.size == Ink.all.size, cling >= 0.0
@@ -39,6 +55,9 @@ const touching_gap = 0.01
 // Presses two sheets together under a round thumb.
 pub fn Bonds.press(edit self, sheets: [Sheet], pair: (Ink, Ink), center: Point, radius: F64) {
   claim @all.size >= old @all.size and identical(@all[..old @all.size], old @all[..])
+  claim every bond in @all[old @all.size..] {
+    bond.upper == pair.0 and bond.lower == pair.1 and bond.pull(sheets) <= touching_gap
+  }
 
   (upper, lower) = pair
   var fresh = List<Bond>()

@@ -6,7 +6,15 @@ pub fn point(x: F64, y: F64) -> Point { Point { x, y } }
 
 pub fn Point.dot(self, other: Point) -> F64 { @x * other.x + @y * other.y }
 pub fn Point.cross(self, other: Point) -> F64 { @x * other.y - @y * other.x }
-pub fn Point.length(self) -> F64 { @dot(self).sqrt() }
+
+pub fn Point.length(self) -> F64 {
+  claim if @x.abs() <= 2000.0 and @y.abs() <= 2000.0 {
+    result >= 0.0 and (result * result - @x * @x - @y * @y).abs() <= 1e-7
+  }
+
+  @dot(self).sqrt()
+}
+
 pub fn Point.distance_to(self, other: Point) -> F64 { (other - self).length() }
 
 // A positive angle turns clockwise.

@@ -15,6 +15,11 @@ pub type Rig {
   next_id: Int,
 }
   claim @sheets.size == Ink.all.size
+  // Nothing but a tick takes a bond away.
+  claim every method except [step] {
+    @bonds.all.size >= old @bonds.all.size
+      and identical(@bonds.all[..old @bonds.all.size], old @bonds.all[..])
+  }
   // A pin holds until it's pulled out.
   claim every method except [remove_pin, remove_all_pins] {
     every i in 0..Ink.all.size { keeps_pins((old @sheets)[i], @sheets[i]) }

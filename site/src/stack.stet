@@ -27,6 +27,10 @@ pub fn Stack.move(edit self, from: Size, to: Size) {
 
 // The pairs of sheets that touch, with the upper one first.
 pub fn Stack.touching(self) -> List<(Ink, Ink)> {
+  claim every pair in result {
+    @is_on_table(pair.0) and @is_on_table(pair.1) and pair.0 != pair.1
+  }
+
   inks = @on_table()
   var pairs = List<(Ink, Ink)>()
   for i in 1..inks.size { pairs.push((inks[i - 1], inks[i])) }

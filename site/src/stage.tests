@@ -183,3 +183,28 @@ test "clicking a pin pulls out that one, and the earlier and later ones go on ho
   wait(3s)
   expect tab.bounding_boxes(css(".pin")) == [first, third] and is_black_at(tab, neck)
 }
+
+test "a pull that one setting of the slider holds is too much for the next one down" {
+  set_time_limit(2m)
+  tab = open_studio()
+  press_the_middle(tab)
+  tab.type("Cling", "10")
+  tab.click("Pin where I let go")
+  hold(tab, (500, 500), (550, 500))
+  for x in 600..=700 by 50 {
+    visitor.point_at(tab, (x, 500))
+    wait(500ms)
+  }
+
+  tab.pointer_up()
+  wait(3s)
+  for setting in ["9", "8"] {
+    tab.type("Cling", setting)
+    wait(1s)
+    expect tab.is_visible("Black clings at 37 spots")
+  }
+
+  tab.type("Cling", "7")
+  wait(2s)
+  expect tab.is_visible("Black is free")
+}

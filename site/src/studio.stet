@@ -1,5 +1,6 @@
 // The state of the studio, and the clock that moves it.
 import widgets/toasts
+import ./cling { Bond }
 import ./ink { Ink }
 import ./playback
 import ./point { Point }
@@ -62,6 +63,8 @@ pub fn choose_ruling(chosen: Ruling) { @ruling = chosen }
 pub fn set_leaves_pins(leaves: Bool) { @leaves_pins = leaves }
 
 pub fn set_stickiness(chosen: Stickiness) {
+  claim @stickiness == chosen
+
   @stickiness = chosen
   stir()
 }
@@ -123,6 +126,10 @@ pub fn let_go_of_everything() {
 }
 
 pub fn remove_pin(id: Int) {
+  claim every i in 0..Ink.all.size {
+    identical(@rig.sheets[i].pins, (old @rig).sheets[i].pins.filter(pin => pin.id != id))
+  }
+
   @rig.remove_pin(id)
   wake()
 }
@@ -199,9 +206,19 @@ const tear_seconds = 0.35
 fn step() {
   for edit tear in @tears { tear.freshness -= tick / tear_seconds }
   @tears.retain(tear => tear.freshness > 0.0)
-  for bond in @rig.step(thumb.cling_for(@stickiness)) {
-    @tears.push(Tear { position: bond.position(@rig.sheets) })
-  }
+  for bond in step_rig() { @tears.push(Tear { position: bond.position(@rig.sheets) }) }
+}
+
+// Returns the bonds that gave way.
+fn step_rig() -> List<Bond> {
+  // It's the slider that says how much a bond will take.
+  spec limit = thumb.cling_for(old @stickiness)
+  claim identical(
+    @rig.bonds.all,
+    (old @rig).bonds.all.filter(bond => not (bond.pull((old @rig).sheets) > limit)),
+  )
+
+  @rig.step(thumb.cling_for(@stickiness))
 }
 
 task animate {

@@ -2,6 +2,7 @@ import ./handling { Drag, Handling, dragged, handled }
 import ./mesh
 import ./point { point }
 import ./rig { run }
+import ./tool { Stroke }
 
 test "one press bonds each sheet to the next at the 37 nodes under the thumb" {
   var rig = Rig()
@@ -55,4 +56,24 @@ test "folded sheets that are pressed while they lie still never part" {
 test "nor do sheets that have been dragged anyhow" (drags: [Drag; 3]) {
   set_time_limit(3m)
   expect_a_quiet_press(dragged(drags))
+}
+
+// How far black can be dragged from a thumbprint, at a steady pace, before anything peels.
+fn reach_at(stickiness: Stickiness) -> Int {
+  var rig = Rig()
+  rub(edit rig, Stack(), mesh.middle, mesh.middle)
+  var stroke = Stroke.begin(edit rig, :pull, :black, mesh.middle)
+  for reach in 0..500 {
+    stroke.follow(edit rig, mesh.middle + point(F64(reach), 0.0))
+    if run(edit rig, 0.01, cling: cling_for(stickiness)) > 0 { return reach }
+  }
+
+  500
+}
+
+test "each setting of the slider takes a longer drag, up to a quarter of the print or more" {
+  set_time_limit(2m)
+  reaches = List.filled_by(10, i => reach_at(i + 1))
+  expect reaches[0] < 15 and 250 < reaches[9] < 500
+  for i in 1..10 { expect reaches[i] > reaches[i - 1] + 5 }
 }
