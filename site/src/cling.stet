@@ -2,6 +2,7 @@
 import ./ink { Ink }
 import ./mesh { Node, Place }
 import ./point { Point }
+import ./rounding
 import ./sheet { Sheet }
 
 // A spot at which one sheet clings to another.
@@ -91,14 +92,31 @@ pub fn Bonds.part(edit self, sheets: [Sheet], cling: F64) -> List<Bond> {
 // until they tear. A second pass, in the other direction, cancels it.
 pub fn Bonds.close(self, edit sheets: [Sheet]) {
   claim every i in 0..sheets.size { sheet.pins_held(old sheets[i], sheets[i]) }
+  claim every bond in @all {
+    any Bond.close(closed, _) returned _ { identical(closed, bond) }
+  }
 
   for bond in reverse @all { bond.close(edit sheets) }
   for bond in @all { bond.close(edit sheets) }
 }
 
+// Whether a bond is away from the frame, and has an end that's away from the pins.
+spec fn Bond.has_room(self, sheets: [Sheet]) -> Bool {
+  (upper, lower) = (sheets[Int(@upper)], sheets[Int(@lower)])
+  @upper != @lower
+    and upper.shape.is_inset(@upper_place, 50.0)
+    and lower.shape.is_inset(@lower_place, 50.0)
+    and (upper.is_free_at(@upper_place) or lower.is_free_at(@lower_place))
+}
+
 // The pushes on the two ends are equal and opposite.
 fn Bond.close(self, edit sheets: [Sheet]) {
   claim every i in 0..sheets.size { sheet.pins_held(old sheets[i], sheets[i]) }
+
+  // The two ends meet, from as far apart as the strongest cling allows.
+  claim if @has_room(old sheets) and @gap(old sheets).is_within(10.0) {
+    @gap(sheets).is_within(1e-6)
+  }
 
   give = sheets[Int(@upper)].give_at(@upper_place) + sheets[Int(@lower)].give_at(@lower_place)
 
@@ -106,4 +124,16 @@ fn Bond.close(self, edit sheets: [Sheet]) {
   push = @gap(sheets) / max(give, 0.25)
   sheets[Int(@upper)].push(@upper_place, push)
   sheets[Int(@lower)].push(@lower_place, -push)
+  proof if @has_room(old sheets) and @gap(old sheets).is_within(10.0) {
+    spec (upper, lower) = ((old sheets)[Int(@upper)], (old sheets)[Int(@lower)])
+    spec (upper_give, lower_give) = (upper.give_at(@upper_place), lower.give_at(@lower_place))
+    rounding.push_fills_the_gap(@gap(old sheets), upper_give, lower_give)
+    rounding.ends_meet(
+      (upper.shape.position_of(@upper_place), sheets[Int(@upper)].shape.position_of(@upper_place)),
+      (lower.shape.position_of(@lower_place), sheets[Int(@lower)].shape.position_of(@lower_place)),
+      push,
+      upper_give,
+      lower_give,
+    )
+  }
 }

@@ -54,9 +54,39 @@ pub fn Shape.flat() -> Shape {
 }
 
 pub fn Shape.position_of(self, place: Place) -> Point {
+  claim if @is_inset(place, 0.0) { result.is_within(5000.0) }
+
   top = between(@nodes[place.corner], @nodes[place.corner + 1], place.right)
   below = place.corner + nodes_across
   between(top, between(@nodes[below], @nodes[below + 1], place.right), place.down)
+}
+
+// Whether a point is at least this far inside the frame.
+pub spec fn is_inset(at: Point, margin: F64) -> Bool {
+  margin <= at.x <= side - margin and margin <= at.y <= side - margin
+}
+
+// Whether all of a place's cell is.
+pub spec fn Shape.is_inset(self, place: Place, margin: F64) -> Bool {
+  below = place.corner + nodes_across
+  0.0 <= place.right <= 1.0
+    and 0.0 <= place.down <= 1.0
+    and is_inset(@nodes[place.corner], margin)
+    and is_inset(@nodes[place.corner + 1], margin)
+    and is_inset(@nodes[below], margin)
+    and is_inset(@nodes[below + 1], margin)
+}
+
+// A place moves by its shares of the moves of the four nodes round it.
+pub proof fn place_follows_its_nodes(before: Shape, after: Shape, place: Place) {
+  spec (left, up, below) = (1.0 - place.right, 1.0 - place.down, place.corner + nodes_across)
+  spec shared = (after.nodes[place.corner] - before.nodes[place.corner]) * (left * up)
+    + (after.nodes[place.corner + 1] - before.nodes[place.corner + 1]) * (place.right * up)
+    + (after.nodes[below] - before.nodes[below]) * (left * place.down)
+    + (after.nodes[below + 1] - before.nodes[below + 1]) * (place.right * place.down)
+  claim if before.is_inset(place, 0.0) and after.is_inset(place, 0.0) {
+    (after.position_of(place) - before.position_of(place) - shared).is_within(1e-9)
+  }
 }
 
 pub fn Shape.stretch_at(self, place: Place) -> Stretch {

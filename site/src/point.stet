@@ -17,6 +17,9 @@ pub fn Point.length(self) -> F64 {
 
 pub fn Point.distance_to(self, other: Point) -> F64 { (other - self).length() }
 
+// Whether neither coordinate is further than this from zero.
+pub spec fn Point.is_within(self, limit: F64) -> Bool { @x.abs() <= limit and @y.abs() <= limit }
+
 // A positive angle turns clockwise.
 pub fn Point.turned(self, radians: F64) -> Point {
   (sine, cosine) = (radians.sin(), radians.cos())

@@ -174,6 +174,9 @@ pub fn Rig.step(edit self, cling: F64) -> List<Bond> {
   // Pressed sheets come apart exactly where their pull exceeds their cling.
   claim identical(@bonds.all, (old @bonds.all).filter(bond => not (bond.pull(old @sheets) > cling)))
 
+  // The bonds that are left are closed.
+  claim any Bonds.close(closed, _) returned _ { identical(closed, @bonds) }
+
   // A hand that leaves a pin puts it through the rubber that it held, and hands it its grip.
   claim every id, hand in old @hands {
     if hand.has_left() and hand.leaving?.leaves_pin == true {

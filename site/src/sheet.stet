@@ -2,6 +2,7 @@
 import ./grip { Grip }
 import ./mesh { Node, Place, Shape, node_count, nodes_across }
 import ./point { Point }
+import ./rounding { Part }
 
 // The rubber moves in steps of this many seconds.
 pub const tick = 1.0 / 240.0
@@ -101,8 +102,21 @@ fn toward_neighbors(values: [Point], node: Int) -> Point {
     - values[node] * 4.0
 }
 
+// Whether neither a pin nor the frame holds a corner of a place's cell.
+pub spec fn Sheet.is_free_at(self, place: Place) -> Bool {
+  below = place.corner + nodes_across
+  not (@is_fixed[place.corner]
+    or @is_fixed[place.corner + 1]
+    or @is_fixed[below]
+    or @is_fixed[below + 1])
+}
+
 // How far a place moves for a push of 1. It's less beside a pin or the frame.
 pub fn Sheet.give_at(self, place: Place) -> F64 {
+  claim if @shape.is_inset(place, 0.0) { 0.0 <= result <= 4.0 }
+  claim if @shape.is_inset(place, 0.0) and @is_free_at(place) { result >= 0.25 - 1e-12 }
+
+  proof if @shape.is_inset(place, 0.0) { rounding.least_give(place.right, place.down) }
   (left, up, below) = (1.0 - place.right, 1.0 - place.down, place.corner + nodes_across)
   @give_of(place.corner, left * up)
     + @give_of(place.corner + 1, place.right * up)
@@ -111,20 +125,81 @@ pub fn Sheet.give_at(self, place: Place) -> F64 {
 }
 
 fn Sheet.give_of(self, node: Node, share: F64) -> F64 {
+  claim if 0.0 <= share <= 1.0 { 0.0 <= result <= 1.0 }
+
   if @is_fixed[node] { 0.0 } else { share * share }
 }
 
 // Moves the rubber at one place within this tick, as another sheet that clings to it does.
 pub fn Sheet.push(edit self, place: Place, push: Point) {
+  // Where the frame can't stop it, the place moves by the push times its give.
+  claim if (old @shape).is_inset(place, 50.0) and push.is_within(45.0) {
+    @shape.is_inset(place, 0.0) and moved_by_its_give(old self, @shape, place, push)
+  }
+
   (left, up, below) = (1.0 - place.right, 1.0 - place.down, place.corner + nodes_across)
   @push_node(place.corner, push, left * up)
   @push_node(place.corner + 1, push, place.right * up)
   @push_node(below, push, left * place.down)
   @push_node(below + 1, push, place.right * place.down)
+  proof if (old @shape).is_inset(place, 50.0) and push.is_within(45.0) {
+    four_nodes_move_the_place(old self, @shape, place, push)
+  }
 }
 
 fn Sheet.push_node(edit self, node: Node, push: Point, share: F64) {
+  claim if mesh.is_inset((old @shape).nodes[node], 50.0)
+      and 0.0 <= share <= 1.0
+      and push.is_within(45.0) {
+    did_its_part(old self, @shape, node, push, share)
+  }
+
+  claim identical(@is_fixed, old @is_fixed)
+  claim every other in 0..node_count {
+    other == node or identical(@shape.nodes[other], (old @shape).nodes[other])
+  }
+
   if share == 0.0 or @is_fixed[node] { return }
   @shape.nodes[node] = (@shape.nodes[node] + push * share).clamped(0.0, mesh.side)
   @speeds[node] += push * (share / tick)
+}
+
+// The rest of this file is for the proof of `push`.
+
+pub spec fn moved_by_its_give(before: Sheet, after: Shape, place: Place, push: Point) -> Bool {
+  moved = after.position_of(place) - before.shape.position_of(place)
+  (moved - push * before.give_at(place)).is_within(1e-8)
+}
+
+spec fn part_of(before: Sheet, after: Shape, node: Node, share: F64) -> Part {
+  Part {
+    move: (after.nodes[node] - before.shape.nodes[node]) * share,
+    give: before.give_of(node, share),
+  }
+}
+
+spec fn did_its_part(before: Sheet, after: Shape, node: Node, push: Point, share: F64) -> Bool {
+  mesh.is_inset(after.nodes[node], 0.0) and part_of(before, after, node, share).follows(push)
+}
+
+proof fn four_nodes_move_the_place(before: Sheet, after: Shape, place: Place, push: Point) {
+  spec (left, up, below) = (1.0 - place.right, 1.0 - place.down, place.corner + nodes_across)
+
+  require before.shape.is_inset(place, 50.0), push.is_within(45.0)
+  require did_its_part(before, after, place.corner, push, left * up)
+  require did_its_part(before, after, place.corner + 1, push, place.right * up)
+  require did_its_part(before, after, below, push, left * place.down)
+  require did_its_part(before, after, below + 1, push, place.right * place.down)
+
+  claim moved_by_its_give(before, after, place, push)
+
+  mesh.place_follows_its_nodes(before.shape, after, place)
+  rounding.parts_add_up(
+    after.position_of(place) - before.shape.position_of(place),
+    push,
+    part_of(before, after, place.corner, left * up),
+    part_of(before, after, place.corner + 1, place.right * up),
+    part_of(before, after, below, left * place.down),
+    part_of(before, after, below + 1, place.right * place.down),
+  )
 }

@@ -1,4 +1,5 @@
 import ./handling { Drag, Handling, dragged, handled }
+import ./ink { Ink }
 import ./mesh
 import ./point { point }
 import ./rig { run }
@@ -76,4 +77,38 @@ test "each setting of the slider takes a longer drag, up to a quarter of the pri
   reaches = List.filled_by(10, i => reach_at(i + 1))
   expect reaches[0] < 15 and 250 < reaches[9] < 500
   for i in 1..10 { expect reaches[i] > reaches[i - 1] + 5 }
+}
+
+// The two ends of each bond, which are found without asking the bond.
+fn ends_of(rig: Rig) -> List<(Point, Point)> {
+  rig.bonds.all.map(bond => {
+    (upper, lower) = (rig.sheets[Int(bond.upper)].shape, rig.sheets[Int(bond.lower)].shape)
+    (upper.position_of(bond.upper_place), lower.position_of(bond.lower_place))
+  })
+}
+
+test "a patch that's pressed on folded sheets moves as one, whichever sheet is dragged" {
+  set_time_limit(3m)
+  handling = each(Handling.all)
+
+  // A tick opens a gap of about 3 on flat sheets. A twist's pin has a grip that reaches the patch,
+  // and holds it back.
+  (widest_gap, least_move) = if handling == :quarter_turn { (7.0, 7.0) } else { (4.0, 20.0) }
+  var rig = handled(handling, :magenta)
+  _ = run(edit rig, 4.0)
+  patch = point(300.0, 780.0)
+  rub(edit rig, Stack(), patch, patch)
+  pressed = ends_of(rig)
+  expect pressed.size > 60
+
+  var stroke = Stroke.begin(edit rig, :pull, each(Ink.cyan, Ink.magenta, Ink.black), patch)
+  for step in 0..240 {
+    stroke.follow(edit rig, patch + point(F64(min(step, 120)) / 2.0, 0.0))
+    expect rig.step(cling_for(10)).is_empty()
+    expect ends_of(rig).all(((upper, lower)) => upper.distance_to(lower) < widest_gap)
+  }
+
+  for i, (upper, lower) in ends_of(rig) {
+    expect upper.x - pressed[i].0.x > least_move and lower.x - pressed[i].1.x > least_move
+  }
 }
