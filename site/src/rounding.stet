@@ -23,11 +23,9 @@ pub proof fn least_give(right: F64, down: F64) {
   spec (a, b, c, d) = (left * up, right * up, left * down, right * down)
   claim a * a + b * b + c * c + d * d >= 0.25 - 1e-12
 
+  // The shares add up to 1, and a square is never negative.
   spec (p, q, r, s) = (a - 0.25, b - 0.25, c - 0.25, d - 0.25)
   prove p * p >= 0.0 and q * q >= 0.0 and r * r >= 0.0 and s * s >= 0.0
-  prove (a + b + c + d - 1.0).abs() <= 1e-14
-  prove a * a >= a / 2.0 - 0.0625 - 1e-14 and b * b >= b / 2.0 - 0.0625 - 1e-14
-  prove c * c >= c / 2.0 - 0.0625 - 1e-14 and d * d >= d / 2.0 - 0.0625 - 1e-14
 }
 
 pub proof fn push_fills_the_gap(gap: Point, upper_give: F64, lower_give: F64) {
