@@ -46,6 +46,9 @@ pub fn Place.shares(self) -> [(Node, F64); 4] {
 // Where a step of one unit to the right, and one of a unit down, end up on the stretched rubber.
 pub data Stretch { right: Point, down: Point }
 
+// This only rules out nonsense. A cell that's pulled across the whole frame has a stretch of 40.
+pub spec fn Stretch.is_finite(self) -> Bool { @right.is_within(1e9) and @down.is_within(1e9) }
+
 // Where every node of a sheet is.
 pub data Shape { nodes: List<Point> } where nodes.size == node_count
 

@@ -14,6 +14,20 @@ pub data Frame { corner: Point = Point {}, side: F64 = mesh.side, pixels: Pixels
 pub data Plate { cover: List<u8> }
 
 pub fn Plate.new(screen: Screen, shape: Shape, frame: Frame) -> Plate {
+  // Every spot that's in the frame is stamped, however it's stretched, and nothing else is.
+  spec spots = screen.spots_on(shape)
+  claim every spot in spots {
+    if frame.surrounds(spot.center) and spot.stretch.is_finite() {
+      any stamp(_, _, blot) returned _ { identical(blot, blot_of(spot, frame)) }
+    }
+  }
+
+  claim before stamp(_, _, blot) {
+    any spot in spots { identical(blot, blot_of(spot, frame)) }
+  }
+
+  claim stamp.calls.size <= screen.dots.size
+
   var cover = List.filled(frame.pixels * frame.pixels + lanes, u8(0))
   for spot in screen.spots_on(shape) {
     if frame.may_show(spot) { stamp(edit cover, frame.pixels, blot_of(spot, frame)) }
@@ -23,8 +37,22 @@ pub fn Plate.new(screen: Screen, shape: Shape, frame: Frame) -> Plate {
   Plate { cover }
 }
 
+// Whether a frame is no larger than the print, and has a point in it or on its edge.
+spec fn Frame.surrounds(self, at: Point) -> Bool {
+  @corner.is_within(mesh.side)
+    and 1.0 <= @side <= mesh.side
+    and @corner.x <= at.x <= @corner.x + @side
+    and @corner.y <= at.y <= @corner.y + @side
+}
+
 // This is a quick and generous test, which saves a close-up from working out every dot.
 fn Frame.may_show(self, spot: Spot) -> Bool {
+  claim if @surrounds(spot.center)
+      and spot.stretch.is_finite()
+      and 0.0 < spot.dot.radius <= screen.pitch {
+    result
+  }
+
   (right, down) = (spot.stretch.right, spot.stretch.down)
   stretch = right.x.abs() + right.y.abs() + down.x.abs() + down.y.abs()
   reach = 2.0 * spot.dot.radius * stretch + @side * (0.5 + 2.0 / F64(@pixels))

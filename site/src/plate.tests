@@ -1,5 +1,8 @@
-import ./mesh
+import math { pi }
+import ./handling { Handling, handled }
+import ./mesh { Place }
 import ./point { point }
+import ./screen { Dot, alone }
 
 // How much of the paper a plate covers, from 0 to 1.
 fn tone_of(plate: Plate) -> F64 {
@@ -7,8 +10,8 @@ fn tone_of(plate: Plate) -> F64 {
 }
 
 // Counts the separate islands of ink, as someone with a magnifying glass would.
-fn count_islands(plate: Plate, pixels: Pixels) -> Int {
-  var is_inked = plate.cover.map(cover => cover >= 100), count = 0
+fn count_islands(plate: Plate, pixels: Pixels, least_cover: u8 = 100) -> Int {
+  var is_inked = plate.cover.map(cover => cover >= least_cover), count = 0
   for start in 0..is_inked.size {
     if not is_inked[start] { continue }
     count += 1
@@ -76,5 +79,87 @@ test "a close-up is just a part of the whole plate" {
   part = Plate(screen, shape, Frame { corner: point(600.0, 300.0), side: 53.0, pixels: 53 })
   for at, cover in part.cover {
     expect (Int(cover) - whole.cover[(300 + at / 53) * 1000 + 600 + at % 53]).abs() <= 1
+  }
+}
+
+fn handled_shape(handling: Handling) -> Shape { handled(handling, :cyan).snapshots()[0].shape() }
+
+// Where a dot's two radii reach to, going by how the rubber beside it has moved.
+fn radii_of(dot: Dot, shape: Shape) -> (Point, Point) {
+  (place, cells) = (dot.place, dot.radius / mesh.cell_side)
+  center = shape.position_of(place)
+  (
+    shape.position_of(Place { ..place, right: place.right + cells }) - center,
+    shape.position_of(Place { ..place, down: place.down + cells }) - center,
+  )
+}
+
+// A frame that takes in a dot with room to spare, and whose pixels are those of a print of 1,000.
+fn frame_round(dot: Dot, shape: Shape) -> Frame {
+  (center, (right, down)) = (shape.position_of(dot.place), radii_of(dot, shape))
+  reach = (right.length() + down.length()).ceil() + 4.0
+  corner = point(center.x.round() - reach, center.y.round() - reach)
+  Frame { corner, side: 2.0 * reach, pixels: (2.0 * reach).to_int_clamped(1, max_pixels) }
+}
+
+fn middle_of_ink(plate: Plate, frame: Frame) -> Point {
+  var sum = Point {}
+  for at, cover in plate.cover {
+    sum += point(F64(at % frame.pixels) + 0.5, F64(at / frame.pixels) + 0.5) * F64(cover)
+  }
+
+  frame.corner + sum / F64(plate.cover.sum(cover => Int(cover)))
+}
+
+// Dots overlap in a fold, where their islands can't be counted. So this prints each one alone, and
+// the next test adds them up.
+test "on a sheet that a hand has folded, each dot is one island, in its place and with its ink" {
+  set_time_limit(3m)
+  (screen, shape) = (Screen(15.0, _ => 0.3), handled_shape(each(Handling.all)))
+  var islands = 0
+  for dot in screen.dots {
+    (frame, (right, down)) = (frame_round(dot, shape), radii_of(dot, shape))
+    plate = Plate(alone(dot), shape, frame)
+    area = pi * right.cross(down).abs()
+
+    // The ink of a sliver varies more, with how it happens to lie across the rows of pixels.
+    is_sliver = right.cross(down).abs() <= right.length().hypot(down.length())
+    slack = if is_sliver { 0.16 * area + 0.1 } else { 0.06 * area }
+    expect (tone_of(plate) * frame.side * frame.side).is_near(area, slack)
+
+    // One that's been crushed is too faint to make out.
+    if area < 1.0 { continue }
+    expect count_islands(plate, frame.pixels, least_cover: 1) == 1
+    expect middle_of_ink(plate, frame).distance_to(shape.position_of(dot.place)) < 0.5
+    islands += 1
+  }
+
+  expect islands > screen.dots.size * 4 / 5
+}
+
+test "the plate of a folded sheet is all of its dots, laid one on another" {
+  set_time_limit(3m)
+  (screen, shape) = (Screen(15.0, _ => 0.3), handled_shape(each(Handling.all)))
+  var sums = List.filled(1000 * 1000, 0)
+  for dot in screen.dots {
+    frame = frame_round(dot, shape)
+    (left, top) =
+      (frame.corner.x.to_int_clamped(-999, 999), frame.corner.y.to_int_clamped(-999, 999))
+    for at, cover in Plate(alone(dot), shape, frame).cover {
+      (x, y) = (left + at % frame.pixels, top + at / frame.pixels)
+      if 0 <= x < 1000 and 0 <= y < 1000 { sums[y * 1000 + x] += cover }
+    }
+  }
+
+  for at, cover in Plate(screen, shape, Frame { pixels: 1000 }).cover {
+    expect (min(sums[at], 255) - cover).abs() <= 1
+  }
+
+  // A loupe's frame also has the ends of long dots whose middles are outside it.
+  for corner in 0..1000 by 50 {
+    frame = Frame { corner: point(F64(corner), 450.0), side: 50.0, pixels: 50 }
+    for at, cover in Plate(screen, shape, frame).cover {
+      expect (min(sums[(450 + at / 50) * 1000 + corner + at % 50], 255) - cover).abs() <= 1
+    }
   }
 }

@@ -11,6 +11,7 @@ pub data Dot { place: Place, radius: F64 }
 
 // A screen can't be changed once it's made, and a sheet's shape is kept apart from it.
 pub type Screen { pub readonly dots: List<Dot> }
+  claim every dot in @dots { 0.0 < dot.radius <= pitch }
 
 // Rules a screen at an angle. `tone` says how much of the paper to cover at each point, from 0
 // to 1. There's a dot in the middle of the print, unless `nudge` shifts them all by a share of the
@@ -39,6 +40,8 @@ const faintest_tone = 0.02
 const touching_tone = pi / 4.0
 
 fn radius_for(tone: F64) -> F64 {
+  claim not (result > pitch)
+
   if tone < faintest_tone { return 0.0 }
   if tone <= touching_tone { return pitch * (tone / pi).sqrt() }
   left_to_fill = max(0.0, 1.0 - tone) / (1.0 - touching_tone)
@@ -54,6 +57,7 @@ pub fn Screen.spots_on(self, shape: Shape) -> List<Spot> {
   claim every i in 0..@dots.size { identical(result[i].dot, @dots[i]) }
   claim every i in 0..@dots.size {
     identical(result[i].center, shape.position_of(@dots[i].place))
+      and identical(result[i].stretch, shape.stretch_at(@dots[i].place))
   }
 
   @dots.map(dot => Spot {

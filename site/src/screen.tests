@@ -1,5 +1,8 @@
 fn homes(screen: Screen) -> List<Point> { screen.spots_on(Shape.flat()).map(spot => spot.center) }
 
+// A screen that has only this dot of another.
+pub fn alone(dot: Dot) -> Screen { Screen { dots: [dot] } }
+
 test "a square screen has a dot every seven units" {
   // There's one in the middle, and 71 fit on each side of it.
   expect Screen(0.0, _ => 0.5).dots.size == 143 * 143

@@ -36,7 +36,16 @@ pub type Sheet {
   claim every node in 0..node_count {
     @is_fixed[node] == (mesh.is_on_edge(node) or @pins.any(pin => pin.nails(node)))
   }
+  // The edges stay on the frame, and no rubber is ever outside it.
+  claim every node in 0..node_count {
+    if mesh.is_on_edge(node) { identical(@shape.nodes[node], mesh.home_of(node)) }
+  }
+  claim every at in @shape.nodes { not is_outside_frame(at) }
   claim every method except [add_pin, remove_pin] { pins_held(old self, self) }
+
+spec fn is_outside_frame(at: Point) -> Bool {
+  at.x < 0.0 or at.x > mesh.side or at.y < 0.0 or at.y > mesh.side
+}
 
 pub fn Sheet.new() -> Sheet {
   Sheet {

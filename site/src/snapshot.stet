@@ -1,6 +1,6 @@
 // A sheet's shape, packed small enough to keep hundreds of. It's rounded to far less than a pixel,
 // which also means that a swing that's dying away ends, and ends exactly where it began.
-import ./mesh { Shape, node_count }
+import ./mesh { Node, Shape, node_count }
 import ./point { point }
 
 const steps_in_a_unit = 32.0
@@ -9,6 +9,11 @@ const steps_in_a_unit = 32.0
 pub data Snapshot { steps: List<u16> } where steps.size == 2 * node_count
 
 pub fn Snapshot.new(shape: Shape) -> Snapshot {
+  claim every node, position in shape.nodes {
+    result.steps[2 * node] == packed(position.x)
+      and result.steps[2 * node + 1] == packed(position.y)
+  }
+
   var steps = List.filled(2 * node_count, u16(0))
   for node, position in shape.nodes {
     steps[2 * node] = packed(position.x)
@@ -27,6 +32,13 @@ pub fn Snapshot.shape(self) -> Shape {
     nodes: List.filled_by(node_count, node => {
       point(F64(@steps[2 * node]), F64(@steps[2 * node + 1])) / steps_in_a_unit
     }),
+  }
+}
+
+// What's printed is where the rubber is, to a fiftieth of a unit.
+pub proof fn a_snapshot_keeps_each_node(shape: Shape, node: Node) {
+  claim if mesh.is_inset(shape.nodes[node], 0.0) {
+    (Snapshot(shape).shape().nodes[node] - shape.nodes[node]).is_within(0.02)
   }
 }
 
