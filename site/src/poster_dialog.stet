@@ -15,6 +15,11 @@ var title = "Parrot on Four Rubber Sheets"
 
 // The poster is of the moment that's on show now, whatever the sheets do next.
 pub fn open() {
+  claim @subject is some(job)
+    and identical(job.sheets, old playback.sheets)
+    and job.inks == (old studio.stack).on_table()
+    and job.ruling == old studio.ruling
+
   @subject = Job {
     sheets: playback.sheets,
     inks: studio.stack.on_table(),

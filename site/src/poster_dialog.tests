@@ -1,4 +1,10 @@
 import test_tabs { BrowserTab, TestColor, becomes_true, css, role, wait }
+import ./ink { Ink }
+import ./png { Picture }
+import ./rig { Rig, run }
+import ./ruling { Ruling }
+import ./snapshot { Snapshot }
+import ./trick { Trick }
 import ./visitor { hold, jaw, neck, open_studio, pupil, settle }
 
 with test_tabs
@@ -73,4 +79,58 @@ test "a poster can be closed before it's ready, and another one made" {
   expect tab.count(role(:dialog)) == 0
   open_poster(tab)
   expect is_black_at(tab, pupil)
+}
+
+fn download_poster(tab: BrowserTab) -> Picture {
+  tab.click("Download")
+  expect becomes_true(10s, () => tab.downloads().size == 1)
+  png.decode(tab.downloads()[0].body)
+}
+
+// The mean difference, out of 255, between the print on a poster and the one that's expected.
+fn difference(saved: Picture, sheets: List<Snapshot>, inks: List<Ink>, ruling: Ruling) -> F64 {
+  var press = printer.new_printer(), total = 0
+  expected = printer.print(edit press, Job { sheets, inks, ruling, frame: Frame { pixels: 2120 } })
+  for at, byte in expected {
+    (x, y) = (at % (2120 * 4), at / (2120 * 4))
+    total += (Int(byte) - saved.bytes[((140 + y) * saved.width + 140) * 4 + x]).abs()
+  }
+
+  F64(total) / F64(expected.size)
+}
+
+test "the saved file is the print of the inks on the table, at their angles, pixel for pixel" {
+  set_time_limit(3m)
+  tab = open_studio()
+  (ruling, lifted) = each((Ruling.printers, Ink.cyan), (Ruling.fanned, Ink.black))
+  tab.click(ruling.label)
+  tab.click("Lift {lifted.name} off")
+  inks = Ink.all.filter(ink => ink != lifted)
+  expect visitor.shows(tab, Rig().snapshots(), inks, ruling)
+  open_poster(tab)
+  expect difference(download_poster(tab), Rig().snapshots(), inks, ruling) == 0.0
+}
+
+test "the saved file has each sheet's own distortion" {
+  set_time_limit(3m)
+  tab = open_studio()
+  tab.click("Rosettes")
+  settle()
+  open_poster(tab)
+  saved = download_poster(tab)
+  var rig = Trick.rosettes.set_up()
+  _ = run(edit rig, 10.0)
+  expect difference(saved, rig.snapshots(), Ink.all, :hairline) == 0.0
+  expect difference(saved, Rig().snapshots(), Ink.all, :hairline) > 10.0
+}
+
+test "keys that are pressed over a poster don't change what it says that it's of" {
+  tab = open_studio()
+  tab.click("Lift black off")
+  open_poster(tab)
+  tab.press_in("Download", "k")
+  tab.press_in("Download", "s")
+  wait(500ms)
+  expect not is_black_at(tab, pupil)
+  expect tab.name_of(preview()) == "A poster in Cyan 44.7°, Magenta 45.3°, Yellow 44.5°"
 }

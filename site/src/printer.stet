@@ -29,6 +29,12 @@ pub unique type Printer {
   plates: Map<(Surface, Ink), Stamped> = Map(),
   swatches: Map<List<Ink>, Swatches> = Map(),
 }
+  // What it remembers is never out of date.
+  claim if @ruling is some(ruled) { identical(@screens, separation.screens_of(@picture, ruled)) }
+  claim every key, stamped in @plates {
+    Int(key.1) < @screens.size
+      and stamped.plate == Plate(@screens[Int(key.1)], stamped.sheet.shape(), stamped.frame)
+  }
 
 data Stamped { sheet: Snapshot, frame: Frame, plate: Plate }
 
@@ -49,11 +55,15 @@ export fn print(edit printer: Printer, job: Job) -> List<u8> {
 
 // This is for a job that's too large to be worth remembering.
 export fn print_once(job: Job) -> List<u8> {
+  claim any print(_, printed) returned pixels { identical(printed, job) and result == pixels }
+
   var printer = new_printer()
   print(edit printer, job)
 }
 
 fn Printer.rule(edit self, ruling: Ruling) {
+  claim @ruling == ruling
+
   if @ruling == ruling { return }
   @ruling = ruling
   @screens = separation.screens_of(@picture, ruling)
@@ -61,6 +71,10 @@ fn Printer.rule(edit self, ruling: Ruling) {
 }
 
 fn Printer.stamp(edit self, job: Job, ink: Ink) {
+  claim @plates.get((job.surface, ink)) is some(it)
+    and it.sheet == job.sheets[Int(ink)]
+    and (it.frame == job.frame or identical(it.frame, job.frame))
+
   (sheet, frame) = (job.sheets[Int(ink)], job.frame)
   key = (job.surface, ink)
   if @plates.get(key) is some(last) and last.frame == frame and last.sheet == sheet { return }

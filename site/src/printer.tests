@@ -91,3 +91,43 @@ test "a small twist makes giant patterns on screens that are a hair apart" {
 test "at a printer's angles, they come when black is twisted nearly onto magenta" {
   expect blotchiness(:printers, 27.0) > 2 * blotchiness(:printers, 0.0)
 }
+
+// With so few choices, jobs that follow each other often differ in just one thing.
+type Turn = Int where 0 <= it <= 1
+
+data Request { turns: [Turn; 4], inks: List<Ink>, is_fanned: Bool, is_wide: Bool, surface: Surface }
+
+// This remembers nothing, and works out each pixel's color by itself.
+fn plain_print(screens: [Screen], job: Job) -> List<u8> {
+  plates = job.inks.map(ink => Plate(screens[Int(ink)], job.sheets[Int(ink)].shape(), job.frame))
+  var pixels = List<u8>()
+  for at in 0..job.frame.pixels * job.frame.pixels {
+    color = ink.overprint(List.filled_by(plates.size, i => {
+      Film { ink: job.inks[i], cover: Int(plates[i].cover[at]) / 16 }
+    }))
+
+    pixels.extend([color.red, color.green, color.blue, 255])
+  }
+
+  pixels
+}
+
+test "a printer agrees with a plain one, whatever it has printed before" (requests: [Request; 4]) {
+  set_time_limit(3m)
+  var printer = even_printer()
+  for request in requests {
+    job = Job {
+      sheets: request.turns.map(turn => Snapshot(mesh.whirl(F64(turn) / 4.0))),
+      inks: Set.of(request.inks).map(ink => ink),
+      ruling: if request.is_fanned { :fanned } else { :hairline },
+      frame: Frame {
+        corner: mesh.middle,
+        side: if request.is_wide { 40.0 } else { 20.0 },
+        pixels: 20,
+      },
+      surface: request.surface,
+    }
+
+    expect print(edit printer, job) == plain_print(separation.screens_of(gray(), job.ruling), job)
+  }
+}

@@ -1,5 +1,10 @@
 // What the page tests share: a visitor's gestures, and ways to read the canvases back.
 import test_tabs { BrowserTab, TestColor, css, open_blank_tab, wait }
+import ./ink { Ink }
+import ./plate { Frame }
+import ./printer { Job }
+import ./ruling { Ruling }
+import ./snapshot { Snapshot }
 
 pub fn print() -> Text { css("canvas.print") }
 
@@ -39,6 +44,18 @@ pub fn pixels_at(tab: BrowserTab, at: (Int, Int)) -> List<TestColor> {
 // Enough pixels, from the eye, the neck and the sky, to tell any two prints apart.
 pub fn fingerprint(tab: BrowserTab) -> List<TestColor> {
   [pupil, (600, 500), (740, 200)].flat_map(at => pixels_at(tab, at))
+}
+
+// Whether the print is exactly that of these sheets, at 40 pixels down its diagonal.
+pub fn shows(tab: BrowserTab, sheets: List<Snapshot>, inks: List<Ink>, ruling: Ruling) -> Bool {
+  pixels = tab.bounding_box(print()).width.round().to_int_clamped(1, 1600)
+  var press = printer.new_printer()
+  colors = printer.print(edit press, Job { sheets, inks, ruling, frame: Frame { pixels } })
+  List.filled_by(40, i => (i + 1) * pixels / 41).all(along => {
+    at = (along * pixels + along) * 4
+    tab.color_at(print(), F64(along) + 0.5, F64(along) + 0.5)
+      == TestColor { r: colors[at], g: colors[at + 1], b: colors[at + 2], a: 255 }
+  })
 }
 
 pub const pupil = (450, 302)
