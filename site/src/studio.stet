@@ -118,10 +118,14 @@ pub fn lift(pointer: Int) {
 }
 
 pub fn cancel(pointer: Int) {
+  claim identical(@rig.sheets, (old @rig).sheets) and identical(@rig.bonds, (old @rig).bonds)
+
   if @touches.swap_remove(pointer) is some(:holding(stroke)) { stroke.cancel(edit @rig) }
 }
 
 pub fn let_go_of_everything() {
+  claim identical(@rig.sheets, (old @rig).sheets) and identical(@rig.bonds, (old @rig).bonds)
+
   for pointer in @touches.keys() { cancel(pointer) }
 }
 
@@ -156,6 +160,12 @@ pub fn Setup.has_work(self) -> Bool {
 
 // No pointer would ever let go of a hand that was brought back with the rig, so they're all let go.
 pub fn setup() -> Setup {
+  claim identical(result.rig.sheets, (old @rig).sheets)
+    and identical(result.rig.bonds, (old @rig).bonds)
+  claim identical(result.stack, @stack) and result.ruling == @ruling
+  claim result.ink == @ink and result.stickiness == @stickiness
+  claim result.is_touched == @is_touched
+
   let_go_of_everything()
   Setup {
     rig: @rig,
@@ -168,6 +178,9 @@ pub fn setup() -> Setup {
 }
 
 pub fn restore(setup: Setup) {
+  claim identical(@rig, setup.rig) and identical(@stack, setup.stack) and @ruling == setup.ruling
+  claim @ink == setup.ink and @stickiness == setup.stickiness and @is_touched == setup.is_touched
+
   @touches.clear()
   @tears.clear()
   @rig = setup.rig

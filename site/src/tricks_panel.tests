@@ -1,4 +1,4 @@
-import test_tabs { css, open_tab, wait }
+import test_tabs { BrowserTab, css, open_tab, wait }
 import ./visitor { fingerprint, hold, is_black_at, jaw, neck, open_studio }
 
 with test_tabs
@@ -46,4 +46,85 @@ test "starting over flattens the sheets at once, and Undo brings the pinned work
   tab.click("Undo")
   wait(300ms)
   expect is_black_at(tab, neck) and tab.is_visible("Pull out 1 pin")
+}
+
+// All that the desk says about the table, and where the pins are on it.
+fn desk_of(tab: BrowserTab) -> List<Text> {
+  tab.texts(css(".tile b"))
+    + tab.texts(css(".tile.lifted b"))
+    + tab.texts(css("[aria-pressed=true]"))
+    + [tab.value("Cling")]
+    + tab.texts(css(".bonds"))
+    + tab.bounding_boxes(css(".pin")).map(box => "{box.x.round()}, {box.y.round()}")
+}
+
+test "Undo brings back the order, the lifted sheets, the angles, the cling and the sheet in hand" {
+  set_time_limit(3m)
+  tab = open_studio()
+  tab.drag("Move Cyan", "Move Black")
+  tab.click("Lift yellow off")
+  tab.click("Fanned")
+  tab.type("Cling", "9")
+  tab.click("Cyan")
+  tab.click("Press")
+  hold(tab, (500, 500), (500, 500))
+  tab.pointer_up()
+  tab.click("Pull")
+  tab.click("Pin where I let go")
+  hold(tab, (500, 500), (560, 500))
+  tab.pointer_up()
+  visitor.settle()
+  (desk, print) = (desk_of(tab), fingerprint(tab))
+  expect desk[..10] == [
+    "Magenta",
+    "Yellow",
+    "Black",
+    "Cyan",
+    "Yellow",
+    "Cyan",
+    "Pull",
+    "Fanned",
+    "9",
+    "Cyan clings at 37 spots",
+  ]
+
+  // Starting over keeps the angles and the slider, so they're changed by hand before the Undo.
+  tab.click(each("Bands", "Start over"))
+  tab.click("Printer’s")
+  tab.type("Cling", "2")
+  tab.click("Magenta")
+  wait(1s)
+  expect tab.is_visible("Magenta is free") and fingerprint(tab) != print
+  tab.click("Undo")
+  wait(1s)
+  expect desk_of(tab) == desk and fingerprint(tab) == print
+}
+
+test "cling alone is worth an Undo, and still is once it's been brought back" {
+  tab = open_studio()
+  tab.click("Press")
+  hold(tab, (500, 500), (500, 500))
+  tab.pointer_up()
+  for _ in 0..2 {
+    tab.click("Start over")
+    expect tab.is_visible("Black is free")
+    tab.click("Undo")
+    wait(1s)
+    expect tab.is_visible("Black clings at 37 spots")
+  }
+}
+
+test "Undo doesn't bring back a hand that was down when the table was cleared" {
+  tab = open_studio()
+  tab.click("Press")
+  hold(tab, (500, 500), (500, 500))
+  tab.pointer_up()
+  tab.click("Pull")
+  hold(tab, (200, 800), (220, 800))
+  expect tab.count(css(".fingertip")) == 1
+  tab.press_in("Start over", "enter")
+  tab.pointer_up()
+  tab.click("Undo")
+  wait(300ms)
+  expect tab.count(css(".fingertip")) == 0 and tab.is_visible("Black clings at 37 spots")
 }
