@@ -4,12 +4,18 @@ import ./angles_panel { AnglesPanel }
 import ./keys { KeysHelp }
 import ./moment_panel { MomentPanel }
 import ./poster_dialog { PosterDialog }
+import ./rig { Rig }
 import ./sheets_panel { SheetsPanel }
 import ./stage { Stage }
+import ./studio
 import ./tools_panel { ToolsPanel }
 import ./tricks_panel { TricksPanel }
 
 const config = site.Config { base: "./", wasm: ["site/src/printer"] }
+
+// Nothing on the page pulls out a pin but the two controls that are for that.
+claim never uses Rig.remove_all_pins except [studio.remove_all_pins]
+claim never uses Rig.remove_pin except [studio.remove_pin, studio.remove_all_pins]
 
 view Page() {
   <main class="studio dark" on.keydown={keys.run_shortcut(event)}>

@@ -134,3 +134,13 @@ test "keys that are pressed over a poster don't change what it says that it's of
   expect not is_black_at(tab, pupil)
   expect tab.name_of(preview()) == "A poster in Cyan 44.7°, Magenta 45.3°, Yellow 44.5°"
 }
+
+test "the caption follows a restacking" {
+  tab = open_studio()
+  tab.drag("Move Cyan", "Move Black")
+  open_poster(tab)
+  expect tab.name_of(preview())
+    == "A poster in Magenta 45.3°, Yellow 44.5°, Black 45.0°, Cyan 44.7°"
+  expect color_at(tab, 184.0, 2790.0) == TestColor { r: 236, g: 24, b: 114, a: 255 }
+  expect color_at(tab, 1774.0, 2790.0) == TestColor { r: 20, g: 160, b: 224, a: 255 }
+}

@@ -208,3 +208,37 @@ test "a pull that one setting of the slider holds is too much for the next one d
   wait(2s)
   expect tab.is_visible("Black is free")
 }
+
+test "a pin goes on holding through lifting, restacking, new angles and winding back" {
+  set_time_limit(2m)
+  tab = open_studio()
+  tab.click("Pin where I let go")
+  hold(tab, jaw, neck)
+  tab.pointer_up()
+  wait(1s)
+  pinned = pin_position(tab)
+  tab.click("Lift black off")
+  tab.drag("Move Cyan", "Move Black")
+  tab.click("Fanned")
+  tab.type("Wind back", "0")
+  tab.click("Resume")
+  tab.click("Put black back")
+  wait(3s)
+  expect tab.is_visible("Pull out 1 pin") and pin_position(tab) == pinned and is_black_at(tab, neck)
+}
+
+test "a twenty-fifth pin is refused with a word, and costs none of the others" {
+  set_time_limit(2m)
+  tab = open_studio()
+  tab.click("Pin where I let go")
+  refusal = "All 24 pins are in. Click one to pull it out."
+  for i in 0..25 {
+    expect not tab.is_visible(refusal)
+    visitor.point_at(tab, (100 + i % 5 * 150, 100 + i / 5 * 150))
+    tab.pointer_down()
+    tab.pointer_up()
+  }
+
+  wait(500ms)
+  expect tab.is_visible(refusal) and tab.is_visible("Pull out 24 pins")
+}
