@@ -12,6 +12,12 @@ pub fn Bond.position(self, sheets: [Sheet]) -> Point {
   sheets[Int(@upper)].shape.position_of(@upper_place)
 }
 
+// Whether it holds this place on one sheet to another sheet. They may have been restacked since.
+fn Bond.holds(self, ink: Ink, place: Place, other: Ink) -> Bool {
+  (@upper == ink and @lower == other and @upper_place == place)
+    or (@lower == ink and @upper == other and @lower_place == place)
+}
+
 fn Bond.gap(self, sheets: [Sheet]) -> Point {
   sheets[Int(@lower)].shape.position_of(@lower_place) - @position(sheets)
 }
@@ -65,9 +71,7 @@ pub fn Bonds.press(edit self, sheets: [Sheet], pair: (Ink, Ink), center: Point, 
   for node, position in sheets[Int(upper)].shape.nodes {
     if position.distance_to(center) > radius or mesh.is_on_edge(node) { continue }
     upper_place = mesh.place_at(mesh.home_of(node))
-    if @all.any(it => it.upper == upper and it.lower == lower and it.upper_place == upper_place) {
-      continue
-    }
+    if @all.any(it => it.holds(upper, upper_place, lower)) { continue }
 
     lower_place = sheets[Int(lower)].shape.place_under(position)
     bond = Bond { upper, upper_place, lower, lower_place }

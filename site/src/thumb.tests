@@ -20,6 +20,16 @@ test "a lifted sheet isn't pressed, and its neighbors meet" {
   expect rig.bonds.all.all(bond => bond.upper == :cyan and bond.lower == :yellow)
 }
 
+test "pressing the same spot again adds nothing, even if two sheets have changed places" {
+  var rig = Rig(), stack = Stack()
+  stack.set_on_table(:yellow, false)
+  stack.set_on_table(:black, false)
+  rub(edit rig, stack, mesh.middle, mesh.middle)
+  stack.move(0, 1)
+  rub(edit rig, stack, mesh.middle, mesh.middle)
+  expect rig.bonds.all.size == 37
+}
+
 test "a quick rub leaves no gaps" {
   var rig = Rig()
   rub(edit rig, Stack(), point(100.0, 500.0), point(900.0, 500.0))
@@ -54,7 +64,9 @@ test "folded sheets that are pressed while they lie still never part" {
   expect_a_quiet_press(handled(each(Handling.all), :magenta))
 }
 
-test "nor do sheets that have been dragged anyhow" (drags: [Drag; 3]) {
+test "sheets that are dragged anyhow, and pressed while they lie still, never part" (
+  drags: [Drag; 3],
+) {
   set_time_limit(3m)
   expect_a_quiet_press(dragged(drags))
 }
