@@ -23,27 +23,43 @@ Printers set their screens at 15°, 75°, 0° and 45° precisely so that they do
 
 ## The rules that it keeps
 
-**Each layer keeps exactly the same dots, however far it's pulled.** The rubber knows nothing of the dots, and a screen can't be changed once it's made.
+**Each layer keeps exactly the same dots, however far it's pulled.** The rubber knows nothing of the dots, and a screen can't be changed once it's made. Dots stretch with the rubber, so one that's crushed flat covers nothing until it's let go.
 
-- Proved: for any shape of a sheet, laying a screen on it gives one spot for each dot, with the same dot, at the place where the mesh puts that dot's rubber (`Screen.spots_on`).
-- Only tested: the mesh's arithmetic, that rubber stays on the frame, and turning spots into pixels. Those tests count the islands of ink on twisted, stretched and mirrored sheets. Dots stretch with the rubber, so one that's crushed flat covers nothing until it's let go.
+- Proved: on any shape, each dot gets one spot, at the place where the mesh puts that dot's rubber (`Screen.spots_on`). Every spot whose middle is in the picture is stamped, however it's stretched, and nothing else is (`Plate.new`).
+- Proved: the printer's screens depend on the parrot and the angles alone, and a plate that it remembers equals a fresh one (`Printer`). What it's given of a sheet is within a fiftieth of a unit of the rubber (`a_snapshot_keeps_each_node`). A sheet's edges stay on the frame, and none of it goes outside (`Sheet`).
+- Only tested: the mesh's arithmetic, and the pixels that a stamp inks. Each of a screen's 20,000 dots is printed alone and checked for its place and its ink, and the whole plate has to be their sum. That's done after a pull to the frame, a pull from corner to corner, a quarter turn and a pull against a pin.
 
 **Overlapping inks give the same color in any stacking order.**
 
 - Proved: any reordering of any films of ink gives exactly the same color (`any_order_gives_the_same_color`). Restacking never loses or doubles a sheet (`Stack`).
-- Only tested: that the colors are the right ones, and that the printer uses that rule for each pixel. It prints all 24 orders, and compares them byte for byte.
+- Only tested: that the colors are the right ones, and that the printer uses that rule for each pixel. It prints all 24 orders and compares them byte for byte, and it has to agree with a plain printer that remembers nothing.
 
 **Two pressed layers come apart only where their pull exceeds their cling.** Pull is measured by the gap that opens at a bond in one tick, of 1/240 s.
 
-- Proved: each tick removes exactly the bonds whose pull exceeds the cling that it's given (`Rig.step`). Grabbing, steering, letting go, pressing and pulling out pins remove none. A bond with no gap never parts (`no_gap_is_no_pull`).
-- Only tested: that the pull is the gap's length, that bonded sheets move together, that they peel from the edge, and that the slider sets the cling. Start over, a trick and Undo replace the sheets altogether.
+- Proved: each tick removes exactly the bonds whose pull exceeds the cling that the slider is set to (`Rig.step`, `step_rig`), and nothing else that's done to the rig removes any (`Rig`). The pull is the distance between a bond's ends (`pull_is_the_distance`), so a bond with no gap never parts.
+- Proved: a new bond starts with at most a tenth of the weakest cling, and joins two different sheets that are on the table (`rub`). Each step up the slider clings at least a fifth harder (`a_higher_setting_clings_harder`).
+- Proved: each tick closes every bond that's left, and closing one makes its ends meet (`Bond.close`). That second proof is for a gap of up to 10 units, which is the strongest cling, at a bond that's 50 units from the frame and has an end that's clear of the pins.
+- Only tested: what a whole patch does, since closing one bond reopens its neighbors a little. Folded sheets that are pressed while they lie still stay still and never part, a dragged patch moves as one and peels from its edge, and each setting of the slider takes a longer drag. That a press makes any bonds is only tested too.
 
-**A pin holds.**
+**A pin holds until it's pulled out.**
 
-- Proved: no tick moves the rubber under a pin, whatever hands and bonds pull on it (`Rig.step`).
-- Only tested: that the distortion round the pin stays too.
+- Proved: whatever else is done to the rig, every pin is still there afterward, with the rubber under it exactly where it was (`Rig`). Pulling one out removes that pin and no other, and only the two controls for that can do so (app.stet).
+- Proved: a hand that leaves a pin puts it through the rubber that it held (`Rig.step`), and a pin is refused just when 24 are in or on their way (`Stroke.pin`).
+- Only tested: that the distortion round the pin stays too, and that a click reaches the pin that's under it.
 
-Also proved: the reel never holds more than 400 moments. All the proofs are about calls that return, and none says that the page can't panic. Everything that the page shows is only tested, by page tests that read back its pixels and its figures.
+Start over, a trick and Undo replace the sheets altogether, so they're outside those last two rules.
+
+**Any moment can be saved as a poster.**
+
+- Proved: a poster is ordered with the shapes, the inks and the angles that are on show (`open`), and `print_once` prints the order that it's given.
+- Only tested: the way from that order to the file, and the caption. The downloaded PNG is decoded, and its print is compared pixel for pixel, with sheets lifted, at other angles and distorted.
+
+**Undo brings the work back.**
+
+- Proved: the sheets with their pins and bonds, the stacking order, the lifted sheets, the angles, the sheet in hand and the cling setting are all put aside (`setup`), and all put back (`restore`).
+- Only tested: when Undo is offered, and that its button restores what was put aside.
+
+Also proved: the reel never holds more than 400 moments. The proofs are about calls that return, and none says that the page can't panic. Those about the page's own state rest on Stet's model of a page, which is experimental. Everything that the page shows is only tested, by page tests that read back its pixels and its figures.
 
     stet prove --thorough
     stet test --thorough --scripts    # needs Chromium
@@ -56,7 +72,7 @@ It's all in site/src.
 |-|-|
 | The picture | art/, separation, ruling |
 | From dots to pixels, which runs as Wasm | screen, plate, ink, printer |
-| The rubber | point, mesh, sheet, grip, hand, cling, rig |
+| The rubber | point, mesh, sheet, grip, hand, cling, rig, and rounding, which has only lemmas |
 | What can be done with it | stack, tool, thumb, trick, snapshot, reel |
 | The page's state | studio, playback |
 | The views | app, stage, proof_canvas, cling_marks, loupe, keys, poster, poster_dialog and the panels |
