@@ -13,7 +13,7 @@ import ./tricks_panel { TricksPanel }
 
 const config = site.Config { base: "./", wasm: ["site/src/printer"] }
 
-// Nothing on the page pulls out a pin but the two controls that are for that.
+// The page pulls out pins only through the two functions that its pin controls call.
 claim never uses Rig.remove_all_pins except [studio.remove_all_pins]
 claim never uses Rig.remove_pin except [studio.remove_pin, studio.remove_all_pins]
 

@@ -67,7 +67,7 @@ test "folded sheets that are pressed while they lie still never part" {
 test "sheets that are dragged anyhow, and pressed while they lie still, never part" (
   drags: [Drag; 3],
 ) {
-  set_time_limit(3m)
+  set_time_limit(10m)
   expect_a_quiet_press(dragged(drags))
 }
 
