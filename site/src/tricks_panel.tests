@@ -128,3 +128,23 @@ test "Undo doesn't bring back a hand that was down when the table was cleared" {
   wait(300ms)
   expect tab.count(css(".fingertip")) == 0 and tab.is_visible("Black clings at 37 spots")
 }
+
+test "work that's done between starting over and Undo can be had back too" {
+  tab = open_studio()
+  tab.click("Pin where I let go")
+  hold(tab, jaw, neck)
+  tab.pointer_up()
+  wait(1s)
+  tab.click("Start over")
+  tab.click("Press")
+  hold(tab, (500, 500), (500, 500))
+  tab.pointer_up()
+  tab.click("Undo")
+  wait(1s)
+  expect tab.is_visible("Pull out 1 pin") and tab.is_visible("Black is free")
+  tab.click("Redo")
+  wait(1s)
+  expect tab.is_visible("No pins") and tab.is_visible("Black clings at 37 spots")
+  tab.click("Undo")
+  expect tab.is_visible("Pull out 1 pin") and tab.is_visible("Black is free")
+}
