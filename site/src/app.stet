@@ -17,6 +17,9 @@ const config = site.Config { base: "./", wasm: ["site/src/printer"] }
 claim never uses Rig.remove_all_pins except [studio.remove_all_pins]
 claim never uses Rig.remove_pin except [studio.remove_pin, studio.remove_all_pins]
 
+// Whatever replaces the table is handed what was on it, so work can't be dropped by accident.
+claim never uses studio.restore except [studio.swap_in]
+
 view Page() {
   <main class="studio dark" on.keydown={keys.run_shortcut(event)}>
     <header class="masthead">

@@ -159,7 +159,7 @@ pub fn Setup.has_work(self) -> Bool {
 }
 
 // No pointer would ever let go of a hand that was brought back with the rig, so they're all let go.
-pub fn setup() -> Setup {
+fn setup() -> Setup {
   claim identical(result.rig.sheets, (old @rig).sheets)
     and identical(result.rig.bonds, (old @rig).bonds)
   claim identical(result.stack, @stack) and result.ruling == @ruling
@@ -192,11 +192,22 @@ pub fn restore(setup: Setup) {
   wake()
 }
 
-pub fn start_over() {
-  restore(Setup { rig: Rig(), ruling: @ruling, ink: @ink, stickiness: @stickiness })
+// Puts a setup on the table, and returns the one that was there.
+pub fn swap_in(next: Setup) -> Setup {
+  claim any setup() returned cleared { identical(cleared, result) }
+  claim before restore(restored) { setup returned _ and identical(restored, next) }
+  claim setup.calls.size == 1 and restore.calls.size == 1
+
+  cleared = setup()
+  restore(next)
+  cleared
 }
 
-pub fn perform(trick: Trick) { restore(Setup { rig: trick.set_up() }) }
+pub fn start_over() -> Setup {
+  swap_in(Setup { rig: Rig(), ruling: @ruling, ink: @ink, stickiness: @stickiness })
+}
+
+pub fn perform(trick: Trick) -> Setup { swap_in(Setup { rig: trick.set_up() }) }
 
 // A button that's let go in another window is never reported.
 task let_go_on_blur {

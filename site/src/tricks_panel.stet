@@ -6,15 +6,14 @@ import ./trick { Trick }
 
 // The page opens with a pluck, to show what it's for.
 task greet {
-  if not Window.matches_media("(prefers-reduced-motion: reduce)") { studio.perform(:ripples) }
+  if not Window.matches_media("(prefers-reduced-motion: reduce)") { begin(:ripples) }
 }
 
 // Performs a trick, or with none just starts over. Both clear the table, so both can be undone.
 action begin(trick: Trick?) {
   overlap if running
 
-  before = studio.setup()
-  if trick is some(chosen) { studio.perform(chosen) } else { studio.start_over() }
+  before = if trick is some(chosen) { studio.perform(chosen) } else { studio.start_over() }
   if not before.has_work() { return }
   if await toasts.show_with_button("The pins and cling were cleared.", "Undo") {
     studio.restore(before)
