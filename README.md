@@ -14,7 +14,7 @@ It's written in Stet, whose pages are experimental. It has only been tried in Ch
 - **Press** sticks each sheet to the next in the stack, wherever you rub. Pull one and the others follow, until they peel apart. The Cling slider says how much they'll take.
 - **Drag the tiles** to restack the sheets, or click an eye to lift one off. A lifted sheet isn't printed or pressed, but keeps the pins and the cling that it had.
 - **Freeze** stops time, and the slider winds back through the last 400 moments. **Poster** makes the one on show into a PNG of 2400 × 3000 pixels.
-- **Show me** performs a trick on fresh sheets. If that or Start over clears pins or cling of yours, you're offered Undo. Nothing is kept after a reload.
+- **Show me** performs a trick on fresh sheets. If that or Start over clears pins or cling of yours, you're offered Undo for ten seconds. If Undo clears newer ones, you're offered Redo. Nothing is kept after a reload.
 - It all works from the keyboard too. Press `?` for the keys.
 
 ### Why the screens start a hair apart
@@ -56,8 +56,8 @@ Start over, a trick and Undo replace the sheets altogether, so they're outside t
 
 **Undo brings the work back.**
 
-- Proved: the sheets with their pins and bonds, the stacking order, the lifted sheets, the angles, the sheet in hand and the cling setting are all put aside (`setup`), and all put back (`restore`).
-- Only tested: when Undo is offered, and that its button restores what was put aside.
+- Proved: the sheets with their pins and bonds, the stacking order, the lifted sheets, the angles, the sheet in hand and the cling setting are all put aside (`setup`), and all put back (`restore`). Any code that restores a setup is handed the one that it replaced (`swap_in`, app.stet).
+- Only tested: when Undo and Redo are offered, and that their buttons restore what was put aside.
 
 Also proved: the reel never holds more than 400 moments. The proofs are about calls that return, and none says that the page can't panic. Those about the page's own state rest on Stet's model of a page, which is experimental. Everything that the page shows is only tested, by page tests that read back its pixels and its figures.
 

@@ -177,7 +177,7 @@ fn setup() -> Setup {
   }
 }
 
-pub fn restore(setup: Setup) {
+fn restore(setup: Setup) {
   claim identical(@rig, setup.rig) and identical(@stack, setup.stack) and @ruling == setup.ruling
   claim @ink == setup.ink and @stickiness == setup.stickiness and @is_touched == setup.is_touched
 
