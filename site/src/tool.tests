@@ -1,4 +1,5 @@
 import ./point { point }
+import ./rig { run }
 
 fn tap_a_pin(edit rig: Rig, at: Point) -> Bool {
   Stroke.begin(edit rig, :pull, :cyan, at).pin(edit rig)
@@ -29,4 +30,21 @@ test "a pull stops at the frame, and a twist at a quarter turn" {
   expect Stroke.begin(edit rig, :pull, :cyan, mesh.middle).pose_at(far).shift
     == point(500.0, -500.0)
   expect Stroke.begin(edit rig, :twist, :cyan, mesh.middle).pose_at(far).turn == pi / 2.0
+}
+
+// Holds a drag until the sheet is still, and pins it. Returns how far any rubber moves after that.
+fn slip_after_pinning(tool: Tool, from: Point, by: Point) -> F64 {
+  var rig = Rig()
+  var stroke = Stroke.begin(edit rig, tool, :cyan, from)
+  stroke.follow(edit rig, from + by)
+  _ = run(edit rig, 5.0)
+  held = rig.snapshots()[0]
+  expect stroke.pin(edit rig)
+  _ = run(edit rig, 3.0)
+  expect rig.pin_marks().size == 1
+  rig.snapshots()[0].furthest_from(held)
+}
+
+test "a pin holds a pull that's only as long as from one dot to the next" {
+  expect slip_after_pinning(:pull, mesh.middle, point(7.0, 0.0)) < 0.1
 }
