@@ -1,3 +1,4 @@
+import ./handling { Tenth, on_grid }
 import ./point { point }
 import ./rig { run }
 
@@ -47,4 +48,16 @@ fn slip_after_pinning(tool: Tool, from: Point, by: Point) -> F64 {
 
 test "a pin holds a pull that's only as long as from one dot to the next" {
   expect slip_after_pinning(:pull, mesh.middle, point(7.0, 0.0)) < 0.1
+}
+
+// The drags run from half a unit to 512, since each doubling matters as much to the pattern.
+test "a pin holds a drag of any length, to within a unit all over the sheet" (
+  twists: Bool,
+  from: (Tenth, Tenth),
+  doublings: Tenth,
+  direction: u8,
+) {
+  set_time_limit(2m)
+  by = point(F64(2.pow(doublings)) / 2.0, 0.0).turned(F64(direction))
+  expect slip_after_pinning(if twists { :twist } else { :pull }, on_grid(from), by) < 1.0
 }
