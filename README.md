@@ -45,7 +45,7 @@ Printers set their screens at 15°, 75°, 0° and 45° precisely so that they do
 
 - Proved: whatever else is done to the rig, every pin is still there afterward, with the rubber under it exactly where it was (`Rig`). Pulling one out removes that pin and no other, and the page does so only through the studio's `remove_pin` and `remove_all_pins` (app.stet).
 - Proved: a hand that leaves a pin puts it through the rubber that it held (`Rig.step`), and a pin is refused just when 24 are in or on their way (`Stroke.pin`).
-- Only tested: that the distortion round the pin stays too, and that a click reaches the pin that's under it.
+- Only tested: that the distortion round the pin stays too, to within a unit for a drag of any length, and that a click reaches the pin that's under it.
 
 Start over, a trick and Undo replace the sheets altogether, so they're outside those last two rules.
 

@@ -14,10 +14,14 @@ pub table Tool | label: Str | hint: Str {
 }
 
 // A pointer that has hold of a sheet. It keeps the tool and the sheet that it began with.
-pub data Stroke { tool: Tool, ink: Ink, hand: Int, start: Point, is_tap: Bool = true }
+// `strayed` is the furthest that it has been from its start.
+pub data Stroke { tool: Tool, ink: Ink, hand: Int, start: Point, strayed: F64 = 0.0 }
 
 // A pointer that strays no further than this is a tap.
 const tap_reach = 8.0
+
+// A tap can pull a sheet by a whole dot, which changes the pattern. A pull this short hardly shows.
+const faintest_pull = 1.5
 
 // A drag of this length twists a sheet as far as it goes, which is a quarter turn.
 const full_twist = 500.0
@@ -32,7 +36,7 @@ pub fn Stroke.begin(edit rig: Rig, tool: Tool, ink: Ink, at: Point) -> Stroke {
 }
 
 pub fn Stroke.follow(edit self, edit rig: Rig, to: Point) {
-  if to.distance_to(@start) > tap_reach { @is_tap = false }
+  @strayed = max(@strayed, to.distance_to(@start))
   rig.steer(@hand, @pose_at(to))
 }
 
@@ -46,7 +50,7 @@ fn Stroke.pose_at(self, to: Point) -> Pose {
 
 // A tap gives the sheet a quick flick, so that even a click does something.
 pub fn Stroke.finish(self, edit rig: Rig) {
-  if @is_tap {
+  if @strayed <= tap_reach {
     rig.steer(@hand, Pose { turn: 0.14 })
     rig.let_go(@hand, leaving: Leaving { seconds: 0.2 })
   } else {
@@ -70,7 +74,7 @@ pub fn Stroke.pin(self, edit rig: Rig) -> Bool {
     return false
   }
 
-  if @is_tap {
+  if @strayed <= faintest_pull {
     // There's no distortion to hold up, so a small grip leaves the rest of the sheet free.
     rig.let_go(@hand)
     tack = rig.grab(@ink, @start, :tack)
