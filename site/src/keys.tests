@@ -74,3 +74,26 @@ test "the keys are listed" {
   tab.click("Keys")
   expect tab.has_text(role(:dialog), "Freeze or resume")
 }
+
+test "the keyboard twists a sheet by a quarter turn, even where the frame is near" {
+  tab = open_studio()
+  tab.click("Twist")
+  tab.press_in(css(".stage"), "space")
+  for _ in 0..9 { tab.press("shift+right") }
+  wait(2s)
+  expect tab.texts(css(".readings .ink-black dd")) == ["135.0°"]
+
+  // Presses that go past the quarter turn don't have to be taken back. 440 units are 74.3°.
+  for _ in 0..3 { tab.press("shift+right") }
+  tab.press("shift+left")
+  wait(2s)
+  expect tab.texts(css(".readings .ink-black dd")) == ["119.3°"]
+}
+
+test "the sight follows a pull, even if Twist is chosen in the middle of it" {
+  tab = open_studio()
+  tab.press_in(css(".stage"), "space")
+  tab.press("2")
+  tab.press("shift+left")
+  expect tab.attribute(css(".sight"), "style") == "left: 66%; top: 25%;"
+}
