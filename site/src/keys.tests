@@ -97,3 +97,29 @@ test "the sight follows a pull, even if Twist is chosen in the middle of it" {
   tab.press("shift+left")
   expect tab.attribute(css(".sight"), "style") == "left: 66%; top: 25%;"
 }
+
+// What the desk reads once a drag of 540 units, to the left or the right, has been held for a
+// while.
+fn readings_after_a_drag(tool: Tool, key: Str, by_keys: Bool = false) -> List<Text> {
+  tab = open_studio()
+  tab.click(tool.label)
+  if by_keys {
+    point_at(tab, (750, 500))
+    tab.press_in(css(".stage"), "space")
+    for _ in 0..9 { tab.press("shift+{key}") }
+    wait(1s)
+  } else {
+    hold(tab, (750, 500), (if key == "left" { 210 } else { 1290 }, 500))
+  }
+
+  wait(2s)
+  readings = tab.texts(css(".readings dd, .bonds"))
+  tab.close()
+  readings
+}
+
+test "every tool does the same from the keyboard as from the mouse, inside the frame or past it" {
+  set_time_limit(3m)
+  (tool, key) = (each(Tool.all), each("left", "right"))
+  expect readings_after_a_drag(tool, key, by_keys: true) == readings_after_a_drag(tool, key)
+}
