@@ -3,7 +3,6 @@ import widgets/dialog
 import widgets/shortcuts { Command }
 import ./ink { Ink }
 import ./loupe
-import ./mesh
 import ./playback
 import ./point { Point, point }
 import ./poster_dialog
@@ -81,7 +80,7 @@ pub fn work_the_print(event: KeyEvent) {
 
 fn move_hand(step: Point) {
   from = if studio.is_down(key_pointer) { @hand } else { loupe.target }
-  @hand = (from + step).clamped(0.0, mesh.side)
+  @hand = studio.within_reach(key_pointer, from + step)
   studio.drag(key_pointer, @hand)
   loupe.follow(@hand)
 }

@@ -95,7 +95,8 @@ test "the sight follows a pull, even if Twist is chosen in the middle of it" {
   tab.press_in(css(".stage"), "space")
   tab.press("2")
   tab.press("shift+left")
-  expect tab.attribute(css(".sight"), "style") == "left: 66%; top: 25%;"
+  style = tab.attribute(css(".sight"), "style") else ""
+  expect style.contains("left: 66%;") and style.contains("top: 25%;")
 }
 
 // What the desk reads once a drag of 540 units, to the left or the right, has been held for a

@@ -16,7 +16,7 @@ pub fn aim(at: Point) { @target = at.clamped(0.0, mesh.side) }
 
 // A twist turns round the spot where it began, so the loupe stays there to show the angle.
 pub fn follow(to: Point) {
-  if not (studio.is_touching and studio.tool == :twist) { aim(to) }
+  if not studio.is_twisting { aim(to) }
 }
 
 fn angle_of(ink: Ink) -> F64 {

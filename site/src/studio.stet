@@ -2,6 +2,7 @@
 import widgets/toasts
 import ./cling { Bond }
 import ./ink { Ink }
+import ./mesh
 import ./playback
 import ./point { Point }
 import ./rig { Rig }
@@ -43,6 +44,7 @@ pub live clinging = @rig.clinging(@stack.on_table())
 pub live clinging_in_hand = @rig.clinging([@ink])
 pub live bonds_in_hand = @rig.bonds.all.count(bond => bond.upper == @ink or bond.lower == @ink)
 pub live is_touching = not @touches.is_empty()
+pub live is_twisting = @touches.any((_, it) => it is :holding(stroke) and stroke.tool == :twist)
 pub live is_hurried = @late_frames >= 5 and @is_moving and not playback.is_frozen
 pub live hands = @rig.hand_marks()
 pub live pins = @rig.pin_marks()
@@ -83,6 +85,12 @@ fn stir() {
 }
 
 pub fn is_down(pointer: Int) -> Bool { @touches.has(pointer) }
+
+// A twist may go on past the frame, where anything else stops.
+pub fn within_reach(pointer: Int, to: Point) -> Point {
+  some(:holding(stroke)) = @touches.get(pointer) else return to.clamped(0.0, mesh.side)
+  stroke.within_reach(to)
+}
 
 pub fn touch(pointer: Int, at: Point) {
   cancel(pointer)

@@ -40,11 +40,18 @@ pub fn Stroke.follow(edit self, edit rig: Rig, to: Point) {
   rig.steer(@hand, @pose_at(to))
 }
 
+// The nearest point to `to` that isn't past the end of the stroke's travel.
+pub fn Stroke.within_reach(self, to: Point) -> Point {
+  if @tool != :twist { return to.clamped(0.0, mesh.side) }
+  @start + (to - @start).clamped(-full_twist, full_twist)
+}
+
 fn Stroke.pose_at(self, to: Point) -> Pose {
-  if @tool != :twist { return Pose { shift: to.clamped(0.0, mesh.side) - @start } }
+  shift = @within_reach(to) - @start
+  if @tool != :twist { return Pose { shift } }
 
   // The largest patterns come in the first few degrees, so a twist starts slowly.
-  share = ((to.x - @start.x) / full_twist).clamp(-1.0, 1.0)
+  share = shift.x / full_twist
   Pose { turn: share * share.abs().sqrt() * pi / 2.0 }
 }
 
