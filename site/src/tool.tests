@@ -61,3 +61,11 @@ test "a pin holds a drag of any length, to within a unit all over the sheet" (
   by = point(F64(2.pow(doublings)) / 2.0, 0.0).turned(F64(direction))
   expect slip_after_pinning(if twists { :twist } else { :pull }, on_grid(from), by) < 1.0
 }
+
+test "a click on a fold puts its pin under the pointer" {
+  var rig = handling.handled(:pull_across, :cyan)
+  _ = run(edit rig, 6.0)
+  expect tap_a_pin(edit rig, point(700.0, 550.0))
+  _ = rig.step(1.0)
+  expect rig.pin_marks()[1].position.distance_to(point(700.0, 550.0)) < 0.001
+}
