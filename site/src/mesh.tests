@@ -1,3 +1,5 @@
+import ./handling { Drag, dragged }
+
 // A shape in which the rubber from each home has gone to `move(home)`.
 pub fn shape_of(move: fn(Point) -> Point) -> Shape {
   Shape { nodes: Shape.flat().nodes.map(home => move(home)) }
@@ -35,6 +37,15 @@ test "a sheared sheet has the same stretch everywhere" (x: u8, y: u8) {
 test "the place under a point of a twisted sheet is found" (x: u8, y: u8) {
   (shape, position) = (whirl(1.0), somewhere(x, y))
   expect shape.position_of(shape.place_under(position)).distance_to(position) < 0.001
+}
+
+// A sheet's edges are on the frame, so it has rubber under every point.
+test "the place under every point is found, however a sheet is folded" (drags: [Drag; 2]) {
+  set_time_limit(3m)
+  shape = dragged(drags.map(drag => Drag { ..drag, ink: :cyan })).sheets[0].shape
+  for position in Shape.flat().nodes {
+    expect shape.position_of(shape.place_under(position)).distance_to(position) < 0.001
+  }
 }
 
 test "a sheet that's crushed to a point still has a place under the pointer" {
