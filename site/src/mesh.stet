@@ -104,23 +104,59 @@ pub fn Shape.stretch_at(self, place: Place) -> Stretch {
 
 fn between(from: Point, to: Point, share: F64) -> Point { from + (to - from) * share }
 
-// The place on the rubber that now lies at `position`. This is Newton's method, from the nearest
-// node. In a crease it may not find the place, and then gives the closest that it came to.
+// The place on the rubber that now lies at `position`. A fold has several, and this gives the one
+// in the earliest cell. Where there's no rubber, as outside the frame, it gives the nearest node.
 pub fn Shape.place_under(self, position: Point) -> Place {
-  var home = home_of(@nearest_node(position))
-  var best = place_at(home)
-  for _ in 0..6 {
-    place = place_at(home)
-    miss = position - @position_of(place)
-    stretch = @stretch_at(place)
-    area = stretch.right.cross(stretch.down)
-    if area.abs() < 0.001 { break }
-    step = point(miss.cross(stretch.down), stretch.right.cross(miss)) / area
-    home = (home + step).clamped(0.0, side)
-    if @miss(place_at(home), position) < @miss(best, position) { best = place_at(home) }
+  for row in 0..cells_across {
+    for column in 0..cells_across {
+      cell = Place { corner: row * nodes_across + column, right: 0.0, down: 0.0 }
+      if @may_cover(cell, position) and @place_in(cell, position) is some(place) { return place }
+    }
   }
 
-  best
+  place_at(home_of(@nearest_node(position)))
+}
+
+// Whether a position is in the box round a cell.
+fn Shape.may_cover(self, cell: Place, position: Point) -> Bool {
+  below = cell.corner + nodes_across
+  (a, b, c, d) = (@nodes[cell.corner], @nodes[cell.corner + 1], @nodes[below], @nodes[below + 1])
+  is_among(position.y, a.y, b.y, c.y, d.y) and is_among(position.x, a.x, b.x, c.x, d.x)
+}
+
+fn is_among(value: F64, a: F64, b: F64, c: F64, d: F64) -> Bool {
+  min(min(a, b), min(c, d)) <= value <= max(max(a, b), max(c, d))
+}
+
+// From a cell's corner, a place is at `top·right + left·down + warp·right·down`. Crossing that
+// with `top + warp·down` gets rid of `right`, and leaves a quadratic in `down`.
+fn Shape.place_in(self, cell: Place, position: Point) -> Place? {
+  (origin, below) = (@nodes[cell.corner], cell.corner + nodes_across)
+  (top, left) = (@nodes[cell.corner + 1] - origin, @nodes[below] - origin)
+  (warp, offset) = (@nodes[below + 1] - @nodes[below] - top, position - origin)
+  for down in roots(warp.cross(left), top.cross(left) + offset.cross(warp), offset.cross(top)) {
+    across = top + warp * down
+    right = (offset - left * down).dot(across) / across.dot(across)
+    if not (-rounding <= right <= 1.0 + rounding and -rounding <= down <= 1.0 + rounding) {
+      continue
+    }
+
+    place = place_at(home_of(cell.corner) + point(right, down).clamped(0.0, 1.0) * cell_side)
+    if @position_of(place).distance_to(position) <= rounding * side { return place }
+  }
+
+  none
+}
+
+// This much of a cell allows for the errors of floats.
+const rounding = 1e-9
+
+// The roots of `a·x² + b·x + c`, in a form that's accurate when `a` is nearly or exactly zero. A
+// root that's missing isn't finite.
+fn roots(a: F64, b: F64, c: F64) -> [F64; 2] {
+  spread = (b * b - 4.0 * a * c).sqrt()
+  half = -(b + (if b < 0.0 { -spread } else { spread })) / 2.0
+  [c / half, half / a]
 }
 
 // The angle at `position` of a line that's ruled at `degrees` on the flat sheet. It's rounded to a
@@ -132,10 +168,6 @@ pub fn Shape.angle_at(self, position: Point, degrees: F64) -> F64 {
 
   // Adding zero turns a negative zero into a plain one.
   (degrees + ruled.cross(now).atan2(ruled.dot(now)).to_degrees()).round_to(1) + 0.0
-}
-
-fn Shape.miss(self, place: Place, position: Point) -> F64 {
-  @position_of(place).distance_to(position)
 }
 
 fn Shape.nearest_node(self, position: Point) -> Node {
