@@ -124,3 +124,24 @@ test "a patch that's pressed on folded sheets moves as one, whichever sheet is d
     expect upper.x - pressed[i].0.x > least_move and lower.x - pressed[i].1.x > least_move
   }
 }
+
+fn stretched_cyan() -> Rig {
+  var rig = Rig()
+  handling.pin_a_drag(edit rig, :pull, :cyan, point(100.0, 500.0), point(600.0, 500.0))
+  _ = run(edit rig, 6.0)
+  rig
+}
+
+test "a sheet that's stretched thin still clings where it's pressed" {
+  var rig = stretched_cyan()
+  rig.press((:cyan, :magenta), point(100.0, 650.0), thumb_radius)
+  expect rig.bonds.all.size == 37
+}
+
+test "a stretched sheet isn't bonded twice when it changes places with its neighbor" {
+  var rig = stretched_cyan()
+  rig.press((:cyan, :magenta), point(800.0, 800.0), thumb_radius)
+  count = rig.bonds.all.size
+  rig.press((:magenta, :cyan), point(800.0, 800.0), thumb_radius)
+  expect count > 0 and rig.bonds.all.size == count
+}
