@@ -145,3 +145,26 @@ test "a stretched sheet isn't bonded twice when it changes places with its neigh
   rig.press((:magenta, :cyan), point(800.0, 800.0), thumb_radius)
   expect count > 0 and rig.bonds.all.size == count
 }
+
+test "a thumb bonds the same spots once each, whatever the sheets' shapes and order" (
+  drags: [Drag; 3],
+  at: (u8, u8),
+) {
+  set_time_limit(3m)
+  center = point(F64(at.0), F64(at.1)) * (mesh.side / 255.0)
+  spots = mesh.Shape.flat().nodes.filter(spot => {
+    spot.distance_to(center) <= 80.0 and spot == spot.clamped(25.0, 975.0)
+  })
+
+  var rig = dragged(drags), stack = Stack()
+  rub(edit rig, stack, center, center)
+  for to in 0..3 { stack.move(3, to) }
+  rub(edit rig, stack, center, center)
+  expect rig.bonds.all.size == 3 * spots.size
+  for pair in Stack().touching() {
+    bonds = rig.bonds.all.filter(bond => (bond.upper, bond.lower) == pair)
+    for spot in spots {
+      expect bonds.any(bond => bond.position(rig.sheets).distance_to(spot) < 0.001)
+    }
+  }
+}
