@@ -1,6 +1,6 @@
 // Where sheets have been pressed together, and when they come apart.
 import ./ink { Ink }
-import ./mesh { Node, Place }
+import ./mesh { Place }
 import ./point { Point }
 import ./rounding
 import ./sheet { Sheet }
@@ -12,10 +12,9 @@ pub fn Bond.position(self, sheets: [Sheet]) -> Point {
   sheets[Int(@upper)].shape.position_of(@upper_place)
 }
 
-// Whether it holds this place on one sheet to another sheet. They may have been restacked since.
-fn Bond.holds(self, ink: Ink, place: Place, other: Ink) -> Bool {
-  (@upper == ink and @lower == other and @upper_place == place)
-    or (@lower == ink and @upper == other and @lower_place == place)
+// The sheets may have been restacked since they were pressed.
+fn Bond.joins(self, one: Ink, other: Ink) -> Bool {
+  (@upper == one and @lower == other) or (@upper == other and @lower == one)
 }
 
 fn Bond.gap(self, sheets: [Sheet]) -> Point {
@@ -59,7 +58,11 @@ pub fn Bonds.new() -> Bonds { Bonds { all: [] } }
 // Rubber that's further apart than this isn't touching.
 const touching_gap = 0.01
 
-// Presses two sheets together under a round thumb.
+// A spot that's closer than this to a bond is already held. It's just under the spots' spacing.
+const bond_reach = mesh.cell_side - 1.0
+
+// Presses two sheets together under a round thumb. The spots are on a grid that's fixed to the
+// table, since a sheet's own nodes can be stretched further apart than a thumb is wide.
 pub fn Bonds.press(edit self, sheets: [Sheet], pair: (Ink, Ink), center: Point, radius: F64) {
   claim @all.size >= old @all.size and identical(@all[..old @all.size], old @all[..])
   claim every bond in @all[old @all.size..] {
@@ -67,13 +70,19 @@ pub fn Bonds.press(edit self, sheets: [Sheet], pair: (Ink, Ink), center: Point, 
   }
 
   (upper, lower) = pair
-  var fresh = List<Bond>()
-  for node, position in sheets[Int(upper)].shape.nodes {
-    if position.distance_to(center) > radius or mesh.is_on_edge(node) { continue }
-    upper_place = mesh.place_at(mesh.home_of(node))
-    if @all.any(it => it.holds(upper, upper_place, lower)) { continue }
+  held = @all
+    .filter(bond => bond.joins(upper, lower))
+    .map(bond => bond.position(sheets))
+    .filter(at => at.distance_to(center) < radius + bond_reach)
 
-    lower_place = sheets[Int(lower)].shape.place_under(position)
+  var fresh = List<Bond>()
+  for node in 0..mesh.node_count {
+    spot = mesh.home_of(node)
+    if spot.distance_to(center) > radius or mesh.is_on_edge(node) { continue }
+    if held.any(at => at.distance_to(spot) < bond_reach) { continue }
+
+    upper_place = sheets[Int(upper)].shape.place_under(spot)
+    lower_place = sheets[Int(lower)].shape.place_under(spot)
     bond = Bond { upper, upper_place, lower, lower_place }
     if bond.pull(sheets) <= touching_gap { fresh.push(bond) }
   }

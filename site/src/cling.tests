@@ -21,11 +21,14 @@ test "pressing bonds the nodes under the thumb, and pressing again adds nothing"
 
 test "a stretched sheet bonds to whatever rubber is under it now" {
   var sheets = flat_sheets()
-  sheets[0].push(mesh.place_at(mesh.middle), point(8.0, -6.0))
+  sheets[0].push(mesh.place_at(mesh.middle), point(8.0, 0.0))
   var bonds = Bonds()
   bonds.press(sheets, (:cyan, :magenta), mesh.middle, 12.0)
-  [bond] = bonds.all else panic("only the middle node is under the thumb")
-  expect Sheet().shape.position_of(bond.lower_place).distance_to(point(508.0, 494.0)) < 1e-6
+  [bond] = bonds.all else panic("only the middle spot is under the thumb")
+
+  // The cell to the left is now 33 units wide, and the middle of the print is 25 units into it.
+  expect Sheet().shape.position_of(bond.upper_place).distance_to(point(475.0 + 25.0 * 25.0 / 33.0, 500.0)) < 1e-6
+  expect Sheet().shape.position_of(bond.lower_place) == mesh.middle
 }
 
 test "a bond holds a pull that equals its cling, and only the one that's pulled harder parts" {

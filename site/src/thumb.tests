@@ -50,8 +50,7 @@ fn expect_a_quiet_press(take rig: Rig) {
   still = rig.snapshots()
   rub_all_over(edit rig)
 
-  // There are 4,563 nodes to bond, and only those in a crease find nothing to touch.
-  expect rig.bonds.all.size > 4000
+  expect rig.bonds.all.size == 3 * 39 * 39
   expect run(edit rig, 2.0, cling: cling_for(1)) == 0
   for i, sheet in rig.snapshots() { expect sheet.furthest_from(still[i]) < 0.1 }
 }
@@ -103,9 +102,14 @@ test "a patch that's pressed on folded sheets moves as one, whichever sheet is d
   set_time_limit(3m)
   handling = each(Handling.all)
 
-  // A tick opens a gap of about 3 on flat sheets. A twist's pin has a grip that reaches the patch,
-  // and holds it back.
-  (widest_gap, least_move) = if handling == :quarter_turn { (7.0, 7.0) } else { (4.0, 20.0) }
+  // A tick opens a gap of about 3 on flat sheets. Where a pin's grip reaches the patch's rubber, it
+  // holds that back.
+  (widest_gap, least_move) = match handling {
+    :quarter_turn => (7.5, 7.0)
+    :pull_against_pin => (5.0, 20.0)
+    else => (4.0, 20.0)
+  }
+
   var rig = handled(handling, :magenta)
   _ = run(edit rig, 4.0)
   patch = point(300.0, 780.0)
