@@ -1,5 +1,5 @@
 import math { pi }
-import ./handling { Handling, handled }
+import ./handling { Drag, Handling, handled }
 import ./mesh { Place }
 import ./point { point }
 import ./screen { Dot, alone }
@@ -162,4 +162,13 @@ test "the plate of a folded sheet is all of its dots, laid one on another" {
       expect (min(sums[(450 + at / 50) * 1000 + corner + at % 50], 255) - cover).abs() <= 1
     }
   }
+}
+
+test "a short pull toward the frame leaves every dot with some ink" {
+  set_time_limit(2m)
+  shape = handling.dragged([Drag { ink: :cyan, twists: false, from: (8, 5), to: (9, 5) }])
+    .snapshots()[0]
+    .shape()
+  dots = Screen(15.0, _ => 0.3).dots
+  expect dots.count(dot => tone_of(Plate(alone(dot), shape, frame_round(dot, shape))) == 0.0) == 0
 }
