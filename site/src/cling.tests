@@ -27,7 +27,10 @@ test "a stretched sheet bonds to whatever rubber is under it now" {
   [bond] = bonds.all else panic("only the middle spot is under the thumb")
 
   // The cell to the left is now 33 units wide, and the middle of the print is 25 units into it.
-  expect Sheet().shape.position_of(bond.upper_place).distance_to(point(475.0 + 25.0 * 25.0 / 33.0, 500.0)) < 1e-6
+  expect Sheet().shape
+      .position_of(bond.upper_place)
+      .distance_to(point(475.0 + 25.0 * 25.0 / 33.0, 500.0))
+    < 1e-6
   expect Sheet().shape.position_of(bond.lower_place) == mesh.middle
 }
 

@@ -41,10 +41,19 @@ pub type Sheet {
     if mesh.is_on_edge(node) { identical(@shape.nodes[node], mesh.home_of(node)) }
   }
   claim every at in @shape.nodes { not is_outside_frame(at) }
+  // The frame never crushes dots flat: rubber keeps an eighth of its distance from each edge.
+  claim every node, at in @shape.nodes { not is_crushed(mesh.home_of(node), at) }
   claim every method except [add_pin, remove_pin] { pins_held(old self, self) }
 
 spec fn is_outside_frame(at: Point) -> Bool {
   at.x < 0.0 or at.x > mesh.side or at.y < 0.0 or at.y > mesh.side
+}
+
+spec fn is_crushed(home: Point, at: Point) -> Bool {
+  at.x < home.x / 8.0
+    or at.y < home.y / 8.0
+    or at.x > mesh.side - (mesh.side - home.x) / 8.0
+    or at.y > mesh.side - (mesh.side - home.y) / 8.0
 }
 
 pub fn Sheet.new() -> Sheet {
