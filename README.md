@@ -23,10 +23,10 @@ Printers set their screens at 15°, 75°, 0° and 45° precisely so that they do
 
 ## The rules that it keeps
 
-**Each layer keeps exactly the same dots, however far it's pulled.** The rubber knows nothing of the dots, and a screen can't be changed once it's made. Dots stretch with the rubber, so one that's crushed flat covers nothing until it's let go.
+**Each layer keeps exactly the same dots, however far it's pulled.** The rubber knows nothing of the dots, and a screen can't be changed once it's made. Dots stretch with the rubber, so one that's edge-on in the crease of a fold, or squeezed into a corner, can be too faint to see until it's let go.
 
 - Proved: on any shape, each dot gets one spot, at the place where the mesh puts that dot's rubber (`Screen.spots_on`). Every spot whose middle is in the picture is stamped, however it's stretched, and nothing else is (`Plate.new`).
-- Proved: the printer's screens depend on the parrot and the angles alone, and a plate that it remembers equals a fresh one (`Printer`). What it's given of a sheet is within a fiftieth of a unit of the rubber (`a_snapshot_keeps_each_node`). A sheet's edges stay on the frame, and none of it goes outside (`Sheet`).
+- Proved: the printer's screens depend on the parrot and the angles alone, and a plate that it remembers equals a fresh one (`Printer`). What it's given of a sheet is within a fiftieth of a unit of the rubber (`a_snapshot_keeps_each_node`). A sheet's edges stay on the frame, and the rest keeps at least an eighth of its distance from each edge, so the frame flattens no dots (`Sheet`).
 - Only tested: the mesh's arithmetic, and the pixels that a stamp inks. Each of a screen's 20,000 dots is printed alone and checked for its place and its ink, and the whole plate has to be their sum. That's done after a pull to the frame, a pull from corner to corner, a quarter turn and a pull against a pin.
 
 **Overlapping inks give the same color in any stacking order.**
@@ -38,7 +38,7 @@ Printers set their screens at 15°, 75°, 0° and 45° precisely so that they do
 
 - Proved: each tick removes exactly the bonds whose pull exceeds the cling that the slider is set to (`Rig.step`, `step_rig`), and nothing else that's done to the rig removes any (`Rig`). The pull is the distance between a bond's ends (`pull_is_the_distance`), so a bond with no gap never parts.
 - Proved: a new bond starts with at most a tenth of the weakest cling, and joins two different sheets that are on the table (`rub`). Each step up the slider clings at least a fifth harder (`a_higher_setting_clings_harder`).
-- Proved: each tick closes every bond that's left, and closing one makes its ends meet (`Bond.close`). That second proof is for a gap of up to 10 units, which is the strongest cling, at a bond that's 50 units from the frame and has an end that's clear of the pins.
+- Proved: each tick closes every bond that's left, and closing one makes its ends meet (`Bond.close`). That second proof is for a gap of up to 10 units, which is the strongest cling, at a bond whose rubber could go 50 units nearer to the frame, and that has an end that's clear of the pins.
 - Only tested: what a whole patch does, since closing one bond reopens its neighbors a little. Folded sheets that are pressed while they lie still stay still and never part, a dragged patch moves as one and peels from its edge, and each setting of the slider takes a longer drag. That a press makes bonds is only tested too: each spot under the thumb gets one, however the sheets are stretched or stacked. In a fold, it bonds just one layer.
 
 **A pin holds until it's pulled out.**

@@ -113,12 +113,12 @@ pub fn Bonds.close(self, edit sheets: [Sheet]) {
   for bond in @all { bond.close(edit sheets) }
 }
 
-// Whether a bond is away from the frame, and has an end that's away from the pins.
+// Whether a bond can move freely in the frame, and has an end that's away from the pins.
 spec fn Bond.has_room(self, sheets: [Sheet]) -> Bool {
   (upper, lower) = (sheets[Int(@upper)], sheets[Int(@lower)])
   @upper != @lower
-    and upper.shape.is_inset(@upper_place, 50.0)
-    and lower.shape.is_inset(@lower_place, 50.0)
+    and upper.shape.has_slack(@upper_place)
+    and lower.shape.has_slack(@lower_place)
     and (upper.is_free_at(@upper_place) or lower.is_free_at(@lower_place))
 }
 

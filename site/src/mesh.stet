@@ -22,6 +22,29 @@ pub fn is_on_edge(node: Node) -> Bool {
   column == 0 or row == 0 or column == cells_across or row == cells_across
 }
 
+// The top left and the bottom right of where a node can go. It keeps an eighth of its distance from
+// each edge, which leaves room for the dots in between.
+pub fn range_of(node: Node) -> (Point, Point) {
+  claim 0.0 <= result.0.x <= 125.0 and 0.0 <= result.0.y <= 125.0
+  claim 875.0 <= result.1.x <= side and 875.0 <= result.1.y <= side
+
+  (home, far) = (home_of(node), point(side, side))
+  (home / 8.0, far - (far - home) / 8.0)
+}
+
+pub fn kept_in_range(node: Node, at: Point) -> Point {
+  (low, high) = range_of(node)
+  point(at.x.clamp(low.x, high.x), at.y.clamp(low.y, high.y))
+}
+
+// Whether a node that's at `at` could go 50 units further in any direction.
+pub spec fn has_slack(node: Node, at: Point) -> Bool {
+  (low, high) = range_of(node)
+  is_inset(at, 50.0)
+    and low.x + 50.0 <= at.x <= high.x - 50.0
+    and low.y + 50.0 <= at.y <= high.y - 50.0
+}
+
 // A place on the rubber, as the top left node of its cell and how far it is into that cell.
 pub data Place { corner: Int where 0 <= it < node_count - nodes_across - 1, right: F64, down: F64 }
 
@@ -78,6 +101,15 @@ pub spec fn Shape.is_inset(self, place: Place, margin: F64) -> Bool {
     and is_inset(@nodes[place.corner + 1], margin)
     and is_inset(@nodes[below], margin)
     and is_inset(@nodes[below + 1], margin)
+}
+
+pub spec fn Shape.has_slack(self, place: Place) -> Bool {
+  below = place.corner + nodes_across
+  @is_inset(place, 50.0)
+    and has_slack(place.corner, @nodes[place.corner])
+    and has_slack(place.corner + 1, @nodes[place.corner + 1])
+    and has_slack(below, @nodes[below])
+    and has_slack(below + 1, @nodes[below + 1])
 }
 
 // A place moves by its shares of the moves of the four nodes round it.

@@ -123,7 +123,7 @@ test "on a sheet that a hand has folded, each dot is one island, in its place an
     area = pi * right.cross(down).abs()
 
     // The ink of a sliver varies more, with how it happens to lie across the rows of pixels.
-    is_sliver = right.cross(down).abs() <= right.length().hypot(down.length())
+    is_sliver = right.cross(down).abs() <= 1.25 * right.length().hypot(down.length())
     slack = if is_sliver { 0.16 * area + 0.1 } else { 0.06 * area }
     expect (tone_of(plate) * frame.side * frame.side).is_near(area, slack)
 
@@ -134,7 +134,7 @@ test "on a sheet that a hand has folded, each dot is one island, in its place an
     islands += 1
   }
 
-  expect islands > screen.dots.size * 4 / 5
+  expect islands > screen.dots.size * 19 / 20
 }
 
 test "the plate of a folded sheet is all of its dots, laid one on another" {

@@ -97,7 +97,7 @@ pub fn Sheet.swing(edit self) {
     if @is_fixed[node] {
       @speeds[node] = Point {}
     } else {
-      @shape.nodes[node] = (@shape.nodes[node] + @speeds[node] * tick).clamped(0.0, mesh.side)
+      @shape.nodes[node] = mesh.kept_in_range(node, @shape.nodes[node] + @speeds[node] * tick)
     }
   }
 }
@@ -151,7 +151,7 @@ fn Sheet.give_of(self, node: Node, share: F64) -> F64 {
 // Moves the rubber at one place within this tick, as another sheet that clings to it does.
 pub fn Sheet.push(edit self, place: Place, push: Point) {
   // Where the frame can't stop it, the place moves by the push times its give.
-  claim if (old @shape).is_inset(place, 50.0) and push.is_within(45.0) {
+  claim if (old @shape).has_slack(place) and push.is_within(45.0) {
     @shape.is_inset(place, 0.0) and moved_by_its_give(old self, @shape, place, push)
   }
 
@@ -160,13 +160,13 @@ pub fn Sheet.push(edit self, place: Place, push: Point) {
   @push_node(place.corner + 1, push, place.right * up)
   @push_node(below, push, left * place.down)
   @push_node(below + 1, push, place.right * place.down)
-  proof if (old @shape).is_inset(place, 50.0) and push.is_within(45.0) {
+  proof if (old @shape).has_slack(place) and push.is_within(45.0) {
     four_nodes_move_the_place(old self, @shape, place, push)
   }
 }
 
 fn Sheet.push_node(edit self, node: Node, push: Point, share: F64) {
-  claim if mesh.is_inset((old @shape).nodes[node], 50.0)
+  claim if mesh.has_slack(node, (old @shape).nodes[node])
       and 0.0 <= share <= 1.0
       and push.is_within(45.0) {
     did_its_part(old self, @shape, node, push, share)
@@ -178,7 +178,7 @@ fn Sheet.push_node(edit self, node: Node, push: Point, share: F64) {
   }
 
   if share == 0.0 or @is_fixed[node] { return }
-  @shape.nodes[node] = (@shape.nodes[node] + push * share).clamped(0.0, mesh.side)
+  @shape.nodes[node] = mesh.kept_in_range(node, @shape.nodes[node] + push * share)
   @speeds[node] += push * (share / tick)
 }
 
