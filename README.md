@@ -25,9 +25,9 @@ Printers set their screens at 15°, 75°, 0° and 45° precisely so that they do
 
 **Each layer keeps exactly the same dots, however far it's pulled.** The rubber knows nothing of the dots, and a screen can't be changed once it's made. Dots stretch with the rubber, so one that's edge-on in the crease of a fold, or squeezed into a corner, can be too faint to see until it's let go.
 
-- Proved: on any shape, each dot gets one spot, at the place where the mesh puts that dot's rubber (`Screen.spots_on`). Every spot whose middle is in the picture is stamped, however it's stretched, and nothing else is (`Plate.new`).
+- Proved: on any shape, each dot gets one spot, at the place where the mesh puts that dot's rubber (`Screen.spots_on`). Every spot whose middle is in the picture is stamped, however it's stretched, and nothing but the screen's spots is (`Plate.new`).
 - Proved: the printer's screens depend on the parrot and the angles alone, and a plate that it remembers equals a fresh one (`Printer`). What it's given of a sheet is within a fiftieth of a unit of the rubber (`a_snapshot_keeps_each_node`). A sheet's edges stay on the frame, and the rest keeps at least an eighth of its distance from each edge, so the frame flattens no dots (`Sheet`).
-- Only tested: the mesh's arithmetic, and the pixels that a stamp inks. Each of a screen's 20,000 dots is printed alone and checked for its place and its ink, and the whole plate has to be their sum. That's done after a pull to the frame, a pull from corner to corner, a quarter turn and a pull against a pin.
+- Only tested: the mesh's arithmetic, that no position is ever NaN, and the pixels that a stamp inks. Each of a screen's 20,000 dots is printed alone and checked for its place and its ink, and the whole plate has to be their sum. That's done after a pull to the frame, a pull from corner to corner, a quarter turn and a pull against a pin.
 
 **Overlapping inks give the same color in any stacking order.**
 
@@ -45,14 +45,14 @@ Printers set their screens at 15°, 75°, 0° and 45° precisely so that they do
 
 - Proved: whatever else is done to the rig, every pin is still there afterward, with the rubber under it exactly where it was (`Rig`). Pulling one out removes that pin and no other, and the page does so only through the studio's `remove_pin` and `remove_all_pins` (app.stet).
 - Proved: a hand that leaves a pin puts it through the rubber that it held (`Rig.step`), and a pin is refused just when 24 are in or on their way (`Stroke.pin`).
-- Only tested: that the distortion round the pin stays too, to within a unit for a drag of any length, and that a click reaches the pin that's under it.
+- Only tested: that letting go tells the hand to leave its pin, that the distortion round the pin stays too, to within a unit for a drag of any length, and that a click reaches the pin that's under it.
 
 Start over, a trick and Undo replace the sheets altogether, so they're outside those last two rules.
 
 **Any moment can be saved as a poster.**
 
 - Proved: a poster is ordered with the shapes, the inks and the angles that are on show (`open`), and `print_once` prints the order that it's given.
-- Only tested: the way from that order to the file, and the caption. The downloaded PNG is decoded, and its print is compared pixel for pixel, with sheets lifted, at other angles and distorted.
+- Only tested: that the order takes in the whole print, the way from that order to the file, and the caption. The downloaded PNG is decoded, and its print is compared pixel for pixel, with sheets lifted, at other angles and distorted.
 
 **Undo brings the work back.**
 

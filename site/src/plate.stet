@@ -14,7 +14,7 @@ pub data Frame { corner: Point = Point {}, side: F64 = mesh.side, pixels: Pixels
 pub data Plate { cover: List<u8> }
 
 pub fn Plate.new(screen: Screen, shape: Shape, frame: Frame) -> Plate {
-  // Every spot that's in the frame is stamped, however it's stretched, and nothing else is.
+  // Every spot that's in the frame is stamped, however it's stretched, and only spots are.
   spec spots = screen.spots_on(shape)
   claim every spot in spots {
     if frame.surrounds(spot.center) and spot.stretch.is_finite() {
