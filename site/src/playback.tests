@@ -1,0 +1,102 @@
+import test_tabs { BrowserTab, TestColor, css, wait }
+import ./ink { Ink }
+import ./ruling { Ruling }
+import ./visitor { open_studio }
+
+with test_tabs
+
+// All that the page shows of a moment. The loupe stays at the middle of the print.
+data Picture { print: List<TestColor>, loupe: List<TestColor>, desk: List<Text> }
+
+fn picture_on(tab: BrowserTab) -> Picture {
+  Picture {
+    print: visitor.pixels_at(tab, (600, 500)),
+    loupe: List.filled_by(4, i => tab.color_at(css(".loupe canvas"), 20.0 + 9.0 * F64(i), 30.0)),
+    desk: tab.texts(css(".angles [aria-pressed=true], .angles .hint, .readings dd"))
+      + tab.texts(css(".tile.lifted b")).sorted(),
+  }
+}
+
+type Few = Int where 0 <= it <= 5
+
+type Step =
+  | angles(Ruling)
+  | eye(Ink)
+  | choose(Ink)
+  | flick
+  | ripples
+  | start_over
+  | freeze_or_resume
+  | wind_back(Few)
+
+fn end_of_slider(tab: BrowserTab) -> Int {
+  (tab.attribute("Wind back", "max") else "").to_int() else panic("the slider has no end")
+}
+
+fn shows_the_past(tab: BrowserTab) -> Bool { tab.value("Wind back") != "{end_of_slider(tab)}" }
+
+fn take_step(tab: BrowserTab, step: Step) {
+  match step {
+    :angles(ruling) => tab.click(ruling.label)
+    :eye(ink) => tab.click(css(".ink-{ink.name} .lift"))
+    :choose(ink) => tab.click(ink.label)
+    :flick => tab.click(visitor.print())
+    :ripples => tab.click("Ripples")
+    :start_over => tab.click("Start over")
+    :freeze_or_resume => tab.click(css(".freeze"))
+    :wind_back(by) => if end_of_slider(tab) > 0 {
+      tab.type("Wind back", "{max(end_of_slider(tab) - by, 0)}")
+    }
+  }
+}
+
+// Takes the steps, and watches the present frame by frame. Then it winds through the whole reel.
+fn expect_a_true_record(steps: [Step]) {
+  tab = open_studio()
+  visitor.point_at(tab, (500, 500))
+  var seen: List<Picture> = [picture_on(tab)]
+  for step in steps {
+    take_step(tab, step)
+    for frame in 0..3 {
+      if frame > 0 { wait(100ms) }
+      if not shows_the_past(tab) { seen.push(picture_on(tab)) }
+    }
+  }
+
+  take_step(tab, :wind_back(0))
+  seen.push(picture_on(tab))
+  var moments = List<Picture>()
+  for back in reverse 0..=end_of_slider(tab) {
+    if end_of_slider(tab) > 0 { tab.type("Wind back", "{end_of_slider(tab) - back}") }
+    moments.push(picture_on(tab))
+  }
+
+  // The moments are pictures that were seen, in the order that they were seen.
+  var at = 0
+  for moment in moments {
+    expect seen[at..].has(moment)
+    at += seen[at..].find(moment) else 0
+  }
+
+  // No angles and no lifted sheets that were seen are missing, and the present is as it was left.
+  expect looks_of(moments) == looks_of(seen) and moments.last() == seen.last()
+  tab.close()
+}
+
+// Each choice of angles and lifted sheets in turn.
+fn looks_of(pictures: [Picture]) -> List<List<Text>> {
+  var looks = List<List<Text>>()
+  for picture in pictures {
+    look = picture.desk.filter(text => not text.ends_with("°"))
+    if looks.last() != look { looks.push(look) }
+  }
+
+  looks
+}
+
+test "whatever has been done, winding back shows just the pictures that were seen" (
+  steps: [Step; 8],
+) {
+  set_time_limit(5m)
+  expect_a_true_record(steps)
+}
