@@ -14,6 +14,7 @@ It's written in Stet, whose pages are experimental. It has only been tried in Ch
 - **Press** sticks each sheet to the next in the stack, wherever you rub. Pull one and the others follow, until they peel apart. The Cling slider says how much they'll take.
 - **Drag the tiles** to restack the sheets, or click an eye to lift one off. A lifted sheet isn't printed or pressed, but keeps the pins and the cling that it had.
 - **Freeze** stops time, and the slider winds back through the last 400 moments. **Poster** makes the one on show into a PNG of 2400 × 3000 pixels.
+- **A moment keeps its angles and its lifted sheets,** and is stacked as the present is. A still print that's given other angles or lifted sheets is a new moment. If you change the angles or an eye while wound back, that changes the picture on show and the present, but not the recorded moment, so winding away and back shows it as it was. The present that you left joins the reel when you return.
 - **Show me** performs a trick on fresh sheets. If that or Start over clears pins or cling of yours, you're offered Undo for ten seconds. If Undo clears newer ones, you're offered Redo. Nothing is kept after a reload.
 - It all works from the keyboard too. Press `?` for the keys.
 
@@ -49,6 +50,12 @@ Printers set their screens at 15°, 75°, 0° and 45° precisely so that they do
 
 Start over, a trick and Undo replace the sheets altogether, so they're outside those last two rules.
 
+**A moment that you wind back to shows the picture that you saw then.**
+
+- Proved: the reel holds at most 400 moments, a recorded one never changes, and only the oldest of a full reel is forgotten (`Reel`). None is added or forgotten while you're wound back (`Timeline`).
+- Proved: winding to a moment puts its shapes, angles and lifted sheets on show, and leaves the present alone. Returning shows the present. A change of angles or of an eye is made to the picture on show and to the present, and alters nothing else in either (`Timeline`).
+- Only tested: that what's recorded is what was seen, and that the views go by the moment on show. Sessions of random steps are watched frame by frame, and compared with the whole reel. Tests also check after every event that the timeline's present has the table's angles and lifted sheets.
+
 **Any moment can be saved as a poster.**
 
 - Proved: a poster is ordered with the shapes, the inks and the angles that are on show (`open`), and `print_once` prints the order that it's given.
@@ -59,7 +66,7 @@ Start over, a trick and Undo replace the sheets altogether, so they're outside t
 - Proved: the sheets with their pins and bonds, the stacking order, the lifted sheets, the angles, the sheet in hand and the cling setting are all put aside (`setup`), and all put back (`restore`). Any code that restores a setup is handed the one that it replaced (`swap_in`, app.stet).
 - Only tested: when Undo and Redo are offered, and that their buttons restore what was put aside.
 
-Also proved: the reel never holds more than 400 moments. The proofs are about calls that return, and none says that the page can't panic. Those about the page's own state rest on Stet's model of a page, which is experimental. Everything that the page shows is only tested, by page tests that read back its pixels and its figures.
+The proofs are about calls that return, and none says that the page can't panic. Those about the page's own state rest on Stet's model of a page, which is experimental. Everything that the page shows is only tested, by page tests that read back its pixels and its figures.
 
     stet prove --thorough
     stet test --thorough --scripts    # needs Chromium
@@ -73,7 +80,7 @@ It's all in site/src.
 | The picture | art/, separation, ruling |
 | From dots to pixels, which runs as Wasm | screen, plate, ink, printer |
 | The rubber | point, mesh, sheet, grip, hand, cling, rig, and rounding, which has only lemmas |
-| What can be done with it | stack, tool, thumb, trick, snapshot, reel |
+| What can be done with it | stack, tool, thumb, trick, snapshot, reel, timeline |
 | The page's state | studio, playback |
 | The views | app, stage, proof_canvas, cling_marks, loupe, keys, poster, poster_dialog and the panels |
 

@@ -1,5 +1,6 @@
 // The choice of screen angles, beside a loupe that shows what they do.
 import ./loupe { AngleReadings, Loupe }
+import ./playback
 import ./ruling { Ruling }
 import ./studio
 
@@ -8,12 +9,15 @@ pub view AnglesPanel() {
     <h2>"Screen angles"</h2>
     <div class="segmented" role="group" aria-label="Screen angles">
       for ruling in Ruling.all {
-        <button aria-pressed={studio.ruling == ruling} on.click={studio.choose_ruling(ruling)}>
+        <button
+          aria-pressed={playback.shown.ruling == ruling}
+          on.click={studio.choose_ruling(ruling)}
+        >
           {ruling.label}
         </button>
       }
     </div>
-    <p class="hint">{about(studio.ruling)}</p>
+    <p class="hint">{about(playback.shown.ruling)}</p>
     <AngleReadings/>
     <Loupe/>
   </section>

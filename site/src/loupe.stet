@@ -20,17 +20,16 @@ pub fn follow(to: Point) {
 }
 
 fn angle_of(ink: Ink) -> F64 {
-  playback.sheets[Int(ink)].shape().angle_at(@target, studio.ruling.angle(ink))
+  playback.shown.sheets[Int(ink)].shape().angle_at(@target, playback.shown.ruling.angle(ink))
 }
 
 pub view Loupe() {
-  live inks = studio.stack.on_table()
   live corner = (@target - point(side, side) / 2.0).clamped(0.0, mesh.side - side)
 
   <div class="loupe">
     <ProofCanvas
       surface={:loupe}
-      inks={@inks}
+      inks={studio.inks_on_show}
       corner={@corner}
       side={side}
       aria-label="The dots under the pointer, magnified"
@@ -48,7 +47,7 @@ view Reading(ink: Ink) {
   <div class="ink-{ink.name}">
     <dt>{ink.label}</dt>
     <dd class="number">
-      if studio.stack.is_on_table(ink) { "{angle_of(ink).to_fixed(1)}°" } else { "lifted" }
+      if playback.shown.is_on_table(ink) { "{angle_of(ink).to_fixed(1)}°" } else { "lifted" }
     </dd>
   </div>
 }

@@ -126,3 +126,22 @@ test "a still print that's given other angles is a new moment" {
   tab.type("Wind back", "0")
   expect shows(tab, Rig().snapshots(), Ink.all, :hairline)
 }
+
+test "a moment is stacked as the present is" {
+  tab = open_studio()
+  tab.click("Fanned")
+  tab.drag("Move Cyan", "Move Black")
+  tab.type("Wind back", "0")
+  expect tab.texts(css(".tile b")) == ["Magenta", "Yellow", "Black", "Cyan"]
+  expect caption(tab) == "A poster in Magenta 45.3°, Yellow 44.5°, Black 45.0°, Cyan 44.7°"
+}
+
+test "choosing a sheet that was lifted in the past puts it back in the picture on show" {
+  tab = open_studio()
+  tab.click("Lift black off")
+  tab.click("Put black back")
+  tab.type("Wind back", "1")
+  expect lifted(tab) == ["Black"] and not is_black_at(tab, visitor.pupil)
+  tab.click("Black")
+  expect lifted(tab).is_empty() and is_black_at(tab, visitor.pupil)
+}

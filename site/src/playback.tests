@@ -1,3 +1,4 @@
+import random
 import test_tabs { BrowserTab, TestColor, css, wait }
 import ./ink { Ink }
 import ./ruling { Ruling }
@@ -17,8 +18,6 @@ fn picture_on(tab: BrowserTab) -> Picture {
   }
 }
 
-type Few = Int where 0 <= it <= 5
-
 type Step =
   | angles(Ruling)
   | eye(Ink)
@@ -27,7 +26,7 @@ type Step =
   | ripples
   | start_over
   | freeze_or_resume
-  | wind_back(Few)
+  | wind_back(Int)
 
 fn end_of_slider(tab: BrowserTab) -> Int {
   (tab.attribute("Wind back", "max") else "").to_int() else panic("the slider has no end")
@@ -94,9 +93,59 @@ fn looks_of(pictures: [Picture]) -> List<List<Text>> {
   looks
 }
 
-test "whatever has been done, winding back shows just the pictures that were seen" (
-  steps: [Step; 8],
-) {
+// A session in Chromium takes seconds, so there are a few long ones, and not hundreds of short
+// ones.
+test "whatever has been done, winding back shows just the pictures that were seen" {
   set_time_limit(5m)
-  expect_a_true_record(steps)
+  var dice = random.new(each(0..8))
+  expect_a_true_record(List.filled_by(24, _ => match dice.below(11) {
+    0 | 1 => Step.angles(Ruling.all[dice.below(3)])
+    2 | 3 => Step.eye(Ink.all[dice.below(4)])
+    4 => Step.choose(Ink.all[dice.below(4)])
+    5 => Step.flick
+    6 => Step.ripples
+    7 => Step.start_over
+    8 => Step.freeze_or_resume
+    else => Step.wind_back(dice.below(6))
+  }))
+}
+
+test "a sheet that was lifted until starting over is still lifted in that moment" {
+  expect_a_true_record([:eye(:yellow), :start_over, :flick])
+}
+
+test "a present that's changed out of sight is kept only as it was seen" {
+  set_time_limit(2m)
+  ending = each(Step.freeze_or_resume, Step.start_over, Step.wind_back(0), Step.flick)
+  expect_a_true_record([
+    :flick,
+    :angles(:printers),
+    :wind_back(2),
+    :eye(:black),
+    :angles(:fanned),
+    ending,
+  ])
+}
+
+test "on a full reel, new angles push out the oldest moment, but not while it's on show" {
+  set_time_limit(5m)
+  tab = open_studio()
+  for _ in 0..200 {
+    tab.click("Lift cyan off")
+    tab.click("Put cyan back")
+  }
+
+  expect end_of_slider(tab) == 400
+  tab.type("Wind back", "0")
+  oldest = picture_on(tab)
+  tab.click("Fanned")
+  tab.type("Wind back", "1")
+  tab.type("Wind back", "0")
+  expect picture_on(tab) == oldest and not oldest.desk.has("Cyan")
+
+  tab.click("Resume")
+  tab.type("Wind back", "399")
+  expect end_of_slider(tab) == 400 and picture_on(tab) == oldest
+  tab.type("Wind back", "0")
+  expect picture_on(tab).desk.has("Cyan")
 }

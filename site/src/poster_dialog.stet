@@ -15,15 +15,16 @@ var title = "Parrot on Four Rubber Sheets"
 
 // The poster is of the moment that's on show now, whatever the sheets do next.
 pub fn open() {
+  spec shown = (old playback.timeline).shown()
   claim @subject is some(job)
-    and identical(job.sheets, old playback.sheets)
-    and job.inks == (old studio.stack).on_table()
-    and job.ruling == old studio.ruling
+    and identical(job.sheets, shown.sheets)
+    and job.inks == (old studio.order).filter(ink => shown.is_on_table(ink))
+    and job.ruling == shown.ruling
 
   @subject = Job {
-    sheets: playback.sheets,
-    inks: studio.stack.on_table(),
-    ruling: studio.ruling,
+    sheets: playback.shown.sheets,
+    inks: studio.inks_on_show,
+    ruling: playback.shown.ruling,
     frame: Frame { pixels: poster.print_pixels },
   }
 

@@ -68,7 +68,7 @@ pub view ProofCanvas(
   var width: Int? = none
   live job = @width.map(it => {
     frame = Frame { corner, side, pixels: pixels_for(it) }
-    Job { sheets: playback.sheets, inks, ruling: studio.ruling, frame, surface }
+    Job { sheets: playback.shown.sheets, inks, ruling: playback.shown.ruling, frame, surface }
   })
 
   fn keep_printing(element: HTMLCanvasElement) {

@@ -1,8 +1,24 @@
 // The last few hundred moments, to wind back through.
+import ./ink { Ink }
+import ./ruling { Ruling }
 import ./snapshot { Snapshot }
 
-// The shape of each ink's sheet, in the order of `Ink.all`.
-pub data Still { sheets: List<Snapshot> }
+// All that the print depends on. The sheets' shapes are in the order of `Ink.all`, and the order
+// that they're stacked in changes no color.
+pub data Still { sheets: List<Snapshot>, ruling: Ruling = :hairline, lifted: Set<Ink> = Set() }
+
+pub fn Still.is_on_table(self, ink: Ink) -> Bool { not @lifted.has(ink) }
+
+// A change to the print that moves no rubber.
+pub type Retouch = rule(Ruling) | lift(Ink) | put_back(Ink)
+
+pub fn Still.retouch(edit self, change: Retouch) {
+  match change {
+    :rule(ruling) => @ruling = ruling
+    :lift(ink) => @lifted.add(ink)
+    :put_back(ink) => @lifted.swap_remove(ink)
+  }
+}
 
 // At about 27 KB for each, this is 11 MB.
 pub const most_moments = 400
@@ -14,19 +30,42 @@ const least_move = 0.75
 // The oldest moment comes first.
 pub type Reel { pub readonly moments: List<Frozen<Still>> }
   claim @moments.size <= most_moments
+  // A recorded moment never changes, and only the oldest of a full reel is forgotten.
+  claim every method {
+    identical(@moments, old @moments) or is_one_on(old @moments, @moments)
+  }
+
+spec fn is_one_on(before: [Frozen<Still>], after: [Frozen<Still>]) -> Bool {
+  kept = if before.size == 400 { before[1..] } else { before }
+  after.size == kept.size + 1 and identical(after[..kept.size], kept)
+}
 
 pub fn Reel.new() -> Reel { Reel { moments: [] } }
 
-pub fn Reel.record(edit self, sheets: [Snapshot]) {
-  if @moments.last() is some(last) and not has_moved(last.sheets, sheets) { return }
-  if @moments.size == most_moments { _ = @moments.remove(0) }
-  @moments.push(Frozen.of(Still { sheets }))
+// Keeps a frame of a movement, unless it's much like the last moment.
+pub fn Reel.record(edit self, still: Still) {
+  if @moments.last() is some(last) and is_much_like(last, still) { return }
+  @keep(still)
 }
 
-fn has_moved(before: [Snapshot], after: [Snapshot]) -> Bool {
-  for i, sheet in after {
-    if sheet.furthest_from(before[i]) >= least_move { return true }
+// Keeps a picture, however little it differs from the last moment.
+pub fn Reel.keep(edit self, still: Still) {
+  claim @ends_with(still)
+
+  moment = Frozen.of(still)
+  if @moments.last() == moment { return }
+  if @moments.size == most_moments { _ = @moments.remove(0) }
+  @moments.push(moment)
+}
+
+pub spec fn Reel.ends_with(self, still: Still) -> Bool {
+  @moments.last() is some(last) and last == Frozen.of(still)
+}
+
+fn is_much_like(before: Still, after: Still) -> Bool {
+  for i, sheet in after.sheets {
+    if sheet.furthest_from(before.sheets[i]) >= least_move { return false }
   }
 
-  false
+  before.ruling == after.ruling and before.lifted == after.lifted
 }

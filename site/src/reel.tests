@@ -1,19 +1,36 @@
 import ./mesh
 import ./point { point }
 
-fn shifted(by: F64) -> List<Snapshot> {
-  [Snapshot(mesh.Shape.flat()), Snapshot(mesh.shape_of(home => home + point(0.0, by)))]
+fn shifted(by: F64) -> Still {
+  Still {
+    sheets: [Snapshot(mesh.Shape.flat()), Snapshot(mesh.shape_of(home => home + point(0.0, by)))],
+  }
 }
+
+fn stills_on(reel: Reel) -> List<Still> { reel.moments.map(moment => Still { ..moment }) }
 
 test "a creeping sheet is recorded each time that it has gone far enough" {
   var reel = Reel()
   for by in [0.0, 0.25, 0.5, 0.75, 1.0, 1.25, 0.0] { reel.record(shifted(by)) }
-  expect reel.moments.map(moment => moment.sheets) == [shifted(0.0), shifted(0.75), shifted(0.0)]
+  expect stills_on(reel) == [shifted(0.0), shifted(0.75), shifted(0.0)]
 }
 
 test "a full reel forgets its oldest moment" {
   var reel = Reel()
   for by in 0..=most_moments { reel.record(shifted(F64(by))) }
   expect reel.moments.size == 400
-  expect reel.moments[0].sheets == shifted(1.0) and reel.moments[399].sheets == shifted(400.0)
+  expect stills_on(reel)[0] == shifted(1.0) and stills_on(reel)[399] == shifted(400.0)
+}
+
+test "the same shapes are recorded again if they have other angles or lifted sheets" {
+  var reel = Reel(), retouched = shifted(0.0)
+  retouched.retouch(each(Retouch.rule(:fanned), Retouch.lift(:cyan)))
+  for still in [shifted(0.0), retouched, retouched] { reel.record(still) }
+  expect stills_on(reel) == [shifted(0.0), retouched]
+}
+
+test "a picture that's kept needn't have moved far, but isn't kept twice running" {
+  var reel = Reel()
+  for by in [0.0, 0.25, 0.25] { reel.keep(shifted(by)) }
+  expect stills_on(reel) == [shifted(0.0), shifted(0.25)]
 }

@@ -2,6 +2,7 @@
 import icons { Icon }
 import extra/sortable { Sortable }
 import ./ink { Ink }
+import ./playback
 import ./proof_canvas { ProofCanvas }
 import ./studio
 
@@ -12,7 +13,7 @@ pub view SheetsPanel() {
       <small>"Top first. Restack them, and no color changes."</small>
     </header>
     <Sortable
-      items={studio.stack.order}
+      items={studio.order}
       id={ink => ink}
       name={ink => ink.label}
       label="The stack of sheets"
@@ -25,7 +26,7 @@ pub view SheetsPanel() {
 }
 
 view SheetTile(ink: Ink) {
-  live is_on_table = studio.stack.is_on_table(ink)
+  live is_on_table = playback.shown.is_on_table(ink)
 
   <div class="tile ink-{ink.name}" class.lifted={not @is_on_table}>
     <button

@@ -2,7 +2,7 @@
 import ./ink { Ink }
 
 // The order runs from the top down.
-pub type Stack { pub readonly order: List<Ink>, lifted: Set<Ink> }
+pub type Stack { pub readonly order: List<Ink>, pub readonly lifted: Set<Ink> }
   // No sheet is ever lost or doubled.
   claim is_permutation(@order, Ink.all)
 

@@ -39,7 +39,7 @@ pub view Stage() {
     >
       <ProofCanvas
         surface={:stage}
-        inks={studio.stack.on_table()}
+        inks={studio.inks_on_show}
         class="print"
         aria-label="A scarlet macaw, printed in dots"
         on.pointerdown={touch(event)}
@@ -61,10 +61,10 @@ pub view Stage() {
         <ClingMarks/>
         for hand in studio.hands { <Fingertip hand={hand}/> }
         for pin in studio.pins {
-          if studio.stack.is_on_table(pin.ink) { <PinHead pin={pin}/> }
+          if playback.shown.is_on_table(pin.ink) { <PinHead pin={pin}/> }
         }
       }
-      if studio.stack.on_table().is_empty() {
+      if studio.inks_on_show.is_empty() {
         <p class="bare">"All four sheets are lifted. Choose one to put it back."</p>
       }
     </div>

@@ -5,6 +5,7 @@ import ./ink { Ink }
 import ./mesh
 import ./playback
 import ./point { Point }
+import ./reel { Still }
 import ./rig { Rig }
 import ./ruling { Ruling }
 import ./sheet { tick }
@@ -25,8 +26,13 @@ var rig = Rig()
 var touches = Map<Int, Touch>()
 var is_touched = false
 
-pub var stack = Stack()
-pub var ruling = Ruling.hairline
+// These are the present's, so they're kept from the views, which go by `playback.shown`.
+var stack = Stack()
+var ruling = Ruling.hairline
+
+tested claim playback.timeline.present.ruling == @ruling
+  and playback.timeline.present.lifted == @stack.lifted
+
 pub var ink = Ink.black
 pub var tool = Tool.pull
 pub var leaves_pins = false
@@ -40,6 +46,10 @@ var quiet = 0.0
 // How many of the frames have come late, since the sheets began to move.
 var late_frames = 0
 
+// Both are from the top down. A moment that's wound back to is stacked as the present is.
+pub live order = @stack.order
+pub live inks_on_show = @order.filter(ink => playback.shown.is_on_table(ink))
+
 pub live clinging = @rig.clinging(@stack.on_table())
 pub live clinging_in_hand = @rig.clinging([@ink])
 pub live bonds_in_hand = @rig.bonds.all.count(bond => bond.upper == @ink or bond.lower == @ink)
@@ -52,16 +62,21 @@ pub live pins = @rig.pin_marks()
 // A sheet that's been lifted off the table is put back when it's chosen.
 pub fn choose_ink(chosen: Ink) {
   @ink = chosen
-  @stack.set_on_table(chosen, true)
+  set_on_table(chosen, true)
 }
 
 pub fn set_on_table(which: Ink, is_on_table: Bool) {
   @stack.set_on_table(which, is_on_table)
+  playback.retouch(if is_on_table { :put_back(which) } else { :lift(which) })
   if not @stack.is_on_table(@ink) { @ink = @stack.on_table().last() else @ink }
 }
 
+pub fn choose_ruling(chosen: Ruling) {
+  @ruling = chosen
+  playback.retouch(:rule(chosen))
+}
+
 pub fn restack(from: Size, to: Size) { @stack.move(from, to) }
-pub fn choose_ruling(chosen: Ruling) { @ruling = chosen }
 pub fn set_leaves_pins(leaves: Bool) { @leaves_pins = leaves }
 
 pub fn set_stickiness(chosen: Stickiness) {
@@ -197,6 +212,9 @@ fn restore(setup: Setup) {
   @ink = setup.ink
   @stickiness = setup.stickiness
   @is_touched = setup.is_touched
+
+  // This comes before waking, so that a present that was changed out of sight isn't kept.
+  playback.cut_to(Still { sheets: @rig.snapshots(), ruling: @ruling, lifted: @stack.lifted })
   wake()
 }
 
@@ -269,7 +287,7 @@ task animate {
     }
 
     seen = @rig.snapshots()
-    has_moved = seen != playback.present
+    has_moved = seen != playback.timeline.present.sheets
     if has_moved { playback.advance(seen, now) }
     is_busy = has_moved or not @rig.hands.is_empty() or not @tears.is_empty()
     @quiet = if is_busy { 0.0 } else { @quiet + seconds }
