@@ -167,6 +167,21 @@ test "a rub follows the pointer round a corner" {
   expect not is_marked_at(tab, 500.0, 500.0)
 }
 
+test "a rub bonds nothing while time is frozen, and goes on from where the pointer has got to" {
+  tab = open_studio()
+  tab.click("Press")
+  hold(tab, (200, 200), (200, 200))
+  expect tab.is_visible("Black clings at 37 spots")
+  tab.press("f")
+  visitor.point_at(tab, (800, 190))
+  expect tab.texts(css(".bonds")) == ["Black clings at 37 spots"]
+  tab.press("f")
+  visitor.point_at(tab, (800, 200))
+  tab.pointer_up()
+  expect tab.is_visible("Black clings at 74 spots")
+  expect is_marked_at(tab, 800.0, 200.0) and not is_marked_at(tab, 500.0, 200.0)
+}
+
 test "clicking a pin pulls out that one, and the earlier and later ones go on holding" {
   set_time_limit(2m)
   tab = open_studio()
