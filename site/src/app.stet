@@ -1,6 +1,7 @@
 import site
 import widgets/toasts
 import ./angles_panel { AnglesPanel }
+import ./cling { Bonds }
 import ./keys { KeysHelp }
 import ./moment_panel { MomentPanel }
 import ./poster_dialog { PosterDialog }
@@ -9,6 +10,7 @@ import ./sheets_panel { SheetsPanel }
 import ./stage { Stage }
 import ./studio
 import ./tools_panel { ToolsPanel }
+import ./trick { Trick }
 import ./tricks_panel { TricksPanel }
 
 const config = site.Config { base: "./", wasm: ["site/src/printer"] }
@@ -16,6 +18,9 @@ const config = site.Config { base: "./", wasm: ["site/src/printer"] }
 // The page pulls out pins only through the two functions that its pin controls call.
 claim never uses Rig.remove_all_pins except [studio.remove_all_pins]
 claim never uses Rig.remove_pin except [studio.remove_pin, studio.remove_all_pins]
+
+// Sheets bond only in the studio's rub, which minds the freeze, or as a trick sets up its own rig.
+claim never uses Bonds.press except [studio.rub, Trick.set_up]
 
 // Whatever replaces the table is handed what was on it, so work can't be dropped by accident.
 claim never uses studio.restore except [studio.swap_in]

@@ -125,10 +125,17 @@ pub fn drag(pointer: Int, to: Point) {
   match edit touch {
     :holding(stroke) => stroke.follow(edit @rig, to)
     :pressing(at) => {
-      thumb.rub(edit @rig, @stack, at, to)
+      rub(at, to)
       at = to
     }
   }
+}
+
+fn rub(from: Point, to: Point) {
+  // Nothing bonds while time is frozen.
+  claim if old playback.is_frozen { identical(@rig, old @rig) }
+
+  thumb.rub(edit @rig, @stack, from, to)
 }
 
 pub fn lift(pointer: Int) {
