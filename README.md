@@ -11,7 +11,7 @@ It's written in Stet, whose pages are experimental. It has only been tried in Ch
 
 - **Choose a sheet, and drag the print.** Pull stretches it, and Twist turns it. Short drags make the largest patterns, and a click is a flick. Each finger gets a grip of its own.
 - **Pin where I let go** holds the distortion. Click a pin to pull it out. There are 24.
-- **Press** sticks each sheet to the next in the stack, wherever you rub. Pull one and the others follow, until they peel apart. The Cling slider says how much they'll take.
+- **Press** sticks each sheet to the next in the stack, wherever you rub. Pull one and the others follow, until they peel apart. The Cling slider says how much they'll take. Nothing bonds while time is frozen, and if you resume with the button down, the rub goes on as the pointer moves from where it is then.
 - **Drag the tiles** to restack the sheets, or click an eye to lift one off. A lifted sheet isn't printed or pressed, but keeps the pins and the cling that it had.
 - **Freeze** stops time, and the slider winds back through the last 400 moments. **Poster** makes the one on show into a PNG of 2400 × 3000 pixels.
 - **A moment keeps its angles and its lifted sheets,** and is stacked as the present is. A still print that's given other angles or lifted sheets is a new moment. If you change the angles or an eye while wound back, that changes the picture on show and the present, but not the recorded moment, so winding away and back shows it as it was. The present that you left joins the reel when you return.
@@ -39,6 +39,7 @@ Printers set their screens at 15°, 75°, 0° and 45° precisely so that they do
 
 - Proved: each tick removes exactly the bonds whose pull exceeds the cling that the slider is set to (`Rig.step`, `step_rig`), and nothing else that's done to the rig removes any (`Rig`). The pull is the distance between a bond's ends (`pull_is_the_distance`), so a bond with no gap never parts.
 - Proved: a new bond starts with at most a tenth of the weakest cling, and joins two different sheets that are on the table (`rub`). Each step up the slider clings at least a fifth harder (`a_higher_setting_clings_harder`).
+- Proved: a rub changes nothing while time is frozen (`studio.rub`), and nothing else on the page makes bonds, but for a trick on its own fresh sheets (app.stet).
 - Proved: each tick closes every bond that's left, and closing one makes its ends meet (`Bond.close`). That second proof is for a gap of up to 10 units, which is the strongest cling, at a bond whose rubber could go 50 units nearer to the frame, and that has an end that's clear of the pins.
 - Only tested: what a whole patch does, since closing one bond reopens its neighbors a little. Folded sheets that are pressed while they lie still stay still and never part, a dragged patch moves as one and peels from its edge, and each setting of the slider takes a longer drag. That a press makes bonds is only tested too: each spot under the thumb gets one, however the sheets are stretched or stacked. In a fold, it bonds just one layer.
 

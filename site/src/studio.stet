@@ -131,11 +131,11 @@ pub fn drag(pointer: Int, to: Point) {
   }
 }
 
+// Nothing bonds while time is frozen, though the thumb goes on following its pointer.
 fn rub(from: Point, to: Point) {
-  // Nothing bonds while time is frozen.
   claim if old playback.is_frozen { identical(@rig, old @rig) }
 
-  thumb.rub(edit @rig, @stack, from, to)
+  if not playback.is_frozen { thumb.rub(edit @rig, @stack, from, to) }
 }
 
 pub fn lift(pointer: Int) {
