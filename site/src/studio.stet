@@ -169,6 +169,9 @@ pub fn remove_pin(id: Int) {
 }
 
 pub fn remove_all_pins() {
+  // The table is put aside with all its pins still in it.
+  claim any setup() returned kept { identical(kept.rig.sheets, (old @rig).sheets) }
+
   @rig.remove_all_pins()
   wake()
 }

@@ -148,3 +148,31 @@ test "work that's done between starting over and Undo can be had back too" {
   tab.click("Undo")
   expect tab.is_visible("Pull out 1 pin") and tab.is_visible("Black is free")
 }
+
+test "whichever button on the desk takes pins away, Undo brings each back where it was" {
+  set_time_limit(3m)
+  tab = open_studio()
+  tab.click("Pin where I let go")
+  for (ink, from, to) in [("Cyan", (200, 200), (150, 250)), ("Black", jaw, neck)] {
+    tab.click(ink)
+    hold(tab, from, to)
+    tab.pointer_up()
+    wait(1s)
+  }
+
+  pins = tab.bounding_boxes(css(".pin"))
+  var undone = List<Text>()
+  for label in tab.texts(css(".tools button, .tricks button, .angles button")) {
+    tab.click(label)
+    if tab.count(css(".pin")) < 2 {
+      wait(300ms)
+      expect tab.is_visible("Undo")
+      tab.click("Undo")
+      undone.push(label)
+    }
+
+    expect tab.bounding_boxes(css(".pin")) == pins
+  }
+
+  expect undone == ["Pull out 2 pins", "Start over"] + Trick.all.map(trick => "{trick.label}")
+}
