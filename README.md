@@ -10,12 +10,12 @@ It's written in Stet, whose pages are experimental. It has only been tried in Ch
 ## How to use it
 
 - **Choose a sheet, and drag the print.** Pull stretches it, and Twist turns it. Short drags make the largest patterns, and a click is a flick. Each finger gets a grip of its own.
-- **Pin where I let go** holds the distortion. Click a pin to pull it out. There are 24.
+- **Pin where I let go** holds the distortion. Click a pin to pull it out, or pull them all out with the button. There are 24.
 - **Press** sticks each sheet to the next in the stack, wherever you rub. Pull one and the others follow, until they peel apart. The Cling slider says how much they'll take. Nothing bonds while time is frozen, and if you resume with the button down, the rub goes on as the pointer moves from where it is then.
 - **Drag the tiles** to restack the sheets, or click an eye to lift one off. A lifted sheet isn't printed or pressed, but keeps the pins and the cling that it had.
 - **Freeze** stops time, and the slider winds back through the last 400 moments. **Poster** makes the one on show into a PNG of 2400 × 3000 pixels.
 - **A moment keeps its angles and its lifted sheets,** and is stacked as the present is. A still print that's given other angles or lifted sheets is a new moment. If you change the angles or an eye while wound back, that changes the picture on show and the present, but not the recorded moment, so winding away and back shows it as it was. The present that you left joins the reel when you return.
-- **Show me** performs a trick on fresh sheets. If that or Start over clears pins or cling of yours, you're offered Undo for ten seconds. If Undo clears newer ones, you're offered Redo. Nothing is kept after a reload.
+- **Show me** performs a trick on fresh sheets. If that, Start over or the button that pulls out the pins clears pins or cling of yours, you're offered Undo for ten seconds. It puts the whole table back as it was, and if that clears newer pins or cling, you're offered Redo. A pin that's pulled out by its head gets no Undo. Nothing is kept after a reload.
 - It all works from the keyboard too. Press `?` for the keys.
 
 ### Why the screens start a hair apart
@@ -64,8 +64,8 @@ Start over, a trick and Undo replace the sheets altogether, so they're outside t
 
 **Undo brings the work back.**
 
-- Proved: the sheets with their pins and bonds, the stacking order, the lifted sheets, the angles, the sheet in hand and the cling setting are all put aside (`setup`), and all put back (`restore`). Any code that restores a setup is handed the one that it replaced (`swap_in`, app.stet).
-- Only tested: when Undo and Redo are offered, and that their buttons restore what was put aside.
+- Proved: the sheets with their pins and bonds, the stacking order, the lifted sheets, the angles, the sheet in hand and the cling setting are all put aside (`setup`), and all put back (`restore`). Any code that restores a setup is handed the one that it replaced (`swap_in`, app.stet), and pulling out all the pins first puts the table aside with every pin where it was (`remove_all_pins`).
+- Only tested: when Undo and Redo are offered, what they say, and that their buttons restore what was put aside. Each button on the desk that takes pins away is tried.
 
 The proofs are about calls that return, and none says that the page can't panic. Those about the page's own state rest on Stet's model of a page, which is experimental. Everything that the page shows is only tested, by page tests that read back its pixels and its figures.
 
@@ -82,7 +82,7 @@ It's all in site/src.
 | From dots to pixels, which runs as Wasm | screen, plate, ink, printer |
 | The rubber | point, mesh, sheet, grip, hand, cling, rig, and rounding, which has only lemmas |
 | What can be done with it | stack, tool, thumb, trick, snapshot, reel, timeline |
-| The page's state | studio, playback |
+| The page's state | studio, playback, undo |
 | The views | app, stage, proof_canvas, cling_marks, loupe, keys, poster, poster_dialog and the panels |
 
 If frames come late, the print drops to 800 pixels across until the sheets are still or frozen. The opening pluck is left out for anyone who has asked for reduced motion.
@@ -91,5 +91,5 @@ Of Stet's own parts, it uses the look, icons, extra/sortable, and the dialog, to
 
 - extra/zoomable scales a finished picture, which would add a false moiré, and it wants the drag for itself. The loupe prints its dots afresh.
 - extra/gestures merges fingers into one pan and zoom, and here each finger needs its own grip.
-- extra/undo keeps a history of a document, and the only step to undo here is clearing the table, which a toast does.
+- extra/undo keeps a history of a document, and the only steps to undo here are clearing the table and pulling out its pins, which a toast does.
 - Tooltips would hide on a phone what the hints under the controls already say.

@@ -18,6 +18,7 @@ const config = site.Config { base: "./", wasm: ["site/src/printer"] }
 // The page pulls out pins only through the two functions that its pin controls call.
 claim never uses Rig.remove_all_pins except [studio.remove_all_pins]
 claim never uses Rig.remove_pin except [studio.remove_pin, studio.remove_all_pins]
+claim never uses studio.remove_all_pins except [tools_panel.pull_out_pins]
 
 // Sheets bond only in the studio's rub, which minds the freeze, or as a trick sets up its own rig.
 claim never uses Bonds.press except [studio.rub, Trick.set_up]

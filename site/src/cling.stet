@@ -55,6 +55,17 @@ pub type Bonds { pub readonly all: List<Bond> }
 
 pub fn Bonds.new() -> Bonds { Bonds { all: [] } }
 
+// Whether all of `other` are here, and in the same order, which bonds keep for as long as they
+// last.
+pub fn Bonds.includes(self, other: Bonds) -> Bool {
+  var found = 0
+  for bond in @all {
+    if other.all.get(found) == bond { found += 1 }
+  }
+
+  found == other.all.size
+}
+
 // Rubber that's further apart than this isn't touching.
 const touching_gap = 0.01
 

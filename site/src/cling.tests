@@ -51,3 +51,15 @@ test "closing a bond brings both sheets halfway" {
   bonds.close(edit sheets)
   expect sheets.map(sheet => sheet.shape.position_of(place).x) == [502.0, 502.0, 500.0, 500.0]
 }
+
+test "bonds include those that are left when some part, but none that are pressed later" {
+  var sheets = flat_sheets()
+  before = five_bonds(sheets)
+  var after = five_bonds(sheets)
+  expect before.includes(after) and before.includes(Bonds())
+  sheets[0].push(mesh.place_at(mesh.middle), point(3.0, 4.0))
+  expect after.part(sheets, 1.0).size == 1
+  expect before.includes(after) and not after.includes(before)
+  after.press(sheets, (:magenta, :black), mesh.middle, 12.0)
+  expect after.all.size == 5 and not before.includes(after)
+}

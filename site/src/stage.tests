@@ -81,13 +81,7 @@ test "two fingers each pull, and each leave a pin" {
   expect second.y - first.y > 140.0
 }
 
-// Presses the stack together in the middle of the print, and picks up the Pull tool again.
-fn press_the_middle(tab: BrowserTab) {
-  tab.click("Press")
-  hold(tab, (500, 500), (500, 500))
-  tab.pointer_up()
-  tab.click("Pull")
-}
+fn press_the_middle(tab: BrowserTab) { visitor.press_at(tab, (500, 500)) }
 
 // Beads are 25 units apart, so this looks over a square of that size.
 fn is_marked_at(tab: BrowserTab, x: F64, y: F64) -> Bool {

@@ -168,12 +168,15 @@ pub fn remove_pin(id: Int) {
   wake()
 }
 
-pub fn remove_all_pins() {
-  // The table is put aside with all its pins still in it.
-  claim any setup() returned kept { identical(kept.rig.sheets, (old @rig).sheets) }
+// Returns the table as it was, with all its pins still in it.
+pub fn remove_all_pins() -> Setup {
+  claim any setup() returned kept { identical(kept, result) }
+  claim identical(result.rig.sheets, (old @rig).sheets)
 
+  pinned = setup()
   @rig.remove_all_pins()
   wake()
+  pinned
 }
 
 // Everything that starting over replaces.
@@ -187,11 +190,12 @@ pub data Setup {
 }
 
 // What a trick left by itself isn't worth asking about.
-pub fn Setup.has_work(self) -> Bool {
-  @is_touched and (@rig.pin_count() > 0 or not @rig.bonds.all.is_empty())
+pub fn Setup.has_work(self, counts_cling: Bool = true) -> Bool {
+  @is_touched and (@rig.pin_count() > 0 or (counts_cling and not @rig.bonds.all.is_empty()))
 }
 
-// No pointer would ever let go of a hand that was brought back with the rig, so they're all let go.
+pub fn has_the_cling_of(other: Setup) -> Bool { @rig.bonds.includes(other.rig.bonds) }
+
 fn setup() -> Setup {
   claim identical(result.rig.sheets, (old @rig).sheets)
     and identical(result.rig.bonds, (old @rig).bonds)
@@ -199,9 +203,14 @@ fn setup() -> Setup {
   claim result.ink == @ink and result.stickiness == @stickiness
   claim result.is_touched == @is_touched
 
-  let_go_of_everything()
+  // No pointer would ever let go of a hand that was brought back, so the copy's are all let go.
+  var kept = @rig
+  for _, touch in @touches {
+    if touch is :holding(stroke) { stroke.cancel(edit kept) }
+  }
+
   Setup {
-    rig: @rig,
+    rig: kept,
     stack: @stack,
     ruling: @ruling,
     ink: @ink,

@@ -2,10 +2,17 @@
 import icons { Icon }
 import ./studio
 import ./tool { Tool }
+import ./undo
 
 live cling_report = match studio.bonds_in_hand {
   0 => "{studio.ink.label} is free"
   else => "{studio.ink.label} clings at {studio.bonds_in_hand.with_noun("spot", "spots")}"
+}
+
+action pull_out_pins() {
+  overlap if running
+
+  await undo.offer_back(studio.remove_all_pins(), :pins)
 }
 
 pub view ToolsPanel() {
@@ -29,11 +36,7 @@ pub view ToolsPanel() {
         />
         "Pin where I let go"
       </label>
-      <button
-        class="ghost small"
-        disabled={studio.pins.is_empty()}
-        on.click={studio.remove_all_pins()}
-      >
+      <button class="ghost small" disabled={studio.pins.is_empty()} on.click={pull_out_pins()}>
         <Icon name={icons.pin_off}/>
         if studio.pins.is_empty() {
           "No pins"

@@ -1,8 +1,8 @@
 // Things to try, and a way back to flat sheets.
 import icons { Icon }
-import widgets/toasts
-import ./studio { Setup }
+import ./studio
 import ./trick { Trick }
+import ./undo
 
 // The page opens with a pluck, to show what it's for.
 task greet {
@@ -14,22 +14,7 @@ action begin(trick: Trick?) {
   overlap if running
 
   cleared = if trick is some(chosen) { studio.perform(chosen) } else { studio.start_over() }
-  await offer_back(cleared)
-}
-
-table Offer | label: Str | notice: Str {
-  undo      | "Undo"     | "The pins and cling were cleared."
-  redo      | "Redo"     | "Undo cleared your newer pins and cling."
-}
-
-// Bringing work back clears whatever was made meanwhile, so that's offered back in its turn.
-fn offer_back(take cleared: Setup) {
-  var offer = Offer.undo
-  while cleared.has_work() {
-    if not await toasts.show_with_button(offer.notice, offer.label) { return }
-    cleared = studio.swap_in(cleared)
-    offer = if offer == :undo { :redo } else { :undo }
-  }
+  await undo.offer_back(cleared, :pins_and_cling)
 }
 
 pub view TricksPanel() {

@@ -68,3 +68,11 @@ pub fn is_black_at(tab: BrowserTab, at: (Int, Int)) -> Bool {
 // The middle of the lower beak, which is the largest patch of black, and a clear patch of red neck.
 pub const jaw = (335, 465)
 pub const neck = (585, 465)
+
+// Presses the stack together at a point, and picks up the Pull tool again.
+pub fn press_at(tab: BrowserTab, at: (Int, Int)) {
+  tab.click("Press")
+  hold(tab, at, at)
+  tab.pointer_up()
+  tab.click("Pull")
+}

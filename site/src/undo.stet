@@ -1,0 +1,32 @@
+// Offers back what has just been cleared from the table.
+import widgets/toasts
+import ./studio { Setup }
+
+pub type Loss = pins | pins_and_cling
+
+// Bringing work back clears whatever was made meanwhile, so that's offered back in its turn.
+pub fn offer_back(take cleared: Setup, first_loss: Loss) {
+  var is_redo = false
+  loop {
+    // The cling outlasts pulling out the pins, so it only counts if some of it has really gone.
+    loss: Loss = if first_loss == :pins and studio.has_the_cling_of(cleared) {
+      :pins
+    } else {
+      :pins_and_cling
+    }
+
+    if not cleared.has_work(counts_cling: loss == :pins_and_cling) { return }
+
+    words = notice(loss, is_redo, cleared.rig.pin_count())
+    if not await toasts.show_with_button(words, if is_redo { "Redo" } else { "Undo" }) { return }
+    cleared = studio.swap_in(cleared)
+    is_redo = not is_redo
+  }
+}
+
+table notice(loss: Loss, is_redo: Bool, pins: Int) -> Text {
+  :pins           | false | _ => "{pins.with_noun("pin was", "pins were")} pulled out."
+  :pins           | true  | _ => "Undo pulled out your newer pins."
+  :pins_and_cling | false | _ => "The pins and cling were cleared."
+  :pins_and_cling | true  | _ => "Undo cleared your newer pins and cling."
+}
