@@ -3,21 +3,23 @@
 import browser
 import math { tau }
 import ./mesh
-import ./point { Point }
+import ./point { Point, point }
 import ./studio { Tear }
 
 pub view ClingMarks() {
-  live marks = (studio.clinging, studio.clinging_in_hand, studio.tears)
+  live chosen = if studio.tool == :press { Bead.large } else { Bead.small }
+  live marks = (@chosen, studio.clinging, studio.clinging_in_hand, studio.tears)
 
   fn keep_drawing(canvas: HTMLCanvasElement) {
     pen = canvas.get_context("2d") else return
-    bead = new_bead()
+    pictures = Bead.all.map(bead => bead.picture())
     loop {
       drawn = @marks
       pen.clear_rect(0, 0, mesh.side, mesh.side)
-      (all, in_hand, tears) = drawn
-      if all.size > in_hand.size { draw_beads(pen, bead, all, opacity: 0.35) }
-      draw_beads(pen, bead, in_hand)
+      (bead, all, in_hand, tears) = drawn
+      picture = pictures[Int(bead)]
+      if all.size > in_hand.size { draw_beads(pen, bead, picture, all, opacity: bead.faint) }
+      draw_beads(pen, bead, picture, in_hand)
       draw_tears(pen, tears)
       await until @marks != drawn
     }
@@ -32,30 +34,44 @@ pub view ClingMarks() {
   ></canvas>
 }
 
-const bead_side = 16.0
+// A bead's picture is a square of this `side`. Large beads show where a rub has been. Small ones
+// leave the moiré in sight, since their squares are just a twenty-fifth of a patch. `faint` is
+// the opacity where it's only other sheets that cling.
+table Bead | side: F64 | radius: F64 | rim: F64 | faint: F64 {
+  large    | 16.0      | 5.5         | 2.5      | 0.35
+  small    | 5.0       | 2.4         | 1.1      | 0.7
+}
 
 // Copying one picture of a bead is many times faster than drawing thousands of circles.
-fn new_bead() -> OffscreenCanvas {
-  bead = OffscreenCanvas(bead_side, bead_side)
-  pen = bead.get_context("2d") else return bead
-  pen.arc(bead_side / 2.0, bead_side / 2.0, 5.5, 0, tau)
+fn Bead.picture(self) -> OffscreenCanvas {
+  picture = OffscreenCanvas(@side, @side)
+  pen = picture.get_context("2d") else return picture
+  pen.arc(@side / 2.0, @side / 2.0, @radius, 0, tau)
   pen.fill_style = "white"
   pen.fill()
   pen.stroke_style = "#161418"
-  pen.line_width = 2.5
+  pen.line_width = @rim
   pen.stroke()
-  bead
+  picture
+}
+
+// A small bead goes on whole pixels, since it would be a wider, gray blur if it fell between them.
+fn Bead.corner_at(self, spot: Point) -> Point {
+  corner = spot - point(@side, @side) / 2.0
+  if self == :small { point(corner.x.round(), corner.y.round()) } else { corner }
 }
 
 fn draw_beads(
   pen: CanvasRenderingContext2D,
-  bead: OffscreenCanvas,
+  bead: Bead,
+  picture: OffscreenCanvas,
   spots: [Point],
   opacity: F64 = 1.0,
 ) {
   pen.global_alpha = opacity
   for spot in spots {
-    pen.draw_image(bead, spot.x - bead_side / 2.0, spot.y - bead_side / 2.0)
+    corner = bead.corner_at(spot)
+    pen.draw_image(picture, corner.x, corner.y)
   }
 
   pen.global_alpha = 1.0

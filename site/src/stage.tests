@@ -83,11 +83,12 @@ test "two fingers each pull, and each leave a pin" {
 
 fn press_the_middle(tab: BrowserTab) { visitor.press_at(tab, (500, 500)) }
 
-// Beads are 25 units apart, so this looks over a square of that size.
+// Beads are 25 units apart, so this looks over a square of that size, closely enough for small
+// ones.
 fn is_marked_at(tab: BrowserTab, x: F64, y: F64) -> Bool {
   scale = visitor.scale(tab)
   List
-    .filled_by(9, i => point(x + F64(i % 3 - 1) * 8.0, y + F64(i / 3 - 1) * 8.0) * scale)
+    .filled_by(49, i => point(x + F64(i % 7 - 3) * 4.0, y + F64(i / 7 - 3) * 4.0) * scale)
     .any(at => tab.color_at(css(".marks"), at.x, at.y).a > 0)
 }
 
