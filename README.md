@@ -38,7 +38,7 @@ Printers set their screens at 15°, 75°, 0° and 45° precisely so that they do
 
 **Two pressed layers come apart only where their pull exceeds their cling.** Pull is measured by the gap that opens at a bond in one tick, of 1/240 s.
 
-- Proved: each tick removes exactly the bonds whose pull exceeds the cling that the slider is set to (`Rig.step`, `step_rig`), and nothing else that's done to the rig removes any (`Rig`). The pull is the distance between a bond's ends (`pull_is_the_distance`), so a bond with no gap never parts.
+- Proved: each tick removes exactly the bonds whose pull exceeds the cling that the slider is set to (`Rig.step`, `step_rig`), and nothing else that's done to the rig removes any (`Rig`). The page ticks the rig only from its clock, by way of `step_rig` (app.stet). The pull is the distance between a bond's ends (`pull_is_the_distance`), so a bond with no gap never parts.
 - Proved: a new bond starts with at most a tenth of the weakest cling, and joins two different sheets that are on the table (`rub`). Each step up the slider clings at least a fifth harder (`a_higher_setting_clings_harder`).
 - Proved: a rub changes nothing while time is frozen (`studio.rub`), and nothing else on the page makes bonds, but for a trick on its own fresh sheets (app.stet).
 - Proved: each tick closes every bond that's left, and closing one makes its ends meet (`Bond.close`). That second proof is for a gap of up to 10 units, which is the strongest cling, at a bond whose rubber could go 50 units nearer to the frame, and that has an end that's clear of the pins.

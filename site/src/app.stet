@@ -23,6 +23,11 @@ claim never uses studio.remove_all_pins except [tools_panel.pull_out_pins]
 // Sheets bond only in the studio's rub, which minds the freeze, or as a trick sets up its own rig.
 claim never uses Bonds.press except [studio.rub, Trick.set_up]
 
+// Sheets part only in a tick, and the page only ticks by its clock, at the cling that's set.
+claim never uses Bonds.part except [Rig.step]
+claim never uses Rig.step except [studio.step_rig]
+claim never uses studio.step_rig except [studio.animate]
+
 // Whatever replaces the table is handed what was on it, so work can't be dropped by accident.
 claim never uses studio.restore except [studio.swap_in]
 

@@ -160,6 +160,7 @@ pub fn let_go_of_everything() {
 }
 
 pub fn remove_pin(id: Int) {
+  claim identical(@rig.bonds, (old @rig).bonds)
   claim every i in 0..Ink.all.size {
     identical(@rig.sheets[i].pins, (old @rig).sheets[i].pins.filter(pin => pin.id != id))
   }
@@ -171,7 +172,7 @@ pub fn remove_pin(id: Int) {
 // Returns the table as it was, with all its pins still in it.
 pub fn remove_all_pins() -> Setup {
   claim any setup() returned kept { identical(kept, result) }
-  claim identical(result.rig.sheets, (old @rig).sheets)
+  claim identical(result.rig.sheets, (old @rig).sheets) and identical(@rig.bonds, (old @rig).bonds)
 
   pinned = setup()
   @rig.remove_all_pins()

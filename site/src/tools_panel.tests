@@ -122,3 +122,46 @@ test "Undo brings back a pin that was still on its way in" {
   wait(1s)
   expect tab.is_visible("Pull out 2 pins")
 }
+
+// Strong cling, which a pin holds under a strain that the weakest cling wouldn't take.
+fn strained_cling() -> BrowserTab {
+  tab = open_studio()
+  tab.type("Cling", "10")
+  press_at(tab, (500, 500))
+  tab.click("Pin where I let go")
+  visitor.pull_slowly(tab, (500, 500), (540, 500))
+  tab.pointer_up()
+  wait(4s)
+  tab
+}
+
+test "pulling out a pin parts no cling that's strong enough for the swing" {
+  set_time_limit(3m)
+  tab = strained_cling()
+  tab.click(each("Pull out 1 pin", "Pull out this black pin"))
+  settle()
+  expect tab.is_visible("No pins") and tab.is_visible("Black clings at 37 spots")
+}
+
+test "of the controls that keep the table, only the slider parts cling that's under strain" {
+  set_time_limit(3m)
+  tab = strained_cling()
+  tab.drag("Move Cyan", "Move Black")
+  tab.type("Wind back", "3")
+  for labels in [
+    ["Resume", "Freeze", "Resume", "Twist", "Press", "Pull", "Pin where I let go"],
+    ["Lift yellow off", "Put yellow back", "Cyan", "Black", "Fanned"],
+    ["Poster", "Close", "Keys", "Close", "Start over", "Undo", "Pull out 1 pin", "Undo"],
+  ] {
+    for label in labels {
+      tab.click(label)
+      wait(200ms)
+    }
+
+    expect tab.is_visible("Black clings at 37 spots")
+  }
+
+  tab.type("Cling", "1")
+  wait(1s)
+  expect tab.is_visible("Black is free")
+}

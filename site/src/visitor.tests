@@ -76,3 +76,13 @@ pub fn press_at(tab: BrowserTab, at: (Int, Int)) {
   tab.pointer_up()
   tab.click("Pull")
 }
+
+// Drags in a straight line over a second, and keeps the button down.
+pub fn pull_slowly(tab: BrowserTab, from: (Int, Int), to: (Int, Int)) {
+  point_at(tab, from)
+  tab.pointer_down()
+  for i in 1..=10 {
+    point_at(tab, (from.0 + (to.0 - from.0) * i / 10, from.1 + (to.1 - from.1) * i / 10))
+    wait(100ms)
+  }
+}
