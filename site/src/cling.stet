@@ -133,6 +133,39 @@ spec fn Bond.has_room(self, sheets: [Sheet]) -> Bool {
     and (upper.is_free_at(@upper_place) or lower.is_free_at(@lower_place))
 }
 
+// On flat sheets with no pins, that's every bond that's 50 units or more from the frame.
+pub proof fn flat_sheets_have_room(bond: Bond, sheets: [Sheet]) {
+  spec (upper, lower) = (sheets[Int(bond.upper)], sheets[Int(bond.lower)])
+
+  require sheets.size == Ink.all.size, bond.upper != bond.lower
+  require is_flat_and_inside(upper, bond.upper_place), is_flat_and_inside(lower, bond.lower_place)
+
+  claim bond.has_room(sheets)
+
+  flat_rubber_has_room(upper, bond.upper_place)
+  flat_rubber_has_room(lower, bond.lower_place)
+}
+
+// A press on flat sheets bonds their nodes. Any other place needs all of its cell to be inside.
+spec fn is_flat_and_inside(sheet: Sheet, place: Place) -> Bool {
+  is_on_a_node = place.right == 0.0 and place.down == 0.0
+  is_inside = sheet.shape.is_inset(place, 50.0)
+    or (is_on_a_node and mesh.is_inset(mesh.home_of(place.corner), 50.0))
+
+  identical(sheet.shape, mesh.Shape.flat()) and sheet.pins.is_empty() and is_inside
+}
+
+proof fn flat_rubber_has_room(sheet: Sheet, place: Place) {
+  require is_flat_and_inside(sheet, place)
+  claim sheet.shape.has_slack(place) and sheet.is_free_at(place)
+
+  spec below = place.corner + mesh.nodes_across
+  mesh.home_has_slack(place.corner)
+  mesh.home_has_slack(place.corner + 1)
+  mesh.home_has_slack(below)
+  mesh.home_has_slack(below + 1)
+}
+
 // The pushes on the two ends are equal and opposite.
 fn Bond.close(self, edit sheets: [Sheet]) {
   claim every i in 0..sheets.size { sheet.pins_held(old sheets[i], sheets[i]) }

@@ -63,3 +63,24 @@ test "bonds include those that are left when some part, but none that are presse
   after.press(sheets, (:magenta, :black), mesh.middle, 12.0)
   expect after.all.size == 5 and not before.includes(after)
 }
+
+// The outermost bonds are 25 units from the frame, which is too near for the proof of `Bond.close`.
+test "closing a bond makes its ends meet all along the four edges, whichever is pulled and how" {
+  set_time_limit(2m)
+  (pulled, by) = (each(0, 1), point(each(-6.0, 6.0), each(-8.0, 8.0)))
+  flat = flat_sheets()
+  spots = mesh.Shape.flat().nodes.filter(spot => {
+    spot == spot.clamped(25.0, 975.0) and spot != spot.clamped(100.0, 900.0)
+  })
+
+  expect spots.size == 39 * 39 - 33 * 33
+  for spot in spots {
+    var sheets = copy flat, bonds = Bonds()
+    bonds.press(sheets, (:cyan, :magenta), spot, 1.0)
+    sheets[pulled].push(mesh.place_at(spot), by)
+    bonds.close(edit sheets)
+    for sheet in sheets[..2] {
+      expect sheet.shape.position_of(mesh.place_at(spot)).distance_to(spot + by / 2.0) < 1e-6
+    }
+  }
+}

@@ -37,12 +37,17 @@ pub fn kept_in_range(node: Node, at: Point) -> Point {
   point(at.x.clamp(low.x, high.x), at.y.clamp(low.y, high.y))
 }
 
-// Whether a node that's at `at` could go 50 units further in any direction.
+// Whether a node that's at `at` could go 41 units further in any direction.
 pub spec fn has_slack(node: Node, at: Point) -> Bool {
   (low, high) = range_of(node)
-  is_inset(at, 50.0)
-    and low.x + 50.0 <= at.x <= high.x - 50.0
-    and low.y + 50.0 <= at.y <= high.y - 50.0
+  low.x + 41.0 <= at.x <= high.x - 41.0 and low.y + 41.0 <= at.y <= high.y - 41.0
+}
+
+pub proof fn home_has_slack(node: Node) {
+  claim is_inset(home_of(node), 0.0)
+  claim if is_inset(home_of(node), 50.0) { has_slack(node, home_of(node)) }
+  claim is_inset(home_of(node), 50.0)
+    == (2 <= node % nodes_across <= 38 and 2 <= node / nodes_across <= 38)
 }
 
 // A place on the rubber, as the top left node of its cell and how far it is into that cell.
@@ -103,13 +108,14 @@ pub spec fn Shape.is_inset(self, place: Place, margin: F64) -> Bool {
     and is_inset(@nodes[below + 1], margin)
 }
 
+// Whether each node that has a share in moving a place has slack.
 pub spec fn Shape.has_slack(self, place: Place) -> Bool {
   below = place.corner + nodes_across
-  @is_inset(place, 50.0)
+  @is_inset(place, 0.0)
     and has_slack(place.corner, @nodes[place.corner])
-    and has_slack(place.corner + 1, @nodes[place.corner + 1])
-    and has_slack(below, @nodes[below])
-    and has_slack(below + 1, @nodes[below + 1])
+    and (place.right == 0.0 or has_slack(place.corner + 1, @nodes[place.corner + 1]))
+    and (place.down == 0.0 or has_slack(below, @nodes[below]))
+    and (place.right == 0.0 or place.down == 0.0 or has_slack(below + 1, @nodes[below + 1]))
 }
 
 // A place moves by its shares of the moves of the four nodes round it.

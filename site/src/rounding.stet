@@ -9,7 +9,7 @@ pub spec fn Part.follows(self, push: Point) -> Bool {
 }
 
 pub proof fn parts_add_up(move: Point, push: Point, a: Part, b: Part, c: Part, d: Part) {
-  require move.is_within(5000.0), push.is_within(45.0)
+  require move.is_within(5000.0), push.is_within(40.5)
   require (move - (a.move + b.move + c.move + d.move)).is_within(1e-9)
   require a.follows(push), b.follows(push), c.follows(push), d.follows(push)
   claim (move - push * (a.give + b.give + c.give + d.give)).is_within(1e-8)
@@ -33,7 +33,7 @@ pub proof fn push_fills_the_gap(gap: Point, upper_give: F64, lower_give: F64) {
   require upper_give >= 0.25 - 1e-12 or lower_give >= 0.25 - 1e-12
 
   spec push = gap / max(upper_give + lower_give, 0.25)
-  claim push.is_within(45.0) and (gap - push * (upper_give + lower_give)).is_within(1e-8)
+  claim push.is_within(40.5) and (gap - push * (upper_give + lower_give)).is_within(1e-8)
 }
 
 // Each end is given as where it was and where it is.
@@ -44,7 +44,7 @@ pub proof fn ends_meet(
   upper_give: F64,
   lower_give: F64,
 ) {
-  require push.is_within(45.0), 0.0 <= upper_give <= 4.0, 0.0 <= lower_give <= 4.0
+  require push.is_within(40.5), 0.0 <= upper_give <= 4.0, 0.0 <= lower_give <= 4.0
   require upper.0.is_within(5000.0), upper.1.is_within(5000.0)
   require lower.0.is_within(5000.0), lower.1.is_within(5000.0)
   require (lower.0 - upper.0 - push * (upper_give + lower_give)).is_within(1e-8)

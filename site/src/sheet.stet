@@ -151,7 +151,7 @@ fn Sheet.give_of(self, node: Node, share: F64) -> F64 {
 // Moves the rubber at one place within this tick, as another sheet that clings to it does.
 pub fn Sheet.push(edit self, place: Place, push: Point) {
   // Where the frame can't stop it, the place moves by the push times its give.
-  claim if (old @shape).has_slack(place) and push.is_within(45.0) {
+  claim if (old @shape).has_slack(place) and push.is_within(40.5) {
     @shape.is_inset(place, 0.0) and moved_by_its_give(old self, @shape, place, push)
   }
 
@@ -160,15 +160,17 @@ pub fn Sheet.push(edit self, place: Place, push: Point) {
   @push_node(place.corner + 1, push, place.right * up)
   @push_node(below, push, left * place.down)
   @push_node(below + 1, push, place.right * place.down)
-  proof if (old @shape).has_slack(place) and push.is_within(45.0) {
+  proof if (old @shape).has_slack(place) and push.is_within(40.5) {
     four_nodes_move_the_place(old self, @shape, place, push)
   }
 }
 
 fn Sheet.push_node(edit self, node: Node, push: Point, share: F64) {
-  claim if mesh.has_slack(node, (old @shape).nodes[node])
+  spec at = (old @shape).nodes[node]
+  claim if mesh.is_inset(at, 0.0)
+      and (share == 0.0 or mesh.has_slack(node, at))
       and 0.0 <= share <= 1.0
-      and push.is_within(45.0) {
+      and push.is_within(40.5) {
     did_its_part(old self, @shape, node, push, share)
   }
 
@@ -203,7 +205,7 @@ spec fn did_its_part(before: Sheet, after: Shape, node: Node, push: Point, share
 proof fn four_nodes_move_the_place(before: Sheet, after: Shape, place: Place, push: Point) {
   spec (left, up, below) = (1.0 - place.right, 1.0 - place.down, place.corner + nodes_across)
 
-  require before.shape.is_inset(place, 50.0), push.is_within(45.0)
+  require before.shape.is_inset(place, 0.0), push.is_within(40.5)
   require did_its_part(before, after, place.corner, push, left * up)
   require did_its_part(before, after, place.corner + 1, push, place.right * up)
   require did_its_part(before, after, below, push, left * place.down)

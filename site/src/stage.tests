@@ -124,6 +124,18 @@ test "strong cling lets yellow drag the black along, and weakening it lets the b
   expect not is_marked_at(tab, 660.0, 500.0)
 }
 
+test "sheets cling near the frame too" {
+  set_time_limit(2m)
+  tab = open_studio()
+  visitor.press_at(tab, (50, 500))
+  expect tab.value("Cling") == "6" and tab.is_visible("Black clings at 29 spots")
+  visitor.pull_slowly(tab, (50, 500), (50, 530))
+  wait(1s)
+  tab.pointer_up()
+  settle()
+  expect tab.is_visible("Black clings at 29 spots")
+}
+
 test "lifting, restacking and new angles leave the cling as it was" {
   tab = open_studio()
   press_the_middle(tab)

@@ -1,3 +1,4 @@
+import math { pi }
 import ./handling { Drag, Handling, dragged, handled }
 import ./ink { Ink }
 import ./mesh
@@ -88,6 +89,24 @@ test "each setting of the slider takes a longer drag, up to a quarter of the pri
   reaches = List.filled_by(10, i => reach_at(i + 1))
   expect reaches[0] < 15 and 250 < reaches[9] < 500
   for i in 1..10 { expect reaches[i] > reaches[i - 1] + 5 }
+}
+
+test "a patch by any edge of the frame holds through a pull along that edge, and the swing back" {
+  set_time_limit(2m)
+  turn = F64(each(0..4)) * pi / 2.0
+  (patch, along) = (mesh.middle + point(-450.0, 0.0).turned(turn), point(0.0, 30.0).turned(turn))
+  var rig = Rig()
+  rub(edit rig, Stack(), patch, patch)
+  expect rig.bonds.all.size == 3 * 29
+
+  var stroke = Stroke.begin(edit rig, :pull, :black, patch)
+  for step in 1..=480 {
+    stroke.follow(edit rig, patch + along * (F64(min(step, 240)) / 240.0))
+    expect rig.step(cling_for(6)).is_empty()
+  }
+
+  stroke.finish(edit rig)
+  expect run(edit rig, 6.0, cling: cling_for(6)) == 0
 }
 
 // The two ends of each bond, which are found without asking the bond.
