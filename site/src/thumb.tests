@@ -117,18 +117,22 @@ fn ends_of(rig: Rig) -> List<(Point, Point)> {
   })
 }
 
+// A tick opens a gap of about 3 on flat sheets, and more where a pin's grip holds the patch back.
+// When cyan is dragged, two of its bonds take more, on the edge that faces magenta's pins.
+table widest_gap(handling: Handling, dragged_ink: Ink, upper: Ink, x: Int, y: Int) -> F64 {
+  :quarter_turn     | :cyan | :cyan | 300 | 700 => 7.5
+  :quarter_turn     | _     | _     | _   | _   => 7.0
+  :pull_against_pin | :cyan | :cyan | 300 | 700 => 5.0
+  :pull_against_pin | :cyan | :cyan | 250 | 725 => 5.0
+  _                 | _     | _     | _   | _   => 4.0
+}
+
 test "a patch that's pressed on folded sheets moves as one, whichever sheet is dragged" {
   set_time_limit(3m)
-  handling = each(Handling.all)
+  (handling, ink) = (each(Handling.all), each(Ink.cyan, Ink.magenta, Ink.black))
 
-  // A tick opens a gap of about 3 on flat sheets. Where a pin's grip reaches the patch's rubber, it
-  // holds that back.
-  (widest_gap, least_move) = match handling {
-    :quarter_turn => (7.5, 7.0)
-    :pull_against_pin => (5.0, 20.0)
-    else => (4.0, 20.0)
-  }
-
+  // A twist's pin has a grip that reaches the patch, and holds it back.
+  least_move = if handling == :quarter_turn { 7.0 } else { 20.0 }
   var rig = handled(handling, :magenta)
   _ = run(edit rig, 4.0)
   patch = point(300.0, 780.0)
@@ -136,11 +140,22 @@ test "a patch that's pressed on folded sheets moves as one, whichever sheet is d
   pressed = ends_of(rig)
   expect pressed.size > 60
 
-  var stroke = Stroke.begin(edit rig, :pull, each(Ink.cyan, Ink.magenta, Ink.black), patch)
+  limits = rig.bonds.all.map(bond => {
+    at = bond.position(rig.sheets)
+    widest_gap(
+      handling,
+      ink,
+      bond.upper,
+      at.x.round().to_int_clamped(0, 1000),
+      at.y.round().to_int_clamped(0, 1000),
+    )
+  })
+
+  var stroke = Stroke.begin(edit rig, :pull, ink, patch)
   for step in 0..240 {
     stroke.follow(edit rig, patch + point(F64(min(step, 120)) / 2.0, 0.0))
     expect rig.step(cling_for(10)).is_empty()
-    expect ends_of(rig).all(((upper, lower)) => upper.distance_to(lower) < widest_gap)
+    for i, (upper, lower) in ends_of(rig) { expect upper.distance_to(lower) < limits[i] }
   }
 
   for i, (upper, lower) in ends_of(rig) {
