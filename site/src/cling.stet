@@ -143,6 +143,8 @@ pub proof fn flat_sheets_have_room(bond: Bond, sheets: [Sheet]) {
   claim bond.has_room(sheets)
 
   flat_rubber_has_room(upper, bond.upper_place)
+
+  // The same goes for the other end.
   flat_rubber_has_room(lower, bond.lower_place)
 }
 
@@ -160,8 +162,12 @@ proof fn flat_rubber_has_room(sheet: Sheet, place: Place) {
   claim sheet.shape.has_slack(place) and sheet.is_free_at(place)
 
   spec below = place.corner + mesh.nodes_across
+
+  // The cell's two upper corners have slack wherever they need it.
   mesh.home_has_slack(place.corner)
   mesh.home_has_slack(place.corner + 1)
+
+  // So do the cell's two lower corners.
   mesh.home_has_slack(below)
   mesh.home_has_slack(below + 1)
 }
