@@ -41,7 +41,7 @@ Printers set their screens at 15°, 75°, 0° and 45° precisely so that they do
 - Proved: each tick removes exactly the bonds whose pull exceeds the cling that the slider is set to (`Rig.step`, `step_rig`), and nothing else that's done to the rig removes any (`Rig`). The page ticks the rig only from its clock, by way of `step_rig` (app.stet). The pull is the distance between a bond's ends (`pull_is_the_distance`), so a bond with no gap never parts.
 - Proved: a new bond starts with at most a tenth of the weakest cling, and joins two different sheets that are on the table (`rub`). Each step up the slider clings at least a fifth harder (`a_higher_setting_clings_harder`).
 - Proved: a rub changes nothing while time is frozen (`studio.rub`), and nothing else on the page makes bonds, but for a trick on its own fresh sheets (app.stet).
-- Proved: each tick closes every bond that's left, and closing one makes its ends meet (`Bond.close`). That second proof is for a gap of up to 10 units, which is the strongest cling, at a bond whose rubber could go 41 units nearer to the frame, and that has an end that's clear of the pins. On flat sheets, that takes in every spot that's 50 units or more from the frame (`flat_sheets_have_room`).
+- Proved: each tick closes every bond that's left, and closing one makes its ends meet (`Bond.close`). That second proof is for a gap of up to 10 units, which is the strongest cling, at a bond whose rubber could go 41 units nearer to the frame, and that has an end that's clear of the pins. On flat sheets with no pins, that takes in every spot that's 50 units or more from the frame (`flat_sheets_have_room`).
 - Only tested: the spots that are nearer to the frame than that. Each spot along the four edges is opened and closed on flat sheets, and a patch by each edge is pulled along it.
 - Only tested: what a whole patch does, since closing one bond reopens its neighbors a little. Folded sheets that are pressed while they lie still stay still and never part, a dragged patch moves as one and peels from its edge, and each setting of the slider takes a longer drag. That a press makes bonds is only tested too: each spot under the thumb gets one, however the sheets are stretched or stacked. In a fold, it bonds just one layer.
 
@@ -55,7 +55,7 @@ Start over, a trick and Undo replace the sheets altogether, so they're outside t
 
 **A moment that you wind back to shows the picture that you saw then.**
 
-- Proved: the reel holds at most 400 moments, a recorded one never changes, and only the oldest of a full reel is forgotten (`Reel`). None is added or forgotten while you're wound back (`Timeline`).
+- Proved: the reel holds at most 400 moments, a recorded one never changes, and only the oldest of a full reel is forgotten (`Reel`, `Timeline`). None is added or forgotten while you're wound back (`Timeline`).
 - Proved: winding to a moment puts its shapes, angles and lifted sheets on show, and leaves the present alone. Returning shows the present. A change of angles or of an eye is made to the picture on show and to the present, and alters nothing else in either (`Timeline`).
 - Only tested: that what's recorded is what was seen, and that the views go by the moment on show. Sessions of random steps are watched frame by frame, and compared with the whole reel. Tests also check after every event that the timeline's present has the table's angles and lifted sheets.
 

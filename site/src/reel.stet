@@ -31,13 +31,12 @@ const least_move = 0.75
 pub type Reel { pub readonly moments: List<Frozen<Still>> }
   claim @moments.size <= most_moments
   // A recorded moment never changes, and only the oldest of a full reel is forgotten.
-  claim every method {
-    identical(@moments, old @moments) or is_one_on(old @moments, @moments)
-  }
+  claim every method { carries_on(old @moments, @moments) }
 
-spec fn is_one_on(before: [Frozen<Still>], after: [Frozen<Still>]) -> Bool {
+// Whether `after` is `before`, or else that with one more moment.
+pub spec fn carries_on(before: [Frozen<Still>], after: [Frozen<Still>]) -> Bool {
   kept = if before.size == 400 { before[1..] } else { before }
-  after.size == kept.size + 1 and identical(after[..kept.size], kept)
+  identical(after, before) or (after.size == kept.size + 1 and identical(after[..kept.size], kept))
 }
 
 pub fn Reel.new() -> Reel { Reel { moments: [] } }

@@ -1,6 +1,6 @@
 // The present, the moments before it, and which of them is on show.
 import ./ink { Ink }
-import ./reel { Reel, Retouch, Still }
+import ./reel { Reel, Retouch, Still, carries_on }
 import ./snapshot { Snapshot }
 
 // A visit to a position on the reel. `shown` is a copy of that moment, so it can be retouched.
@@ -8,6 +8,8 @@ import ./snapshot { Snapshot }
 data Visit { position: Size, shown: Still, left: Still }
 
 pub type Timeline { pub readonly present: Still, pub readonly reel: Reel, visit: Visit? }
+  // Nothing that's done in the present or in the past rewrites the reel.
+  claim every method { carries_on(old @reel.moments, @reel.moments) }
   // The reel stands still during a visit, since a full one would slide from under it.
   claim every method {
     if old @visit is not none and @visit is not none { identical(@reel, old @reel) }
