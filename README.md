@@ -16,8 +16,17 @@ It's written in Stet, whose pages are experimental. It has only been tried in Ch
 - **Drag the tiles** to restack the sheets, or click an eye to lift one off. A lifted sheet isn't printed or pressed, but keeps the pins and the cling that it had.
 - **Freeze** stops time, and the slider winds back through the last 400 moments. **Poster** makes the one on show into a PNG of 2400 × 3000 pixels.
 - **A moment keeps its angles and its lifted sheets,** and is stacked as the present is. A still print that's given other angles or lifted sheets is a new moment. If you change the angles or an eye while wound back, that changes the picture on show and the present, but not the recorded moment, so winding away and back shows it as it was. The present that you left joins the reel when you return.
-- **Show me** performs a trick on fresh sheets. If that, Start over or the button that pulls out the pins clears pins or cling of yours, you're offered Undo for ten seconds. It puts the whole table back as it was, and if that clears newer pins or cling, you're offered Redo. A pin that's pulled out by its head gets no Undo. Nothing is kept after a reload.
+- **Show me** performs a trick on fresh sheets. If that, Start over or the button that pulls out the pins clears pins or cling of yours, you're offered Undo for ten seconds. It puts the whole table back as it was, and if that clears newer pins or cling, you're offered Redo. A pin that's pulled out by its head gets no Undo. A reload clears the table, and keeps only the shelf.
 - It all works from the keyboard too. Press `?` for the keys.
+
+### Studies
+
+- **Keep,** or `E`, shelves the picture on show as a study, and changes nothing on the table. A study has the sheets' shapes, pins, cling, Cling setting, angles, lifted sheets, stacking order and sheet in hand. No hand is kept, but a pin that's on its way is put in where its hand has got to.
+- **While you're wound back,** the study is that moment as shown, with the pins, cling and Cling setting of when that picture first appeared. So a press or a pin that moved no rubber belongs to the next picture. If the sheet in hand is lifted in that moment, the study has the lowest sheet in hand instead.
+- **The shelf** is below the desk, with the newest first. It holds twelve, and refuses a thirteenth, unless two tabs keep at one instant. It's stored in the browser and shared by its tabs, and a study shows only once it's stored. One that can't be read shows as damaged, and takes up a place until it's deleted. Delete asks first.
+- **Names** are "Study 1" and so on, one past the highest such name on the shelf. You can give one up to 48 characters, not counting spaces at its ends, and a blank name leaves the old one.
+- **Open** puts a study on the table with time frozen. Resume or a touch starts the rubber from rest. Undo and Redo are offered as for Start over, and the study's pins and cling count as yours. Working on it never changes the study.
+- **Download** saves a study as one JSON file, and **Add a file** shelves it as the newest, under its own name. A file is refused if it isn't a study, is cut short, or has what the table could never hold.
 
 ### Why the screens start a hair apart
 
