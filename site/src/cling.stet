@@ -55,6 +55,14 @@ pub type Bonds { pub readonly all: List<Bond> }
 
 pub fn Bonds.new() -> Bonds { Bonds { all: [] } }
 
+// Bonds that were made some other time.
+pub fn Bonds.from_before(take all: List<Bond>) -> Bonds { Bonds { all } }
+
+// A copy that has only the bonds that the next tick won't part.
+pub fn Bonds.that_hold(self, sheets: [Sheet], cling: F64) -> Bonds {
+  Bonds { all: @all.filter(bond => not (bond.pull(sheets) > cling)) }
+}
+
 // Whether all of `other` are here, and in the same order, which bonds keep for as long as they
 // last.
 pub fn Bonds.includes(self, other: Bonds) -> Bool {

@@ -9,20 +9,36 @@ pub Pose is vector
 // A spring that draws one node along. `offset` is where the node was, from the grip's center.
 pub data Tether { node: Node, offset: Point, stiffness: F64 }
 
-// A grip is firm in the middle and fades to nothing at its reach, so it leaves no crease.
-pub data Grip { center: Point, reach: F64, tethers: List<Tether>, pose: Pose = Pose {} }
+// A grip is firm in the middle and fades to nothing at its reach, so it leaves no crease. Its
+// tethers never change, so all the moments that have a pin can share them.
+pub data Grip { center: Point, reach: F64, tethers: Frozen<List<Tether>>, pose: Pose = Pose {} }
 
 pub fn Grip.new(shape: Shape, center: Point, reach: F64, firmness: F64) -> Grip {
   var tethers = List<Tether>()
   for node, position in shape.nodes {
     offset = position - center
-    nearness = 1.0 - offset.dot(offset) / (reach * reach)
+    nearness = nearness_of(offset, reach)
     if nearness > 0.0 {
       tethers.push(Tether { node, offset, stiffness: firmness * nearness.powi(3) })
     }
   }
 
-  Grip { center, reach, tethers }
+  Grip { center, reach, tethers: Frozen.of(tethers) }
+}
+
+fn nearness_of(offset: Point, reach: F64) -> F64 { 1.0 - offset.dot(offset) / (reach * reach) }
+
+// Whether the tethers are like those that `new` makes with this firmness.
+pub fn Grip.has_firmness(self, firmness: F64) -> Bool {
+  var last_node = -1
+  for tether in @tethers {
+    nearness = nearness_of(tether.offset, @reach)
+    is_true = nearness > 0.0 and tether.stiffness.is_near(firmness * nearness.powi(3), 1e-6)
+    if not is_true or tether.node <= last_node { return false }
+    last_node = tether.node
+  }
+
+  true
 }
 
 // A hand also steadies the rubber that it holds. Its drag is its stiffness times this many seconds.

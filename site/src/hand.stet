@@ -1,4 +1,5 @@
 // A hand that has hold of one sheet, whether it's a person's or one that plays by itself.
+import math { pi }
 import ./grip { Grip, Pose }
 import ./ink { Ink }
 import ./mesh { Place, Shape }
@@ -35,3 +36,16 @@ pub fn Hand.move(edit self, seconds: F64) {
 }
 
 pub fn Hand.has_left(self) -> Bool { @leaving is some(leaving) and leaving.seconds <= 0.0 }
+
+// Whether a hand could have this grip. A pull stops at the frame, and a twist at a quarter turn.
+pub fn could_have(grip: Grip) -> Bool {
+  Hold.all.any(hold => grip.reach == hold.reach and grip.has_firmness(hold.firmness))
+    and is_by_the_print(grip.center)
+    and is_by_the_print(grip.center + grip.pose.shift)
+    and grip.pose.turn.abs() <= pi / 2.0 + 1e-9
+}
+
+// A browser gives the print a touch that just misses it.
+const near_miss = 100.0
+
+fn is_by_the_print(at: Point) -> Bool { at == at.clamped(-near_miss, mesh.side + near_miss) }

@@ -60,6 +60,10 @@ pub fn place_at(home: Point) -> Place {
   Place { corner: row * nodes_across + column, right: x - F64(column), down: y - F64(row) }
 }
 
+pub fn Place.is_on_the_sheet(self) -> Bool {
+  @corner % nodes_across < cells_across and 0.0 <= @right <= 1.0 and 0.0 <= @down <= 1.0
+}
+
 // The four nodes round a place, each with its share in moving it. The shares add up to 1.
 pub fn Place.shares(self) -> [(Node, F64); 4] {
   (left, up) = (1.0 - @right, 1.0 - @down)
@@ -82,6 +86,17 @@ pub data Shape { nodes: List<Point> } where nodes.size == node_count
 
 pub fn Shape.flat() -> Shape {
   Shape { nodes: List.filled_by(node_count, node => home_of(node)) }
+}
+
+// Whether the edges are on the frame, and every other node is in its range.
+pub fn Shape.fits_the_frame(self) -> Bool {
+  for node, at in @nodes {
+    (low, high) = range_of(node)
+    if not (low.x <= at.x <= high.x and low.y <= at.y <= high.y) { return false }
+    if is_on_edge(node) and at != home_of(node) { return false }
+  }
+
+  true
 }
 
 pub fn Shape.position_of(self, place: Place) -> Point {

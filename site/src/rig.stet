@@ -3,6 +3,7 @@ import ./cling { Bond, Bonds }
 import ./grip { Pose }
 import ./hand { Hand, Hold, Leaving }
 import ./ink { Ink }
+import ./layout { KeptPin, Layout, Tracing }
 import ./point { Point }
 import ./sheet { Pin, Sheet, pins_held, tick }
 import ./snapshot { Snapshot }
@@ -51,6 +52,60 @@ spec fn ids_are_distinct(sheets: [Sheet]) -> Bool {
 
 pub fn Rig.new() -> Rig {
   Rig { sheets: Ink.all.map(_ => Sheet()), bonds: Bonds(), hands: Map(), next_id: 1 }
+}
+
+// No hand is kept, but a pin that's on its way is put in where its hand has got to.
+pub fn Rig.layout(self) -> Layout {
+  var pins = List<KeptPin>()
+  for ink in Ink.all {
+    for pin in @sheets[Int(ink)].pins {
+      pins.push(KeptPin { ink, place: pin.place, grip: pin.grip })
+    }
+  }
+
+  for _, hand in @hands {
+    if hand.leaving?.leaves_pin == true {
+      pins.push(KeptPin { ink: hand.ink, place: hand.place, grip: hand.grip })
+    }
+  }
+
+  Layout { sheets: @sheets.map(sheet => Tracing(sheet.shape)), pins, bonds: @bonds.all }
+}
+
+// The rubber starts from rest.
+pub fn Rig.laid_out(layout: Layout, cling: F64) -> Rig {
+  require layout.fits_the_frame()
+
+  var rig = Rig {
+    sheets: layout.sheets.map(tracing => Sheet.stretched_to(tracing.shape())),
+    bonds: Bonds.from_before(layout.bonds),
+    hands: Map(),
+    next_id: 1,
+  }
+
+  for pin in layout.pins { rig.put_in(pin) }
+  brace(edit rig.sheets, rig.bonds.that_hold(rig.sheets, cling))
+  rig
+}
+
+// Rubber that strains at a bond or at the frame has a speed even when it's still, which each tick
+// takes back. Without that it would twitch by several units. So this tries ticks on a copy, and
+// keeps the part of each speed that moved nothing, until that stops changing.
+fn brace(edit sheets: [Sheet], bonds: Bonds) {
+  for _ in 0..most_trials {
+    var trial: List<Sheet> = copy sheets, change = 0.0
+    move_sheets(edit trial, bonds, Map())
+    for i, edit sheet in sheets { change = max(change, sheet.take_strain_from(trial[i])) }
+    if change < 0.1 { return }
+  }
+}
+
+// Bonds take two trials. Rubber at the frame takes as long as drag needs to steady its speed.
+const most_trials = 240
+
+fn Rig.put_in(edit self, pin: KeptPin) {
+  @sheets[Int(pin.ink)].add_pin(Pin { id: @next_id, place: pin.place, grip: pin.grip })
+  @next_id += 1
 }
 
 pub fn Rig.snapshots(self) -> List<Snapshot> { @sheets.map(sheet => Snapshot(sheet.shape)) }

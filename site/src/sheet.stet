@@ -65,6 +65,18 @@ pub fn Sheet.new() -> Sheet {
   }
 }
 
+// A sheet that has been stretched to a shape, and has no pins.
+pub fn Sheet.stretched_to(shape: Shape) -> Sheet {
+  require shape.fits_the_frame()
+  claim result.shape == shape and result.pins.is_empty()
+
+  nodes = List.filled_by(node_count, node => {
+    if mesh.is_on_edge(node) { mesh.home_of(node) } else { shape.nodes[node] }
+  })
+
+  Sheet { ..Sheet(), shape: Shape { nodes } }
+}
+
 // Whether `after` has the same pins as `before`, with the rubber under each exactly where it was.
 pub spec fn pins_held(before: Sheet, after: Sheet) -> Bool {
   identical(after.pins, before.pins) and every pin in before.pins {
@@ -100,6 +112,21 @@ pub fn Sheet.swing(edit self) {
       @shape.nodes[node] = mesh.kept_in_range(node, @shape.nodes[node] + @speeds[node] * tick)
     }
   }
+}
+
+// `later` is this sheet after a tick. This takes its speeds, less what moved the rubber, and
+// returns the largest change that makes.
+pub fn Sheet.take_strain_from(edit self, later: Sheet) -> F64 {
+  claim identical(@shape, old @shape) and identical(@pins, old @pins)
+
+  var change = 0.0
+  for node in 0..node_count {
+    strain = later.speeds[node] - (later.shape.nodes[node] - @shape.nodes[node]) / tick
+    change = max(change, strain.distance_to(@speeds[node]))
+    @speeds[node] = strain
+  }
+
+  change
 }
 
 // Each node is drawn toward its four neighbors.
