@@ -1,10 +1,15 @@
 // Which moment is on show: the present, or one that has been frozen or wound back to.
-import ./reel { Retouch, Still }
+import ./reel { Backing, Retouch, Scene, Still }
 import ./rig { Rig }
 import ./snapshot { Snapshot }
+import ./studio
 import ./timeline { Timeline }
 
-pub var timeline = Timeline(Still { sheets: Rig().snapshots() })
+pub var timeline = Timeline(Scene {
+  still: Still { sheets: Rig().snapshots() },
+  backing: Frozen.of(Backing { layout: Rig().layout(), stickiness: studio.usual_stickiness }),
+})
+
 pub var is_frozen = false
 
 pub live last_position = @timeline.reel.moments.size
@@ -21,21 +26,21 @@ var recorded_at = -least_gap_ms
 pub fn advance(take next: List<Snapshot>, now: F64) {
   records = now - @recorded_at >= least_gap_ms
   if records { @recorded_at = now }
-  @timeline.advance(next, records)
+  @timeline.advance(next, studio.backing(), records)
 }
 
-pub fn cut_to(take next: Still) { @timeline.cut_to(next) }
-pub fn retouch(change: Retouch) { @timeline.retouch(change) }
+pub fn cut_to(take next: Still) { @timeline.cut_to(next, studio.backing()) }
+pub fn retouch(change: Retouch) { @timeline.retouch(change, studio.backing()) }
 pub fn freeze() { @is_frozen = true }
 
 pub fn wind_to(wanted: Int) {
   freeze()
-  @timeline.wind_to(wanted.clamp(0, @last_position))
+  @timeline.wind_to(wanted.clamp(0, @last_position), studio.backing())
 }
 
 pub fn resume() {
   @is_frozen = false
-  @timeline.return_to_present()
+  @timeline.return_to_present(studio.backing())
 }
 
 pub fn toggle() {

@@ -1,7 +1,9 @@
 // The last few hundred moments, to wind back through.
 import ./ink { Ink }
+import ./layout { Layout }
 import ./ruling { Ruling }
 import ./snapshot { Snapshot }
+import ./thumb { Stickiness }
 
 // All that the print depends on. The sheets' shapes are in the order of `Ink.all`, and the order
 // that they're stacked in changes no color.
@@ -20,7 +22,14 @@ pub fn Still.retouch(edit self, change: Retouch) {
   }
 }
 
-// At about 27 KB for each, this is 11 MB.
+// What it takes to go back to work on a picture.
+pub data Backing { layout: Layout, stickiness: Stickiness }
+
+// A picture, and what was behind it when it first appeared. Only the picture says whether two
+// scenes are the same moment.
+pub data Scene { still: Still, backing: Frozen<Backing> }
+
+// At about 140 KB for each, this is 56 MB.
 pub const most_moments = 400
 
 // A moment is kept if some rubber has moved this far since the last, so the long tail of a shiver
@@ -28,13 +37,13 @@ pub const most_moments = 400
 const least_move = 0.75
 
 // The oldest moment comes first.
-pub type Reel { pub readonly moments: List<Frozen<Still>> }
+pub type Reel { pub readonly moments: List<Frozen<Scene>> }
   claim @moments.size <= most_moments
   // A recorded moment never changes, and only the oldest of a full reel is forgotten.
   claim every method { carries_on(old @moments, @moments) }
 
 // Whether `after` is `before`, or else that with one more moment.
-pub spec fn carries_on(before: [Frozen<Still>], after: [Frozen<Still>]) -> Bool {
+pub spec fn carries_on(before: [Frozen<Scene>], after: [Frozen<Scene>]) -> Bool {
   kept = if before.size == 400 { before[1..] } else { before }
   identical(after, before) or (after.size == kept.size + 1 and identical(after[..kept.size], kept))
 }
@@ -42,23 +51,23 @@ pub spec fn carries_on(before: [Frozen<Still>], after: [Frozen<Still>]) -> Bool 
 pub fn Reel.new() -> Reel { Reel { moments: [] } }
 
 // Keeps a frame of a movement, unless it's much like the last moment.
-pub fn Reel.record(edit self, still: Still) {
-  if @moments.last() is some(last) and is_much_like(last, still) { return }
-  @keep(still)
+pub fn Reel.record(edit self, scene: Scene) {
+  if @moments.last() is some(last) and is_much_like(last.still, scene.still) { return }
+  @keep(scene)
 }
 
 // Keeps a picture, however little it differs from the last moment.
-pub fn Reel.keep(edit self, still: Still) {
-  claim @ends_with(still)
+pub fn Reel.keep(edit self, scene: Scene) {
+  claim @ends_with(scene.still)
+  claim identical(self, old self) or identical(@moments.last(), some(Frozen.of(scene)))
 
-  moment = Frozen.of(still)
-  if @moments.last() == moment { return }
+  if @moments.last() is some(last) and last.still == scene.still { return }
   if @moments.size == most_moments { _ = @moments.remove(0) }
-  @moments.push(moment)
+  @moments.push(Frozen.of(scene))
 }
 
 pub spec fn Reel.ends_with(self, still: Still) -> Bool {
-  @moments.last() is some(last) and last == Frozen.of(still)
+  @moments.last() is some(last) and last.still == still
 }
 
 fn is_much_like(before: Still, after: Still) -> Bool {

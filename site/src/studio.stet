@@ -5,7 +5,7 @@ import ./ink { Ink }
 import ./mesh
 import ./playback
 import ./point { Point }
-import ./reel { Still }
+import ./reel { Backing, Still }
 import ./rig { Rig }
 import ./ruling { Ruling }
 import ./sheet { tick }
@@ -20,7 +20,7 @@ type Touch = holding(Stroke) | pressing(at: Point)
 // A spot that has just come apart. Its freshness fades from 1 to 0.
 pub data Tear { position: Point, freshness: F64 = 1.0 }
 
-const usual_stickiness = 6
+pub const usual_stickiness = 6
 
 var rig = Rig()
 var touches = Map<Int, Touch>()
@@ -30,8 +30,8 @@ var is_touched = false
 var stack = Stack()
 var ruling = Ruling.hairline
 
-tested claim playback.timeline.present.ruling == @ruling
-  and playback.timeline.present.lifted == @stack.lifted
+tested claim playback.timeline.present.still.ruling == @ruling
+  and playback.timeline.present.still.lifted == @stack.lifted
 
 pub var ink = Ink.black
 pub var tool = Tool.pull
@@ -58,6 +58,11 @@ pub live is_twisting = @touches.any((_, it) => it is :holding(stroke) and stroke
 pub live is_hurried = @late_frames >= 5 and @is_moving and not playback.is_frozen
 pub live hands = @rig.hand_marks()
 pub live pins = @rig.pin_marks()
+
+// What's behind the present's picture.
+pub fn backing() -> Frozen<Backing> {
+  Frozen.of(Backing { layout: @rig.layout(), stickiness: @stickiness })
+}
 
 // A sheet that's been lifted off the table is put back when it's chosen.
 pub fn choose_ink(chosen: Ink) {
@@ -307,7 +312,7 @@ task animate {
     }
 
     seen = @rig.snapshots()
-    has_moved = seen != playback.timeline.present.sheets
+    has_moved = seen != playback.timeline.present.still.sheets
     if has_moved { playback.advance(seen, now) }
     is_busy = has_moved or not @rig.hands.is_empty() or not @tears.is_empty()
     @quiet = if is_busy { 0.0 } else { @quiet + seconds }

@@ -1,13 +1,14 @@
 // The present, the moments before it, and which of them is on show.
 import ./ink { Ink }
-import ./reel { Reel, Retouch, Still, carries_on }
+import ./reel { Backing, Reel, Retouch, Scene, Still, carries_on }
 import ./snapshot { Snapshot }
 
 // A visit to a position on the reel. `shown` is a copy of that moment, so it can be retouched.
 // `left` is the present as it was last seen.
-data Visit { position: Size, shown: Still, left: Still }
+data Visit { position: Size, shown: Scene, left: Scene }
 
-pub type Timeline { pub readonly present: Still, pub readonly reel: Reel, visit: Visit? }
+// Each method that can bring a new picture on show is given what's behind the print `now`.
+pub type Timeline { pub readonly present: Scene, pub readonly reel: Reel, visit: Visit? }
   // Nothing that's done in the present or in the past rewrites the reel.
   claim every method { carries_on(old @reel.moments, @reel.moments) }
   // The reel stands still during a visit, since a full one would slide from under it.
@@ -15,7 +16,7 @@ pub type Timeline { pub readonly present: Still, pub readonly reel: Reel, visit:
     if old @visit is not none and @visit is not none { identical(@reel, old @reel) }
   }
 
-pub fn Timeline.new(take present: Still) -> Timeline {
+pub fn Timeline.new(take present: Scene) -> Timeline {
   Timeline { present, reel: Reel(), visit: none }
 }
 
@@ -23,34 +24,52 @@ pub fn Timeline.new(take present: Still) -> Timeline {
 pub fn Timeline.position(self) -> Size { @visit?.position else @reel.moments.size }
 
 pub fn Timeline.shown(self) -> Still {
-  if @visit is some(visit) { visit.shown } else { @present }
+  if @visit is some(visit) { visit.shown.still } else { @present.still }
 }
 
+// What was behind the moment that has been wound back to, if one has.
+pub fn Timeline.past_backing(self) -> Frozen<Backing>? { @visit?.shown.backing }
+
 // Moves the present on by a frame. With `records`, the frame before is offered to the reel.
-pub fn Timeline.advance(edit self, take sheets: List<Snapshot>, records: Bool) {
+pub fn Timeline.advance(
+  edit self,
+  take sheets: List<Snapshot>,
+  now: Frozen<Backing>,
+  records: Bool,
+) {
+  claim identical(@present.still.sheets, sheets) and identical(@present.backing, now)
+
   if records and @visit is none { @reel.record(@present) }
-  @present.sheets = sheets
+  @present.still.sheets = sheets
+  @present.backing = now
 }
 
 // Changes the present at a stroke. If it was on show, it's kept as a moment.
-pub fn Timeline.cut_to(edit self, take next: Still) {
-  claim identical(@present, next) and identical(@visit, old @visit)
-  claim if @visit is none and next != old @present { @reel.ends_with(old @present) }
+pub fn Timeline.cut_to(edit self, take next: Still, now: Frozen<Backing>) {
+  spec is_new = (old next) != old @present.still
+  claim identical(@present.still, next) and identical(@visit, old @visit)
+  claim identical(@present.backing, if is_new { now } else { old @present.backing })
+  claim if @visit is none and is_new { @reel.ends_with(old @present.still) }
 
-  if @visit is none and next != @present { @reel.keep(@present) }
-  @present = next
+  if next != @present.still {
+    if @visit is none { @reel.keep(@present) }
+    @present.backing = now
+  }
+
+  @present.still = next
 }
 
 // Changes the picture on show and the present alike.
-pub fn Timeline.retouch(edit self, change: Retouch) {
-  claim is_retouched(old @present, @present, change)
+pub fn Timeline.retouch(edit self, change: Retouch, now: Frozen<Backing>) {
+  claim is_retouched(old @present.still, @present.still, change)
   claim is_retouched((old self).shown(), @shown(), change)
   claim (@visit is none) == (old @visit is none)
+  claim identical(@past_backing(), (old self).past_backing())
 
-  var next = @present
+  var next = @present.still
   next.retouch(change)
-  @cut_to(next)
-  if edit @visit is some(visit) { visit.shown.retouch(change) }
+  @cut_to(next, now)
+  if edit @visit is some(visit) { visit.shown.still.retouch(change) }
 }
 
 // Whether `after` has what was asked for, and is otherwise as `before` was.
@@ -63,20 +82,32 @@ spec fn is_retouched(before: Still, after: Still, change: Retouch) -> Bool {
     }
 }
 
-pub fn Timeline.wind_to(edit self, wanted: Size) {
-  claim identical(@present, old @present)
+pub fn Timeline.wind_to(edit self, wanted: Size, now: Frozen<Backing>) {
+  claim identical(@present.still, old @present.still)
   claim if (old @reel).moments.get(wanted) is some(moment) {
-    identical(Frozen.of(@shown()), moment) and @position() == wanted and identical(@reel, old @reel)
+    identical(@shown(), moment.still)
+      and identical(@past_backing(), some(moment.backing))
+      and @position() == wanted
+      and identical(@reel, old @reel)
+      and identical(@present, old @present)
   } else {
-    identical(@shown(), @present)
+    identical(@shown(), @present.still) and @past_backing() is none
   }
 
-  moment = @reel.moments.get(wanted) else return @return_to_present()
+  moment = @reel.moments.get(wanted) else return @return_to_present(now)
   @visit = Visit { position: wanted, shown: moment, left: @visit?.left else @present }
 }
 
-pub fn Timeline.return_to_present(edit self) {
-  claim identical(@present, old @present) and identical(@shown(), @present) and @visit is none
+pub fn Timeline.return_to_present(edit self, now: Frozen<Backing>) {
+  claim identical(@present.still, old @present.still) and identical(@shown(), @present.still)
+  claim @visit is none
 
-  if @visit.take() is some(visit) and visit.left != @present { @reel.keep(visit.left) }
+  visit = @visit.take() else return
+  if visit.left.still == @present.still {
+    @present.backing = visit.left.backing
+  } else {
+    // The present was changed out of sight, so this is when it first appears.
+    @reel.keep(visit.left)
+    @present.backing = now
+  }
 }
