@@ -6,12 +6,29 @@ pub type Stack { pub readonly order: List<Ink>, pub readonly lifted: Set<Ink> }
   // No sheet is ever lost or doubled.
   claim is_permutation(@order, Ink.all)
 
+// A stack is written as its two fields, and read only if it has each sheet once.
+pub data Written { order: List<Ink>, lifted: Set<Ink> }
+
+pub Stack is StandIn {
+  fn stand_in(self) -> Written { Written { order: @order, lifted: @lifted } }
+
+  fn from_stand_in(take written: Written) -> Stack? {
+    if written.order.sorted_by(ink => Int(ink)) != Ink.all { return none }
+    Stack { order: written.order, lifted: written.lifted }
+  }
+}
+
 pub fn Stack.new() -> Stack { Stack { order: Ink.all, lifted: Set<Ink>() } }
 
 pub fn Stack.is_on_table(self, ink: Ink) -> Bool { not @lifted.has(ink) }
 
 // The sheets that print, from the top down.
 pub fn Stack.on_table(self) -> List<Ink> { @order.filter(ink => @is_on_table(ink)) }
+
+// A lifted sheet gives up its place in the hand to the lowest that's on the table, if there is one.
+pub fn Stack.in_hand(self, wanted: Ink) -> Ink {
+  if @is_on_table(wanted) { wanted } else { @on_table().last() else wanted }
+}
 
 pub fn Stack.set_on_table(edit self, ink: Ink, is_on_table: Bool) {
   if is_on_table { @lifted.swap_remove(ink) } else { @lifted.add(ink) }

@@ -73,7 +73,7 @@ pub fn choose_ink(chosen: Ink) {
 pub fn set_on_table(which: Ink, is_on_table: Bool) {
   @stack.set_on_table(which, is_on_table)
   playback.retouch(if is_on_table { :put_back(which) } else { :lift(which) })
-  if not @stack.is_on_table(@ink) { @ink = @stack.on_table().last() else @ink }
+  @ink = @stack.in_hand(@ink)
 }
 
 pub fn choose_ruling(chosen: Ruling) {
