@@ -23,7 +23,7 @@ body { display: grid; align-content: center; min-height: 100dvh; background: #16
   --mat: 16px;
   --room: min(100dvh - 2rem, 100vw - var(--desk) - 5rem);
   display: grid;
-  grid-template: "print title" auto "print desk" 1fr / auto var(--desk);
+  grid-template: "print title" auto "print desk" auto "print shelf" 1fr / auto var(--desk);
   justify-content: center;
   gap: 1.125rem 2rem;
   max-width: none;
@@ -141,9 +141,9 @@ body { display: grid; align-content: center; min-height: 100dvh; background: #16
 /* The desk */
 
 .desk { grid-area: desk; display: grid; gap: 1.375rem; align-content: space-between; min-width: 0; max-height: 52rem }
-.desk section { display: grid; gap: 0.5rem; min-width: 0 }
-.desk header { display: flex; flex-wrap: wrap; justify-content: space-between; align-items: baseline; gap: 0 1rem }
-.desk h2 { margin: 0; font-size: 0.75rem; letter-spacing: 0.08em; text-transform: uppercase }
+.desk section, .shelf { display: grid; gap: 0.5rem; min-width: 0 }
+.desk header, .shelf header { display: flex; flex-wrap: wrap; justify-content: space-between; align-items: baseline; gap: 0 1rem }
+.desk h2, .shelf h2 { margin: 0; font-size: 0.75rem; letter-spacing: 0.08em; text-transform: uppercase }
 .desk small, .hint { margin: 0; font-size: 0.8125rem; line-height: 1.3; color: var(--muted-foreground) }
 .desk .segmented { display: flex; width: 100% }
 .desk .segmented button { flex: 1 1 auto; padding-inline: 0.5rem }
@@ -169,7 +169,8 @@ body { display: grid; align-content: center; min-height: 100dvh; background: #16
 .tricks header { align-items: center; margin-block: -0.375rem }
 .choices { display: flex; gap: 0.375rem }
 .choices button { flex: 1 1 auto; padding-inline: 0.25rem }
-.freeze { flex: none; width: 6.5rem }
+.freeze, .keep button { flex: none; width: 6.5rem }
+.keep small { flex: 1 }
 
 .sheets ul { display: grid; grid-template-columns: repeat(4, minmax(0, 1fr)); gap: 0.5rem }
 .sheets li { position: relative; display: block; padding: 0; border: 0; background: none }
@@ -204,6 +205,24 @@ body { display: grid; align-content: center; min-height: 100dvh; background: #16
 }
 .tile .lift { right: 5px }
 .sheets li > button { left: 5px }
+
+/* The shelf is below the desk, and scrolls past the print. */
+
+.shelf { grid-area: shelf; align-content: start }
+.shelf header { align-items: center }
+.shelf ul {
+  display: grid;
+  grid-template-columns: repeat(auto-fill, minmax(9rem, 1fr));
+  gap: 1rem 0.75rem;
+  margin: 0;
+  padding: 0;
+  outline: none;
+}
+.shelf li { display: flex; flex-direction: column; gap: 0.375rem; min-width: 0; margin: 0 }
+.shelf b { font-size: 0.875rem; line-height: 1.25; overflow-wrap: anywhere }
+.shelf li footer { display: flex; margin-top: auto }
+.shelf li footer > :first-child { margin-inline-end: auto }
+.damage { display: grid; place-items: center; aspect-ratio: 1; margin: 0; padding: 1rem; border: 1px dashed; border-radius: 5px; color: var(--muted-foreground); text-align: center }
 
 /* Toasts go over the print, where they hide no control. */
 .toasts { --toasts-inset: auto auto 2rem 2rem }

@@ -7,6 +7,7 @@ import ./moment_panel { MomentPanel }
 import ./poster_dialog { PosterDialog }
 import ./rig { Rig }
 import ./sheets_panel { SheetsPanel }
+import ./shelf_panel { ShelfPanel }
 import ./stage { Stage }
 import ./studio
 import ./tools_panel { ToolsPanel }
@@ -46,6 +47,7 @@ view Page() {
       <MomentPanel/>
       <AnglesPanel/>
     </div>
+    <ShelfPanel/>
     <PosterDialog/>
     <toasts.ToastList/>
   </main>

@@ -6,10 +6,11 @@ import ./loupe
 import ./playback
 import ./point { Point, point }
 import ./poster_dialog
+import ./shelf
 import ./studio
 import ./tool { Tool }
 
-type Shortcut = ink(Ink) | tool(Tool) | pin | freeze | poster | help
+type Shortcut = ink(Ink) | tool(Tool) | pin | freeze | keep | poster | help
 
 const commands: List<Command<Shortcut>> = [
   Command { id: :ink(:cyan), label: "Take cyan", keys: "c" },
@@ -21,6 +22,7 @@ const commands: List<Command<Shortcut>> = [
   Command { id: :tool(:press), label: "Press", keys: "3" },
   Command { id: :pin, label: "Pin where I let go", keys: "p" },
   Command { id: :freeze, label: "Freeze or resume", keys: "f" },
+  Command { id: :keep, label: "Keep a study", keys: "e" },
   Command { id: :poster, label: "Make a poster", keys: "s" },
   Command { id: :help, label: "Show these keys", keys: "?" },
 ]
@@ -36,6 +38,7 @@ pub fn run_shortcut(event: KeyEvent) {
     :tool(tool) => studio.choose_tool(tool)
     :pin => studio.set_leaves_pins(not studio.leaves_pins)
     :freeze => playback.toggle()
+    :keep => shelf.keep()
     :poster => poster_dialog.open()
     :help => show_help()
   }

@@ -45,7 +45,7 @@ pub table Flaw     | words: Str {
   stray_pin        | "a pin that no hand could have left"
   clings_to_itself | "a sheet that clings to itself"
   stray_bond       | "cling that no press could have made"
-  lifted_in_hand | "a lifted sheet in hand"
+  lifted_in_hand   | "a lifted sheet in hand"
 }
 
 pub fn Layout.flaw(self) -> Flaw? {

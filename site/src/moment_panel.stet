@@ -1,7 +1,8 @@
-// Stopping time, winding it back, and making a poster of it.
+// Stopping time, winding it back, and making a poster or a study of it.
 import icons { Icon }
 import ./playback
 import ./poster_dialog
+import ./shelf
 
 pub view MomentPanel() {
   <section class="moment">
@@ -32,6 +33,10 @@ pub view MomentPanel() {
       <button class="primary" on.click={poster_dialog.open()}>
         <Icon name={icons.image}/>"Poster"
       </button>
+    </div>
+    <div class="setting keep">
+      <button on.click={shelf.keep()}><Icon name={icons.bookmark_plus}/>"Keep"</button>
+      <small>"Puts this picture on the shelf below, to work on later."</small>
     </div>
   </section>
 }

@@ -34,6 +34,8 @@ pub fn Stack.set_on_table(edit self, ink: Ink, is_on_table: Bool) {
   if is_on_table { @lifted.swap_remove(ink) } else { @lifted.add(ink) }
 }
 
+pub fn Stack.with_lifted(self, take lifted: Set<Ink>) -> Stack { Stack { order: @order, lifted } }
+
 // Slides the sheet at one place in the order to another.
 pub fn Stack.move(edit self, from: Size, to: Size) {
   require from < @order.size, to < @order.size

@@ -28,7 +28,7 @@ fn keep_menu_shut(event: PointerEvent) {
 }
 
 pub view Stage() {
-  <div class="mat">
+  <div class="mat" id="print">
     <div
       class="stage tool-{studio.tool.name}"
       tabindex="0"

@@ -10,6 +10,7 @@ import ./rig { Rig }
 import ./ruling { Ruling }
 import ./sheet { tick }
 import ./stack { Stack }
+import ./study { Study, Work }
 import ./thumb { Stickiness }
 import ./tool { Stroke, Tool, most_pins }
 import ./trick { Trick }
@@ -259,6 +260,35 @@ pub fn start_over() -> Setup {
 }
 
 pub fn perform(trick: Trick) -> Setup { swap_in(Setup { rig: trick.set_up() }) }
+
+// A moment that's wound back to has its own backing, and is stacked as the present is.
+pub fn work_on_show() -> Work {
+  behind = playback.timeline.past_backing() else backing()
+  stacked = @stack.with_lifted(playback.shown.lifted)
+  Work {
+    layout: behind.layout,
+    stickiness: behind.stickiness,
+    ruling: playback.shown.ruling,
+    stack: stacked,
+    ink: stacked.in_hand(@ink),
+  }
+}
+
+// Puts a study on the table with time frozen, and returns the setup that was there.
+pub fn open(chosen: Study) -> Setup {
+  work = chosen.work
+  cleared = swap_in(Setup {
+    rig: Rig.laid_out(work.layout, thumb.cling_for(work.stickiness)),
+    stack: work.stack,
+    ruling: work.ruling,
+    ink: work.ink,
+    stickiness: work.stickiness,
+    is_touched: true,
+  })
+
+  playback.freeze()
+  cleared
+}
 
 // A button that's let go in another window is never reported.
 task let_go_on_blur {

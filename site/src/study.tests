@@ -1,6 +1,5 @@
 import ./handling { handled }
 import ./mesh { middle }
-import ./rig { Rig }
 import ./thumb
 
 // A twist that's pinned and pressed, with nothing left as it is on a fresh page.

@@ -1,14 +1,7 @@
 import test_tabs { BrowserTab, css, wait }
-import ./visitor { fingerprint, hold, jaw, neck, open_studio, press_at, settle }
+import ./visitor { fingerprint, hold, jaw, neck, open_studio, pin_a_pull, press_at, settle }
 
 with test_tabs
-
-// Pins a pull, if "Pin where I let go" is on.
-fn pin_a_pull(tab: BrowserTab, from: (Int, Int), to: (Int, Int)) {
-  hold(tab, from, to)
-  tab.pointer_up()
-  wait(1s)
-}
 
 test "pulling out all the pins can be undone" {
   set_time_limit(3m)
@@ -124,7 +117,7 @@ test "Undo brings back a pin that was still on its way in" {
 }
 
 // Strong cling, which a pin holds under a strain that the weakest cling wouldn't take.
-fn strained_cling() -> BrowserTab {
+pub fn strained_cling() -> BrowserTab {
   tab = open_studio()
   tab.type("Cling", "10")
   press_at(tab, (500, 500))

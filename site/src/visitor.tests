@@ -10,8 +10,8 @@ pub fn print() -> Text { css("canvas.print") }
 
 // Opens the page with few frames a second, so that long swings are quick to test. Asking for less
 // motion leaves out the opening pluck.
-pub fn open_studio() -> BrowserTab {
-  tab = open_blank_tab()
+pub fn open_studio(browser: Str = "tab") -> BrowserTab {
+  tab = open_blank_tab(browser: browser)
   tab.set_reduced_motion(true)
   tab.visit("/")
   tab.set_frame_rate(10)
@@ -30,6 +30,13 @@ pub fn hold(tab: BrowserTab, from: (Int, Int), to: (Int, Int)) {
   point_at(tab, from)
   tab.pointer_down()
   point_at(tab, to)
+  wait(1s)
+}
+
+// Pins a pull, if "Pin where I let go" is on.
+pub fn pin_a_pull(tab: BrowserTab, from: (Int, Int), to: (Int, Int)) {
+  hold(tab, from, to)
+  tab.pointer_up()
   wait(1s)
 }
 

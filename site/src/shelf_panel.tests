@@ -1,0 +1,206 @@
+import test_tabs { BrowserTab, css, wait }
+import ./ink { Ink }
+import ./rig { Rig }
+import ./shelving { distance_between, expect_shelf, keep_study, keep_and_read, poster_of }
+import ./tools_panel { strained_cling }
+import ./visitor { fingerprint, hold, open_studio, pin_a_pull, press_at, settle, shows }
+
+with test_tabs
+
+// Where the pins are on the print, however the page is scrolled.
+fn pins_on(tab: BrowserTab) -> List<Text?> {
+  List.filled_by(tab.count(css(".pin")), i => {
+    tab.attribute(css(".pin:nth-of-type({i + 1})"), "style")
+  })
+}
+
+fn is_flat(tab: BrowserTab) -> Bool { shows(tab, Rig().snapshots(), Ink.all, :hairline) }
+
+test "a study opens after a reload as the picture that was kept, with its pins holding" {
+  set_time_limit(5m)
+  tab = open_studio()
+  tab.click("Fanned")
+  tab.click("Pin where I let go")
+  tab.click("Cyan")
+  pin_a_pull(tab, (300, 300), (330, 310))
+  tab.click("Black")
+  pin_a_pull(tab, (780, 280), (780, 240))
+  tab.click("Lift yellow off")
+  tab.drag("Move Black", "Move Cyan")
+  settle()
+  (kept, pins, print, poster) = (keep_and_read(tab), pins_on(tab), fingerprint(tab), poster_of(tab))
+
+  tab.reload()
+  expect_shelf(tab, ["Study 1"])
+  expect is_flat(tab)
+  tab.click("Open Study 1")
+  expect tab.is_visible("Frozen") and fingerprint(tab) == print and poster_of(tab) == poster
+  expect shows(tab, kept.work.still().sheets, [:black, :cyan, :magenta], :fanned)
+  expect tab.texts(css("[aria-pressed=true]")) == ["Black", "Pull", "Fanned"]
+  expect tab.texts(css(".tile b")) == ["Black", "Cyan", "Magenta", "Yellow"]
+  expect tab.texts(css(".tile.lifted b")) == ["Yellow"]
+
+  tab.click("Resume")
+  for _ in 0..3 {
+    wait(200ms)
+    expect pins.size == 2
+      and pins_on(tab) == pins
+      and distance_between(keep_and_read(tab), kept) < 0.5
+  }
+
+  tab.click("Pull out this cyan pin")
+  tab.click("Pull out this black pin")
+  settle()
+  expect shows(tab, Rig().snapshots(), [:black, :cyan, :magenta], :fanned)
+}
+
+test "a study's cling holds and peels as it did, and peeling it doesn't change the study" {
+  set_time_limit(5m)
+  tab = strained_cling()
+  settle()
+  _ = keep_study(tab)
+  for _ in 0..2 {
+    expect tab.is_visible("Black clings at 37 spots")
+    tab.type("Cling", "1")
+    wait(1s)
+    expect tab.is_visible("Black is free")
+    tab.click("Open Study 1")
+    tab.click("Resume")
+    wait(5s)
+    expect tab.value("Cling") == "10"
+  }
+
+  expect tab.is_visible("Black clings at 37 spots")
+}
+
+test "a moment that's wound back to is kept with its own pins, cling and Cling setting" {
+  set_time_limit(5m)
+  tab = open_studio()
+  tab.click("Cyan")
+  tab.click("Pin where I let go")
+  pin_a_pull(tab, (300, 300), (330, 310))
+  settle()
+  noted = keep_and_read(tab)
+  start = (tab.value("Wind back").to_int() else panic("the slider has no value"))
+  tab.click("Pin where I let go")
+  tab.click("Yellow")
+  hold(tab, (600, 600), (660, 600))
+  tab.pointer_up()
+  settle()
+  tab.click("Pull out this cyan pin")
+  press_at(tab, (500, 500))
+  tab.click("Black")
+  tab.click("Pin where I let go")
+  pin_a_pull(tab, (780, 280), (780, 240))
+  tab.type("Cling", "9")
+
+  tab.type("Wind back", "{start + 8}")
+  swing = fingerprint(tab)
+  expect distance_between(keep_and_read(tab), noted) > 5.0
+  expect tab.value("Wind back") == "{start + 8}" and fingerprint(tab) == swing
+  tab.click("Resume")
+  expect tab.count(css(".pin")) == 1 and tab.is_visible("Pull out this black pin")
+  expect tab.is_visible("Black clings at 37 spots")
+
+  tab.click("Open Study 2")
+  expect fingerprint(tab) == swing and tab.value("Cling") == "6"
+  tab.click("Resume")
+  expect tab.count(css(".pin")) == 1 and tab.is_visible("Pull out this cyan pin")
+  expect tab.is_visible("Black is free")
+  settle()
+  expect distance_between(keep_and_read(tab), noted) < 0.5
+}
+
+test "a trick that's kept halfway plays on, and its pins become the visitor's work" {
+  set_time_limit(3m)
+  tab = open_studio()
+  tab.click("Rosettes")
+  wait(1s)
+  _ = keep_study(tab)
+  expect tab.is_visible("No pins") and tab.count(css(".fingertip")) == 3
+  wait(2500ms)
+  expect tab.is_visible("Pull out 3 pins")
+
+  tab.click("Open Study 1")
+  expect not tab.is_visible("Undo")
+  tab.click("Resume")
+  pins = pins_on(tab)
+  expect pins.size == 3 and tab.count(css(".fingertip")) == 0
+  tab.click("Start over")
+  expect tab.is_visible("No pins")
+  tab.click("Undo")
+  expect pins_on(tab) == pins
+}
+
+test "what a study replaces can be wound back to, and had back with Undo" {
+  set_time_limit(3m)
+  tab = open_studio()
+  _ = keep_study(tab)
+  tab.click("Pin where I let go")
+  for (from, to) in [
+    ((150, 150), (100, 100)),
+    ((850, 850), (900, 900)),
+    (visitor.jaw, visitor.neck),
+  ] {
+    pin_a_pull(tab, from, to)
+  }
+
+  settle()
+  (pins, print) = (pins_on(tab), fingerprint(tab))
+  tab.click("Open Study 1")
+  expect is_flat(tab)
+  tab.type(
+    "Wind back",
+    "{(tab.value("Wind back").to_int() else panic("the slider has no value")) - 1}",
+  )
+  expect fingerprint(tab) == print
+  tab.click("Undo")
+  expect pins.size == 3 and pins_on(tab) == pins and not tab.is_visible("Redo")
+  tab.click("Open Study 1")
+  expect is_flat(tab)
+}
+
+test "Undo after opening offers Redo for the study's own cling" {
+  tab = open_studio()
+  press_at(tab, (500, 500))
+  _ = keep_study(tab)
+  press_at(tab, (200, 200))
+  tab.click("Open Study 1")
+  tab.click("Undo")
+  expect tab.is_visible("Black clings at 74 spots")
+  tab.click("Redo")
+  expect tab.is_visible("Black clings at 37 spots")
+}
+
+test "the key keeps a drag without letting go of it, and a touch starts the opened study" {
+  set_time_limit(2m)
+  tab = open_studio()
+  hold(tab, visitor.jaw, visitor.neck)
+  tab.press("e")
+  expect_shelf(tab, ["Study 1"])
+  wait(500ms)
+  expect tab.count(css(".fingertip")) == 1 and not tab.is_visible("Frozen")
+
+  tab.press_in("Open Study 1", "enter")
+  tab.pointer_up()
+  wait(1s)
+  expect visitor.is_black_at(tab, visitor.neck)
+  tab.click(visitor.print())
+  settle()
+  expect is_flat(tab) and tab.count(css(".fingertip")) == 0
+}
+
+test "a moment is kept as it's shown, stacked as the present is, with no lifted sheet in hand" {
+  tab = open_studio()
+  tab.click("Lift black off")
+  tab.click("Black")
+  tab.drag("Move Cyan", "Move Black")
+  tab.type("Wind back", "1")
+  tab.click("Printer’s")
+  _ = keep_study(tab)
+  tab.click("Ripples")
+  tab.click("Open Study 1")
+  expect shows(tab, Rig().snapshots(), [:magenta, :yellow, :cyan], :printers)
+  expect tab.texts(css(".tile b")) == ["Magenta", "Yellow", "Black", "Cyan"]
+  expect tab.texts(css(".tile [aria-pressed=true] b")) == ["Cyan"]
+}

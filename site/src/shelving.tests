@@ -1,0 +1,53 @@
+// What the tests of the shelf share.
+import test_tabs { BrowserTab, TestFile, becomes_true, css }
+import ./study { Study }
+
+pub fn names_on(tab: BrowserTab) -> List<Text> { tab.texts(css(".shelf li b")) }
+
+pub fn expect_shelf(tab: BrowserTab, names: List<Text>) {
+  _ = becomes_true(5s, () => names_on(tab) == names)
+  expect names_on(tab) == names
+}
+
+pub fn expect_toast(tab: BrowserTab, words: Str) {
+  expect becomes_true(5s, () => tab.has_text(css(".toasts"), words))
+}
+
+// Returns the new study's name.
+pub fn keep_study(tab: BrowserTab) -> Text {
+  before = names_on(tab).size
+  tab.click("Keep")
+  expect becomes_true(5s, () => names_on(tab).size == before + 1)
+  names_on(tab)[0]
+}
+
+pub fn download(tab: BrowserTab, button: Str) -> TestFile {
+  before = tab.downloads().size
+  tab.click(button)
+  expect becomes_true(10s, () => tab.downloads().size == before + 1)
+  tab.downloads()[before]
+}
+
+// Keeps the picture on show, and reads the study's file. That's how a test sees all the rubber.
+pub fn keep_and_read(tab: BrowserTab) -> Study {
+  study.read(download(tab, "Download {keep_study(tab)}").text()) catch _ { panic("it can't be read") }
+}
+
+// The furthest that any rubber is from where it is in another study.
+pub fn distance_between(a: Study, b: Study) -> F64 {
+  var furthest = 0.0
+  for i, sheet in a.work.layout.sheets {
+    other = b.work.layout.sheets[i].shape()
+    for node, at in sheet.shape().nodes { furthest = max(furthest, at.distance_to(other.nodes[node])) }
+  }
+
+  furthest
+}
+
+pub fn poster_of(tab: BrowserTab) -> List<u8> {
+  tab.click("Poster")
+  expect becomes_true(5s, () => tab.is_visible("Download"))
+  png = download(tab, "Download").body
+  tab.click("Close")
+  png
+}
