@@ -219,6 +219,7 @@ body { display: grid; align-content: center; min-height: 100dvh; background: #16
   outline: none;
 }
 .shelf li { display: flex; flex-direction: column; gap: 0.375rem; min-width: 0; margin: 0 }
+.shelf canvas { width: 100%; height: auto; aspect-ratio: 1; border-radius: 5px; background: var(--paper) }
 .shelf b { font-size: 0.875rem; line-height: 1.25; overflow-wrap: anywhere }
 .shelf li footer { display: flex; margin-top: auto }
 .shelf li footer > :first-child { margin-inline-end: auto }

@@ -77,10 +77,10 @@ view Preview(job: Job) {
   </dialog.Dialog>
 }
 
-// If CSS scaled the poster down, it would skip pixels, and show a moiré that isn't there.
-fn shrink(sheet: OffscreenCanvas, preview: HTMLCanvasElement) {
+// If CSS scaled a print down, it would skip pixels, and show a moiré that isn't there.
+pub fn shrink(sheet: OffscreenCanvas, preview: HTMLCanvasElement) {
   preview.width = (F64(preview.client_width) * window.device_pixel_ratio).round()
-  preview.height = preview.width * poster.height / poster.width
+  preview.height = preview.width * sheet.height / sheet.width
   pen = preview.get_context("2d") else return
   pen.image_smoothing_quality = :high
   pen.draw_image(sheet, 0, 0, preview.width, preview.height)

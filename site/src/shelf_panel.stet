@@ -1,8 +1,10 @@
 // The studies that have been kept, to go back to.
 import icons { Icon }
+import page
 import ./shelf { Entry }
 import ./studio
 import ./study { Study }
+import ./study_picture { StudyPicture }
 import ./undo
 
 action open(chosen: Frozen<Study>) {
@@ -11,7 +13,7 @@ action open(chosen: Frozen<Study>) {
   cleared = studio.open(chosen)
 
   // On a small screen, the print may have scrolled out of sight.
-  Window.scroll_into_view("print")
+  if page.rect("#print") is some(box) and box.y < 0.0 { Window.scroll_into_view("print") }
   await undo.offer_back(cleared, :pins_and_cling)
 }
 
@@ -34,6 +36,7 @@ pub view ShelfPanel() {
 view Card(entry: Entry) {
   <li>
     if entry.study is some(kept) {
+      <StudyPicture id={entry.id} study={kept}/>
       <b>{kept.name}</b>
       <footer>
         <button class="small" aria-label="Open {kept.name}" on.click={open(kept)}>"Open"</button>

@@ -204,3 +204,16 @@ test "a moment is kept as it's shown, stacked as the present is, with no lifted 
   expect tab.texts(css(".tile b")) == ["Magenta", "Yellow", "Black", "Cyan"]
   expect tab.texts(css(".tile [aria-pressed=true] b")) == ["Cyan"]
 }
+
+test "the print is as large with a shelf as without, and is in sight once a study is opened" {
+  (width, height, print) = each((1280, 800, 736.0), (360, 740, 320.0), (740, 360, 320.0))
+  tab = open_studio()
+  tab.resize(width, height)
+  for _ in 0..5 { _ = keep_study(tab) }
+  tab.click("Open Study 1")
+  box = tab.bounding_box(visitor.print())
+  expect box.width == print and box.y >= 0.0 and box.y + box.height <= F64(height)
+  expect not tab.overflows_horizontally(css("html"))
+  expect tab.bounding_boxes(css(".shelf canvas"))
+    .all(it => it.width >= 144.0 and it.height == it.width)
+}

@@ -30,7 +30,9 @@ pub fn download(tab: BrowserTab, button: Str) -> TestFile {
 
 // Keeps the picture on show, and reads the study's file. That's how a test sees all the rubber.
 pub fn keep_and_read(tab: BrowserTab) -> Study {
-  study.read(download(tab, "Download {keep_study(tab)}").text()) catch _ { panic("it can't be read") }
+  study.read(download(tab, "Download {keep_study(tab)}").text()) catch _ {
+    panic("it can't be read")
+  }
 }
 
 // The furthest that any rubber is from where it is in another study.
@@ -38,7 +40,9 @@ pub fn distance_between(a: Study, b: Study) -> F64 {
   var furthest = 0.0
   for i, sheet in a.work.layout.sheets {
     other = b.work.layout.sheets[i].shape()
-    for node, at in sheet.shape().nodes { furthest = max(furthest, at.distance_to(other.nodes[node])) }
+    for node, at in sheet.shape().nodes {
+      furthest = max(furthest, at.distance_to(other.nodes[node]))
+    }
   }
 
   furthest
