@@ -221,8 +221,8 @@ body { display: grid; align-content: center; min-height: 100dvh; background: #16
 .shelf li { display: flex; flex-direction: column; gap: 0.375rem; min-width: 0; margin: 0 }
 .shelf canvas { width: 100%; height: auto; aspect-ratio: 1; border-radius: 5px; background: var(--paper) }
 .shelf b { font-size: 0.875rem; line-height: 1.25; overflow-wrap: anywhere }
-.shelf li footer { display: flex; margin-top: auto }
-.shelf li footer > :first-child { margin-inline-end: auto }
+.shelf li > footer { display: flex; margin-top: auto }
+.shelf li > footer > :first-child { margin-inline-end: auto }
 .damage { display: grid; place-items: center; aspect-ratio: 1; margin: 0; padding: 1rem; border: 1px dashed; border-radius: 5px; color: var(--muted-foreground); text-align: center }
 
 /* Toasts go over the print, where they hide no control. */

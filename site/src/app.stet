@@ -1,4 +1,5 @@
 import site
+import widgets/dialog
 import widgets/toasts
 import ./angles_panel { AnglesPanel }
 import ./cling { Bonds }
@@ -49,6 +50,7 @@ view Page() {
     </div>
     <ShelfPanel/>
     <PosterDialog/>
+    <dialog.ConfirmDialog/>
     <toasts.ToastList/>
   </main>
 }

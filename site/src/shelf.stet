@@ -3,9 +3,10 @@
 import browser
 import page
 import storage
+import widgets/dialog
 import widgets/toasts
 import ./studio
-import ./study { Study, Work }
+import ./study { Name, Study, Work }
 
 const most_studies = 12
 
@@ -21,7 +22,7 @@ pub type Access = opening | granted | refused
 pub var entries: List<Entry> = []
 pub var access = Access.opening
 
-type Chore = look | keep(Work)
+type Chore = look | keep(Work) | rename(id: Text, name: Name)
 
 // Chores take turns, so that each counts and names from what the one before it left.
 action tend(chore: Chore) {
@@ -31,6 +32,7 @@ action tend(chore: Chore) {
   match chore {
     :look => {}
     :keep(work) => await keep_as_next(work)
+    :rename(id, name) => await store_renamed(id, name)
   }
 }
 
@@ -39,7 +41,29 @@ live other_tabs = storage.watch(prefix, on.outside_change: tend(:look))
 
 pub fn keep() { tend(:keep(studio.work_on_show())) }
 
+pub fn rename(id: Text, name: Name) { tend(:rename(id, name)) }
 pub fn download(kept: Study) { Files.download(file_of(kept)) }
+
+pub action delete(entry: Entry) {
+  overlap if running
+
+  question = if entry.study is some(kept) {
+    "Delete “{kept.name}”?"
+  } else {
+    "Delete this damaged study?"
+  }
+
+  detail = "This can’t be undone."
+  if not await dialog.confirm(question, detail: detail, accept: "Delete", is_destructive: true) {
+    return
+  }
+
+  if not await Storage.set_file(entry.id, none) {
+    complain("This browser couldn’t delete the study.")
+  }
+
+  tend(:look)
+}
 
 fn look() {
   files = await Storage.files(prefix) else {
@@ -97,6 +121,18 @@ fn shelve(kept: Study) {
     toasts.show("“{kept.name}” is on the shelf.", kind: :success)
   } else {
     complain("This browser couldn’t store the study, so it wasn’t kept.")
+  }
+}
+
+// Another tab may have deleted the study meanwhile, and this mustn't bring it back.
+fn store_renamed(id: Text, name: Name) {
+  kept = @entries.first_where(entry => entry.id == id)?.study
+    else return complain("That study is no longer on the shelf.")
+
+  if await Storage.set_file(id, file_of(kept.renamed(name))) {
+    await look()
+  } else {
+    complain("This browser couldn’t store the new name.")
   }
 }
 

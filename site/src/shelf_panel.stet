@@ -1,9 +1,11 @@
 // The studies that have been kept, to go back to.
 import icons { Icon }
 import page
+import unicode
+import widgets/dialog
 import ./shelf { Entry }
 import ./studio
-import ./study { Study }
+import ./study { Name, Study, longest_name }
 import ./study_picture { StudyPicture }
 import ./undo
 
@@ -34,23 +36,60 @@ pub view ShelfPanel() {
 }
 
 view Card(entry: Entry) {
+  var is_renaming = false
+
   <li>
     if entry.study is some(kept) {
       <StudyPicture id={entry.id} study={kept}/>
       <b>{kept.name}</b>
       <footer>
         <button class="small" aria-label="Open {kept.name}" on.click={open(kept)}>"Open"</button>
-        <button
-          class="ghost icon small"
-          aria-label="Download {kept.name}"
-          on.click={shelf.download(kept)}
-        >
+        <button class="ghost icon small" aria-label="Rename {kept.name}" on.click={@is_renaming = true}>
+          <Icon name={icons.pencil}/>
+        </button>
+        <button class="ghost icon small" aria-label="Download {kept.name}" on.click={shelf.download(kept)}>
           <Icon name={icons.download}/>
         </button>
+        <button class="ghost icon small" aria-label="Delete {kept.name}" on.click={shelf.delete(entry)}>
+          <Icon name={icons.trash}/>
+        </button>
       </footer>
+      if @is_renaming { <Renaming id={entry.id} name={kept.name} on.close={@is_renaming = false}/> }
     } else {
       <p class="damage">"This study can’t be read."</p>
       <b>"Damaged"</b>
+      <footer>
+        <button class="small" aria-label="Delete this damaged study" on.click={shelf.delete(entry)}>
+          <Icon name={icons.trash}/>"Delete"
+        </button>
+      </footer>
     }
   </li>
+}
+
+view Renaming(id: Text, name: Text, on.close) {
+  var typed = name
+
+  // `maxlength` would count an emoji as two characters.
+  live is_too_long = unicode.trim(@typed).char_count() > longest_name
+
+  // A blank name leaves the old one.
+  fn finish() {
+    if Name.of(unicode.trim(@typed)) is some(chosen) { shelf.rename(id, chosen) }
+    on.close()
+  }
+
+  <dialog.Dialog aria-label="Rename {name}" on.close={on.close()}>
+    <form on.submit={finish()}>
+      <label>"Name" <input autofocus aria-invalid={@is_too_long} value={edit @typed}/></label>
+      <p class="hint" role="status">
+        if @is_too_long { "That’s too long. " }
+        "A name can have up to {longest_name} characters."
+      </p>
+      <footer>
+        <button class="primary" disabled={@is_too_long}>"Rename"</button>
+        <button type="button" on.click={on.close()}>"Cancel"</button>
+      </footer>
+    </form>
+  </dialog.Dialog>
 }

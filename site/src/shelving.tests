@@ -55,3 +55,14 @@ pub fn poster_of(tab: BrowserTab) -> List<u8> {
   tab.click("Close")
   png
 }
+
+pub fn rename_study(tab: BrowserTab, name: Str, typed: Str) {
+  tab.click("Rename {name}")
+  tab.type("Name", typed)
+  tab.press("enter")
+}
+
+pub fn delete_study(tab: BrowserTab, name: Str) {
+  tab.click("Delete {name}")
+  tab.click("Delete")
+}
