@@ -6,7 +6,7 @@ import storage
 import widgets/dialog
 import widgets/toasts
 import ./studio
-import ./study { Name, Study, Work }
+import ./study { Name, Refusal, Study, Work }
 
 const most_studies = 12
 
@@ -22,7 +22,7 @@ pub type Access = opening | granted | refused
 pub var entries: List<Entry> = []
 pub var access = Access.opening
 
-type Chore = look | keep(Work) | rename(id: Text, name: Name)
+type Chore = look | keep(Work) | add(File) | rename(id: Text, name: Name)
 
 // Chores take turns, so that each counts and names from what the one before it left.
 action tend(chore: Chore) {
@@ -32,6 +32,7 @@ action tend(chore: Chore) {
   match chore {
     :look => {}
     :keep(work) => await keep_as_next(work)
+    :add(file) => await take_in(file)
     :rename(id, name) => await store_renamed(id, name)
   }
 }
@@ -41,6 +42,7 @@ live other_tabs = storage.watch(prefix, on.outside_change: tend(:look))
 
 pub fn keep() { tend(:keep(studio.work_on_show())) }
 
+pub fn add(file: File) { tend(:add(file)) }
 pub fn rename(id: Text, name: Name) { tend(:rename(id, name)) }
 pub fn download(kept: Study) { Files.download(file_of(kept)) }
 
@@ -94,7 +96,10 @@ fn turn_of(id: Str) -> Size {
 }
 
 fn study_in(file: File) -> Study {
-  study.read(await Files.read_text(file) else fail study.Refusal.not_a_study)
+  // A film that's chosen by mistake mustn't be read into memory.
+  start = await Files.read_bytes(Files.slice(file, 0, 256)) else fail Refusal.unreadable
+  if not study.may_begin_with(start) { fail Refusal.not_a_study }
+  study.read(await Files.read_text(file) else fail Refusal.unreadable)
 }
 
 fn file_of(kept: Study) -> File {
@@ -108,6 +113,21 @@ fn keep_as_next(work: Work) {
   }
 
   await shelve(kept)
+}
+
+fn take_in(file: File) {
+  added = await study_in(file) catch refusal {
+    return complain("“{Files.name(file)}” wasn’t added. {reason_for(refusal)}")
+  }
+
+  await shelve(added)
+}
+
+table reason_for(refusal: Refusal) -> Text {
+  :unreadable       => "It couldn’t be read."
+  :not_a_study      => "It isn’t a study."
+  :broken           => "It’s cut short or damaged."
+  :impossible(flaw) => "It has {flaw.words}."
 }
 
 fn shelve(kept: Study) {

@@ -95,6 +95,8 @@ test "a shelf that has come to hold thirteen shows them all, and takes no more" 
   expect_shelf(tab, List.filled(13, "Study 1"))
   tab.click("Keep")
   expect_toast(tab, "The shelf holds twelve studies.")
+  shelving.add_file(tab, "one more.json", file.body)
+  expect test_tabs.becomes_true(5s, () => tab.count(css(".toast", showing: "holds twelve")) == 2)
   expect names_on(tab).size == 13
 }
 

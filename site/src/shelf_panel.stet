@@ -2,6 +2,7 @@
 import icons { Icon }
 import page
 import unicode
+import uploads
 import widgets/dialog
 import ./shelf { Entry }
 import ./studio
@@ -23,6 +24,13 @@ pub view ShelfPanel() {
   <section class="shelf" aria-label="Shelf">
     <header>
       <h2>"Shelf"</h2>
+      <uploads.FileButton
+        class="ghost small"
+        multiple={false}
+        on.files={for file in value { shelf.add(file) }}
+      >
+        <Icon name={icons.upload}/>"Add a file"
+      </uploads.FileButton>
     </header>
     if shelf.access == :refused {
       <p class="hint">"This browser won’t let the page read its shelf."</p>
@@ -44,17 +52,31 @@ view Card(entry: Entry) {
       <b>{kept.name}</b>
       <footer>
         <button class="small" aria-label="Open {kept.name}" on.click={open(kept)}>"Open"</button>
-        <button class="ghost icon small" aria-label="Rename {kept.name}" on.click={@is_renaming = true}>
+        <button
+          class="ghost icon small"
+          aria-label="Rename {kept.name}"
+          on.click={@is_renaming = true}
+        >
           <Icon name={icons.pencil}/>
         </button>
-        <button class="ghost icon small" aria-label="Download {kept.name}" on.click={shelf.download(kept)}>
+        <button
+          class="ghost icon small"
+          aria-label="Download {kept.name}"
+          on.click={shelf.download(kept)}
+        >
           <Icon name={icons.download}/>
         </button>
-        <button class="ghost icon small" aria-label="Delete {kept.name}" on.click={shelf.delete(entry)}>
+        <button
+          class="ghost icon small"
+          aria-label="Delete {kept.name}"
+          on.click={shelf.delete(entry)}
+        >
           <Icon name={icons.trash}/>
         </button>
       </footer>
-      if @is_renaming { <Renaming id={entry.id} name={kept.name} on.close={@is_renaming = false}/> }
+      if @is_renaming {
+        <Renaming id={entry.id} name={kept.name} on.close={@is_renaming = false}/>
+      }
     } else {
       <p class="damage">"This study can’t be read."</p>
       <b>"Damaged"</b>

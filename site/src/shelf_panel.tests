@@ -1,7 +1,9 @@
 import test_tabs { BrowserTab, css, wait }
 import ./ink { Ink }
 import ./rig { Rig }
-import ./shelving { distance_between, expect_shelf, keep_study, keep_and_read, poster_of }
+import ./shelving {
+  add_file, distance_between, expect_shelf, expect_toast, keep_study, keep_and_read, poster_of,
+}
 import ./tools_panel { strained_cling }
 import ./visitor { fingerprint, hold, open_studio, pin_a_pull, press_at, settle, shows }
 
@@ -216,4 +218,48 @@ test "the print is as large with a shelf as without, and is in sight once a stud
   expect not tab.overflows_horizontally(css("html"))
   expect tab.bounding_boxes(css(".shelf canvas"))
     .all(it => it.width >= 144.0 and it.height == it.width)
+}
+
+test "a study goes to another browser as a file, and other files are refused and change nothing" {
+  set_time_limit(5m)
+  tab = strained_cling()
+  settle()
+  (print, pins, poster) = (fingerprint(tab), pins_on(tab), poster_of(tab))
+  shelving.rename_study(tab, keep_study(tab), "Blue / bands")
+  expect_shelf(tab, ["Blue / bands"])
+  file = shelving.download(tab, "Download Blue / bands")
+  expect file.name == "Blue / bands.parrot.json"
+
+  other = open_studio(browser: "other")
+  add_file(other, "blue.json", file.body)
+  expect_shelf(other, ["Blue / bands"])
+  expect is_flat(other) and other.is_visible("No pins") and not other.is_visible("Frozen")
+  other.click("Open Blue / bands")
+  expect fingerprint(other) == print and poster_of(other) == poster
+  other.click("Resume")
+
+  moved = (study.read(file.text()) catch _ { panic("it can't be read") }).work.layout
+  x = moved.sheets[3].coordinates[2 * 840]
+  for (name, contents, reason) in [
+    ("poster.png", poster, "It isn’t a study."),
+    ("empty.json", [], "It isn’t a study."),
+    ("half.json", concat([file.body[..file.body.size / 2]]), "It’s cut short or damaged."),
+    (
+      "moved.json",
+      file.body.replace(",{x},", ",1200,"),
+      "It has rubber that the frame wouldn’t allow.",
+    ),
+  ] {
+    add_file(other, name, contents)
+    expect_toast(other, "“{name}” wasn’t added. {reason}")
+    expect shelving.names_on(other) == ["Blue / bands"] and fingerprint(other) == print
+    expect pins.size == 1
+      and pins_on(other) == pins
+      and other.is_visible("Black clings at 37 spots")
+  }
+
+  // The same file comes in again as the newest, though its name is taken.
+  _ = keep_study(other)
+  add_file(other, "blue.json", file.body)
+  expect_shelf(other, ["Blue / bands", "Study 1", "Blue / bands"])
 }

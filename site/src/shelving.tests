@@ -66,3 +66,8 @@ pub fn delete_study(tab: BrowserTab, name: Str) {
   tab.click("Delete {name}")
   tab.click("Delete")
 }
+
+pub fn add_file(tab: BrowserTab, name: Str, contents: [u8]) {
+  tab.add_file(name, "application/octet-stream", contents)
+  tab.type(css(".shelf input[type=file]"), name)
+}

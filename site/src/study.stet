@@ -31,7 +31,7 @@ pub type Study { pub readonly name: Name, pub readonly work: Work }
   // Wherever a study came from, the table could hold it.
   claim @work.flaw() is none
 
-pub type Refusal = not_a_study | broken | impossible(Flaw)
+pub type Refusal = unreadable | not_a_study | broken | impossible(Flaw)
 
 pub fn Study.new(take name: Name, take work: Work) -> Study {
   claim succeeds == (work.flaw() is none)
@@ -52,6 +52,11 @@ data Filed { parrot_study: Name, work: Work }
 Filed is Json { is_saved = true }
 
 pub fn Study.file_text(self) -> Text { json.encode(Filed { parrot_study: @name, work: @work }) }
+
+// An editor may have put a byte-order mark or blank space first.
+pub fn may_begin_with(start: [u8]) -> Bool {
+  (start.strip_prefix("\u{feff}") else start).trim().starts_with("\{")
+}
 
 pub fn read(text: Str) -> Study {
   filed = json.try_decode<Filed>(text)

@@ -63,3 +63,5 @@ expect next_number([]) == 1
 expect next_number(["Study 2", "Study 12", "Blue", "Study 9"]) == 13
 expect next_number(["Study 1", "Study 7b", "Study -8", "study 9", "My Study 10", "Study "]) == 2
 expect next_number(["Study 3", "Study {"9".repeat(42)}", "Study {Int.max_value()}"]) == 4
+
+expect may_begin_with("\u{feff}\n\{\n") and not may_begin_with("") and not may_begin_with([0x89, 'P'])
