@@ -1,3 +1,4 @@
+import random
 import ./grip { Pose }
 import ./hand { Leaving }
 import ./handling { Drag, Handling, dragged, handled, on_grid, pin_a_drag }
@@ -122,4 +123,51 @@ test "a bond joins two different sheets, at places on them, and isn't there twic
   expect flaw_after(it => it.bonds[9].upper_place.right = F64.nan()) == :stray_bond
   expect flaw_after(it => it.bonds[9].lower_place.down = -0.1) == :stray_bond
   expect flaw_after(it => it.bonds[9] = it.bonds[0]) == :stray_bond
+}
+
+// A file can have rubber that's scattered all over its range, pinned and bonded anywhere.
+fn scattered(seed: Int) -> Layout {
+  var dice = random.new(seed)
+  shapes = Ink.all.map(_ => Shape {
+    nodes: List.filled_by(node_count, node => {
+      if mesh.is_on_edge(node) {
+        mesh.home_of(node)
+      } else {
+        mesh.kept_in_range(node, anywhere(edit dice))
+      }
+    }),
+  })
+
+  pins = List.filled_by(24, i => {
+    (ink, at) = (Ink.all[dice.below(4)], anywhere(edit dice))
+    var grip = hand.Hand(ink, shapes[Int(ink)], at, hand.Hold.all[i % 3]).grip
+    grip.pose = Pose { shift: anywhere(edit dice) - at, turn: 3.0 * dice.float() - 1.5 }
+    KeptPin { ink, place: mesh.place_at(anywhere(edit dice)), grip }
+  })
+
+  // Every other bond has its ends together, so that some hold.
+  bonds = List.filled_by(200, i => {
+    (upper, lower, at) = (Ink.all[i % 4], Ink.all[(i + 1) % 4], anywhere(edit dice))
+    Bond {
+      upper,
+      upper_place: shapes[Int(upper)].place_under(at),
+      lower,
+      lower_place: shapes[Int(lower)].place_under(at + point(F64(i % 2) * 300.0, 0.0)),
+    }
+  })
+
+  Layout { sheets: shapes.map(shape => Tracing(shape)), pins, bonds }
+}
+
+fn anywhere(edit dice: random.Rng) -> point.Point { point(dice.float(), dice.float()) * mesh.side }
+
+test "however wild a layout is, if it has no flaw then its pins hold and it never gets one" {
+  set_time_limit(3m)
+  layout = scattered(each(0..6))
+  expect layout.flaw() is none
+  var rig = Rig.laid_out(layout, 10.0)
+  expect rig.layout().sheets == layout.sheets and rig.bonds.all == layout.bonds
+  pins = rig.pin_marks()
+  _ = run(edit rig, 1.0, cling: 10.0)
+  expect pins.size == 24 and rig.pin_marks() == pins and rig.layout().flaw() is none
 }

@@ -2,6 +2,7 @@ import random
 import test_tabs { BrowserTab, TestColor, css, wait }
 import ./ink { Ink }
 import ./ruling { Ruling }
+import ./shelving
 import ./visitor { open_studio }
 
 with test_tabs
@@ -98,7 +99,11 @@ fn looks_of(pictures: [Picture]) -> List<List<Text>> {
 test "whatever has been done, winding back shows just the pictures that were seen" {
   set_time_limit(5m)
   var dice = random.new(each(0..8))
-  expect_a_true_record(List.filled_by(24, _ => match dice.below(11) {
+  expect_a_true_record(List.filled_by(24, _ => random_step(edit dice)))
+}
+
+fn random_step(edit dice: random.Rng) -> Step {
+  match dice.below(11) {
     0 | 1 => Step.angles(Ruling.all[dice.below(3)])
     2 | 3 => Step.eye(Ink.all[dice.below(4)])
     4 => Step.choose(Ink.all[dice.below(4)])
@@ -107,7 +112,31 @@ test "whatever has been done, winding back shows just the pictures that were see
     7 => Step.start_over
     8 => Step.freeze_or_resume
     else => Step.wind_back(dice.below(6))
-  }))
+  }
+}
+
+test "whatever has been done before or since, a study opens as the picture that was on show" {
+  set_time_limit(5m)
+  var dice = random.new(each(0..3)), kept = Map<Text, Picture>()
+  tab = open_studio()
+  for _ in 0..8 {
+    for _ in 0..4 {
+      take_step(tab, random_step(edit dice))
+      wait(200ms)
+    }
+
+    if not tab.is_visible("Frozen") { tab.click("Freeze") }
+    visitor.point_at(tab, (500, 500))
+    (picture, wound) = (picture_on(tab), tab.value("Wind back"))
+    kept[shelving.keep_study(tab)] = picture
+    expect picture_on(tab) == picture and tab.value("Wind back") == wound
+  }
+
+  for name, picture in kept {
+    tab.click("Open {name}")
+    visitor.point_at(tab, (500, 500))
+    expect picture_on(tab) == picture
+  }
 }
 
 test "a sheet that was lifted until starting over is still lifted in that moment" {
