@@ -14,6 +14,7 @@ import ./studio
 import ./tools_panel { ToolsPanel }
 import ./trick { Trick }
 import ./tricks_panel { TricksPanel }
+import ./shelf
 
 const config = site.Config { base: "./", wasm: ["site/src/printer"] }
 
@@ -24,6 +25,13 @@ claim never uses studio.remove_all_pins except [tools_panel.pull_out_pins]
 
 // Sheets bond only in the studio's rub, which minds the freeze, or as a trick sets up its own rig.
 claim never uses Bonds.press except [studio.rub, Trick.set_up]
+
+// The only other bonds are those of a study that's opened.
+claim never uses Bonds.from_before except [Rig.laid_out]
+claim never uses Rig.laid_out except [studio.open]
+
+// Only these write to the shelf, and the first two claim that they remove nothing.
+claim never uses Storage.set_file except [shelf.shelve, shelf.store_renamed, shelf.delete]
 
 // Sheets part only in a tick, and the page only ticks by its clock, at the cling that's set.
 claim never uses Bonds.part except [Rig.step]

@@ -16,6 +16,11 @@ pub fn Tracing.new(shape: Shape) -> Tracing {
 
   var coordinates = List.filled(2 * node_count, 0.0)
   for node, position in shape.nodes {
+    invariant coordinates.size == 2 * node_count
+    invariant every done in 0..node {
+      identical(point(coordinates[2 * done], coordinates[2 * done + 1]), shape.nodes[done])
+    }
+
     coordinates[2 * node] = position.x
     coordinates[2 * node + 1] = position.y
   }
@@ -37,6 +42,10 @@ pub data KeptPin { ink: Ink, place: Place, grip: Grip }
 // The sheets are in the order of `Ink.all`.
 pub data Layout { sheets: List<Tracing>, pins: List<KeptPin>, bonds: List<Bond> }
   where sheets.size == Ink.all.size
+
+pub spec fn Layout.has_pin(self, ink: Ink, place: Place, grip: Grip) -> Bool {
+  any pin in @pins { identical(pin, KeptPin { ink, place, grip }) }
+}
 
 // Something that the table could never hold.
 pub table Flaw     | words: Str {

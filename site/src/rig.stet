@@ -56,25 +56,37 @@ pub fn Rig.new() -> Rig {
 
 // No hand is kept, but a pin that's on its way is put in where its hand has got to.
 pub fn Rig.layout(self) -> Layout {
-  var pins = List<KeptPin>()
-  for ink in Ink.all {
-    for pin in @sheets[Int(ink)].pins {
-      pins.push(KeptPin { ink, place: pin.place, grip: pin.grip })
-    }
+  claim every i in 0..Ink.all.size { identical(result.sheets[i].shape(), @sheets[i].shape) }
+  claim identical(result.bonds, @bonds.all) and result.pins.size == @pin_count()
+  claim every ink: Ink {
+    every pin in @sheets[Int(ink)].pins { result.has_pin(ink, pin.place, pin.grip) }
   }
 
-  for _, hand in @hands {
-    if hand.leaving?.leaves_pin == true {
-      pins.push(KeptPin { ink: hand.ink, place: hand.place, grip: hand.grip })
-    }
+  claim every _, hand in @hands {
+    if hand.leaving?.leaves_pin == true { result.has_pin(hand.ink, hand.place, hand.grip) }
   }
 
-  Layout { sheets: @sheets.map(sheet => Tracing(sheet.shape)), pins, bonds: @bonds.all }
+  put_in = Ink.all.flat_map(ink => {
+    @sheets[Int(ink)].pins.map(pin => KeptPin { ink, place: pin.place, grip: pin.grip })
+  })
+
+  on_their_way = @hands.values()
+    .filter(hand => hand.leaving?.leaves_pin == true)
+    .map(hand => KeptPin { ink: hand.ink, place: hand.place, grip: hand.grip })
+
+  prove put_in.size == @sheets.sum(sheet => sheet.pins.size)
+  prove on_their_way.size == @hands.count((_, hand) => hand.leaving?.leaves_pin == true)
+  Layout {
+    sheets: @sheets.map(sheet => Tracing(sheet.shape)),
+    pins: put_in + on_their_way,
+    bonds: @bonds.all,
+  }
 }
 
 // The rubber starts from rest.
 pub fn Rig.laid_out(layout: Layout, cling: F64) -> Rig {
   require layout.fits_the_frame()
+  claim result.is_laid_out_as(layout)
 
   var rig = Rig {
     sheets: layout.sheets.map(tracing => Sheet.stretched_to(tracing.shape())),
@@ -88,10 +100,28 @@ pub fn Rig.laid_out(layout: Layout, cling: F64) -> Rig {
   rig
 }
 
+// Whether the rig has just a layout's shapes, pins and bonds, and no hands.
+pub spec fn Rig.is_laid_out_as(self, layout: Layout) -> Bool {
+  @hands.is_empty()
+    and identical(@bonds.all, layout.bonds)
+    and @sheets.sum(sheet => sheet.pins.size) == layout.pins.size
+    and every i in 0..Ink.all.size { @sheets[i].shape == layout.sheets[i].shape() }
+    and every kept in layout.pins {
+      any pin in @sheets[Int(kept.ink)].pins {
+        identical(pin.place, kept.place) and identical(pin.grip, kept.grip)
+      }
+    }
+}
+
 // Rubber that strains at a bond or at the frame has a speed even when it's still, which each tick
 // takes back. Without that it would twitch by several units. So this tries ticks on a copy, and
 // keeps the part of each speed that moved nothing, until that stops changing.
 fn brace(edit sheets: [Sheet], bonds: Bonds) {
+  claim every i in 0..sheets.size {
+    identical(sheets[i].shape, old sheets[i].shape)
+      and identical(sheets[i].pins, old sheets[i].pins)
+  }
+
   for _ in 0..most_trials {
     var trial: List<Sheet> = copy sheets, change = 0.0
     move_sheets(edit trial, bonds, Map())

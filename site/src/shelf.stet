@@ -49,17 +49,14 @@ pub fn download(kept: Study) { Files.download(file_of(kept)) }
 pub action delete(entry: Entry) {
   overlap if running
 
-  question = if entry.study is some(kept) {
-    "Delete “{kept.name}”?"
-  } else {
-    "Delete this damaged study?"
-  }
-
-  detail = "This can’t be undone."
-  if not await dialog.confirm(question, detail: detail, accept: "Delete", is_destructive: true) {
-    return
-  }
-
+  what = if entry.study is some(kept) { "“{kept.name}”" } else { "this damaged study" }
+  is_sure = await dialog.confirm(
+    "Delete {what}?",
+    detail: "This can’t be undone.",
+    accept: "Delete",
+    is_destructive: true,
+  )
+  if not is_sure { return }
   if not await Storage.set_file(entry.id, none) {
     complain("This browser couldn’t delete the study.")
   }
@@ -131,6 +128,8 @@ table reason_for(refusal: Refusal) -> Text {
 }
 
 fn shelve(kept: Study) {
+  claim before Storage.set_file(_, file) { file is not none and old @entries.size < 12 }
+
   if @entries.size >= most_studies {
     return complain("The shelf holds twelve studies. Delete one to make room.")
   }
@@ -146,6 +145,8 @@ fn shelve(kept: Study) {
 
 // Another tab may have deleted the study meanwhile, and this mustn't bring it back.
 fn store_renamed(id: Text, name: Name) {
+  claim before Storage.set_file(written, file) { written == id and file is not none }
+
   kept = @entries.first_where(entry => entry.id == id)?.study
     else return complain("That study is no longer on the shelf.")
 

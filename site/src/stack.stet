@@ -6,19 +6,21 @@ pub type Stack { pub readonly order: List<Ink>, pub readonly lifted: Set<Ink> }
   // No sheet is ever lost or doubled.
   claim is_permutation(@order, Ink.all)
 
-// A stack is written as its two fields, and read only if it has each sheet once.
-pub data Written { order: List<Ink>, lifted: Set<Ink> }
+pub fn Stack.new() -> Stack { Stack { order: Ink.all, lifted: Set<Ink>() } }
 
-pub Stack is StandIn {
-  fn stand_in(self) -> Written { Written { order: @order, lifted: @lifted } }
+// It's none unless the order has each sheet once.
+pub fn Stack.of(take order: List<Ink>, take lifted: Set<Ink>) -> Stack? {
+  claim (result is not none) == is_permutation(old order, Ink.all)
+  claim if result is some(stack) {
+    stack.order == old order and identical(stack.lifted, old lifted)
+  }
 
-  fn from_stand_in(take written: Written) -> Stack? {
-    if written.order.sorted_by(ink => Int(ink)) != Ink.all { return none }
-    Stack { order: written.order, lifted: written.lifted }
+  if order.size == Ink.all.size and Ink.all.all(ink => order.has(ink)) {
+    Stack { order, lifted }
+  } else {
+    none
   }
 }
-
-pub fn Stack.new() -> Stack { Stack { order: Ink.all, lifted: Set<Ink>() } }
 
 pub fn Stack.is_on_table(self, ink: Ink) -> Bool { not @lifted.has(ink) }
 

@@ -263,6 +263,20 @@ pub fn perform(trick: Trick) -> Setup { swap_in(Setup { rig: trick.set_up() }) }
 
 // A moment that's wound back to has its own backing, and is stacked as the present is.
 pub fn work_on_show() -> Work {
+  claim if playback.timeline.past_backing() is some(past) {
+    identical(result.layout, past.layout) and result.stickiness == past.stickiness
+  } else {
+    result.stickiness == @stickiness
+      and any Rig.layout(laid) returned layout {
+        identical(laid, @rig) and identical(layout, result.layout)
+      }
+  }
+
+  claim result.ruling == playback.timeline.shown().ruling
+    and identical(result.stack.lifted, playback.timeline.shown().lifted)
+    and result.stack.order == @stack.order
+  claim if result.stack.is_on_table(@ink) { result.ink == @ink }
+
   behind = playback.timeline.past_backing() else backing()
   stacked = @stack.with_lifted(playback.shown.lifted)
   Work {
@@ -276,6 +290,13 @@ pub fn work_on_show() -> Work {
 
 // Puts a study on the table with time frozen, and returns the setup that was there.
 pub fn open(chosen: Study) -> Setup {
+  claim @rig.is_laid_out_as(chosen.work.layout) and @stickiness == chosen.work.stickiness
+  claim identical(@stack, chosen.work.stack)
+    and @ruling == chosen.work.ruling
+    and @ink == chosen.work.ink
+  claim playback.is_frozen and @is_touched
+  claim any swap_in(_) returned replaced { identical(replaced, result) }
+
   work = chosen.work
   cleared = swap_in(Setup {
     rig: Rig.laid_out(work.layout, thumb.cling_for(work.stickiness)),

@@ -48,10 +48,35 @@ pub fn Study.renamed(self, take name: Name) -> Study {
 }
 
 // The name of the file's first member is what says that it's a study.
-data Filed { parrot_study: Name, work: Work }
+data Filed {
+  parrot_study: Name,
+  ruling: Ruling,
+  order: List<Ink>,
+  lifted: Set<Ink>,
+  ink: Ink,
+  stickiness: Stickiness,
+  layout: Layout,
+}
+
 Filed is Json { is_saved = true }
 
-pub fn Study.file_text(self) -> Text { json.encode(Filed { parrot_study: @name, work: @work }) }
+fn Study.filed(self) -> Filed {
+  Filed {
+    parrot_study: @name,
+    ruling: @work.ruling,
+    order: @work.stack.order,
+    lifted: @work.stack.lifted,
+    ink: @work.ink,
+    stickiness: @work.stickiness,
+    layout: @work.layout,
+  }
+}
+
+pub fn Study.file_text(self) -> Text {
+  claim json.spells(result, @filed())
+
+  json.encode(@filed())
+}
 
 // An editor may have put a byte-order mark or blank space first.
 pub fn may_begin_with(start: [u8]) -> Bool {
@@ -59,10 +84,29 @@ pub fn may_begin_with(start: [u8]) -> Bool {
 }
 
 pub fn read(text: Str) -> Study {
+  // Any study's file gives back that study.
+  claim every kept: Study {
+    if json.spells(text, kept.filed()) { succeeds and is_the_same(result, kept) }
+  }
+
   filed = json.try_decode<Filed>(text)
     else fail if text.contains(`"parrot_study"`) { Refusal.broken } else { Refusal.not_a_study }
 
-  Study(filed.parrot_study, filed.work)
+  Study(filed.parrot_study, Work {
+    layout: filed.layout,
+    stickiness: filed.stickiness,
+    ruling: filed.ruling,
+    stack: Stack.of(filed.order, filed.lifted) else fail Refusal.broken,
+    ink: filed.ink,
+  })
+}
+
+spec fn is_the_same(a: Study, b: Study) -> Bool {
+  a.name == b.name
+    and identical(a.work.layout, b.work.layout)
+    and (a.work.stickiness, a.work.ruling, a.work.ink)
+      == (b.work.stickiness, b.work.ruling, b.work.ink)
+    and a.work.stack == b.work.stack
 }
 
 // The number in a name such as "Study 7". One that's too large to count on from isn't such a name.

@@ -28,7 +28,7 @@ test "other files aren't studies" {
   ) fails Refusal.not_a_study
 }
 
-test "a file can't have a setting, a stack or a name that the page can't" {
+test "a file can't have a setting, a stack, a mesh or a name that the page can't" {
   (good, bad) = each(
     (`"stickiness":9`, `"stickiness":11`),
     (`"fanned"`, `"square"`),
@@ -37,6 +37,9 @@ test "a file can't have a setting, a stack or a name that the page can't" {
     (`Blue / \"bands\" é`, " "),
     ("Blue", "x".repeat(40)),
     (`"coordinates":[0`, `"coordinates":[0,0`),
+    (`"sheets":[`, `"sheets":[],"others":[`),
+    (`"corner":`, `"corner":9999`),
+    (`"node":`, `"node":9999`),
   )
 
   text = sample().file_text()
@@ -64,4 +67,6 @@ expect next_number(["Study 2", "Study 12", "Blue", "Study 9"]) == 13
 expect next_number(["Study 1", "Study 7b", "Study -8", "study 9", "My Study 10", "Study "]) == 2
 expect next_number(["Study 3", "Study {"9".repeat(42)}", "Study {Int.max_value()}"]) == 4
 
-expect may_begin_with("\u{feff}\n\{\n") and not may_begin_with("") and not may_begin_with([0x89, 'P'])
+expect may_begin_with("\u{feff}\n\{\n")
+  and not may_begin_with("")
+  and not may_begin_with([0x89, 'P'])
