@@ -140,7 +140,7 @@ body { display: grid; align-content: center; min-height: 100dvh; background: #16
 
 /* The desk */
 
-.desk { grid-area: desk; display: grid; gap: 1.375rem; align-content: space-between; min-width: 0; max-height: 52rem }
+.desk { grid-area: desk; display: grid; gap: 1.375rem; min-width: 0 }
 .desk section, .shelf { display: grid; gap: 0.5rem; min-width: 0 }
 .desk header, .shelf header { display: flex; flex-wrap: wrap; justify-content: space-between; align-items: baseline; gap: 0 1rem }
 .desk h2, .shelf h2 { margin: 0; font-size: 0.75rem; letter-spacing: 0.08em; text-transform: uppercase }
@@ -246,7 +246,6 @@ dialog.poster[open] { display: flex; flex-flow: row wrap; align-items: center; j
     padding: 0.75rem;
   }
   .mat { position: static; align-self: center }
-  .desk { max-height: none }
   .keys { display: none }
   .angles .segmented { grid-column: 1 / 3 }
   .loupe { grid-row: 3 / 5 }
