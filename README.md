@@ -23,8 +23,8 @@ It's written in Stet, whose pages are experimental. It has only been tried in Ch
 
 - **Keep,** or `E`, shelves the picture on show as a study, and changes nothing on the table. A study has the sheets' shapes, pins, cling, Cling setting, angles, lifted sheets, stacking order and sheet in hand. No hand is kept, but a pin that's on its way is put in where its hand has got to.
 - **While you're wound back,** the study is that moment as shown, with the pins, cling and Cling setting of when that picture first appeared. So a press or a pin that moved no rubber belongs to the next picture. If the sheet in hand is lifted in that moment, the study has the lowest sheet in hand instead.
-- **The shelf** is below the desk, with the newest first. It holds twelve, and refuses a thirteenth, unless two tabs keep at one instant. It's stored in the browser and shared by its tabs, and a study shows only once it's stored. One that can't be read shows as damaged, and takes up a place until it's deleted. Delete asks first.
-- **Names** are "Study 1" and so on, one past the highest such name on the shelf. You can give one up to 48 characters, not counting spaces at its ends, and a blank name leaves the old one.
+- **The shelf** is below the desk, with the newest first. It holds twelve, and refuses a thirteenth, unless two tabs keep at one instant. It's stored in the browser and shared by its tabs, and a study shows only once it's stored. One that can't be read shows as damaged, and takes up a place until it's deleted. Delete asks first. A browser that clears the site's data clears the shelf too, so download what matters.
+- **Names** are "Study 1" and so on, one past the highest such name on the shelf. A number above 2⁵⁶ doesn't count. You can give one up to 48 characters, not counting spaces at its ends, and a blank name leaves the old one.
 - **Open** puts a study on the table with time frozen. Resume or a touch starts the rubber from rest. Undo and Redo are offered as for Start over, and the study's pins and cling count as yours. Working on it never changes the study.
 - **Download** saves a study as one JSON file, and **Add a file** shelves it as the newest, under its own name. A file is refused if it isn't a study, is cut short, or has what the table could never hold.
 
@@ -49,7 +49,7 @@ Printers set their screens at 15°, 75°, 0° and 45° precisely so that they do
 
 - Proved: each tick removes exactly the bonds whose pull exceeds the cling that the slider is set to (`Rig.step`, `step_rig`), and nothing else that's done to the rig removes any (`Rig`). The page ticks the rig only from its clock, by way of `step_rig` (app.stet). The pull is the distance between a bond's ends (`pull_is_the_distance`), so a bond with no gap never parts.
 - Proved: a new bond starts with at most a tenth of the weakest cling, and joins two different sheets that are on the table (`rub`). Each step up the slider clings at least a fifth harder (`a_higher_setting_clings_harder`).
-- Proved: a rub changes nothing while time is frozen (`studio.rub`), and nothing else on the page makes bonds, but for a trick on its own fresh sheets (app.stet).
+- Proved: a rub changes nothing while time is frozen (`studio.rub`), and nothing else on the page makes bonds, but for a trick on its own fresh sheets and a study that's opened (app.stet).
 - Proved: each tick closes every bond that's left, and closing one makes its ends meet (`Bond.close`). That second proof is for a gap of up to 10 units, which is the strongest cling, at a bond whose rubber could go 41 units nearer to the frame, and that has an end that's clear of the pins. On flat sheets with no pins, that takes in every spot that's 50 units or more from the frame (`flat_sheets_have_room`).
 - Only tested: the spots that are nearer to the frame than that. Each spot along the four edges is opened and closed on flat sheets, and a patch by each edge is pulled along it.
 - Only tested: what a whole patch does, since closing one bond reopens its neighbors a little. Folded sheets that are pressed while they lie still stay still and never part, a dragged patch moves as one and peels from its edge, and each setting of the slider takes a longer drag. That a press makes bonds is only tested too: each spot under the thumb gets one, however the sheets are stretched or stacked. In a fold, it bonds just one layer.
@@ -60,12 +60,12 @@ Printers set their screens at 15°, 75°, 0° and 45° precisely so that they do
 - Proved: a hand that leaves a pin puts it through the rubber that it held (`Rig.step`), and a pin is refused just when 24 are in or on their way (`Stroke.pin`).
 - Only tested: that letting go tells the hand to leave its pin, that the distortion round the pin stays too, to within a unit for a drag of any length, and that a click reaches the pin that's under it.
 
-Start over, a trick and Undo replace the sheets altogether, so they're outside those last two rules.
+Start over, a trick, Undo and Open replace the sheets altogether, so they're outside those last two rules. The sheets that they put on the table keep them.
 
 **A moment that you wind back to shows the picture that you saw then.**
 
 - Proved: the reel holds at most 400 moments, a recorded one never changes, and only the oldest of a full reel is forgotten (`Reel`, `Timeline`). None is added or forgotten while you're wound back (`Timeline`).
-- Proved: winding to a moment puts its shapes, angles and lifted sheets on show, and leaves the present alone. Returning shows the present. A change of angles or of an eye is made to the picture on show and to the present, and alters nothing else in either (`Timeline`).
+- Proved: winding to a moment puts its shapes, angles and lifted sheets on show, and leaves the present's picture alone. Returning shows the present. A change of angles or of an eye is made to the picture on show and to the present's, and alters nothing else in either picture (`Timeline`).
 - Only tested: that what's recorded is what was seen, and that the views go by the moment on show. Sessions of random steps are watched frame by frame, and compared with the whole reel. Tests also check after every event that the timeline's present has the table's angles and lifted sheets.
 
 **Any moment can be saved as a poster.**
@@ -77,6 +77,24 @@ Start over, a trick and Undo replace the sheets altogether, so they're outside t
 
 - Proved: the sheets with their pins and bonds, the stacking order, the lifted sheets, the angles, the sheet in hand and the cling setting are all put aside (`setup`), and all put back (`restore`). Any code that restores a setup is handed the one that it replaced (`swap_in`, app.stet), and pulling out all the pins first puts the table aside with every pin where it was (`remove_all_pins`).
 - Only tested: when Undo and Redo are offered, what they say, and that their buttons restore what was put aside. Each button on the desk that takes pins away is tried.
+
+**A study opens as the picture that you kept.**
+
+- Proved: what's taken from the table has each sheet's exact shape, every bond, every pin that's in or on its way, and no other pin (`Rig.layout`). A study takes that and the Cling setting from the present, or from the moment that's wound back to, with the angles and lifted sheets on show and the present's order (`work_on_show`). Retouching a moment leaves its pins, cling and setting alone (`Timeline`).
+- Proved: any study's file reads back as that study, with every number the same (`Study.file_text`, `read`).
+- Proved: opening puts just those shapes, pins and bonds on the table, with no hands, and with the study's setting, angles, stack and sheet in hand. Time is then frozen, and the work counts as yours (`Rig.laid_out`, `studio.open`).
+- Only tested: that each moment is given the pins, cling and setting of when it first appeared, the way through the browser's storage, and the pixels. Posters are compared byte for byte after a reload and in another browser, and studies from sessions of random steps are opened and compared with what was on show.
+- Only tested: that a study that was kept at rest stays within a tenth of a unit and parts no cling, even where it strains at its bonds or at the frame.
+
+**Whatever you open, the table could have held.**
+
+- Proved: no study, wherever it came from, has more than 24 pins, rubber outside the frame or a sheet that clings to itself (`Study`, `Layout.flaw`). It's opened onto an ordinary rig, so the proofs above about dots, pins and cling cover it.
+- Only tested: the other flaws, such as a pin with a grip that no hand has, and that nothing that the tools make is refused. A bond whose ends are far apart isn't a flaw, and parts at the first tick.
+
+**Nothing but Delete takes a study off the shelf.**
+
+- Proved: the page stores files in just three places (app.stet). Keeping or adding a study and renaming one never remove a file, and a rename writes only under that study's key (`shelve`, `store_renamed`). A tab that has counted twelve stores no more.
+- Only tested: that a new study gets a key of its own, that Delete asks first and takes only its study, and all that two tabs, a full store and a damaged file do. If one tab renames a study at the instant that another deletes it, it may come back.
 
 The proofs are about calls that return, and none says that the page can't panic. Those about the page's own state rest on Stet's model of a page, which is experimental. Everything that the page shows is only tested, by page tests that read back its pixels and its figures.
 
@@ -91,16 +109,19 @@ It's all in site/src.
 |-|-|
 | The picture | art/, separation, ruling |
 | From dots to pixels, which runs as Wasm | screen, plate, ink, printer |
-| The rubber | point, mesh, sheet, grip, hand, cling, rig, and rounding, which has only lemmas |
-| What can be done with it | stack, tool, thumb, trick, snapshot, reel, timeline |
-| The page's state | studio, playback, undo |
-| The views | app, stage, proof_canvas, cling_marks, loupe, keys, poster, poster_dialog and the panels |
+| The rubber | point, mesh, sheet, grip, hand, cling, rig, layout, and rounding, which has only lemmas |
+| What can be done with it | stack, tool, thumb, trick, snapshot, reel, timeline, study |
+| The page's state | studio, playback, undo, shelf |
+| The views | app, stage, proof_canvas, cling_marks, loupe, keys, poster, poster_dialog, study_picture and the panels |
 
 If frames come late, the print drops to 800 pixels across until the sheets are still or frozen. The opening pluck is left out for anyone who has asked for reduced motion.
 
-Of Stet's own parts, it uses the look, icons, extra/sortable, and the dialog, toasts and shortcuts widgets. It leaves these:
+Each moment has its exact shapes, so a full reel takes about 56 MB. A study's file takes up to about 3 MB, with 24 pins and cling all over. If its rubber also strains at the frame, it takes about a second to open. Its format is recorded in saved/, so run `stet accept` after changing it.
+
+Of Stet's own parts, it uses the look, icons, extra/sortable, the file button from uploads, and the dialog, toasts and shortcuts widgets. It leaves these:
 
 - extra/zoomable scales a finished picture, which would add a false moiré, and it wants the drag for itself. The loupe prints its dots afresh.
 - extra/gestures merges fingers into one pan and zoom, and here each finger needs its own grip.
-- extra/undo keeps a history of a document, and the only steps to undo here are clearing the table and pulling out its pins, which a toast does.
+- extra/undo keeps a history of a document, and the only steps to undo here are clearing the table, opening a study and pulling out the pins, which a toast does.
+- storage.records shows a change before it's stored, and a study mustn't show as kept until it is. The shelf uses Storage's files directly.
 - Tooltips would hide on a phone what the hints under the controls already say.
