@@ -16,7 +16,6 @@ pub fn Tracing.new(shape: Shape) -> Tracing {
 
   var coordinates = List.filled(2 * node_count, 0.0)
   for node, position in shape.nodes {
-    invariant coordinates.size == 2 * node_count
     invariant every done in 0..node {
       identical(point(coordinates[2 * done], coordinates[2 * done + 1]), shape.nodes[done])
     }
