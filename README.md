@@ -19,6 +19,14 @@ It's written in Stet, whose pages are experimental. It has only been tried in Ch
 - **Show me** performs a trick on fresh sheets. If that, Start over or the button that pulls out the pins clears pins or cling of yours, you're offered Undo for ten seconds. It puts the whole table back as it was, and if that clears newer pins or cling, you're offered Redo. A pin that's pulled out by its head gets no Undo. A reload clears the table, and keeps only the shelf.
 - It all works from the keyboard too. Press `?` for the keys.
 
+### Smoothing one sheet
+
+- **Smooth,** or `X`, pulls out the pins of the sheet in hand, with any that are on their way. Every hand on that sheet lets go and leaves no pin. The other sheets keep their pins and hands, and no setting changes.
+- **The sheet is flat and still at once,** and so are any that cling to it, if none of them is held by a pin or a hand and they were pressed while they lay in register.
+- **Smooth takes no cling away.** If cling keeps the sheet from lying flat, it and the sheets that it clings to ease to rest together, and part only where their pull exceeds their cling. If it comes free on the way, it's flat at once. Taking hold of any of those sheets, or moving a hand that's on one, makes them springy again.
+- **Like a touch,** it goes by the present, returns to it and starts time. So it's disabled when all four of the present's sheets are lifted, whichever moment is on show. On a table that's at rest, it does nothing more to a sheet that has no pins.
+- **Undo** is offered if it pulled out pins of yours, and the notice counts only those. Redo is offered if Undo took away pins or cling, so the pins that the other sheets had all along don't count.
+
 ### Studies
 
 - **Keep,** or `E`, shelves the picture on show as a study, and changes nothing on the table. A study has the sheets' shapes, pins, cling, Cling setting, angles, lifted sheets, stacking order and sheet in hand. No hand is kept, but a pin that's on its way is put in where its hand has got to.
