@@ -77,6 +77,28 @@ pub fn Bonds.includes(self, other: Bonds) -> Bool {
 // Rubber that's further apart than this isn't touching.
 const touching_gap = 0.01
 
+// These sheets, and all that cling to them, directly or by way of others.
+pub fn Bonds.joined_to(self, inks: [Ink]) -> List<Ink> {
+  claim every ink in inks { result.has(ink) }
+  claim every bond in @all { result.has(bond.upper) == result.has(bond.lower) }
+
+  var joined: List<Ink> = inks
+  loop {
+    bond = @all.first_where(it => joined.has(it.upper) != joined.has(it.lower)) else return joined
+    joined.push(if joined.has(bond.upper) { bond.lower } else { bond.upper })
+  }
+}
+
+// Whether the bonds under these sheets would still be closed if all the rubber lay flat.
+pub fn Bonds.are_in_register(self, inks: [Ink]) -> Bool {
+  flat = mesh.Shape.flat()
+  @all.all(bond => {
+    not inks.has(bond.upper)
+      or flat.position_of(bond.upper_place).distance_to(flat.position_of(bond.lower_place))
+        <= touching_gap
+  })
+}
+
 // A spot that's closer than this to a bond is already held. It's just under the spots' spacing.
 const bond_reach = mesh.cell_side - 1.0
 

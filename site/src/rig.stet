@@ -22,7 +22,7 @@ pub type Rig {
       and identical(@bonds.all[..old @bonds.all.size], old @bonds.all[..])
   }
   // A pin holds until it's pulled out.
-  claim every method except [remove_pin, remove_all_pins] {
+  claim every method except [remove_pin, remove_all_pins, smooth] {
     every i in 0..Ink.all.size { keeps_pins((old @sheets)[i], @sheets[i]) }
   }
   // No two pins have the same id, so pulling one out takes no other with it.
@@ -211,6 +211,24 @@ pub fn Rig.remove_all_pins(edit self) {
   for _, edit hand in @hands {
     if edit hand.leaving is some(leaving) { leaving.leaves_pin = false }
   }
+}
+
+// Pulls out one sheet's pins, takes every hand off it, and lays it flat if its cling allows.
+pub fn Rig.smooth(edit self, ink: Ink) {
+  for pin in copy @sheets[Int(ink)].pins { @sheets[Int(ink)].remove_pin(pin.id) }
+  @hands.retain((_, hand) => hand.ink != ink)
+  _ = lay_flat(edit @sheets, @bonds, @hands, ink)
+}
+
+// Lays a sheet flat and still, with all that cling to it. Returns false, and changes nothing, if a
+// pin or a hand holds any of them, or if that would pull on a bond.
+fn lay_flat(edit sheets: [Sheet], bonds: Bonds, hands: Map<Int, Hand>, ink: Ink) -> Bool {
+  joined = bonds.joined_to([ink])
+  is_held = joined.any(it => not sheets[Int(it)].pins.is_empty())
+    or hands.any((_, hand) => joined.has(hand.ink))
+  if is_held or not bonds.are_in_register(joined) { return false }
+  for it in joined { sheets[Int(it)] = Sheet() }
+  true
 }
 
 // Where a pin or a hand is on the print.
