@@ -4,6 +4,7 @@ import ./grip { Pose }
 import ./hand { Hand, Hold, Leaving }
 import ./ink { Ink }
 import ./layout { KeptPin, Layout, Tracing }
+import ./mesh { Shape }
 import ./point { Point }
 import ./sheet { Pin, Sheet, pins_held, tick }
 import ./snapshot { Snapshot }
@@ -14,6 +15,9 @@ pub type Rig {
   pub readonly bonds: Bonds,
   pub readonly hands: Map<Int, Hand>,
   next_id: Int,
+
+  // The sheets that have been smoothed, but that cling has so far kept from lying flat or still.
+  easing: List<Ink> = [],
 }
   claim @sheets.size == Ink.all.size
   // Nothing but a tick takes a bond away.
@@ -144,6 +148,7 @@ pub fn Rig.snapshots(self) -> List<Snapshot> { @sheets.map(sheet => Snapshot(she
 pub fn Rig.grab(edit self, ink: Ink, at: Point, hold: Hold, pace: F64 = 22.0) -> Int {
   claim identical(@bonds, old @bonds) and identical(@sheets, old @sheets)
 
+  @stop_easing(ink)
   @hands[@next_id] = Hand { ..Hand(ink, @sheets[Int(ink)].shape, at, hold), pace }
   @next_id += 1
   @next_id - 1
@@ -152,7 +157,13 @@ pub fn Rig.grab(edit self, ink: Ink, at: Point, hold: Hold, pace: F64 = 22.0) ->
 pub fn Rig.steer(edit self, id: Int, goal: Pose) {
   claim identical(@bonds, old @bonds) and identical(@sheets, old @sheets)
 
+  if @hands.get(id)?.ink is some(ink) { @stop_easing(ink) }
   if edit @hands.get(id) is some(hand) { hand.goal = goal }
+}
+
+// Whatever a hand moves is as springy as ever.
+fn Rig.stop_easing(edit self, held: Ink) {
+  @easing.retain(ink => not @bonds.joined_to([ink]).has(held))
 }
 
 pub fn Rig.let_go(edit self, id: Int, leaving: Leaving = Leaving { seconds: 0.0 }) {
@@ -214,10 +225,12 @@ pub fn Rig.remove_all_pins(edit self) {
 }
 
 // Pulls out one sheet's pins, takes every hand off it, and lays it flat if its cling allows.
+// Otherwise it's left to ease to rest, since a jump would rip cling that nothing was pulling on.
 pub fn Rig.smooth(edit self, ink: Ink) {
   for pin in copy @sheets[Int(ink)].pins { @sheets[Int(ink)].remove_pin(pin.id) }
   @hands.retain((_, hand) => hand.ink != ink)
-  _ = lay_flat(edit @sheets, @bonds, @hands, ink)
+  @easing.retain(other => other != ink)
+  if not lay_flat(edit @sheets, @bonds, @hands, ink) { @easing.push(ink) }
 }
 
 // Lays a sheet flat and still, with all that cling to it. Returns false, and changes nothing, if a
@@ -292,8 +305,33 @@ pub fn Rig.step(edit self, cling: F64) -> List<Bond> {
   parted = @bonds.part(@sheets, cling)
   @dismiss_hands()
   for _, edit hand in @hands { hand.move(tick) }
+  before = @shapes_to_calm()
   move_sheets(edit @sheets, @bonds, @hands)
+  @ease(before)
   parted
+}
+
+// The sheets that cling to one that's easing are calmed with it, or they'd go on shaking it.
+fn Rig.shapes_to_calm(self) -> List<(Ink, Shape)> {
+  if @easing.is_empty() { return [] }
+  @bonds.joined_to(@easing).map(ink => (ink, @sheets[Int(ink)].shape))
+}
+
+// Rubber that moves less than this in a tick has come to rest.
+const least_move = 1e-5
+
+// Calms the sheets that had these shapes a tick ago, and lays flat any that now can be.
+fn Rig.ease(edit self, before: [(Ink, Shape)]) {
+  claim identical(@bonds, old @bonds)
+
+  var furthest = 0.0, still_easing = List<Ink>()
+  for (ink, shape) in before { furthest = max(furthest, @sheets[Int(ink)].calm(shape)) }
+  for ink in @easing {
+    is_flat = lay_flat(edit @sheets, @bonds, @hands, ink)
+    if not is_flat and furthest >= least_move { still_easing.push(ink) }
+  }
+
+  @easing = still_easing
 }
 
 fn Rig.dismiss_hands(edit self) {

@@ -129,6 +129,24 @@ pub fn Sheet.take_strain_from(edit self, later: Sheet) -> F64 {
   change
 }
 
+// With this much more drag, the slowest swing just fails to pass its resting place.
+const calming_drag = 10.0
+
+// Slows whatever has moved since `before`, a tick ago, and returns the furthest that any node did.
+// It goes by the moves and not the speeds, since still rubber that's under strain has a speed too.
+pub fn Sheet.calm(edit self, before: Shape) -> F64 {
+  claim identical(@shape, old @shape) and identical(@pins, old @pins)
+
+  var furthest = 0.0
+  for node in 0..node_count {
+    moved = @shape.nodes[node] - before.nodes[node]
+    furthest = max(furthest, moved.length())
+    @speeds[node] -= moved * calming_drag
+  }
+
+  furthest
+}
+
 // Each node is drawn toward its four neighbors.
 fn pull_together(nodes: [Point], edit speeds: [Point]) {
   for row in 1..nodes_across - 1 {

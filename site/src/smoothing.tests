@@ -1,10 +1,10 @@
 // Smoothing a sheet of the rig. The page's button is tried in tools_panel.tests.
 import ./grip { Pose }
 import ./hand { Leaving }
-import ./handling { Handling, handled, pin_a_drag }
+import ./handling { Drag, Handling, dragged, handled, on_grid, pin_a_drag }
 import ./ink { Ink }
 import ./mesh { Shape, middle }
-import ./point { point }
+import ./point { Point, point }
 import ./rig { Rig, run }
 import ./stack { Stack }
 import ./thumb { cling_for }
@@ -56,4 +56,141 @@ test "a sheet that clings to a pinned one, even by way of others, isn't torn fro
   expect run(edit rig, 1.0, cling: cling_for(10)) == 0
   expect rig.pin_marks() == pins and not is_flat(rig, :black)
   for i, sheet in rig.snapshots() { expect sheet.furthest_from(still[i]) < 0.1 }
+}
+
+// Black is pinned this far to the right, and only then pressed to the three flat sheets.
+fn pressed_out_of_register(by: F64) -> Rig {
+  var rig = Rig()
+  pin_a_drag(edit rig, :pull, :black, middle, middle + point(by, 0.0))
+  _ = run(edit rig, 8.0)
+  thumb.rub(edit rig, Stack(), middle, middle)
+  rig
+}
+
+// Black follows a pinned cyan at the middle, and has a pinned pull of its own.
+fn held_by_cyan() -> Rig {
+  var rig = pressed_and_pulled(:cyan)
+  pin_a_drag(edit rig, :pull, :black, point(800.0, 250.0), point(800.0, 210.0))
+  _ = run(edit rig, 8.0, cling: cling_for(10))
+  rig
+}
+
+// The slow way: black's pins are pulled out one by one, and it's left to shiver.
+fn left_to_shiver(take rig: Rig, cling: F64) -> Rig {
+  for pin in rig.pin_marks() {
+    if pin.ink == :black { rig.remove_pin(pin.id) }
+  }
+
+  _ = run(edit rig, 10.0, cling: cling)
+  rig
+}
+
+test "a sheet that cling holds eases, in a second, to where it would have shivered to in ten" {
+  set_time_limit(2m)
+  var rig = if each(true, false) { held_by_cyan() } else { pressed_out_of_register(40.0) }
+  rest = left_to_shiver(rig, cling_for(10)).snapshots()[3]
+  expect rest.furthest_from(Rig().snapshots()[3]) > 10.0
+  rig.smooth(:black)
+
+  // It only ever gets nearer, but for the rounding of a snapshot.
+  var distance = rig.snapshots()[3].furthest_from(rest)
+  expect distance > 15.0
+  for quarter in 1..=12 {
+    expect run(edit rig, 0.25, cling: cling_for(10)) == 0
+    now = rig.snapshots()[3].furthest_from(rest)
+    expect now < distance + 0.05 and (quarter < 4 or now < 0.2)
+    distance = now
+  }
+}
+
+test "cling that can't take the smoothed sheet's pull peels, and then the sheet is flat" {
+  (by, stickiness) = each((200.0, 3), (40.0, 2))
+  var rig = pressed_out_of_register(by)
+  rig.smooth(:black)
+  expect rig.bonds.all.size == 3 * 37 and not is_flat(rig, :black)
+  expect run(edit rig, 0.75, cling: cling_for(stickiness)) == 37
+  expect rig.sheets[3] == Rig().sheets[3]
+}
+
+test "a sheet that another's hand is dragging is flat as soon as it's let go" {
+  var rig = Rig()
+  thumb.rub(edit rig, Stack(), middle, middle)
+  id = rig.grab(:black, middle, :pull, pace: 1.0)
+  rig.steer(id, Pose { shift: point(40.0, 0.0) })
+  rig.let_go(id, leaving: Leaving { seconds: 1.0 })
+  _ = run(edit rig, 0.5, cling: cling_for(6))
+  rig.smooth(:cyan)
+  expect run(edit rig, 0.4, cling: cling_for(6)) == 0
+  expect rig.hands.size == 1 and not is_flat(rig, :cyan)
+  expect run(edit rig, 0.2, cling: cling_for(6)) == 0 and is_flat(rig, :cyan)
+}
+
+const corner = Point { x: 250.0, y: 750.0 }
+
+// How far black's corner goes past its resting place, once a hand that has pulled it lets go.
+fn overshoot(take rig: Rig, hand: Int) -> F64 {
+  rig.steer(hand, Pose { shift: point(20.0, 0.0) })
+  _ = run(edit rig, 0.3, cling: cling_for(10))
+  rig.let_go(hand)
+  var leftmost = mesh.side, x = 0.0
+  for _ in 0..800 {
+    _ = run(edit rig, 0.01, cling: cling_for(10))
+    x = rig.sheets[3].shape.position_of(mesh.place_at(corner)).x
+    leftmost = min(leftmost, x)
+  }
+
+  x - leftmost
+}
+
+test "a sheet that's still easing is springy at once for a new hand, or one that was on another" {
+  set_time_limit(2m)
+  var rig = pressed_out_of_register(10.0)
+  thumb.rub(edit rig, Stack(), corner, corner)
+  early = if each(true, false) { some(rig.grab(:yellow, corner, :pull)) } else { none }
+  rig.smooth(:black)
+  _ = run(edit rig, 0.05, cling: cling_for(10))
+  hand = early else rig.grab(:black, corner, :pull)
+  expect overshoot(rig, hand) > 3.0
+}
+
+test "once a smoothed sheet is at rest, pulling out another's pin sets it shivering as usual" {
+  var rig = held_by_cyan()
+  rig.smooth(:black)
+  _ = run(edit rig, 3.0, cling: cling_for(10))
+  rig.remove_all_pins()
+  _ = run(edit rig, 0.5, cling: cling_for(10))
+  expect rig.sheets[3].shape.position_of(mesh.place_at(middle)).x < 495.0
+}
+
+test "a sheet that clings to one that strains at the frame doesn't make it twitch" {
+  set_time_limit(2m)
+  var rig = handled(each(Handling.all), :cyan)
+  _ = run(edit rig, 10.0)
+  thumb.rub(edit rig, Stack(), middle, middle)
+  still = rig.snapshots()
+  rig.smooth(:black)
+  for _ in 0..120 {
+    expect rig.step(cling_for(1)).is_empty()
+    for i, sheet in rig.snapshots() { expect sheet.furthest_from(still[i]) < 0.1 }
+  }
+}
+
+test "however sheets are dragged and pressed, two that are smoothed soon lie still" (
+  drags: [Drag; 2],
+  last: Drag,
+) {
+  set_time_limit(5m)
+  var rig = dragged(drags)
+  thumb.rub(edit rig, Stack(), on_grid(last.from), on_grid(last.from))
+  pin_a_drag(edit rig, :pull, last.ink, on_grid(last.from), on_grid(last.to))
+  inks = [last.ink, drags[0].ink]
+  others = rig.pin_marks().filter(pin => not inks.has(pin.ink))
+  for ink in inks { rig.smooth(ink) }
+  _ = run(edit rig, 2.0)
+  still = rig.snapshots()
+  _ = run(edit rig, 0.3)
+  expect rig.pin_marks() == others and rig.layout().flaw() is none
+  for ink in inks {
+    expect rig.snapshots()[Int(ink)].furthest_from(still[Int(ink)]) < 0.5
+  }
 }
