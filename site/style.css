@@ -170,7 +170,8 @@ body { display: grid; align-content: center; min-height: 100dvh; background: #16
 .choices { display: flex; gap: 0.375rem }
 .choices button { flex: 1 1 auto; padding-inline: 0.25rem }
 .freeze, .keep button { flex: none; width: 6.5rem }
-.keep small { flex: 1 }
+.smooth button { flex: none; min-width: 9.5rem }
+.keep small, .smooth small { flex: 1 }
 
 .sheets ul { display: grid; grid-template-columns: repeat(4, minmax(0, 1fr)); gap: 0.5rem }
 .sheets li { position: relative; display: block; padding: 0; border: 0; background: none }

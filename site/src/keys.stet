@@ -7,10 +7,11 @@ import ./playback
 import ./point { Point, point }
 import ./poster_dialog
 import ./shelf
+import ./sheets_panel
 import ./studio
 import ./tool { Tool }
 
-type Shortcut = ink(Ink) | tool(Tool) | pin | freeze | keep | poster | help
+type Shortcut = ink(Ink) | tool(Tool) | pin | smooth | freeze | keep | poster | help
 
 const commands: List<Command<Shortcut>> = [
   Command { id: :ink(:cyan), label: "Take cyan", keys: "c" },
@@ -21,6 +22,7 @@ const commands: List<Command<Shortcut>> = [
   Command { id: :tool(:twist), label: "Twist", keys: "2" },
   Command { id: :tool(:press), label: "Press", keys: "3" },
   Command { id: :pin, label: "Pin where I let go", keys: "p" },
+  Command { id: :smooth, label: "Smooth the sheet in hand", keys: "x" },
   Command { id: :freeze, label: "Freeze or resume", keys: "f" },
   Command { id: :keep, label: "Keep a study", keys: "e" },
   Command { id: :poster, label: "Make a poster", keys: "s" },
@@ -37,6 +39,7 @@ pub fn run_shortcut(event: KeyEvent) {
     :ink(ink) => studio.choose_ink(ink)
     :tool(tool) => studio.choose_tool(tool)
     :pin => studio.set_leaves_pins(not studio.leaves_pins)
+    :smooth => sheets_panel.smooth()
     :freeze => playback.toggle()
     :keep => shelf.keep()
     :poster => poster_dialog.open()

@@ -6,6 +6,8 @@ import ./playback
 import ./proof_canvas { ProofCanvas }
 import ./studio
 
+pub fn smooth() { _ = studio.smooth() }
+
 pub view SheetsPanel() {
   <section class="sheets">
     <header>
@@ -22,6 +24,12 @@ pub view SheetsPanel() {
     >
       view row(ink) { <SheetTile ink={ink}/> }
     </Sortable>
+    <div class="setting smooth">
+      <button class="small" disabled={not studio.has_a_sheet_in_hand} on.click={smooth()}>
+        <Icon name={icons.paint_roller}/>"Smooth {studio.ink.name}"
+      </button>
+      <small>"Pulls out its pins, and lays it flat."</small>
+    </div>
   </section>
 }
 

@@ -1,4 +1,4 @@
-// Smoothing a sheet of the rig. The page's button is tried in tools_panel.tests.
+// Smoothing a sheet of the rig. The page's button and key are tried in smooth_button.tests.
 import ./grip { Pose }
 import ./hand { Leaving }
 import ./handling { Drag, Handling, dragged, handled, on_grid, pin_a_drag }

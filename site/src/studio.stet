@@ -186,6 +186,26 @@ pub fn remove_all_pins() -> Setup {
   pinned
 }
 
+// Like a touch, this goes by the present, whichever moment is on show.
+pub live has_a_sheet_in_hand = @stack.is_on_table(@ink)
+
+// Smooths the sheet in hand, if there is one, and returns the table as it was.
+pub fn smooth() -> Setup {
+  before = setup()
+  if not @has_a_sheet_in_hand { return before }
+
+  // Rubber at rest is as flat as it will lie, and stirring it could only change a rounding.
+  if not @is_moving and @rig.hands.is_empty() and @rig.sheets[Int(@ink)].pins.is_empty() {
+    playback.resume()
+    return before
+  }
+
+  @touches.retain((_, touch) => not (touch is :holding(stroke) and stroke.ink == @ink))
+  @rig.smooth(@ink)
+  cut_to_the_table()
+  before
+}
+
 // Everything that starting over replaces.
 pub data Setup {
   rig: Rig,
@@ -238,7 +258,11 @@ fn restore(setup: Setup) {
   @ink = setup.ink
   @stickiness = setup.stickiness
   @is_touched = setup.is_touched
+  cut_to_the_table()
+}
 
+// Shows a change that was made at a stroke, and keeps the picture before it as a moment.
+fn cut_to_the_table() {
   // This comes before waking, so that a present that was changed out of sight isn't kept.
   playback.cut_to(Still { sheets: @rig.snapshots(), ruling: @ruling, lifted: @stack.lifted })
   wake()

@@ -1,0 +1,251 @@
+// Smooth, as a visitor uses it.
+import test_tabs { BrowserTab, css, role, wait }
+import ./ink { Ink }
+import ./mesh { Shape }
+import ./point { Point }
+import ./rig { Rig }
+import ./shelving { keep_and_read, keep_study, poster_of }
+import ./study { Study }
+import ./tools_panel { strained_cling }
+import ./visitor { fingerprint, hold, open_studio, pin_a_pull, point_at, settle, shows }
+
+with test_tabs
+
+fn shape_of(kept: Study, ink: Ink) -> Shape { kept.work.layout.sheets[Int(ink)].shape() }
+
+fn is_flat(tab: BrowserTab, ink: Ink) -> Bool { shape_of(keep_and_read(tab), ink) == Shape.flat() }
+
+// Where the pins' heads are on the print, however the page is scrolled.
+fn pins_on(tab: BrowserTab) -> List<(F64, F64)> {
+  print = tab.bounding_box(visitor.print())
+  tab.bounding_boxes(css(".pin")).map(box => (box.x - print.x, box.y - print.y))
+}
+
+fn moments(tab: BrowserTab) -> Int {
+  (tab.attribute("Wind back", "max") else "").to_int() else panic("the slider has no end")
+}
+
+// One pin in cyan, and two in black, which is left in hand.
+fn three_pins() -> BrowserTab {
+  tab = open_studio()
+  tab.click("Pin where I let go")
+  tab.click("Cyan")
+  pin_a_pull(tab, (300, 300), (330, 310))
+  settle()
+  tab.click("Black")
+  pin_a_pull(tab, (780, 280), (780, 240))
+  tab.click("Twist")
+  pin_a_pull(tab, (400, 700), (500, 700))
+  settle()
+  tab
+}
+
+test "Smooth flattens the sheet in hand, and leaves another's pin and rubber where they were" {
+  set_time_limit(3m)
+  tab = three_pins()
+  (pins, cyan) = (pins_on(tab), shape_of(keep_and_read(tab), :cyan))
+  expect pins.size == 3 and not is_flat(tab, :black)
+  tab.click("Smooth black")
+  for _ in 0..2 {
+    wait(1s)
+    now = keep_and_read(tab)
+    expect shape_of(now, :black) == Shape.flat()
+    expect pins_on(tab) == [pins[0]] and tab.is_visible("Pull out this cyan pin")
+    for node, at in shape_of(now, :cyan).nodes { expect at.distance_to(cyan.nodes[node]) < 0.5 }
+  }
+
+  expect tab.texts(css("[aria-pressed=true]")) == ["Black", "Twist", "A hair apart"]
+  expect tab.is_checked("Pin where I let go")
+}
+
+// How far right of its home the middle of magenta is.
+fn swing_of_magenta(tab: BrowserTab) -> F64 {
+  shape_of(keep_and_read(tab), :magenta).position_of(mesh.place_at(mesh.middle)).x - 500.0
+}
+
+fn pluck(tab: BrowserTab) {
+  hold(tab, (500, 500), (600, 500))
+  tab.pointer_up()
+  wait(500ms)
+}
+
+test "Smooth stops a swing, which can be wound back to, and the sheet is as springy as ever" {
+  set_time_limit(5m)
+  tab = open_studio()
+  tab.click("Fanned")
+  tab.click("Lift yellow off")
+  (noted, poster) = (fingerprint(tab), poster_of(tab))
+  tab.click("Magenta")
+  pluck(tab)
+  swinging = fingerprint(tab)
+  tab.click("Smooth magenta")
+  wait(1s)
+  expect fingerprint(tab) == noted and poster_of(tab) == poster and not tab.is_visible("Undo")
+  tab.type("Wind back", "{moments(tab) - 1}")
+  expect fingerprint(tab) == swinging and swinging != noted
+
+  tab.click("Resume")
+  pluck(tab)
+  tab.click("Freeze")
+  expect swing_of_magenta(tab) < -20.0
+  tab.click("Resume")
+  wait(600ms)
+  tab.click("Freeze")
+  expect swing_of_magenta(tab) > 10.0
+}
+
+test "a trick plays on without its hand on the smoothed sheet" {
+  set_time_limit(2m)
+  tab = open_studio()
+  tab.click("Rosettes")
+  wait(1s)
+  tab.click("Cyan")
+  tab.click("Smooth cyan")
+  expect tab.count(css(".fingertip")) == 2 and not tab.is_visible("Undo")
+  wait(4s)
+  layout = keep_and_read(tab).work.layout
+  expect layout.sheets[0].shape() == Shape.flat() and tab.count(css(".pin")) == 2
+  expect layout.pins.map(pin => pin.ink) == [:magenta, :black]
+  for i, at in [Point { x: 330.0, y: 720.0 }, mesh.middle] {
+    pin = layout.pins[i]
+    expect layout.sheets[Int(pin.ink)].shape().position_of(pin.place).distance_to(at) < 1.0
+  }
+}
+
+test "the key makes a hand let go of the sheet, and its release leaves no pin and no flick" {
+  set_time_limit(2m)
+  tab = open_studio()
+  tab.click("Pin where I let go")
+  if each(true, false) {
+    hold(tab, (500, 500), (560, 500))
+    tab.press("x")
+    point_at(tab, (600, 500))
+  } else {
+    // A pointer that never moves would leave a tack.
+    hold(tab, (500, 500), (500, 500))
+    tab.press("x")
+  }
+
+  expect tab.count(css(".fingertip")) == 0
+  tab.pointer_up()
+  wait(1s)
+  expect tab.is_visible("No pins") and shows(tab, Rig().snapshots(), Ink.all, :hairline)
+}
+
+test "a hand on another sheet keeps its hold, and leaves its pin" {
+  tab = open_studio()
+  tab.click("Pin where I let go")
+  hold(tab, (500, 500), (560, 500))
+  tab.press("c")
+  tab.press("x")
+  expect tab.count(css(".fingertip")) == 1
+  tab.pointer_up()
+  wait(1s)
+  expect tab.is_visible("Pull out this black pin")
+}
+
+test "Smooth starts an opened study, and doesn't change the one on the shelf" {
+  set_time_limit(3m)
+  tab = open_studio()
+  tab.click("Bands")
+  settle()
+  (name, print, pins) = (keep_study(tab), fingerprint(tab), pins_on(tab))
+  tab.click("Open {name}")
+  expect tab.is_visible("Frozen")
+  tab.click("Smooth black")
+  wait(1s)
+  expect not tab.is_visible("Frozen") and shows(tab, Rig().snapshots(), Ink.all, :hairline)
+  tab.click("Open {name}")
+  expect fingerprint(tab) == print
+  tab.click("Resume")
+  expect pins.size == 2 and pins_on(tab) == pins
+}
+
+test "a sheet that's flat and still gets no new pixel or moment, whatever is pinned beside it" {
+  set_time_limit(3m)
+  tab = open_studio()
+  fresh = fingerprint(tab)
+  tab.click("Smooth black")
+  wait(1s)
+  expect fingerprint(tab) == fresh and tab.is_disabled("Wind back")
+
+  tab.click("Rosettes")
+  wait(3500ms)
+  tab.click("Smooth black")
+  settle()
+  (before, recorded) = (keep_and_read(tab).work, moments(tab))
+  tab.type("Wind back", "3")
+  for _ in 0..3 {
+    tab.click("Smooth black")
+    wait(1s)
+  }
+
+  expect not tab.is_visible("Frozen") and tab.value("Wind back") == "{recorded}"
+  expect moments(tab) == recorded and keep_and_read(tab).work == before
+}
+
+test "with all four sheets lifted, there's nothing to smooth" {
+  tab = open_studio()
+  tab.click("Pin where I let go")
+  pin_a_pull(tab, (500, 500), (560, 500))
+  for ink in Ink.all {
+    expect not tab.is_disabled("Smooth black")
+    tab.click("Lift {ink.name} off")
+  }
+
+  tab.click("Freeze")
+  tab.press("x")
+  expect tab.is_disabled("Smooth black") and tab.is_visible("Frozen")
+  tab.click("Put black back")
+  tab.click("Resume")
+  expect tab.is_visible("Pull out this black pin") and not tab.is_disabled("Smooth black")
+}
+
+test "Smooth goes back to the present, and the picture that was left there stays on the reel" {
+  set_time_limit(2m)
+  tab = open_studio()
+  tab.click("Bands")
+  wait(4s)
+  pinned = fingerprint(tab)
+  tab.type("Wind back", "2")
+  tab.click("Smooth black")
+  expect not tab.is_visible("Frozen") and shows(tab, Rig().snapshots(), Ink.all, :hairline)
+  tab.type("Wind back", "{moments(tab) - 1}")
+  expect fingerprint(tab) == pinned and keep_and_read(tab).work.layout.pins.size == 2
+}
+
+test "Smooth parts no cling that's under strain, whichever sheet is in hand" {
+  set_time_limit(3m)
+  tab = strained_cling()
+  tab.click("Cyan")
+  tab.click("Smooth cyan")
+  wait(1s)
+  expect tab.is_visible("Cyan clings at 37 spots") and not is_flat(tab, :cyan)
+  tab.click("Black")
+  tab.click("Smooth black")
+  wait(1s)
+  expect tab.is_visible("Black clings at 37 spots")
+  expect shows(tab, Rig().snapshots(), Ink.all, :hairline)
+}
+
+test "Smooth is in view on a laptop, beside a print that's as large as ever, and has its key listed" {
+  tab = open_studio()
+  tab.resize(1280, 720)
+  button = tab.bounding_box("Smooth black")
+  expect button.y >= 0.0 and button.y + button.height <= 720.0
+  expect tab.bounding_box(visitor.print()).width == 656.0
+  tab.click("Keys")
+  expect tab.has_text(role(:dialog), "Smooth the sheet in hand")
+}
+
+test "Smooth works on a phone" {
+  set_time_limit(2m)
+  tab = open_studio()
+  tab.resize(360, 740)
+  tab.tap("Rosettes")
+  wait(3500ms)
+  tab.tap("Magenta")
+  tab.tap("Smooth magenta")
+  expect tab.count(css(".pin")) == 2 and is_flat(tab, :magenta)
+  expect not tab.overflows_horizontally(css("html"))
+}
