@@ -26,6 +26,7 @@ type Step =
   | flick
   | ripples
   | start_over
+  | smooth
   | freeze_or_resume
   | wind_back(Int)
 
@@ -43,6 +44,7 @@ fn take_step(tab: BrowserTab, step: Step) {
     :flick => tab.click(visitor.print())
     :ripples => tab.click("Ripples")
     :start_over => tab.click("Start over")
+    :smooth => tab.press("x")
     :freeze_or_resume => tab.click(css(".freeze"))
     :wind_back(by) => if end_of_slider(tab) > 0 {
       tab.type("Wind back", "{max(end_of_slider(tab) - by, 0)}")
@@ -145,7 +147,7 @@ test "a sheet that was lifted until starting over is still lifted in that moment
 
 test "a present that's changed out of sight is kept only as it was seen" {
   set_time_limit(2m)
-  ending = each(Step.freeze_or_resume, Step.start_over, Step.wind_back(0), Step.flick)
+  ending = each(Step.freeze_or_resume, Step.start_over, Step.wind_back(0), Step.flick, Step.smooth)
   expect_a_true_record([
     :flick,
     :angles(:printers),

@@ -4,7 +4,7 @@ import ./grip { Pose }
 import ./hand { Hand, Hold, Leaving }
 import ./ink { Ink }
 import ./layout { KeptPin, Layout, Tracing }
-import ./mesh { Shape }
+import ./mesh { Place, Shape }
 import ./point { Point }
 import ./sheet { Pin, Sheet, pins_held, tick }
 import ./snapshot { Snapshot }
@@ -283,6 +283,35 @@ pub fn Rig.hand_marks(self) -> List<Mark> {
 pub fn Rig.pin_count(self) -> Int {
   @sheets.sum(sheet => sheet.pins.size)
     + @hands.count((_, hand) => hand.leaving?.leaves_pin == true)
+}
+
+// What tells a pin from those of another rig, whose ids may be the same. One that's on its way has
+// no pose yet.
+data Tag { id: Int, ink: Ink, place: Place, pose: Pose? }
+
+fn Tag.matches(self, other: Tag) -> Bool {
+  (@id, @ink, @place) == (other.id, other.ink, other.place)
+    and (@pose is none or other.pose is none or @pose == other.pose)
+}
+
+fn Rig.tags(self) -> List<Tag> {
+  var tags = Ink.all.flat_map(ink => {
+    @sheets[Int(ink)].pins.map(pin => Tag { id: pin.id, ink, place: pin.place, pose: pin.grip.pose })
+  })
+
+  for id, hand in @hands {
+    if hand.leaving?.leaves_pin == true {
+      tags.push(Tag { id, ink: hand.ink, place: hand.place, pose: none })
+    }
+  }
+
+  tags
+}
+
+// Counts the pins, in or on their way, that this rig has and `other` doesn't.
+pub fn Rig.pins_missing_from(self, other: Rig) -> Int {
+  theirs = other.tags()
+  @tags().count(tag => not theirs.any(it => it.matches(tag)))
 }
 
 // Moves everything on by one tick, and returns the bonds that gave way.

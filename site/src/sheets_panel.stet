@@ -5,8 +5,13 @@ import ./ink { Ink }
 import ./playback
 import ./proof_canvas { ProofCanvas }
 import ./studio
+import ./undo
 
-pub fn smooth() { _ = studio.smooth() }
+pub action smooth() {
+  overlap if running
+
+  await undo.offer_back(studio.smooth(), :pins)
+}
 
 pub view SheetsPanel() {
   <section class="sheets">

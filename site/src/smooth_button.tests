@@ -4,7 +4,7 @@ import ./ink { Ink }
 import ./mesh { Shape }
 import ./point { Point }
 import ./rig { Rig }
-import ./shelving { keep_and_read, keep_study, poster_of }
+import ./shelving { distance_between, keep_and_read, keep_study, poster_of }
 import ./study { Study }
 import ./tools_panel { strained_cling }
 import ./visitor { fingerprint, hold, open_studio, pin_a_pull, point_at, settle, shows }
@@ -56,6 +56,85 @@ test "Smooth flattens the sheet in hand, and leaves another's pin and rubber whe
 
   expect tab.texts(css("[aria-pressed=true]")) == ["Black", "Twist", "A hair apart"]
   expect tab.is_checked("Pin where I let go")
+}
+
+test "Undo brings back the table, and the pin that stayed is neither counted nor a cause for Redo" {
+  set_time_limit(3m)
+  tab = three_pins()
+  (pins, before) = (pins_on(tab), keep_and_read(tab))
+  tab.click("Smooth black")
+  wait(1s)
+  expect tab.is_visible("2 pins were pulled out.")
+  tab.click("Undo")
+  expect not tab.is_visible("Redo")
+  for _ in 0..2 {
+    expect pins_on(tab) == pins and distance_between(keep_and_read(tab), before) < 0.5
+    wait(1s)
+  }
+}
+
+// A pin in cyan, and then one in black.
+fn two_pins() -> BrowserTab {
+  tab = open_studio()
+  tab.click("Pin where I let go")
+  for (ink, from, to) in [("Cyan", (300, 300), (330, 310)), ("Black", (780, 280), (780, 240))] {
+    tab.click(ink)
+    pin_a_pull(tab, from, to)
+  }
+
+  tab
+}
+
+test "a newer pin that Undo pulls out can be had back, whichever sheet it's in" {
+  set_time_limit(2m)
+  tab = two_pins()
+  older = pins_on(tab)
+  tab.press("x")
+  tab.click(each("Black", "Cyan"))
+  pin_a_pull(tab, (780, 280), (780, 320))
+  newer = pins_on(tab)
+  tab.click("Undo")
+  expect pins_on(tab) == older and tab.is_visible("Undo pulled out your newer pins.")
+  tab.click("Redo")
+  expect pins_on(tab) == newer and newer != older and tab.is_visible("1 pin was pulled out.")
+}
+
+test "a pin that's on its way is counted if it's the smoothed sheet's, and is never a newer one" {
+  set_time_limit(2m)
+  tab = two_pins()
+  (key, notice) = each(("k", "2 pins were pulled out."), ("c", "1 pin was pulled out."))
+  hold(tab, (200, 800), (220, 800))
+  tab.pointer_up()
+  tab.press(key)
+  tab.press("x")
+  wait(1s)
+  expect tab.is_visible(notice) and tab.count(css(".pin")) == (if key == "k" { 1 } else { 2 })
+  tab.click("Undo")
+  wait(1s)
+  expect tab.is_visible("Pull out 3 pins") and not tab.is_visible("Redo")
+}
+
+test "there's no Undo for smoothing a sheet that has no pins, whatever the others have" {
+  set_time_limit(2m)
+  tab = two_pins()
+  tab.click("Yellow")
+  tab.click("Smooth yellow")
+  expect tab.is_visible("Pull out 2 pins") and not tab.is_visible("Undo")
+}
+
+test "Undo brings back cling that peeled as the sheet was smoothed" {
+  set_time_limit(2m)
+  tab = open_studio()
+  tab.click("Pin where I let go")
+  pin_a_pull(tab, (500, 500), (700, 500))
+  tab.type("Cling", "3")
+  visitor.press_at(tab, (700, 550))
+  tab.click("Smooth black")
+  wait(1s)
+  expect tab.is_visible("Black is free") and is_flat(tab, :black)
+  tab.click("Undo")
+  expect tab.is_visible("Black clings at 37 spots") and tab.is_visible("Pull out 1 pin")
+  expect not tab.is_visible("Redo")
 }
 
 // How far right of its home the middle of magenta is.
@@ -155,6 +234,7 @@ test "Smooth starts an opened study, and doesn't change the one on the shelf" {
   tab.click("Smooth black")
   wait(1s)
   expect not tab.is_visible("Frozen") and shows(tab, Rig().snapshots(), Ink.all, :hairline)
+  expect tab.is_visible("2 pins were pulled out.") and tab.is_visible("Undo")
   tab.click("Open {name}")
   expect fingerprint(tab) == print
   tab.click("Resume")

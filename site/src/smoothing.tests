@@ -194,3 +194,10 @@ test "however sheets are dragged and pressed, two that are smoothed soon lie sti
     expect rig.snapshots()[Int(ink)].furthest_from(still[Int(ink)]) < 0.5
   }
 }
+
+test "a pin isn't taken for another rig's that has its id and its place, but another pull" {
+  var rig = Rig(), other = Rig()
+  pin_a_drag(edit rig, :pull, :black, middle, point(540.0, 500.0))
+  pin_a_drag(edit other, :pull, :black, middle, point(460.0, 500.0))
+  expect rig.pins_missing_from(other) == 1 and rig.pins_missing_from(rig) == 0
+}

@@ -216,11 +216,9 @@ pub data Setup {
   is_touched: Bool = false,
 }
 
-// What a trick left by itself isn't worth asking about.
-pub fn Setup.has_work(self, counts_cling: Bool = true) -> Bool {
-  @is_touched and (@rig.pin_count() > 0 or (counts_cling and not @rig.bonds.all.is_empty()))
-}
+pub fn Setup.has_work(self) -> Bool { @rig.pin_count() > 0 or not @rig.bonds.all.is_empty() }
 
+pub fn pins_gone_from(other: Setup) -> Int { other.rig.pins_missing_from(@rig) }
 pub fn has_the_cling_of(other: Setup) -> Bool { @rig.bonds.includes(other.rig.bonds) }
 
 fn setup() -> Setup {

@@ -162,7 +162,7 @@ test "whichever button on the desk takes pins away, Undo brings each back where 
 
   pins = tab.bounding_boxes(css(".pin"))
   var undone = List<Text>()
-  for label in tab.texts(css(".tools button, .tricks button, .angles button")) {
+  for label in tab.texts(css(".smooth button, .tools button, .tricks button, .angles button")) {
     tab.click(label)
     if tab.count(css(".pin")) < 2 {
       wait(300ms)
@@ -174,5 +174,6 @@ test "whichever button on the desk takes pins away, Undo brings each back where 
     expect tab.bounding_boxes(css(".pin")) == pins
   }
 
-  expect undone == ["Pull out 2 pins", "Start over"] + Trick.all.map(trick => "{trick.label}")
+  expect undone
+    == ["Smooth black", "Pull out 2 pins", "Start over"] + Trick.all.map(trick => "{trick.label}")
 }

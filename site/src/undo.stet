@@ -15,9 +15,14 @@ pub fn offer_back(take cleared: Setup, first_loss: Loss) {
       :pins_and_cling
     }
 
-    if not cleared.has_work(counts_cling: loss == :pins_and_cling) { return }
+    // Likewise, the pins of the other sheets outlast smoothing one.
+    pins = studio.pins_gone_from(cleared)
+    has_lost_work = if loss == :pins { pins > 0 } else { cleared.has_work() }
 
-    words = notice(loss, is_redo, cleared.rig.pin_count())
+    // What a trick left by itself isn't worth asking about.
+    if not (has_lost_work and cleared.is_touched) { return }
+
+    words = notice(loss, is_redo, pins)
     if not await toasts.show_with_button(words, if is_redo { "Redo" } else { "Undo" }) { return }
     cleared = studio.swap_in(cleared)
     is_redo = not is_redo
