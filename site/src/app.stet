@@ -18,10 +18,12 @@ import ./shelf
 
 const config = site.Config { base: "./", wasm: ["site/src/printer"] }
 
-// The page pulls out pins only through the two functions that its pin controls call.
+// The page pulls out pins only through the three functions that its pin controls call.
 claim never uses Rig.remove_all_pins except [studio.remove_all_pins]
 claim never uses Rig.remove_pin except [studio.remove_pin, studio.remove_all_pins]
 claim never uses studio.remove_all_pins except [tools_panel.pull_out_pins]
+claim never uses Rig.smooth except [studio.smooth]
+claim never uses studio.smooth except [sheets_panel.smooth]
 
 // Sheets bond only in the studio's rub, which minds the freeze, or as a trick sets up its own rig.
 claim never uses Bonds.press except [studio.rub, Trick.set_up]

@@ -81,6 +81,7 @@ const touching_gap = 0.01
 pub fn Bonds.joined_to(self, inks: [Ink]) -> List<Ink> {
   claim every ink in inks { result.has(ink) }
   claim every bond in @all { result.has(bond.upper) == result.has(bond.lower) }
+  claim if every bond in @all { inks.has(bond.upper) == inks.has(bond.lower) } { result == inks }
 
   var joined: List<Ink> = inks
   loop {

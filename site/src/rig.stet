@@ -227,20 +227,73 @@ pub fn Rig.remove_all_pins(edit self) {
 // Pulls out one sheet's pins, takes every hand off it, and lays it flat if its cling allows.
 // Otherwise it's left to ease to rest, since a jump would rip cling that nothing was pulling on.
 pub fn Rig.smooth(edit self, ink: Ink) {
-  for pin in copy @sheets[Int(ink)].pins { @sheets[Int(ink)].remove_pin(pin.id) }
+  claim is_smoothed(old self, self, ink)
+
+  pins = copy @sheets[Int(ink)].pins
+  for at, pin in pins {
+    invariant every left in @sheets[Int(ink)].pins {
+      any it in pins[at..] { it.id == left.id }
+    }
+
+    @sheets[Int(ink)].remove_pin(pin.id)
+  }
+
   @hands.retain((_, hand) => hand.ink != ink)
   @easing.retain(other => other != ink)
   if not lay_flat(edit @sheets, @bonds, @hands, ink) { @easing.push(ink) }
 }
 
+pub spec fn is_smoothed(before: Rig, after: Rig, ink: Ink) -> Bool {
+  is_free = every bond in before.bonds.all { bond.upper != ink and bond.lower != ink }
+
+  // That sheet has no pin, and no hand that could leave one.
+  after.sheets[Int(ink)].pins.is_empty()
+    and every _, hand in after.hands { hand.ink != ink }
+    // The others have all of theirs.
+    and every i in 0..Ink.all.size {
+      i == Int(ink) or pins_held(before.sheets[i], after.sheets[i])
+    }
+    and every id, hand in before.hands {
+      hand.ink == ink or identical(after.hands.get(id), some(hand))
+    }
+    // No cling is taken away, or put under a pull that could part it.
+    and identical(after.bonds, before.bonds)
+    and every bond in after.bonds.all { is_spared(bond, before.sheets, after.sheets) }
+    // A sheet that clings to nothing is flat and still, and the rest are untouched.
+    and if is_free {
+      every i in 0..Ink.all.size {
+        identical(after.sheets[i], if i == Int(ink) { Sheet() } else { before.sheets[i] })
+      }
+    }
+}
+
+// Whether a bond's pull is what it was, or else a tenth of the weakest cling at most.
+spec fn is_spared(bond: Bond, before: [Sheet], after: [Sheet]) -> Bool {
+  identical(bond.pull(after), bond.pull(before)) or bond.pull(after) <= 0.01
+}
+
 // Lays a sheet flat and still, with all that cling to it. Returns false, and changes nothing, if a
 // pin or a hand holds any of them, or if that would pull on a bond.
 fn lay_flat(edit sheets: [Sheet], bonds: Bonds, hands: Map<Int, Hand>, ink: Ink) -> Bool {
+  require sheets.size == Ink.all.size
+  claim every i in 0..sheets.size { pins_held(old sheets[i], sheets[i]) }
+  claim every bond in bonds.all { is_spared(bond, old sheets, sheets) }
+  claim if every bond in bonds.all { bond.upper != ink and bond.lower != ink }
+      and old sheets[Int(ink)].pins.is_empty()
+      and every _, hand in hands { hand.ink != ink } {
+    every i in 0..sheets.size {
+      identical(sheets[i], if i == Int(ink) { Sheet() } else { old sheets[i] })
+    }
+  }
+
   joined = bonds.joined_to([ink])
   is_held = joined.any(it => not sheets[Int(it)].pins.is_empty())
     or hands.any((_, hand) => joined.has(hand.ink))
   if is_held or not bonds.are_in_register(joined) { return false }
-  for it in joined { sheets[Int(it)] = Sheet() }
+  for it in Ink.all {
+    if joined.has(it) { sheets[Int(it)] = Sheet() }
+  }
+
   true
 }
 
@@ -296,7 +349,12 @@ fn Tag.matches(self, other: Tag) -> Bool {
 
 fn Rig.tags(self) -> List<Tag> {
   var tags = Ink.all.flat_map(ink => {
-    @sheets[Int(ink)].pins.map(pin => Tag { id: pin.id, ink, place: pin.place, pose: pin.grip.pose })
+    @sheets[Int(ink)].pins.map(pin => Tag {
+      id: pin.id,
+      ink,
+      place: pin.place,
+      pose: pin.grip.pose,
+    })
   })
 
   for id, hand in @hands {

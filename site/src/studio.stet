@@ -6,7 +6,7 @@ import ./mesh
 import ./playback
 import ./point { Point }
 import ./reel { Backing, Still }
-import ./rig { Rig }
+import ./rig { Rig, is_smoothed }
 import ./ruling { Ruling }
 import ./sheet { tick }
 import ./stack { Stack }
@@ -191,6 +191,26 @@ pub live has_a_sheet_in_hand = @stack.is_on_table(@ink)
 
 // Smooths the sheet in hand, if there is one, and returns the table as it was.
 pub fn smooth() -> Setup {
+  // The table is put aside first, with every pin still in it.
+  claim any setup() returned kept { identical(kept, result) }
+  claim identical(result.rig.sheets, (old @rig).sheets)
+    and identical(result.rig.bonds, (old @rig).bonds)
+  claim identical(result.stack, @stack) and result.ruling == @ruling
+  claim result.ink == @ink and result.stickiness == @stickiness
+
+  spec is_at_rest = not (old @is_moving)
+    and (old @rig).hands.is_empty()
+    and (old @rig).sheets[Int(old @ink)].pins.is_empty()
+  claim if (old @stack).is_on_table(old @ink) and not is_at_rest {
+    is_smoothed(old @rig, @rig, old @ink)
+  } else {
+    identical(@rig, old @rig)
+  }
+
+  claim playback.is_frozen == (old playback.is_frozen and not @stack.is_on_table(@ink))
+  claim identical(@stack, old @stack) and @ruling == old @ruling and @ink == old @ink
+  claim @tool == old @tool and @leaves_pins == old @leaves_pins and @stickiness == old @stickiness
+
   before = setup()
   if not @has_a_sheet_in_hand { return before }
 
