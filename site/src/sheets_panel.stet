@@ -33,7 +33,7 @@ pub view SheetsPanel() {
       <button class="small" disabled={not studio.has_a_sheet_in_hand} on.click={smooth()}>
         <Icon name={icons.paint_roller}/>"Smooth {studio.ink.name}"
       </button>
-      <small>"Pulls out its pins, and lays it flat."</small>
+      <small>"Unpins it, and lays it flat."</small>
     </div>
   </section>
 }
