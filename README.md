@@ -22,7 +22,7 @@ It's written in Stet, whose pages are experimental. It has only been tried in Ch
 ### Smoothing one sheet
 
 - **Smooth,** or `X`, pulls out the pins of the sheet in hand, with any that are on their way. Every hand on that sheet lets go and leaves no pin. The other sheets keep their pins and hands, and no setting changes.
-- **The sheet is flat and still at once,** and so are any that cling to it, if none of them is held by a pin or a hand and they were pressed while they lay in register.
+- **The sheet is flat and still at once,** and so are any that cling to it, if none of them is held by a pin or a hand and their cling doesn't stop them all lying flat.
 - **Smooth takes no cling away.** If cling keeps the sheet from lying flat, it and the sheets that it clings to ease to rest together, and part only where their pull exceeds their cling. If it comes free on the way, it's flat at once. Taking hold of any of those sheets, or moving a hand that's on one, makes them springy again.
 - **Like a touch,** it goes by the present, returns to it and starts time. So it's disabled when all four of the present's sheets are lifted, whichever moment is on show. On a table that's at rest, it does nothing more to a sheet that has no pins.
 - **Undo** is offered if it pulled out pins of yours, and the notice counts only those. Redo is offered if Undo took away pins or cling, so the pins that the other sheets had all along don't count.
@@ -64,11 +64,17 @@ Printers set their screens at 15°, 75°, 0° and 45° precisely so that they do
 
 **A pin holds until it's pulled out.**
 
-- Proved: whatever else is done to the rig, every pin is still there afterward, with the rubber under it exactly where it was (`Rig`). Pulling one out removes that pin and no other, and the page does so only through the studio's `remove_pin` and `remove_all_pins` (app.stet).
+- Proved: whatever else is done to the rig, every pin is still there afterward, with the rubber under it exactly where it was (`Rig`). Pulling one out removes that pin and no other, and the page does so only through the studio's `remove_pin`, `remove_all_pins` and `smooth` (app.stet).
 - Proved: a hand that leaves a pin puts it through the rubber that it held (`Rig.step`), and a pin is refused just when 24 are in or on their way (`Stroke.pin`).
 - Only tested: that letting go tells the hand to leave its pin, that the distortion round the pin stays too, to within a unit for a drag of any length, and that a click reaches the pin that's under it.
 
 Start over, a trick, Undo and Open replace the sheets altogether, so they're outside those last two rules. The sheets that they put on the table keep them.
+
+**Smooth pulls out every pin of the sheet in hand, and no pin of any other.**
+
+- Proved: afterward that sheet has no pin, and no hand that could leave one. Every other sheet has the same hands and the same pins, with the rubber under them where it was (`is_smoothed`). The angles, stack, sheet in hand, tool and settings are unchanged, and time runs. If that sheet is lifted, the rig and the freeze are left alone (`studio.smooth`).
+- Proved: a sheet that clings to nothing is at once just like a new one, and the other three aren't touched. The exception is one with no pins on a table whose clock has stopped for want of movement, which is left as it is. Smooth itself removes no bond, and leaves each with the pull that it had, or with at most a tenth of the weakest cling (`is_smoothed`). The ticks that follow keep the rules above.
+- Only tested: that sheets which followed the smoothed one go flat with it, and all of the easing. A sheet that cling holds after a pull of 40 units is within a fifth of a unit of its resting place in a second, and is springy again for a hand. Also only tested are that a pointer's release leaves no pin after Smooth, that the picture before is on the reel, and that a flat, still sheet adds no moment.
 
 **A moment that you wind back to shows the picture that you saw then.**
 
@@ -83,8 +89,8 @@ Start over, a trick, Undo and Open replace the sheets altogether, so they're out
 
 **Undo brings the work back.**
 
-- Proved: the sheets with their pins and bonds, the stacking order, the lifted sheets, the angles, the sheet in hand and the cling setting are all put aside (`setup`), and all put back (`restore`). Any code that restores a setup is handed the one that it replaced (`swap_in`, app.stet), and pulling out all the pins first puts the table aside with every pin where it was (`remove_all_pins`).
-- Only tested: when Undo and Redo are offered, what they say, and that their buttons restore what was put aside. Each button on the desk that takes pins away is tried.
+- Proved: the sheets with their pins and bonds, the stacking order, the lifted sheets, the angles, the sheet in hand and the cling setting are all put aside (`setup`), and all put back (`restore`). Any code that restores a setup is handed the one that it replaced (`swap_in`, app.stet), and pulling out all the pins or smoothing a sheet first puts the table aside with every pin where it was (`remove_all_pins`, `studio.smooth`).
+- Only tested: when Undo and Redo are offered, what they say, that a pin on its way comes back, and that their buttons restore what was put aside. Each button on the desk that takes pins away is tried.
 
 **A study opens as the picture that you kept.**
 
@@ -130,6 +136,6 @@ Of Stet's own parts, it uses the look, icons, extra/sortable, the file button fr
 
 - extra/zoomable scales a finished picture, which would add a false moiré, and it wants the drag for itself. The loupe prints its dots afresh.
 - extra/gestures merges fingers into one pan and zoom, and here each finger needs its own grip.
-- extra/undo keeps a history of a document, and the only steps to undo here are clearing the table, opening a study and pulling out the pins, which a toast does.
+- extra/undo keeps a history of a document, and the only steps to undo here are clearing the table, opening a study, smoothing a sheet and pulling out the pins, which a toast does.
 - storage.records shows a change before it's stored, and a study mustn't show as kept until it is. The shelf uses Storage's files directly.
 - Tooltips would hide on a phone what the hints under the controls already say.
