@@ -42,6 +42,8 @@ Printers set their screens at 15°, 75°, 0° and 45° precisely so that they do
 
 ## The rules that it keeps
 
+The print is 1,000 units across, and time moves in ticks of 1/240 s. A bond is one spot where two sheets cling. A hand is any grip on a sheet, yours or a trick's. The rig is the four sheets with their pins, bonds and hands, and the reel is the moments that you can wind back to.
+
 **Each layer keeps exactly the same dots, however far it's pulled.** The rubber knows nothing of the dots, and a screen can't be changed once it's made. Dots stretch with the rubber, so one that's edge-on in the crease of a fold, or squeezed into a corner, can be too faint to see until it's let go.
 
 - Proved: on any shape, each dot gets one spot, at the place where the mesh puts that dot's rubber (`Screen.spots_on`). Every spot whose middle is in the picture is stamped, however it's stretched, and nothing but the screen's spots is (`Plate.new`).
@@ -53,12 +55,12 @@ Printers set their screens at 15°, 75°, 0° and 45° precisely so that they do
 - Proved: any reordering of any films of ink gives exactly the same color (`any_order_gives_the_same_color`). Restacking never loses or doubles a sheet (`Stack`).
 - Only tested: that the colors are the right ones, and that the printer uses that rule for each pixel. It prints all 24 orders and compares them byte for byte, and it has to agree with a plain printer that remembers nothing.
 
-**Two pressed layers come apart only where their pull exceeds their cling.** Pull is measured by the gap that opens at a bond in one tick, of 1/240 s.
+**Two pressed layers come apart only where their pull exceeds their cling.** Pull is measured by the gap that opens at a bond in one tick.
 
 - Proved: each tick removes exactly the bonds whose pull exceeds the cling that the slider is set to (`Rig.step`, `step_rig`), and nothing else that's done to the rig removes any (`Rig`). The page ticks the rig only from its clock, by way of `step_rig` (app.stet). The pull is the distance between a bond's ends (`pull_is_the_distance`), so a bond with no gap never parts.
 - Proved: a new bond starts with at most a tenth of the weakest cling, and joins two different sheets that are on the table (`rub`). Each step up the slider clings at least a fifth harder (`a_higher_setting_clings_harder`).
 - Proved: a rub changes nothing while time is frozen (`studio.rub`), and nothing else on the page makes bonds, but for a trick on its own fresh sheets and a study that's opened (app.stet).
-- Proved: each tick closes every bond that's left, and closing one makes its ends meet (`Bond.close`). That second proof is for a gap of up to 10 units, which is the strongest cling, at a bond whose rubber could go 41 units nearer to the frame, and that has an end that's clear of the pins. On flat sheets with no pins, that takes in every spot that's 50 units or more from the frame (`flat_sheets_have_room`).
+- Proved: each tick closes every bond that's left, and closing one makes its ends meet (`Bond.close`). They're proved to meet only if the gap is at most 10 units, which is the strongest cling, one end is clear of the pins, and the rubber has 41 units of room toward the frame. On flat sheets with no pins, every spot that's 50 units or more from the frame has that room (`flat_sheets_have_room`).
 - Only tested: the spots that are nearer to the frame than that. Each spot along the four edges is opened and closed on flat sheets, and a patch by each edge is pulled along it.
 - Only tested: what a whole patch does, since closing one bond reopens its neighbors a little. Folded sheets that are pressed while they lie still stay still and never part, a dragged patch moves as one and peels from its edge, and each setting of the slider takes a longer drag. That a press makes bonds is only tested too: each spot under the thumb gets one, however the sheets are stretched or stacked. In a fold, it bonds just one layer.
 
@@ -68,13 +70,15 @@ Printers set their screens at 15°, 75°, 0° and 45° precisely so that they do
 - Proved: a hand that leaves a pin puts it through the rubber that it held (`Rig.step`), and a pin is refused just when 24 are in or on their way (`Stroke.pin`).
 - Only tested: that letting go tells the hand to leave its pin, that the distortion round the pin stays too, to within a unit for a drag of any length, and that a click reaches the pin that's under it.
 
-Start over, a trick, Undo and Open replace the sheets altogether, so they're outside those last two rules. The sheets that they put on the table keep them.
+Start over, a trick, Undo and Open replace the sheets altogether, so they're outside those last two rules. The sheets that they put on the table keep them. It isn't proved that nothing else on the page replaces the sheets.
 
 **Smooth pulls out every pin of the sheet in hand, and no pin of any other.**
 
-- Proved: afterward that sheet has no pin, and no hand that could leave one. Every other sheet has the same hands and the same pins, with the rubber under them where it was (`is_smoothed`). The angles, stack, sheet in hand, tool and settings are unchanged, and time runs. If that sheet is lifted, the rig and the freeze are left alone (`studio.smooth`).
-- Proved: a sheet that clings to nothing is at once just like a new one, and the other three aren't touched. The exception is one with no pins on a table whose clock has stopped for want of movement, which is left as it is. Smooth itself removes no bond, and leaves each with the pull that it had, or with at most a tenth of the weakest cling (`is_smoothed`). The ticks that follow keep the rules above.
-- Only tested: that sheets which followed the smoothed one go flat with it, and all of the easing. A sheet that cling holds after a pull of 40 units is within a fifth of a unit of its resting place in a second, and is springy again for a hand. Also only tested are that a pointer's release leaves no pin after Smooth, that the picture before is on the reel, and that a flat, still sheet adds no moment.
+- Proved: afterward that sheet has no pin, and no hand that could leave one. Every other sheet has the same hands and the same pins, with the rubber under them where it was (`is_smoothed`). The angles, stack, sheet in hand, tool and settings are unchanged, and time isn't frozen. With all four sheets lifted, Smooth leaves the sheets and the freeze alone (`studio.smooth`).
+- Proved: a sheet that clings to nothing is flat and still at once, and the other three aren't touched (`is_smoothed`). But if it has no pins and the whole table has come to rest, it's left as it is.
+- Proved: Smooth itself removes no bond, and leaves each with the pull that it had, or with at most a tenth of the weakest cling (`is_smoothed`). Cling can still peel afterward, by the rule above.
+- Only tested: how the rubber moves when the smoothed sheet clings. That includes which other sheets go flat with it, how it eases to rest, and that it's springy again for a hand. Easing can take over a second, and a twist swings past flat on the way (REVIEWS.md).
+- Only tested: that time moves on after Smooth, that letting go of the pointer then leaves no pin, that a flat, still sheet adds no moment, and that the picture before is on the reel. If the sheet has to ease, the reel may have only a picture close to that one (REVIEWS.md).
 
 **A moment that you wind back to shows the picture that you saw then.**
 
@@ -89,12 +93,12 @@ Start over, a trick, Undo and Open replace the sheets altogether, so they're out
 
 **Undo brings the work back.**
 
-- Proved: the sheets with their pins and bonds, the stacking order, the lifted sheets, the angles, the sheet in hand and the cling setting are all put aside (`setup`), and all put back (`restore`). Any code that restores a setup is handed the one that it replaced (`swap_in`, app.stet), and pulling out all the pins or smoothing a sheet first puts the table aside with every pin where it was (`remove_all_pins`, `studio.smooth`).
+- Proved: the sheets with their pins and bonds, the stacking order, the lifted sheets, the angles, the sheet in hand and the cling setting are all put aside (`setup`), and all put back (`restore`). Bringing a table back first puts aside the one that it replaces (`swap_in`, app.stet). Pulling out all the pins or smoothing a sheet first puts the table aside, with every pin where it was (`remove_all_pins`, `studio.smooth`).
 - Only tested: when Undo and Redo are offered, what they say, that a pin on its way comes back, and that their buttons restore what was put aside. Each button on the desk that takes pins away is tried.
 
 **A study opens as the picture that you kept.**
 
-- Proved: what's taken from the table has each sheet's exact shape, every bond, every pin that's in or on its way, and no other pin (`Rig.layout`). A study takes that and the Cling setting from the present, or from the moment that's wound back to, with the angles and lifted sheets on show and the present's order (`work_on_show`). Retouching a moment leaves its pins, cling and setting alone (`Timeline`).
+- Proved: what's taken from the table has each sheet's exact shape, every bond, every pin that's in or on its way, and no other pin (`Rig.layout`). A study takes that and the Cling setting from the present, or from the moment that's wound back to, with the angles and lifted sheets on show and the present's order (`work_on_show`). Changing the angles or an eye while wound back leaves that moment's pins, cling and setting alone (`Timeline`).
 - Proved: any study's file reads back as that study, with every number the same (`Study.file_text`, `read`).
 - Proved: opening puts just those shapes, pins and bonds on the table, with no hands, and with the study's setting, angles, stack and sheet in hand. Time is then frozen, and the work counts as yours (`Rig.laid_out`, `studio.open`).
 - Only tested: that each moment is given the pins, cling and setting of when it first appeared, the way through the browser's storage, and the pixels. Posters are compared byte for byte after a reload and in another browser, and studies from sessions of random steps are opened and compared with what was on show.
