@@ -8,10 +8,23 @@ import ./snapshot { Snapshot }
 
 pub fn print() -> Text { css("canvas.print") }
 
+// The print, with the pins' heads that are on it.
+pub fn stage() -> Text { css(".stage") }
+
 // Opens the page with few frames a second, so that long swings are quick to test. Asking for less
 // motion leaves out the opening pluck.
 pub fn open_studio(browser: Str = "tab") -> BrowserTab {
   tab = open_blank_tab(browser: browser)
+  tab.set_reduced_motion(true)
+  tab.visit("/")
+  tab.set_frame_rate(10)
+  tab
+}
+
+pub fn open_phone() -> BrowserTab {
+  tab = open_blank_tab()
+  tab.add_touch_screen()
+  tab.resize(390, 844)
   tab.set_reduced_motion(true)
   tab.visit("/")
   tab.set_frame_rate(10)
@@ -23,6 +36,17 @@ pub fn scale(tab: BrowserTab) -> F64 { tab.bounding_box(print()).width / 1000.0 
 
 pub fn point_at(tab: BrowserTab, at: (Int, Int)) {
   tab.point_at(print(), F64(at.0) * scale(tab), F64(at.1) * scale(tab))
+}
+
+// Puts a finger on a point of the print, whether or not a pin's head is there.
+pub fn finger_at(tab: BrowserTab, at: (Int, Int)) {
+  tab.finger_down(stage(), F64(at.0) * scale(tab), F64(at.1) * scale(tab))
+}
+
+pub fn tap_at(tab: BrowserTab, at: (Int, Int)) {
+  finger_at(tab, at)
+  wait(80ms)
+  tab.finger_up()
 }
 
 // Drags from one point of the print to another, and keeps the button down.
