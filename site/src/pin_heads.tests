@@ -1,7 +1,10 @@
 // What a mouse and a finger do on a pin's head, and where one is hidden.
+import random
 import test_tabs { BrowserTab, css, wait }
+import ./ink { Ink }
 import ./point { Point, point }
 import ./shelving { keep_study }
+import ./tool { Tool }
 import ./visitor { open_phone, pin_a_pull, settle, tap_at }
 
 with test_tabs
@@ -137,4 +140,94 @@ test "another sheet can be pulled from a pin's head, and pinned" {
   expect has_pins(tab, 2) and head_on(tab) == head
   expect tab.bounding_box(css(".pin.ink-cyan")).y - tab.bounding_box(black_head()).y
     > 85.0 * visitor.scale(tab)
+}
+
+type Hiding = shown | frozen | wound_back | lifted
+
+// `off` is how far from the middle of the head it begins, and `travel` is how far it then goes.
+// Both are in pixels.
+data Gesture {
+  hiding: Hiding,
+  tool: Tool,
+  ink: Ink,
+  leaves_pins: Bool,
+  off: Point,
+  travel: Point,
+  comes_back: Bool,
+}
+
+// These limits are README.md's.
+const head_radius = 18.0
+
+fn Pointer.reach(self) -> F64 {
+  if self == :finger { 10.0 } else { 4.0 }
+}
+
+fn random_gesture(edit dice: random.Rng, pointer: Pointer) -> Gesture {
+  hiding = if dice.below(2) == 0 { Hiding.shown } else { Hiding.all[dice.below(4)] }
+  off = [0.0, 8.0, head_radius - 2.0, head_radius + 3.0][dice.below(4)]
+  travel = [0.0, pointer.reach() - 1.5, pointer.reach() + 1.5, 60.0][dice.below(4)]
+  Gesture {
+    hiding,
+    tool: Tool.all[dice.below(3)],
+    ink: Ink.all[dice.below(if hiding == :lifted { 3 } else { 4 })],
+    leaves_pins: dice.below(2) == 0,
+    off: point(off, 0.0).turned(6.3 * dice.float()),
+    travel: point(travel, 0.0).turned(6.3 * dice.float()),
+    comes_back: dice.below(2) == 0,
+  }
+}
+
+// Leaves just a black pin on the table, and sets the desk for the gesture. Returns the pin's head.
+fn set_up(tab: BrowserTab, gesture: Gesture) -> Point {
+  tab.click("Start over")
+  for key in ["k", "1"] { tab.press(key) }
+  if not tab.is_checked("Pin where I let go") { tab.press("p") }
+  pin_a_pull(tab, (500, 500), (520, 500))
+  head = head_on(tab)
+  tab.click(gesture.ink.label)
+  tab.click(gesture.tool.label)
+  if not gesture.leaves_pins { tab.press("p") }
+  match gesture.hiding {
+    :shown => {}
+    :frozen => tab.click("Freeze")
+    :wound_back => tab.type("Wind back", "0")
+    :lifted => tab.click("Lift black off")
+  }
+
+  head
+}
+
+test "a click or a tap on a head that's shown only pulls its pin out, and any other touch works" {
+  set_time_limit(5m)
+  pointer = each(Pointer.all)
+  tab = pointer.open()
+  var dice = random.new(Int(pointer))
+  for _ in 0..20 {
+    gesture = random_gesture(edit dice, pointer)
+    head = set_up(tab, gesture)
+    start = head + gesture.off
+    pointer.press(tab, start)
+    if gesture.travel != Point {} { pointer.move(tab, start + gesture.travel) }
+    if gesture.comes_back { pointer.move(tab, start) }
+    wait(80ms)
+    has_worked = tab.count(css(".fingertip.ink-{gesture.ink.name}")) == 1
+      or cling_report(tab).contains("clings")
+    pointer.release(tab)
+    wait(1s)
+    if gesture.hiding == :lifted { tab.click("Put black back") }
+
+    pulls_out = gesture.hiding == :shown
+      and gesture.off.length() <= head_radius
+      and gesture.travel.length() <= pointer.reach()
+    pins_left = if pulls_out {
+      0
+    } else if gesture.leaves_pins and gesture.tool != :press {
+      2
+    } else {
+      1
+    }
+
+    expect (gesture, has_worked, tab.count(css(".pin"))) == (gesture, not pulls_out, pins_left)
+  }
 }
