@@ -11,6 +11,7 @@ It's written in Stet, whose pages are experimental. It has only been tried in Ch
 
 - **Choose a sheet, and drag the print.** Pull stretches it, and Twist turns it. Short drags make the largest patterns, and a click is a flick. Each finger gets a grip of its own.
 - **Pin where I let go** holds the distortion. Click a pin to pull it out, or pull them all out with the button. There are 24.
+- **A click or a tap pulls out a pin** only if it began on that pin's head while it was shown. A head is a target 36 pixels across, and is hidden while time is frozen or its sheet is lifted. A mouse may stray 4 pixels from where it went down, and a finger or a pen 10. Until then nothing else happens. Any further is a drag, even if it comes back, and works as it does on bare print and leaves the pin in. So does a long press or a Ctrl-click that would have opened a menu.
 - **Press** sticks each sheet to the next in the stack, wherever you rub. Pull one and the others follow, until they peel apart. The Cling slider says how much they'll take. Nothing bonds while time is frozen, and if you resume with the button down, the rub goes on as the pointer moves from where it is then.
 - **Beads** mark the cling. They're large while Press is chosen. With Pull or Twist they cover a twenty-fifth of a patch as it was pressed, so the moiré shows. They crowd together where the rubber is squeezed.
 - **Drag the tiles** to restack the sheets, or click an eye to lift one off. A lifted sheet isn't printed or pressed, but keeps the pins and the cling that it had.
@@ -118,6 +119,7 @@ The proofs are about calls that return, and none says that the page can't panic.
 
     stet prove --thorough
     stet test --thorough --scripts    # needs Chromium
+    slow/slow_phone.py                # taps in 20 pins with the processor slowed eight times
 
 ## The code
 
@@ -128,7 +130,7 @@ It's all in site/src.
 | The picture | art/, separation, ruling |
 | From dots to pixels, which runs as Wasm | screen, plate, ink, printer |
 | The rubber | point, mesh, sheet, grip, hand, cling, rig, layout, and rounding, which has only lemmas |
-| What can be done with it | stack, tool, thumb, trick, snapshot, reel, timeline, study |
+| What can be done with it | stack, tool, tap, thumb, trick, snapshot, reel, timeline, study |
 | The page's state | studio, playback, undo, shelf |
 | The views | app, stage, proof_canvas, cling_marks, loupe, keys, poster, poster_dialog, study_picture and the panels |
 

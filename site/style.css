@@ -63,15 +63,15 @@ body { display: grid; align-content: center; min-height: 100dvh; background: #16
   aspect-ratio: 1;
   user-select: none;
   -webkit-user-select: none;
+  touch-action: none;
 }
 
 .print, .marks { position: absolute; inset: 0; width: 100%; height: 100% }
-.print { touch-action: none }
 .marks { pointer-events: none }
-.tool-pull .print { cursor: grab }
-.tool-pull .print:active { cursor: grabbing }
-.tool-twist .print { cursor: ew-resize }
-.tool-press .print { cursor: cell }
+.tool-pull { cursor: grab }
+.tool-pull:active { cursor: grabbing }
+.tool-twist { cursor: ew-resize }
+.tool-press { cursor: cell }
 
 /* This shows where the keyboard would take hold. */
 .sight {
@@ -98,13 +98,11 @@ body { display: grid; align-content: center; min-height: 100dvh; background: #16
   pointer-events: none;
 }
 
-/* A pin is a glossy bead on a larger, invisible button. */
+/* A pin is a glossy bead on a larger, invisible button, whose size is in tap.stet. */
 .pin {
   position: absolute;
   display: grid;
   place-items: center;
-  width: 36px;
-  height: 36px;
   padding: 0;
   translate: -50% -50%;
   border-radius: 50%;

@@ -48,4 +48,4 @@ pub fn could_have(grip: Grip) -> Bool {
 // A browser gives the print a touch that just misses it.
 const near_miss = 100.0
 
-fn is_by_the_print(at: Point) -> Bool { at == at.clamped(-near_miss, mesh.side + near_miss) }
+pub fn is_by_the_print(at: Point) -> Bool { at == at.clamped(-near_miss, mesh.side + near_miss) }

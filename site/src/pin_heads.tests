@@ -3,7 +3,7 @@ import random
 import test_tabs { BrowserTab, css, wait }
 import ./ink { Ink }
 import ./point { Point, point }
-import ./shelving { keep_study }
+import ./shelving { distance_between, keep_and_read, keep_study }
 import ./tool { Tool }
 import ./visitor { open_phone, pin_a_pull, settle, tap_at }
 
@@ -103,9 +103,9 @@ fn Pointer.drag(self, tab: BrowserTab, from: Point, to: Point) {
   wait(1s)
 }
 
-fn Pointer.open(self) -> BrowserTab {
-  if self == :finger { return open_phone() }
-  tab = visitor.open_studio()
+fn Pointer.open(self, browser: Str = "tab") -> BrowserTab {
+  if self == :finger { return open_phone(browser: browser) }
+  tab = visitor.open_studio(browser: browser)
   tab.resize(1440, 900)
   tab
 }
@@ -180,18 +180,23 @@ fn random_gesture(edit dice: random.Rng, pointer: Pointer) -> Gesture {
 
 // Leaves just a black pin on the table, and sets the desk for the gesture. Returns the pin's head.
 fn set_up(tab: BrowserTab, gesture: Gesture) -> Point {
-  tab.click("Start over")
-  for key in ["k", "1"] { tab.press(key) }
-  if not tab.is_checked("Pin where I let go") { tab.press("p") }
-  pin_a_pull(tab, (500, 500), (520, 500))
+  tab.reload()
+  tab.set_frame_rate(10)
+  tab.press("p")
+  Pointer.mouse.press(tab, point(500.0, 500.0) * visitor.scale(tab))
+  Pointer.mouse.release(tab)
+  wait(300ms)
   head = head_on(tab)
   tab.click(gesture.ink.label)
   tab.click(gesture.tool.label)
   if not gesture.leaves_pins { tab.press("p") }
   match gesture.hiding {
     :shown => {}
-    :frozen => tab.click("Freeze")
-    :wound_back => tab.type("Wind back", "0")
+    :frozen => tab.press("f")
+    :wound_back => {
+      for angles in ["Fanned", "A hair apart"] { tab.click(angles) }
+      tab.type("Wind back", "0")
+    }
     :lifted => tab.click("Lift black off")
   }
 
@@ -214,7 +219,7 @@ test "a click or a tap on a head that's shown only pulls its pin out, and any ot
     has_worked = tab.count(css(".fingertip.ink-{gesture.ink.name}")) == 1
       or cling_report(tab).contains("clings")
     pointer.release(tab)
-    wait(1s)
+    wait(700ms)
     if gesture.hiding == :lifted { tab.click("Put black back") }
 
     pulls_out = gesture.hiding == :shown
@@ -230,4 +235,74 @@ test "a click or a tap on a head that's shown only pulls its pin out, and any ot
 
     expect (gesture, has_worked, tab.count(css(".pin"))) == (gesture, not pulls_out, pins_left)
   }
+}
+
+test "a drag from a head leaves the same table as it does where the head is hidden" {
+  set_time_limit(3m)
+  (pointer, tool) =
+    each((Pointer.mouse, Tool.twist), (Pointer.mouse, Tool.press), (Pointer.finger, Tool.pull))
+  [from_head, from_print] = [false, true].map(freezes => {
+    tab = pointer.open(browser: "{freezes}")
+    pin_black(tab)
+    head = head_on(tab)
+    tab.click("Cyan")
+    tab.click(tool.label)
+    if freezes { tab.click("Freeze") }
+    pointer.drag(tab, head, head + point(60.0, 20.0))
+    kept = keep_and_read(tab)
+    tab.close()
+    kept
+  }) else panic("there should be two studies")
+
+  expect distance_between(from_head, from_print) < 0.1
+  expect from_head.work.layout.bonds.size == from_print.work.layout.bonds.size
+}
+
+test "a drag from a head goes on when the head is hidden, and ends outside the print" {
+  set_time_limit(2m)
+  pointer = each(Pointer.all)
+  tab = pointer.open()
+  pin_black(tab)
+  head = head_on(tab)
+  tab.click("Cyan")
+  pointer.press(tab, head)
+  tab.press("f")
+  pointer.move(tab, point(head.x, -10.0))
+  pointer.release(tab)
+  expect tab.is_visible("Frozen")
+  tab.press("f")
+  wait(1s)
+  expect has_pins(tab, 2) and tab.count(css(".fingertip")) == 0
+}
+
+test "Space takes hold after a drag from a head, and doesn't pull out its pin" {
+  tab = Pointer.mouse.open()
+  pin_black(tab)
+  tab.press("p")
+  Pointer.mouse.drag(tab, head_on(tab), head_on(tab) + point(8.0, 0.0))
+  tab.press("space")
+  expect has_pins(tab, 1) and tab.count(css(".fingertip")) == 1
+}
+
+test "a long press on a head isn't a tap" {
+  tab = Pointer.finger.open()
+  pin_black(tab)
+  tab.press("p")
+  Pointer.finger.press(tab, head_on(tab))
+  tab.fire_event(visitor.stage(), "contextmenu")
+  Pointer.finger.release(tab)
+  wait(1s)
+  expect has_pins(tab, 1)
+}
+
+test "Smooth makes a pointer that's on a head let go, before it has strayed" {
+  tab = Pointer.mouse.open()
+  pin_black(tab)
+  head = head_on(tab)
+  Pointer.mouse.press(tab, head)
+  tab.press("x")
+  Pointer.mouse.move(tab, head + point(60.0, 0.0))
+  Pointer.mouse.release(tab)
+  wait(1s)
+  expect has_pins(tab, 0)
 }

@@ -1,5 +1,6 @@
 // The print itself, which is where the pointer takes hold.
 import ./cling_marks { ClingMarks }
+import ./hand { is_by_the_print }
 import ./keys
 import ./loupe
 import ./mesh
@@ -8,13 +9,16 @@ import ./point { Point, point }
 import ./proof_canvas { ProofCanvas }
 import ./rig { Mark }
 import ./studio
+import ./tap { Pointer, head_pixels }
 
 fn position_of(event: PointerEvent) -> Point { point(event.x, event.y) * (mesh.side / event.width) }
 
 fn touch(event: PointerEvent) {
-  if event.button != 0 { return }
+  // A head can stick out over the frame, and a browser gives it a touch that just misses that.
+  if event.button != 0 or not is_by_the_print(position_of(event)) { return }
+  pointer: Pointer = if event.touch or event.pen { :finger } else { :mouse }
   loupe.aim(position_of(event))
-  studio.touch(event.id, position_of(event))
+  studio.put_down(event.id, position_of(event), pointer.leeway(mesh.side / event.width))
 }
 
 fn move(event: PointerEvent) {
@@ -23,30 +27,45 @@ fn move(event: PointerEvent) {
 }
 
 // A long press or a Ctrl-click would open a menu, which swallows the release and strands the hand.
+// Neither is a tap.
 fn keep_menu_shut(event: PointerEvent) {
   if studio.is_touching { event.prevent_default() }
+  studio.rule_out_taps()
+}
+
+// This is for the keyboard. A browser's click from a pointer can't be trusted, since it also ends a
+// drag, and goes to a head that has appeared under a finger since that went down.
+fn pull_out_by_key(event: PointerEvent, pin: Int) {
+  if event.click_count == 0 { studio.remove_pin(pin) }
+}
+
+// If a drag left the focus on a head, Space would pull out its pin.
+fn focus_the_print(event: PointerEvent) {
+  event.prevent_default()
+  Window.focus("stage")
 }
 
 pub view Stage() {
   <div class="mat" id="print">
     <div
+      id="stage"
       class="stage tool-{studio.tool.name}"
       tabindex="0"
       role="application"
       aria-label="The print. Aim with the arrow keys, and press Space to take hold or let go."
       on.keydown={keys.work_the_print(event)}
       on.blur={keys.drop()}
+      on.pointerdown={touch(event)}
+      on.pointermove={move(event)}
+      on.pointerup={studio.lift(event.id)}
+      on.contextmenu={keep_menu_shut(event)}
+      on.pointercancel={studio.cancel(event.id)}
     >
       <ProofCanvas
         surface={:stage}
         inks={studio.inks_on_show}
         class="print"
         aria-label="A scarlet macaw, printed in dots"
-        on.pointerdown={touch(event)}
-        on.pointermove={move(event)}
-        on.pointerup={studio.lift(event.id)}
-        on.contextmenu={keep_menu_shut(event)}
-        on.pointercancel={studio.cancel(event.id)}
       />
       <div
         class="sight"
@@ -60,10 +79,8 @@ pub view Stage() {
       } else {
         <ClingMarks/>
         for hand in studio.hands { <Fingertip hand={hand}/> }
-        for pin in studio.pins {
-          if playback.shown.is_on_table(pin.ink) { <PinHead pin={pin}/> }
-        }
       }
+      for pin in studio.heads { <PinHead pin={pin}/> }
       if studio.inks_on_show.is_empty() {
         <p class="bare">"All four sheets are lifted. Choose one to put it back."</p>
       }
@@ -86,7 +103,10 @@ view PinHead(pin: Mark) {
     class="plain pin ink-{pin.ink.name}"
     style.left="{percent(pin.position.x)}%"
     style.top="{percent(pin.position.y)}%"
+    style.width="{head_pixels}px"
+    style.height="{head_pixels}px"
     aria-label="Pull out this {pin.ink.name} pin"
-    on.click={studio.remove_pin(pin.id)}
+    on.mousedown={focus_the_print(event)}
+    on.click={pull_out_by_key(event, pin.id)}
   ></button>
 }

@@ -11,12 +11,30 @@ import ./ruling { Ruling }
 import ./sheet { tick }
 import ./stack { Stack }
 import ./study { Study, Work }
+import ./tap { Leeway, Tap, head_under }
 import ./thumb { Stickiness }
 import ./tool { Stroke, Tool, most_pins }
 import ./trick { Trick }
 
 // What a pointer that's down is doing.
-type Touch = holding(Stroke) | pressing(at: Point)
+type Touch = holding(Stroke) | pressing(at: Point) | tapping(Tap)
+
+fn Touch.tool(self) -> Tool {
+  match self {
+    :holding(stroke) => stroke.tool
+    :pressing(_) => :press
+    :tapping(tap) => tap.tool
+  }
+}
+
+// Whether it has hold of this sheet, or will have if it strays.
+fn Touch.is_on(self, sheet: Ink) -> Bool {
+  match self {
+    :holding(stroke) => stroke.ink == sheet
+    :pressing(_) => false
+    :tapping(tap) => tap.tool != :press and tap.ink == sheet
+  }
+}
 
 // A spot that has just come apart. Its freshness fades from 1 to 0.
 pub data Tear { position: Point, freshness: F64 = 1.0 }
@@ -55,10 +73,13 @@ pub live clinging = @rig.clinging(@stack.on_table())
 pub live clinging_in_hand = @rig.clinging([@ink])
 pub live bonds_in_hand = @rig.bonds.all.count(bond => bond.upper == @ink or bond.lower == @ink)
 pub live is_touching = not @touches.is_empty()
-pub live is_twisting = @touches.any((_, it) => it is :holding(stroke) and stroke.tool == :twist)
+pub live is_twisting = @touches.any((_, it) => it.tool() == :twist)
 pub live is_hurried = @late_frames >= 5 and @is_moving and not playback.is_frozen
 pub live hands = @rig.hand_marks()
 pub live pins = @rig.pin_marks()
+
+// The pins whose heads are shown.
+pub live heads = @pins.filter(pin => not playback.is_frozen and playback.shown.is_on_table(pin.ink))
 
 // What's behind the present's picture.
 pub fn backing() -> Frozen<Backing> {
@@ -113,20 +134,43 @@ pub fn within_reach(pointer: Int, to: Point) -> Point {
   stroke.within_reach(to)
 }
 
+// A mouse or a finger goes down, on a pin's head or on bare print.
+pub fn put_down(pointer: Int, at: Point, leeway: Leeway) {
+  head = head_under(@heads, at, leeway) else return touch(pointer, at)
+  cancel(pointer)
+  @touches[pointer] = :tapping(Tap { pin: head.id, start: at, stray: leeway.stray, tool: @tool, ink: @ink })
+}
+
 pub fn touch(pointer: Int, at: Point) {
   cancel(pointer)
   if not @stack.is_on_table(@ink) { return }
-  wake()
+  playback.resume()
+  begin(pointer, at, @tool, @ink)
+}
+
+fn begin(pointer: Int, at: Point, with_tool: Tool, sheet: Ink) {
+  stir()
   @is_touched = true
-  if @tool == :press {
+  if with_tool == :press {
     @touches[pointer] = :pressing(at)
-    drag(pointer, at)
+    rub(at, at)
   } else {
-    @touches[pointer] = :holding(Stroke.begin(edit @rig, @tool, @ink, at))
+    @touches[pointer] = :holding(Stroke.begin(edit @rig, with_tool, sheet, at))
+  }
+}
+
+// Every pointer that's on a head goes on as it would on bare print.
+pub fn rule_out_taps() {
+  for pointer, touch in copy @touches {
+    if touch is :tapping(tap) { begin(pointer, tap.start, tap.tool, tap.ink) }
   }
 }
 
 pub fn drag(pointer: Int, to: Point) {
+  if @touches.get(pointer) is some(:tapping(tap)) and not tap.allows(to) {
+    begin(pointer, tap.start, tap.tool, tap.ink)
+  }
+
   edit touch = @touches.get(pointer) else return
   match edit touch {
     :holding(stroke) => stroke.follow(edit @rig, to)
@@ -134,6 +178,7 @@ pub fn drag(pointer: Int, to: Point) {
       rub(at, to)
       at = to
     }
+    :tapping(_) => {}
   }
 }
 
@@ -145,7 +190,14 @@ fn rub(from: Point, to: Point) {
 }
 
 pub fn lift(pointer: Int) {
-  some(:holding(stroke)) = @touches.swap_remove(pointer) else return
+  match @touches.swap_remove(pointer) {
+    some(:holding(stroke)) => let_go(stroke)
+    some(:tapping(tap)) => remove_pin(tap.pin)
+    else => {}
+  }
+}
+
+fn let_go(stroke: Stroke) {
   if not @leaves_pins {
     stroke.finish(edit @rig)
   } else if not stroke.pin(edit @rig) {
@@ -220,7 +272,7 @@ pub fn smooth() -> Setup {
     return before
   }
 
-  @touches.retain((_, touch) => not (touch is :holding(stroke) and stroke.ink == @ink))
+  @touches.retain((_, touch) => not touch.is_on(@ink))
   @rig.smooth(@ink)
   cut_to_the_table()
   before

@@ -21,8 +21,8 @@ pub fn open_studio(browser: Str = "tab") -> BrowserTab {
   tab
 }
 
-pub fn open_phone() -> BrowserTab {
-  tab = open_blank_tab()
+pub fn open_phone(browser: Str = "tab") -> BrowserTab {
+  tab = open_blank_tab(browser: browser)
   tab.add_touch_screen()
   tab.resize(390, 844)
   tab.set_reduced_motion(true)
