@@ -117,3 +117,14 @@ pub fn pull_slowly(tab: BrowserTab, from: (Int, Int), to: (Int, Int)) {
     wait(100ms)
   }
 }
+
+// Pins a pull of cyan, and presses the stack beside it, so that no sheet can be laid flat at a
+// stroke. Black is left in hand, and pinning is left on.
+pub fn cling_beside_a_pin(tab: BrowserTab) {
+  tab.click("Pin where I let go")
+  tab.click("Cyan")
+  pin_a_pull(tab, (300, 300), (330, 310))
+  settle()
+  press_at(tab, (150, 150))
+  tab.click("Black")
+}
