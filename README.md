@@ -16,6 +16,7 @@ It's written in Stet, whose pages are experimental. It has only been tried in Ch
 - **Beads** mark the cling. They're large while Press is chosen. With Pull or Twist they cover a twenty-fifth of a patch as it was pressed, so the moiré shows. They crowd together where the rubber is squeezed.
 - **Drag the tiles** to restack the sheets, or click an eye to lift one off. A lifted sheet isn't printed or pressed, but keeps the pins and the cling that it had.
 - **Freeze** stops time, and the slider winds back through the last 400 moments. **Poster** makes the one on show into a PNG of 2400 × 3000 pixels.
+- **A picture that you froze, let settle or smoothed is a moment** once the print moves on, however little it differs from the one before. It has settled when no sheet on the table has moved for half a second. The picture at any touch, release or other change to the rubber is kept too. Other frames are recorded only when some rubber has moved three quarters of a unit. Freezing or waiting while nothing changes adds no moment.
 - **A moment keeps its angles and its lifted sheets,** and is stacked as the present is. A still print that's given other angles or lifted sheets is a new moment. If you change the angles or an eye while wound back, that changes the picture on show and the present, but not the recorded moment, so winding away and back shows it as it was. The present that you left joins the reel when you return.
 - **Show me** performs a trick on fresh sheets. If that, Start over or the button that pulls out the pins clears pins or cling of yours, you're offered Undo for ten seconds. It puts the whole table back as it was, and if that clears newer pins or cling, you're offered Redo. A pin that's pulled out by its head gets no Undo. A reload clears the table, and keeps only the shelf.
 - It all works from the keyboard too. Press `?` for the keys.

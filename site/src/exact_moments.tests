@@ -193,27 +193,25 @@ test "whatever is done, each picture that was frozen, smoothed or still for a se
   expect_every_picture_kept(List.filled_by(16, _ => random_step(edit dice)))
 }
 
-test "a print that's still has settled, even if a lifted sheet is moving" {
+test "a print that a hand holds still has settled, even if a lifted sheet is moving" {
   set_time_limit(2m)
   tab = open_studio()
-  tab.click("Pin where I let go")
-  hold(tab, (500, 500), (560, 500))
-  tab.pointer_up()
-  tab.press("p")
-  tab.press("c")
+  tab.click("Cyan")
   visitor.point_at(tab, (300, 700))
   tab.pointer_down()
   tab.press_in("Lift cyan off", "enter")
+  tab.press("k")
+  visitor.finger_at(tab, (500, 500))
+  tab.finger_move(visitor.stage(), 560.0 * scale(tab), 500.0 * scale(tab))
 
-  // The hand keeps cyan moving while black settles, but by too little to record.
+  // The mouse keeps cyan moving while black settles, but by too little to record.
   for i in 0..40 {
     tab.point_at(visitor.print(), (300.0 + 0.3 * F64(i % 2)) * scale(tab), 700.0 * scale(tab))
     wait(200ms)
   }
 
   settled = on_show(tab)
-  tab.press("k")
-  visitor.tap_at(tab, (700, 300))
+  tab.finger_move(visitor.stage(), 600.0 * scale(tab), 500.0 * scale(tab))
   wait(500ms)
   expect fingerprint(tab) != settled.print and is_a_moment(tab, settled)
 }

@@ -12,6 +12,8 @@ pub var timeline = Timeline(Scene {
 
 pub var is_frozen = false
 
+tested claim if @is_frozen { @timeline.is_marked }
+
 pub live last_position = @timeline.reel.moments.size
 pub live position = @timeline.position()
 
@@ -22,8 +24,18 @@ pub live shown = @timeline.shown()
 const least_gap_ms = 30.0
 var recorded_at = -least_gap_ms
 
+// A print that stays this long has settled. It's well under a second, since a slow device shows a
+// frame for longer than the frames' times say.
+const settled_ms = 500.0
+var moved_at = 0.0
+
 // `now` is a frame's time, in milliseconds.
 pub fn advance(take next: List<Snapshot>, now: F64) {
+  if @timeline.present.still.is_moved_by(next) {
+    if now - @moved_at >= settled_ms { mark() }
+    @moved_at = now
+  }
+
   records = now - @recorded_at >= least_gap_ms
   if records { @recorded_at = now }
   @timeline.advance(next, studio.backing(), records)
@@ -31,7 +43,14 @@ pub fn advance(take next: List<Snapshot>, now: F64) {
 
 pub fn cut_to(take next: Still) { @timeline.cut_to(next, studio.backing()) }
 pub fn retouch(change: Retouch) { @timeline.retouch(change, studio.backing()) }
-pub fn freeze() { @is_frozen = true }
+
+// Makes sure that the present's picture is a moment, once the print moves on from it.
+pub fn mark() { @timeline.mark() }
+
+pub fn freeze() {
+  @is_frozen = true
+  mark()
+}
 
 pub fn wind_to(wanted: Int) {
   freeze()

@@ -11,6 +11,11 @@ pub data Still { sheets: List<Snapshot>, ruling: Ruling = :hairline, lifted: Set
 
 pub fn Still.is_on_table(self, ink: Ink) -> Bool { not @lifted.has(ink) }
 
+// Whether these shapes would change the print, which a lifted sheet's doesn't.
+pub fn Still.is_moved_by(self, sheets: [Snapshot]) -> Bool {
+  Ink.all.any(ink => @is_on_table(ink) and sheets[Int(ink)] != @sheets[Int(ink)])
+}
+
 // A change to the print that moves no rubber.
 pub type Retouch = rule(Ruling) | lift(Ink) | put_back(Ink)
 

@@ -2,7 +2,7 @@ import ./mesh
 import ./point { point }
 import ./rig { Rig }
 
-fn shifted(by: F64) -> Still {
+pub fn shifted(by: F64) -> Still {
   Still {
     sheets: [Snapshot(mesh.Shape.flat()), Snapshot(mesh.shape_of(home => home + point(0.0, by)))],
   }

@@ -121,7 +121,9 @@ fn wake() {
   stir()
 }
 
+// The picture that's disturbed is kept, since it can look still while some rubber creeps unseen.
 fn stir() {
+  playback.mark()
   @is_moving = true
   @quiet = 0.0
 }
@@ -198,6 +200,7 @@ pub fn lift(pointer: Int) {
 }
 
 fn let_go(stroke: Stroke) {
+  stir()
   if not @leaves_pins {
     stroke.finish(edit @rig)
   } else if not stroke.pin(edit @rig) {
@@ -208,7 +211,10 @@ fn let_go(stroke: Stroke) {
 pub fn cancel(pointer: Int) {
   claim identical(@rig.sheets, (old @rig).sheets) and identical(@rig.bonds, (old @rig).bonds)
 
-  if @touches.swap_remove(pointer) is some(:holding(stroke)) { stroke.cancel(edit @rig) }
+  if @touches.swap_remove(pointer) is some(:holding(stroke)) {
+    stir()
+    stroke.cancel(edit @rig)
+  }
 }
 
 pub fn let_go_of_everything() {

@@ -8,7 +8,18 @@ import ./snapshot { Snapshot }
 data Visit { position: Size, shown: Scene, left: Scene }
 
 // Each method that can bring a new picture on show is given what's behind the print `now`.
-pub type Timeline { pub readonly present: Scene, pub readonly reel: Reel, visit: Visit? }
+pub type Timeline {
+  pub readonly present: Scene,
+  pub readonly reel: Reel,
+  visit: Visit?,
+
+  // Whether the next frame has to keep the picture that it replaces, however little that has moved.
+  pub readonly is_marked: Bool = false,
+}
+  // A picture that has been marked is still to be kept, or else it has just become a moment.
+  claim every method {
+    if (old self).marked() is some(still) { @marked() == still or @reel.ends_with(still) }
+  }
   // Nothing that's done in the present or in the past rewrites the reel.
   claim every method { carries_on(old @reel.moments, @reel.moments) }
   // The reel stands still during a visit, since a full one would slide from under it.
@@ -30,6 +41,17 @@ pub fn Timeline.shown(self) -> Still {
 // What was behind the moment that has been wound back to, if one has.
 pub fn Timeline.past_backing(self) -> Frozen<Backing>? { @visit?.shown.backing }
 
+// The present as it was last seen, if it's to be kept once the print moves on.
+pub spec fn Timeline.marked(self) -> Still? {
+  if @is_marked { @visit?.left.still else @present.still } else { none }
+}
+
+pub fn Timeline.mark(edit self) {
+  claim identical(self, Timeline { ..old self, is_marked: true })
+
+  @is_marked = true
+}
+
 // Moves the present on by a frame. With `records`, the frame before is offered to the reel.
 pub fn Timeline.advance(
   edit self,
@@ -39,7 +61,11 @@ pub fn Timeline.advance(
 ) {
   claim identical(@present.still.sheets, sheets) and identical(@present.backing, now)
 
-  if records and @visit is none { @reel.record(@present) }
+  if @visit is none {
+    if @is_marked { @reel.keep(@present) } else if records { @reel.record(@present) }
+    @is_marked = false
+  }
+
   @present.still.sheets = sheets
   @present.backing = now
 }

@@ -1,4 +1,4 @@
-import ./reel { backing_at }
+import ./reel { backing_at, shifted }
 import ./rig { Rig }
 import ./thumb { Stickiness }
 
@@ -39,4 +39,14 @@ test "a present that's changed out of sight and changed back is the same picture
   timeline.retouch(:rule(:hairline), backing_at(5))
   timeline.wind_to(1, backing_at(6))
   expect settings_on(timeline) == [1, 2]
+}
+
+test "a marked picture is kept by the next frame, however slight, and the frame after isn't" {
+  var timeline = Timeline(Scene { still: shifted(0.0), backing: backing_at(1) })
+  timeline.advance(shifted(0.1).sheets, backing_at(2), true)
+  timeline.mark()
+  expect settings_on(timeline) == [1, 2]
+  timeline.advance(shifted(0.2).sheets, backing_at(3), each(true, false))
+  timeline.advance(shifted(0.3).sheets, backing_at(4), true)
+  expect settings_on(timeline) == [1, 2, 4]
 }
