@@ -1,6 +1,6 @@
 // What the tests of the rules share: sheets that have been bent by the page's own tools.
 import ./ink { Ink }
-import ./mesh { middle }
+import ./mesh { Shape, middle }
 import ./point { Point, point }
 import ./rig { Rig, run }
 import ./tool { Stroke, Tool }
@@ -47,4 +47,20 @@ pub fn dragged(drags: [Drag]) -> Rig {
   }
 
   rig
+}
+
+// The furthest that any node is from where it is in another shape.
+pub fn distance_of(shape: Shape, other: Shape) -> F64 { straying_of(shape, other, other) }
+
+// The furthest that any node is from the straight way between its places in two other shapes. So it
+// takes in a swing past the second, in whichever direction.
+pub fn straying_of(shape: Shape, from: Shape, to: Shape) -> F64 {
+  var furthest = 0.0
+  for node, at in shape.nodes {
+    (start, way) = (from.nodes[node], to.nodes[node] - from.nodes[node])
+    share = if way == Point {} { 0.0 } else { (at - start).dot(way) / way.dot(way) }
+    furthest = max(furthest, at.distance_to(start + way * share.clamp(0.0, 1.0)))
+  }
+
+  furthest
 }

@@ -1,5 +1,6 @@
 // Smooth, as a visitor uses it.
 import test_tabs { BrowserTab, css, role, wait }
+import ./handling { distance_of, straying_of }
 import ./ink { Ink }
 import ./mesh { Shape }
 import ./point { Point }
@@ -328,4 +329,27 @@ test "Smooth works on a phone" {
   tab.tap("Smooth magenta")
   expect tab.count(css(".pin")) == 2 and is_flat(tab, :magenta)
   expect not tab.overflows_horizontally(css("html"))
+}
+
+test "a smoothed sheet that clings doesn't swing past flat, and is flat in a second" {
+  set_time_limit(3m)
+  tab = open_studio()
+  visitor.cling_beside_a_pin(tab)
+  tab.click(each("Twist", "Pull"))
+  pin_a_pull(tab, (600, 600), (800, 600))
+  settle()
+  (start, first) = (shape_of(keep_and_read(tab), :black), moments(tab))
+  tab.click("Smooth black")
+  wait(1s)
+  tab.click("Freeze")
+  expect distance_of(shape_of(keep_and_read(tab), :black), Shape.flat()) < 0.2
+  for position in first..moments(tab) {
+    tab.type("Wind back", "{position}")
+    expect straying_of(shape_of(keep_and_read(tab), :black), start, Shape.flat()) < 1.0
+  }
+
+  tab.click("Resume")
+  settle()
+  expect distance_of(shape_of(keep_and_read(tab), :black), Shape.flat()) < 0.2
+  expect tab.is_visible("Black clings at 37 spots")
 }
