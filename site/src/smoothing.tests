@@ -1,13 +1,16 @@
 // Smoothing a sheet of the rig. The page's button and key are tried in smooth_button.tests.
 import ./grip { Pose }
 import ./hand { Leaving }
-import ./handling { Drag, Handling, dragged, handled, on_grid, pin_a_drag }
+import ./handling {
+  Drag, Handling, Tenth, distance_of, dragged, handled, on_grid, pin_a_drag, straying_of,
+}
 import ./ink { Ink }
 import ./mesh { Shape, middle }
 import ./point { Point, point }
-import ./rig { Rig, run }
+import ./rig { Rig, parted_under_drag, run }
 import ./stack { Stack }
-import ./thumb { cling_for }
+import ./thumb { Stickiness, cling_for }
+import ./tool { Tool }
 import ./trick { Trick }
 
 fn is_flat(rig: Rig, ink: Ink) -> Bool { rig.sheets[Int(ink)].shape == Shape.flat() }
@@ -200,4 +203,48 @@ test "a pin isn't taken for another rig's that has its id and its place, but ano
   pin_a_drag(edit rig, :pull, :black, middle, point(540.0, 500.0))
   pin_a_drag(edit other, :pull, :black, middle, point(460.0, 500.0))
   expect rig.pins_missing_from(other) == 1 and rig.pins_missing_from(rig) == 0
+}
+
+// Smooths a sheet and watches it for four seconds. Returns how many of its group's bonds parted. If
+// none did, it has to have gone straight to where it ends up, and been there from a second on.
+fn expect_to_ease(take rig: Rig, ink: Ink, cling: F64) -> Int {
+  var shapes: List<Shape> = [rig.sheets[Int(ink)].shape], parted = 0
+  rig.smooth(ink)
+  for _ in 0..160 {
+    joined = rig.bonds.joined_to([ink])
+    for _ in 0..6 {
+      parted += rig.step(cling).count(bond => joined.has(bond.upper))
+    }
+
+    shapes.push(rig.sheets[Int(ink)].shape)
+  }
+
+  if parted > 0 { return parted }
+  rest = shapes[160]
+  for shape in shapes { expect straying_of(shape, shapes[0], rest) < 1.0 }
+
+  // On the page, a second may take in only nine tenths of a second's ticks.
+  for shape in shapes[36..] { expect distance_of(shape, rest) < 0.2 }
+  0
+}
+
+test "however a sheet clings, it goes straight to rest in a second, and parts no more than by drag" (
+  held: Drag,
+  pressed: (Tenth, Tenth),
+  last: Drag,
+  stickiness: Stickiness,
+  is_swinging: Bool,
+) {
+  set_time_limit(5m)
+  cling = cling_for(stickiness)
+  var rig = dragged([held])
+  _ = run(edit rig, 1.0)
+  thumb.rub(edit rig, Stack(), on_grid(pressed), on_grid(pressed))
+  tool: Tool = if last.twists { :twist } else { :pull }
+  pin_a_drag(edit rig, tool, last.ink, on_grid(last.from), on_grid(last.to))
+  _ = run(edit rig, if is_swinging { 0.0 } else { 3.0 }, cling: cling)
+  parted = expect_to_ease(rig, last.ink, cling)
+  if parted > 0 {
+    expect parted <= parted_under_drag(rig, last.ink, cling, 960)
+  }
 }
