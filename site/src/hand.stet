@@ -15,6 +15,9 @@ pub table Hold | reach: F64 | firmness: F64 {
 // A hand that has been told to leave does so after this many seconds.
 pub data Leaving { seconds: F64, leaves_pin: Bool = false }
 
+// This is the pace of a person's hand. A trick's are slower.
+pub const usual_pace = 22.0
+
 // `place` is the rubber that the hand took hold of. The grip eases toward `goal`, at the rate
 // `pace`, because a pointer moves in jumps, and those would rip pressed sheets apart.
 pub data Hand {
@@ -22,7 +25,7 @@ pub data Hand {
   place: Place,
   grip: Grip,
   goal: Pose = Pose {},
-  pace: F64 = 22.0,
+  pace: F64 = usual_pace,
   leaving: Leaving? = none,
 }
 
@@ -35,6 +38,7 @@ pub fn Hand.move(edit self, seconds: F64) {
   if edit @leaving is some(leaving) { leaving.seconds -= seconds }
 }
 
+pub fn Hand.is_slow(self) -> Bool { @pace < usual_pace }
 pub fn Hand.has_left(self) -> Bool { @leaving is some(leaving) and leaving.seconds <= 0.0 }
 
 // Whether a hand could have this grip. A pull stops at the frame, and a twist at a quarter turn.

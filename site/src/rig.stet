@@ -1,7 +1,8 @@
 // The four sheets on their frame, with the hands that hold them and the bonds between them.
 import ./cling { Bond, Bonds }
+import ./glide { Glide, Terms }
 import ./grip { Pose }
-import ./hand { Hand, Hold, Leaving }
+import ./hand { Hand, Hold, Leaving, usual_pace }
 import ./ink { Ink }
 import ./layout { KeptPin, Layout, Tracing }
 import ./mesh { Place, Shape }
@@ -18,6 +19,7 @@ pub type Rig {
 
   // The sheets that have been smoothed, but that cling has so far kept from lying flat or still.
   easing: List<Ink> = [],
+  glide: Glide? = none,
 }
   claim @sheets.size == Ink.all.size
   // Nothing but a tick takes a bond away.
@@ -145,7 +147,7 @@ fn Rig.put_in(edit self, pin: KeptPin) {
 pub fn Rig.snapshots(self) -> List<Snapshot> { @sheets.map(sheet => Snapshot(sheet.shape)) }
 
 // Takes hold of a sheet, and returns the new hand's id.
-pub fn Rig.grab(edit self, ink: Ink, at: Point, hold: Hold, pace: F64 = 22.0) -> Int {
+pub fn Rig.grab(edit self, ink: Ink, at: Point, hold: Hold, pace: F64 = usual_pace) -> Int {
   claim identical(@bonds, old @bonds) and identical(@sheets, old @sheets)
 
   @stop_easing(ink)
@@ -287,14 +289,18 @@ fn lay_flat(edit sheets: [Sheet], bonds: Bonds, hands: Map<Int, Hand>, ink: Ink)
   }
 
   joined = bonds.joined_to([ink])
-  is_held = joined.any(it => not sheets[Int(it)].pins.is_empty())
-    or hands.any((_, hand) => joined.has(hand.ink))
-  if is_held or not bonds.are_in_register(joined) { return false }
+  if not can_lie_flat(sheets, bonds, hands, joined) { return false }
   for it in Ink.all {
     if joined.has(it) { sheets[Int(it)] = Sheet() }
   }
 
   true
+}
+
+fn can_lie_flat(sheets: [Sheet], bonds: Bonds, hands: Map<Int, Hand>, joined: [Ink]) -> Bool {
+  is_held = joined.any(it => not sheets[Int(it)].pins.is_empty())
+    or hands.any((_, hand) => joined.has(hand.ink))
+  not is_held and bonds.are_in_register(joined)
 }
 
 // Where a pin or a hand is on the print.
@@ -391,11 +397,34 @@ pub fn Rig.step(edit self, cling: F64) -> List<Bond> {
 
   parted = @bonds.part(@sheets, cling)
   @dismiss_hands()
+  @plan_glide(cling)
   for _, edit hand in @hands { hand.move(tick) }
   before = @shapes_to_calm()
   move_sheets(edit @sheets, @bonds, @hands)
   @ease(before)
   parted
+}
+
+// A glide is planned afresh whenever anything that it rests on has changed.
+fn Rig.plan_glide(edit self, cling: F64) {
+  claim identical(self, Rig { ..old self, glide: @glide })
+
+  held = @easing.filter(ink => not can_lie_flat(@sheets, @bonds, @hands, @bonds.joined_to([ink])))
+  if held.is_empty() {
+    @glide = none
+    return
+  }
+
+  inks = @bonds.joined_to(held)
+  terms = Terms {
+    inks,
+    bonds: @bonds.under(inks),
+    pins: inks.flat_map(ink => @sheets[Int(ink)].pins.map(pin => pin.id)),
+    goals: @hands.filter((_, hand) => inks.has(hand.ink)).map((id, hand) => (id, hand.goal)),
+    cling,
+  }
+
+  if @glide?.terms != terms { @glide = Glide(terms, @sheets, @hands) }
 }
 
 // The sheets that cling to one that's easing are calmed with it, or they'd go on shaking it.
@@ -407,15 +436,28 @@ fn Rig.shapes_to_calm(self) -> List<(Ink, Shape)> {
 // Rubber that moves less than this in a tick has come to rest.
 const least_move = 1e-5
 
-// Calms the sheets that had these shapes a tick ago, and lays flat any that now can be.
+// Calms the sheets that had these shapes a tick ago, and returns the furthest that any node moved.
+pub fn calm(edit sheets: [Sheet], before: [(Ink, Shape)]) -> F64 {
+  claim every i in 0..sheets.size { pins_held(old sheets[i], sheets[i]) }
+
+  var furthest = 0.0
+  for (ink, shape) in before { furthest = max(furthest, sheets[Int(ink)].calm(shape)) }
+  furthest
+}
+
+// Calms those sheets, or takes them along their glide, and lays flat any that now can be.
 fn Rig.ease(edit self, before: [(Ink, Shape)]) {
   claim identical(@bonds, old @bonds)
 
-  var furthest = 0.0, still_easing = List<Ink>()
-  for (ink, shape) in before { furthest = max(furthest, @sheets[Int(ink)].calm(shape)) }
+  var is_moving = calm(edit @sheets, before) >= least_move, still_easing = List<Ink>()
+  if edit @glide is some(glide) and glide.is_under_way() {
+    glide.advance(edit @sheets)
+    is_moving = true
+  }
+
   for ink in @easing {
     is_flat = lay_flat(edit @sheets, @bonds, @hands, ink)
-    if not is_flat and furthest >= least_move { still_easing.push(ink) }
+    if not is_flat and is_moving { still_easing.push(ink) }
   }
 
   @easing = still_easing
@@ -438,7 +480,7 @@ fn Rig.dismiss_hands(edit self) {
   @hands.retain((_, hand) => not hand.has_left())
 }
 
-fn move_sheets(edit sheets: [Sheet], bonds: Bonds, hands: Map<Int, Hand>) {
+pub fn move_sheets(edit sheets: [Sheet], bonds: Bonds, hands: Map<Int, Hand>) {
   // No hand, bond or swing moves the rubber under a pin.
   claim every i in 0..sheets.size { pins_held(old sheets[i], sheets[i]) }
 

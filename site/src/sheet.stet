@@ -147,6 +147,16 @@ pub fn Sheet.calm(edit self, before: Shape) -> F64 {
   furthest
 }
 
+// Puts the rubber and its speeds between those of two sheets, with this share of the way `left`.
+pub fn Sheet.lay_between(edit self, from: Sheet, to: Sheet, left: F64) {
+  for node in 0..node_count {
+    if @is_fixed[node] { continue }
+    (start, end) = (from.shape.nodes[node], to.shape.nodes[node])
+    @shape.nodes[node] = mesh.kept_in_range(node, end + (start - end) * left)
+    @speeds[node] = to.speeds[node] + (from.speeds[node] - to.speeds[node]) * left
+  }
+}
+
 // Each node is drawn toward its four neighbors.
 fn pull_together(nodes: [Point], edit speeds: [Point]) {
   for row in 1..nodes_across - 1 {

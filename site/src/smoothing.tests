@@ -1,4 +1,5 @@
 // Smoothing a sheet of the rig. The page's button and key are tried in smooth_button.tests.
+import random
 import ./grip { Pose }
 import ./hand { Leaving }
 import ./handling {
@@ -10,7 +11,7 @@ import ./point { Point, point }
 import ./rig { Rig, parted_under_drag, run }
 import ./stack { Stack }
 import ./thumb { Stickiness, cling_for }
-import ./tool { Tool }
+import ./tool { Stroke, Tool }
 import ./trick { Trick }
 
 fn is_flat(rig: Rig, ink: Ink) -> Bool { rig.sheets[Int(ink)].shape == Shape.flat() }
@@ -205,17 +206,13 @@ test "a pin isn't taken for another rig's that has its id and its place, but ano
   expect rig.pins_missing_from(other) == 1 and rig.pins_missing_from(rig) == 0
 }
 
-// Smooths a sheet and watches it for four seconds. Returns how many of its group's bonds parted. If
-// none did, it has to have gone straight to where it ends up, and been there from a second on.
+// Smooths a sheet and watches it for four seconds. Returns how many bonds parted. If none did, it
+// has to have gone straight to where it ends up, and been there from a second on.
 fn expect_to_ease(take rig: Rig, ink: Ink, cling: F64) -> Int {
   var shapes: List<Shape> = [rig.sheets[Int(ink)].shape], parted = 0
   rig.smooth(ink)
   for _ in 0..160 {
-    joined = rig.bonds.joined_to([ink])
-    for _ in 0..6 {
-      parted += rig.step(cling).count(bond => joined.has(bond.upper))
-    }
-
+    for _ in 0..6 { parted += rig.step(cling).size }
     shapes.push(rig.sheets[Int(ink)].shape)
   }
 
@@ -247,4 +244,68 @@ test "however a sheet clings, it goes straight to rest in a second, and parts no
   if parted > 0 {
     expect parted <= parted_under_drag(rig, last.ink, cling, 960)
   }
+}
+
+fn anywhere(edit dice: random.Rng) -> Point { point(dice.float(), dice.float()) * mesh.side }
+
+fn pin_a_random_drag(edit rig: Rig, edit dice: random.Rng, ink: Ink, longest: F64) {
+  from = anywhere(edit dice)
+  by = point(longest * dice.float(), 0.0).turned(6.3 * dice.float())
+  pin_a_drag(edit rig, if dice.below(2) == 0 { :twist } else { :pull }, ink, from, from + by)
+}
+
+// Most of the drawn drags above are long enough to peel, so these are gentler, with longer rubs.
+test "a sheet that's been rubbed to distorted ones goes straight to rest too" {
+  set_time_limit(5m)
+  var dice = random.new(each(0..24)), rig = Rig()
+  cling = cling_for(10)
+  for _ in 0..2 {
+    pin_a_random_drag(edit rig, edit dice, Ink.all[dice.below(4)], 150.0)
+  }
+
+  _ = run(edit rig, 1.0)
+  for _ in 0..=dice.below(3) {
+    thumb.rub(edit rig, Stack(), anywhere(edit dice), anywhere(edit dice))
+  }
+
+  ink = Ink.all[dice.below(4)]
+  pin_a_random_drag(edit rig, edit dice, ink, 300.0)
+  _ = run(edit rig, 3.0 * dice.float(), cling: cling)
+  expect expect_to_ease(rig, ink, cling) == 0
+}
+
+// Black has a pinned twist, and clings to a pinned cyan, far from that.
+fn twisted_beside_a_pin() -> Rig {
+  var rig = Rig()
+  pin_a_drag(edit rig, :pull, :cyan, point(300.0, 300.0), point(330.0, 310.0))
+  _ = run(edit rig, 2.0)
+  thumb.rub(edit rig, Stack(), point(150.0, 150.0), point(150.0, 150.0))
+  pin_a_drag(edit rig, :twist, :black, point(600.0, 600.0), point(800.0, 600.0))
+  _ = run(edit rig, 2.0)
+  rig
+}
+
+test "a sheet goes straight to rest though a hand is on one that it clings to, or is leaving a pin" {
+  var rig = twisted_beside_a_pin()
+  var stroke = Stroke.begin(edit rig, :pull, :cyan, point(700.0, 300.0))
+  stroke.follow(edit rig, point(740.0, 300.0))
+  if each(true, false) { expect stroke.pin(edit rig) }
+  _ = run(edit rig, each(0.0, 0.3))
+  expect expect_to_ease(rig, :black, cling_for(6)) == 0
+}
+
+type Change = pins_out | press | weaker_cling | smooth_another
+
+test "a sheet whose resting place changes on the way goes straight on to the new one" {
+  var rig = twisted_beside_a_pin(), cling = cling_for(10)
+  rig.smooth(:black)
+  _ = run(edit rig, 0.1, cling: cling)
+  match each(Change.all) {
+    :pins_out => rig.remove_all_pins()
+    :press => thumb.rub(edit rig, Stack(), point(700.0, 500.0), point(700.0, 500.0))
+    :weaker_cling => cling = cling_for(5)
+    :smooth_another => rig.smooth(:cyan)
+  }
+
+  expect expect_to_ease(rig, :black, cling) == 0
 }
