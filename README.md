@@ -71,23 +71,33 @@ The print is 1,000 units across, and time moves in ticks of 1/240 s. A bond is o
 
 - Proved: whatever else is done to the rig, every pin is still there afterward, with the rubber under it exactly where it was (`Rig`). Pulling one out removes that pin and no other, and the page does so only through the studio's `remove_pin`, `remove_all_pins` and `smooth` (app.stet).
 - Proved: a hand that leaves a pin puts it through the rubber that it held (`Rig.step`), and a pin is refused just when 24 are in or on their way (`Stroke.pin`).
-- Only tested: that letting go tells the hand to leave its pin, that the distortion round the pin stays too, to within a unit for a drag of any length, and that a click reaches the pin that's under it.
+- Only tested: that letting go tells the hand to leave its pin, and that the distortion round the pin stays too, to within a unit for a drag of any length.
 
-Start over, a trick, Undo and Open replace the sheets altogether, so they're outside those last two rules. The sheets that they put on the table keep them. It isn't proved that nothing else on the page replaces the sheets.
+**A touch pulls out a pin only if it's a click or a tap that began on that pin's head while it was shown.**
+
+- Proved: a touch begins as a tap only within reach of a pin whose sheet is on show, with time running (`put_down`). It stays one only while each move is within its limit, and meanwhile it bonds and moves nothing. No move turns a drag into a tap (`drag`). Lifting a tap pulls out the pin that it began on, and lifting any other touch pulls out none (`end_touch`). The only other way to pull out one pin is its button's click (app.stet).
+- Only tested: that the button heeds only the keyboard's click, the limits in pixels, that a tap on a head does count, and that a drag from one works as it does on bare print. Gestures are drawn at random, for a mouse and for a finger. Touch was emulated, and no real phone or pen was tried.
+
+Start over, a trick, Undo and Open replace the sheets altogether, so they're outside the rules about cling and pins. The sheets that they put on the table keep them. It isn't proved that nothing else on the page replaces the sheets.
 
 **Smooth pulls out every pin of the sheet in hand, and no pin of any other.**
 
 - Proved: afterward that sheet has no pin, and no hand that could leave one. Every other sheet has the same hands and the same pins, with the rubber under them where it was (`is_smoothed`). The angles, stack, sheet in hand, tool and settings are unchanged, and time isn't frozen. With all four sheets lifted, Smooth leaves the sheets and the freeze alone (`studio.smooth`).
 - Proved: a sheet that clings to nothing is flat and still at once, and the other three aren't touched (`is_smoothed`). But if it has no pins and the whole table has come to rest, it's left as it is.
 - Proved: Smooth itself removes no bond, and leaves each with the pull that it had, or with at most a tenth of the weakest cling (`is_smoothed`). Cling can still peel afterward, by the rule above.
-- Only tested: how the rubber moves when the smoothed sheet clings. That includes which other sheets go flat with it, how it eases to rest, and that it's springy again for a hand. Easing can take over a second, and a twist swings past flat on the way (REVIEWS.md).
-- Only tested: that time moves on after Smooth, that letting go of the pointer then leaves no pin, that a flat, still sheet adds no moment, and that the picture before is on the reel. If the sheet has to ease, the reel may have only a picture close to that one (REVIEWS.md).
+- Only tested: how the rubber moves when the smoothed sheet clings. That includes which other sheets go flat with it, how it eases to rest, and that it's springy again for a hand. On tables that are drawn at random, each node has to keep within a unit of the straight way to its resting place, and no more cling may part than under drag alone. While the sheets glide, each bond's gap goes evenly from what it was to what it will be at rest.
+- Only tested: that time moves on after Smooth, that letting go of the pointer then leaves no pin, and that a flat, still sheet adds no moment.
 
 **A moment that you wind back to shows the picture that you saw then.**
 
 - Proved: the reel holds at most 400 moments, a recorded one never changes, and only the oldest of a full reel is forgotten (`Reel`, `Timeline`). None is added or forgotten while you're wound back (`Timeline`).
 - Proved: winding to a moment puts its shapes, angles and lifted sheets on show, and leaves the present's picture alone. Returning shows the present. A change of angles or of an eye is made to the picture on show and to the present's, and alters nothing else in either picture (`Timeline`).
 - Only tested: that what's recorded is what was seen, and that the views go by the moment on show. Sessions of random steps are watched frame by frame, and compared with the whole reel. Tests also check after every event that the timeline's present has the table's angles and lifted sheets.
+
+**You can wind back to exactly any picture that you froze or let settle,** until the reel forgets it as its oldest.
+
+- Proved: Freeze marks the present's picture, and adds no moment by itself (`freeze`). The picture before a Smooth is marked or already kept, unless there was nothing to smooth (`studio.smooth`). Whatever is done next, a marked picture stays marked or becomes the newest moment (`Timeline`). A frame that moves the print a second or more after the last one that did keeps the picture before it (`playback.advance`).
+- Only tested: the clock behind that, which sheets count as moving the print, that a picture which appears while time is frozen is marked too, and the pixels. Sessions of random steps note each such picture, and then look for it on the reel.
 
 **Any moment can be saved as a poster.**
 

@@ -64,7 +64,9 @@ pub fn Bonds.that_hold(self, sheets: [Sheet], cling: F64) -> Bonds {
 }
 
 // A copy that has only the bonds under these sheets.
-pub fn Bonds.under(self, inks: [Ink]) -> Bonds { Bonds { all: @all.filter(bond => inks.has(bond.upper)) } }
+pub fn Bonds.under(self, inks: [Ink]) -> Bonds {
+  Bonds { all: @all.filter(bond => inks.has(bond.upper)) }
+}
 
 // Whether all of `other` are here, and in the same order, which bonds keep for as long as they
 // last.

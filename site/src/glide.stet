@@ -9,7 +9,13 @@ import ./rig { move_sheets }
 import ./sheet { Sheet, pins_held }
 
 // All that settles where some sheets come to rest. The pins and the hands are given by their ids.
-pub data Terms { inks: List<Ink>, bonds: Bonds, pins: List<Int>, goals: List<(Int, Pose)>, cling: F64 }
+pub data Terms {
+  inks: List<Ink>,
+  bonds: Bonds,
+  pins: List<Int>,
+  goals: List<(Int, Pose)>,
+  cling: F64,
+}
 
 // That's two fifths of a second, so even a glide that has to be planned twice is over in one.
 const glide_ticks = 96
@@ -49,8 +55,8 @@ const most_ticks = 480
 const slow_move = 2e-3
 const slow_ticks = 24
 
-// The sheets as easing would leave them. It's none if that would part any cling, or if a trick's hand
-// is still taking them somewhere.
+// The sheets as easing would leave them. It's none if that would part any cling, or if a trick's
+// hand is still taking them somewhere.
 fn at_rest(terms: Terms, sheets: [Sheet], hands: Map<Int, Hand>) -> List<Sheet>? {
   var trial: List<Sheet> = copy sheets, holding = copy hands, slow = 0
   holding.retain((_, hand) => terms.inks.has(hand.ink))

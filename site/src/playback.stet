@@ -31,6 +31,14 @@ var moved_at = 0.0
 
 // `now` is a frame's time, in milliseconds.
 pub fn advance(take next: List<Snapshot>, now: F64) {
+  // A print that has stayed for a second is a moment as soon as it moves.
+  spec before = old @timeline
+  claim if now - old @moved_at >= 1000.0
+      and before.past_backing() is none
+      and before.present.still.is_moved_by(old next) {
+    @timeline.reel.ends_with(before.present.still)
+  }
+
   if @timeline.present.still.is_moved_by(next) {
     if now - @moved_at >= settled_ms { mark() }
     @moved_at = now
@@ -48,6 +56,9 @@ pub fn retouch(change: Retouch) { @timeline.retouch(change, studio.backing()) }
 pub fn mark() { @timeline.mark() }
 
 pub fn freeze() {
+  claim @is_frozen and @timeline.marked() == (old @timeline).last_seen()
+  claim identical(@timeline.reel, (old @timeline).reel)
+
   @is_frozen = true
   mark()
 }

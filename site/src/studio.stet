@@ -11,7 +11,7 @@ import ./ruling { Ruling }
 import ./sheet { tick }
 import ./stack { Stack }
 import ./study { Study, Work }
-import ./tap { Leeway, Tap, head_under }
+import ./tap { Leeway, Tap, head_under, shown_heads }
 import ./thumb { Stickiness }
 import ./tool { Stroke, Tool, most_pins }
 import ./trick { Trick }
@@ -78,8 +78,7 @@ pub live is_hurried = @late_frames >= 5 and @is_moving and not playback.is_froze
 pub live hands = @rig.hand_marks()
 pub live pins = @rig.pin_marks()
 
-// The pins whose heads are shown.
-pub live heads = @pins.filter(pin => not playback.is_frozen and playback.shown.is_on_table(pin.ink))
+pub live heads = shown_heads(@pins, playback.shown, playback.is_frozen)
 
 // What's behind the present's picture.
 pub fn backing() -> Frozen<Backing> {
@@ -138,12 +137,28 @@ pub fn within_reach(pointer: Int, to: Point) -> Point {
 
 // A mouse or a finger goes down, on a pin's head or on bare print.
 pub fn put_down(pointer: Int, at: Point, leeway: Leeway) {
+  // It's a tap only on a head that's shown, and then it has bonded nothing.
+  claim if @touches.get(pointer) is some(:tapping(tap)) {
+    not (old playback.is_frozen)
+      and identical(tap.start, at)
+      and identical(tap.stray, leeway.stray)
+      and identical(@rig.bonds, (old @rig).bonds)
+      and any pin in old @pins {
+        pin.id == tap.pin
+          and (old playback.timeline).shown().is_on_table(pin.ink)
+          and pin.position.distance_to(at) <= leeway.head
+      }
+  }
+
   head = head_under(@heads, at, leeway) else return touch(pointer, at)
   cancel(pointer)
-  @touches[pointer] = :tapping(Tap { pin: head.id, start: at, stray: leeway.stray, tool: @tool, ink: @ink })
+  @touches[pointer] =
+    :tapping(Tap { pin: head.id, start: at, stray: leeway.stray, tool: @tool, ink: @ink })
 }
 
 pub fn touch(pointer: Int, at: Point) {
+  claim @touches.get(pointer) is not some(:tapping(_))
+
   cancel(pointer)
   if not @stack.is_on_table(@ink) { return }
   playback.resume()
@@ -169,6 +184,13 @@ pub fn rule_out_taps() {
 }
 
 pub fn drag(pointer: Int, to: Point) {
+  // A tap that strays is a drag, and a drag never turns into a tap.
+  claim if @touches.get(pointer) is some(:tapping(tap)) {
+    identical((old @touches).get(pointer), some(Touch.tapping(tap)))
+      and to.distance_to(tap.start) <= tap.stray
+      and identical(@rig, old @rig)
+  }
+
   if @touches.get(pointer) is some(:tapping(tap)) and not tap.allows(to) {
     begin(pointer, tap.start, tap.tool, tap.ink)
   }
@@ -192,20 +214,35 @@ fn rub(from: Point, to: Point) {
 }
 
 pub fn lift(pointer: Int) {
-  match @touches.swap_remove(pointer) {
-    some(:holding(stroke)) => let_go(stroke)
-    some(:tapping(tap)) => remove_pin(tap.pin)
-    else => {}
+  if not end_touch(pointer) {
+    toasts.show("All {most_pins} pins are in. Click one to pull it out.")
   }
 }
 
-fn let_go(stroke: Stroke) {
-  stir()
-  if not @leaves_pins {
-    stroke.finish(edit @rig)
-  } else if not stroke.pin(edit @rig) {
-    toasts.show("All {most_pins} pins are in. Click one to pull it out.")
+// Returns false if it was to leave a pin, and none is left.
+fn end_touch(pointer: Int) -> Bool {
+  // A tap pulls out the pin that it began on, and no other touch pulls out any.
+  claim every i in 0..Ink.all.size {
+    if (old @touches).get(pointer) is some(:tapping(tap)) {
+      identical(@rig.sheets[i].pins, (old @rig).sheets[i].pins.filter(pin => pin.id != tap.pin))
+    } else {
+      identical(@rig.sheets[i].pins, (old @rig).sheets[i].pins)
+    }
   }
+
+  claim identical(@rig.bonds, (old @rig).bonds)
+
+  match @touches.swap_remove(pointer) {
+    some(:holding(stroke)) => {
+      stir()
+      if @leaves_pins { return stroke.pin(edit @rig) }
+      stroke.finish(edit @rig)
+    }
+    some(:tapping(tap)) => remove_pin(tap.pin)
+    else => {}
+  }
+
+  true
 }
 
 pub fn cancel(pointer: Int) {
@@ -263,6 +300,12 @@ pub fn smooth() -> Setup {
     is_smoothed(old @rig, @rig, old @ink)
   } else {
     identical(@rig, old @rig)
+  }
+
+  // The picture before is a moment, or will be once the print moves on.
+  spec seen = (old playback.timeline).last_seen()
+  claim if (old @stack).is_on_table(old @ink) and not is_at_rest {
+    playback.timeline.marked() == seen or playback.timeline.reel.ends_with(seen)
   }
 
   claim playback.is_frozen == (old playback.is_frozen and not @stack.is_on_table(@ink))

@@ -1,7 +1,8 @@
-// A pointer that goes down on a pin's head. It's a click or a tap unless it strays, and until that's
-// known it does nothing.
+// A pointer that goes down on a pin's head. It's a click or a tap unless it strays, and until
+// that's known it does nothing.
 import ./ink { Ink }
 import ./point { Point }
+import ./reel { Still }
 import ./rig { Mark }
 import ./tool { Tool }
 
@@ -27,7 +28,21 @@ pub data Tap { pin: Int, start: Point, stray: F64, tool: Tool, ink: Ink }
 
 pub fn Tap.allows(self, at: Point) -> Bool { at.distance_to(@start) <= @stray }
 
+pub fn shown_heads(pins: [Mark], shown: Still, is_frozen: Bool) -> List<Mark> {
+  claim every head in result {
+    not is_frozen and shown.is_on_table(head.ink) and any pin in pins { identical(pin, head) }
+  }
+
+  if is_frozen { [] } else { pins.filter(pin => shown.is_on_table(pin.ink)) }
+}
+
 // Later heads are drawn over earlier ones.
 pub fn head_under(heads: [Mark], at: Point, leeway: Leeway) -> Mark? {
+  claim if result is some(head) {
+    head.position.distance_to(at) <= leeway.head and any it in heads { identical(it, head) }
+  } else {
+    every head in heads { not (head.position.distance_to(at) <= leeway.head) }
+  }
+
   heads.last_where(head => head.position.distance_to(at) <= leeway.head)
 }

@@ -41,12 +41,16 @@ pub fn Timeline.shown(self) -> Still {
 // What was behind the moment that has been wound back to, if one has.
 pub fn Timeline.past_backing(self) -> Frozen<Backing>? { @visit?.shown.backing }
 
-// The present as it was last seen, if it's to be kept once the print moves on.
+// The present as it was when it was last on show.
+pub spec fn Timeline.last_seen(self) -> Still { @visit?.left.still else @present.still }
+
+// That picture, if it's to be kept once the print moves on.
 pub spec fn Timeline.marked(self) -> Still? {
-  if @is_marked { @visit?.left.still else @present.still } else { none }
+  if @is_marked { @last_seen() } else { none }
 }
 
 pub fn Timeline.mark(edit self) {
+  // That adds no moment by itself.
   claim identical(self, Timeline { ..old self, is_marked: true })
 
   @is_marked = true

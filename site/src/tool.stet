@@ -57,6 +57,8 @@ fn Stroke.pose_at(self, to: Point) -> Pose {
 
 // A tap gives the sheet a quick flick, so that even a click does something.
 pub fn Stroke.finish(self, edit rig: Rig) {
+  claim identical(rig.sheets, old rig.sheets) and identical(rig.bonds, old rig.bonds)
+
   if @strayed <= tap_reach {
     rig.steer(@hand, Pose { turn: 0.14 })
     rig.let_go(@hand, leaving: Leaving { seconds: 0.2 })
@@ -75,6 +77,7 @@ pub const most_pins = 24
 pub fn Stroke.pin(self, edit rig: Rig) -> Bool {
   claim result == (old rig.pin_count() < 24)
   claim rig.pin_count() <= max(old rig.pin_count(), 24)
+  claim identical(rig.sheets, old rig.sheets) and identical(rig.bonds, old rig.bonds)
 
   if rig.pin_count() >= most_pins {
     rig.let_go(@hand)
