@@ -88,12 +88,25 @@ def count_pins(browser, address):
     return browser.evaluate("document.querySelectorAll('.pin').length")
 
 
+def is_scrolled_by_a_tap(browser):
+    """Taps where a frozen print hides a head. A page test's finger would scroll the page itself."""
+    browser.evaluate("scrollTo(0, 300)")
+    head = browser.evaluate("document.querySelector('.pin').getBoundingClientRect().toJSON()")
+    browser.evaluate("document.querySelector('.freeze').click()")
+    browser.evaluate("document.querySelector('.freeze').focus({preventScroll: true})")
+    time.sleep(1)
+    browser.tap(head["x"] + head["width"] / 2, head["y"] + head["height"] / 2)
+    time.sleep(2)
+    return browser.evaluate("scrollY") != 300
+
+
 if __name__ == "__main__":
     subprocess.run(["stet", "build"], check=True)
     with tempfile.TemporaryDirectory(ignore_cleanup_errors=True) as profile:
         browser = Chromium(profile)
         try:
             pins = count_pins(browser, serve("site/tmp/site"))
+            assert not is_scrolled_by_a_tap(browser), "a tap scrolled the page"
         finally:
             browser.close()
     print(f"20 taps left {pins} pins.")

@@ -1,4 +1,5 @@
 // The print itself, which is where the pointer takes hold.
+import browser
 import ./cling_marks { ClingMarks }
 import ./hand { is_by_the_print }
 import ./keys
@@ -42,7 +43,7 @@ fn pull_out_by_key(event: PointerEvent, pin: Int) {
 // If a drag left the focus on a head, Space would pull out its pin.
 fn focus_the_print(event: PointerEvent) {
   event.prevent_default()
-  Window.focus("stage")
+  if document.get_element_by_id("stage") is some(stage) { stage.focus(prevent_scroll: true) }
 }
 
 pub view Stage() {

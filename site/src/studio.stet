@@ -77,7 +77,6 @@ pub live is_twisting = @touches.any((_, it) => it.tool() == :twist)
 pub live is_hurried = @late_frames >= 5 and @is_moving and not playback.is_frozen
 pub live hands = @rig.hand_marks()
 pub live pins = @rig.pin_marks()
-
 pub live heads = shown_heads(@pins, playback.shown, playback.is_frozen)
 
 // What's behind the present's picture.
