@@ -78,3 +78,17 @@ test "a slow device gets a smaller print while it moves, and a sharp one when it
   tab.press("f")
   expect tab.attribute(visitor.print(), "width") == "1472" and is_black_at(tab, neck)
 }
+
+test "a still print has a pixel for each of the screen's, up to 1,600 across" {
+  set_time_limit(2m)
+  tab = visitor.open_laptop()
+  wait(300ms)
+  expect tab.bounding_box(visitor.print()).width == 836.0
+  expect tab.attribute(visitor.print(), "width") == "836"
+  for (width, height, ratio) in [(1440, 900, 2.0), (2560, 1440, 2.0)] {
+    tab.resize(width, height, pixel_ratio: ratio)
+    wait(300ms)
+    expect tab.bounding_box(visitor.print()).width * ratio > 1600.0
+    expect tab.attribute(visitor.print(), "width") == "1600"
+  }
+}

@@ -104,10 +104,7 @@ fn Pointer.drag(self, tab: BrowserTab, from: Point, to: Point) {
 }
 
 fn Pointer.open(self, browser: Str = "tab") -> BrowserTab {
-  if self == :finger { return open_phone(browser: browser) }
-  tab = visitor.open_studio(browser: browser)
-  tab.resize(1440, 900)
-  tab
+  if self == :finger { open_phone(browser: browser) } else { visitor.open_laptop(browser: browser) }
 }
 
 fn cling_report(tab: BrowserTab) -> Text { tab.texts(css(".bonds"))[0] }

@@ -3,6 +3,7 @@ import ./ink { Ink }
 import ./png { Picture }
 import ./rig { Rig, run }
 import ./ruling { Ruling }
+import ./shelving
 import ./snapshot { Snapshot }
 import ./trick { Trick }
 import ./visitor { hold, jaw, neck, open_studio, pupil, settle }
@@ -47,6 +48,16 @@ test "a poster is of the moment that was wound back to, and downloads as a PNG" 
 
   // A blank sheet of that size would be a small fraction of this.
   expect file.body.size > 1_000_000
+}
+
+test "a poster's file is named by its title, without the spaces round it, or else Parrot" {
+  set_time_limit(2m)
+  tab = visitor.open_laptop()
+  open_poster(tab)
+  for (title, name) in [("   ", "Parrot.png"), ("  Blue bands ", "Blue bands.png")] {
+    tab.type("Title", title)
+    expect shelving.download(tab, "Download").name == name
+  }
 }
 
 test "the caption lists the inks that are on the table, in their order" {

@@ -169,3 +169,18 @@ test "a stored study that can't be read shows as damaged, harms no other, and ca
   delete_study(tab, "this damaged study")
   expect_shelf(tab, ["Study 2", "Study 1"])
 }
+
+test "Delete asks about a damaged study too, and Cancel leaves it on the shelf" {
+  set_time_limit(2m)
+  tab = visitor.open_laptop()
+  _ = keep_study(tab)
+  file = shelving.download(tab, "Download Study 1").body
+  delete_study(tab, "Study 1")
+  tab.store_file("study/1-damaged", file[..file.size / 2])
+  expect_shelf(tab, ["Damaged"])
+  tab.click("Delete this damaged study")
+  expect tab.has_text(css("dialog"), "Delete this damaged study?")
+  tab.click("Cancel")
+  tab.reload()
+  expect_shelf(tab, ["Damaged"])
+}

@@ -113,6 +113,26 @@ test "a moment that's wound back to is kept with its own pins, cling and Cling s
   expect distance_between(keep_and_read(tab), noted) < 0.5
 }
 
+test "after Start over, the last moment has its pin, but not a later press that moved no rubber" {
+  set_time_limit(2m)
+  tab = visitor.open_laptop()
+  tab.click("Pin where I let go")
+  pin_a_pull(tab, (500, 500), (560, 500))
+  settle()
+  press_at(tab, (300, 300))
+  expect tab.is_visible("Black clings at 37 spots")
+  noted = fingerprint(tab)
+  tab.click("Start over")
+  expect fingerprint(tab) != noted
+  tab.type(
+    "Wind back",
+    "{(tab.value("Wind back").to_int() else panic("the slider has no value")) - 1}",
+  )
+  expect fingerprint(tab) == noted
+  layout = keep_and_read(tab).work.layout
+  expect layout.pins.size == 1 and layout.bonds.is_empty()
+}
+
 test "a trick that's kept halfway plays on, and its pins become the visitor's work" {
   set_time_limit(3m)
   tab = open_studio()

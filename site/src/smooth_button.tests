@@ -353,3 +353,40 @@ test "a smoothed sheet that clings doesn't swing past flat, and is flat in a sec
   expect distance_of(shape_of(keep_and_read(tab), :black), Shape.flat()) < 0.2
   expect tab.is_visible("Black clings at 37 spots")
 }
+
+test "Smooth moves nothing where cling holds the sheet to a pinned one that's lifted" {
+  set_time_limit(3m)
+  tab = visitor.open_laptop()
+  tab.type("Cling", "10")
+  visitor.press_at(tab, (500, 500))
+  tab.click("Pin where I let go")
+  visitor.pull_slowly(tab, (500, 500), (540, 500))
+  tab.pointer_up()
+  settle()
+  tab.click("Lift black off")
+  tab.click("Cyan")
+  before = keep_and_read(tab)
+  tab.click("Smooth cyan")
+  wait(3s)
+  after = keep_and_read(tab)
+  expect distance_between(after, before) < 0.2
+  expect distance_of(shape_of(after, :cyan), Shape.flat()) > 25.0
+  expect tab.is_visible("Cyan clings at 37 spots") and not tab.is_visible("Undo")
+  expect after.work.layout.pins.map(pin => pin.ink) == [:black]
+}
+
+test "Undo after smoothing a frozen print puts the pin back, and leaves time running" {
+  set_time_limit(2m)
+  tab = visitor.open_laptop()
+  tab.click("Pin where I let go")
+  pin_a_pull(tab, (500, 500), (540, 500))
+  settle()
+  pins = pins_on(tab)
+  tab.click("Freeze")
+  expect tab.is_visible("Frozen")
+  tab.click("Smooth black")
+  expect tab.is_visible("No pins")
+  tab.click("Undo")
+  expect pins.size == 1 and pins_on(tab) == pins
+  expect tab.is_visible("Freeze") and not tab.is_visible("Frozen")
+}

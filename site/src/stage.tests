@@ -67,6 +67,24 @@ test "an interrupted touch leaves no pin" {
   expect tab.is_visible("No pins")
 }
 
+test "a hand lets go when the window loses the focus, and its release then leaves no pin" {
+  set_time_limit(2m)
+  tab = visitor.open_laptop()
+  before = fingerprint(tab)
+  tab.click("Pin where I let go")
+  hold(tab, (500, 500), (560, 500))
+  expect tab.count(css(".fingertip")) == 1 and fingerprint(tab) != before
+
+  // A tab that's hidden loses the focus.
+  tab.hide()
+  tab.show()
+  wait(300ms)
+  expect tab.count(css(".fingertip")) == 0
+  tab.pointer_up()
+  settle()
+  expect tab.is_visible("No pins") and fingerprint(tab) == before
+}
+
 test "two fingers each pull, and each leave a pin" {
   tab = open_studio()
   tab.click("Pin where I let go")

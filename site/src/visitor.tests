@@ -21,6 +21,12 @@ pub fn open_studio(browser: Str = "tab") -> BrowserTab {
   tab
 }
 
+pub fn open_laptop(browser: Str = "tab") -> BrowserTab {
+  tab = open_studio(browser: browser)
+  tab.resize(1440, 900)
+  tab
+}
+
 pub fn open_phone(browser: Str = "tab") -> BrowserTab {
   tab = open_blank_tab(browser: browser)
   tab.add_touch_screen()
