@@ -26,7 +26,7 @@ It's written in Stet, whose pages are experimental. It has only been tried in Ch
 - **Smooth,** or `X`, pulls out the pins of the sheet in hand, with any that are on their way. Every hand on that sheet lets go and leaves no pin. The other sheets keep their pins and hands, and no setting changes.
 - **The sheet is flat and still at once,** and so are any that cling to it, if none of them is held by a pin or a hand and their cling doesn't stop them all lying flat.
 - **Smooth takes no cling away.** If cling keeps the sheet from lying flat, it and the sheets that it clings to ease to rest together, and part only where their pull exceeds their cling. If it comes free on the way, it's flat at once.
-- **Where no cling parts, they go straight to rest,** in two fifths of a second. The sheet is within a fifth of a unit of its resting place in a second, and never swings a unit past it. While cling is still to part, or a trick's hand is on one of those sheets, they just move under more drag, and may swing. Taking hold of any of those sheets, or moving a hand that's on one, makes them springy again.
+- **Where no cling parts, they go straight to rest,** in two fifths of a second. The sheet is within a fifth of a unit of its resting place in a second of the rubber's time, which leaves out any pause to find that place, and never swings a unit past it. While cling is still to part, or a trick's hand is on one of those sheets, they just move under more drag, and may swing. Taking hold of any of those sheets, or moving a hand that's on one, makes them springy again.
 - **Like a touch,** it goes by the present, returns to it and starts time. So it's disabled when all four of the present's sheets are lifted, whichever moment is on show. On a table that's at rest, it does nothing more to a sheet that has no pins.
 - **Undo** is offered if it pulled out pins of yours, and the notice counts only those. Redo is offered if Undo took away pins or cling, so the pins that the other sheets had all along don't count.
 
@@ -42,6 +42,15 @@ It's written in Stet, whose pages are experimental. It has only been tried in Ch
 ### Why the screens start a hair apart
 
 Printers set their screens at 15°, 75°, 0° and 45° precisely so that they don't make large patterns, and at those angles a pull shows very little. So the page opens with screens at 44.7°, 45.3°, 44.5° and 45°, where the lightest pluck blooms. The printer's angles are one click away, rosettes and all. Choosing other angles rules four new screens, and so is the one thing that changes the dots.
+
+## Limits
+
+- The print has at most 1,600 pixels across, and is scaled beyond that. If frames come late, it drops to 800 until the sheets are still or frozen.
+- Cling slows the page. With no GPU, a frame took about 18 ms with no cling, and 50 ms with cling all over.
+- A full reel came to 81 MB, with 24 pins and cling all over. On such a table, a study's file takes up to about 3 MB, and about a second to open if its rubber also strains at the frame.
+- Smooth may pause to find where a clinging sheet will rest. The pause was 0.3 to 0.4 s with 37 spots of cling, 1.2 to 1.4 s with the processor slowed four times, and 1.9 s with 1,521 spots.
+- Smooth can't flatten a sheet that cling holds to a pinned one, even a lifted one, and the page doesn't say why.
+- After Start over, no moment has a last pin or press that moved no rubber.
 
 ## The rules that it keeps
 
@@ -146,11 +155,9 @@ It's all in site/src.
 | The page's state | studio, playback, undo, shelf |
 | The views | app, stage, proof_canvas, cling_marks, loupe, keys, poster, poster_dialog, study_picture and the panels |
 
-If frames come late, the print drops to 800 pixels across until the sheets are still or frozen. The opening pluck is left out for anyone who has asked for reduced motion.
+The opening pluck is left out for anyone who has asked for reduced motion.
 
-To smooth a sheet that clings, the page first works out where it will rest. On the machine that it was tried on, that held up one frame for a fifth of a second, and for four fifths with 24 pins and cling all over.
-
-Each moment has its exact shapes, so a full reel takes about 56 MB. A study's file takes up to about 3 MB, with 24 pins and cling all over. If its rubber also strains at the frame, it takes about a second to open. Its format is recorded in saved/, so run `stet accept` after changing it.
+A study's format is recorded in saved/, so run `stet accept` after changing it.
 
 Of Stet's own parts, it uses the look, icons, extra/sortable, the file button from uploads, and the dialog, toasts and shortcuts widgets. It leaves these:
 

@@ -34,7 +34,7 @@ pub data Backing { layout: Layout, stickiness: Stickiness }
 // scenes are the same moment.
 pub data Scene { still: Still, backing: Frozen<Backing> }
 
-// At about 140 KB for each, this is 56 MB.
+// With 24 pins and cling all over, this many came to 81 MB.
 pub const most_moments = 400
 
 // A moment is kept if some rubber has moved this far since the last, so the long tail of a shiver
