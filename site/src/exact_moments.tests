@@ -3,13 +3,9 @@ import random
 import test_tabs { BrowserTab, TestColor, css, wait }
 import ./ink { Ink }
 import ./shelving { poster_of }
-import ./visitor { fingerprint, hold, open_studio, pin_a_pull, scale, settle }
+import ./visitor { fingerprint, hold, moments, open_studio, pin_a_pull, scale, settle }
 
 with test_tabs
-
-fn moments(tab: BrowserTab) -> Int {
-  (tab.attribute("Wind back", "max") else "").to_int() else panic("the slider has no end")
-}
 
 // Winds to the last moment that's on the reel now, or else to the one after it. Those are where
 // the picture on show has to be, once `go_on` has moved the print.

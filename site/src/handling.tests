@@ -1,4 +1,5 @@
 // What the tests of the rules share: sheets that have been bent by the page's own tools.
+import random
 import ./ink { Ink }
 import ./mesh { Shape, middle }
 import ./point { Point, point }
@@ -39,6 +40,8 @@ pub type Tenth = Int where 0 <= it <= 10
 
 pub fn on_grid(at: (Tenth, Tenth)) -> Point { point(F64(at.0), F64(at.1)) * 100.0 }
 
+pub fn anywhere(edit dice: random.Rng) -> Point { point(dice.float(), dice.float()) * mesh.side }
+
 pub fn dragged(drags: [Drag]) -> Rig {
   var rig = Rig()
   for drag in drags {
@@ -48,6 +51,8 @@ pub fn dragged(drags: [Drag]) -> Rig {
 
   rig
 }
+
+pub fn is_flat(shape: Shape) -> Bool { shape == Shape.flat() }
 
 // The furthest that any node is from where it is in another shape.
 pub fn distance_of(shape: Shape, other: Shape) -> F64 { straying_of(shape, other, other) }

@@ -1,7 +1,7 @@
 import random
 import ./grip { Pose }
 import ./hand { Leaving }
-import ./handling { Drag, Handling, dragged, handled, on_grid, pin_a_drag }
+import ./handling { Drag, Handling, anywhere, dragged, handled, on_grid, pin_a_drag }
 import ./mesh { middle }
 import ./rig { Rig, run }
 import ./stack { Stack }
@@ -158,8 +158,6 @@ fn scattered(seed: Int) -> Layout {
 
   Layout { sheets: shapes.map(shape => Tracing(shape)), pins, bonds }
 }
-
-fn anywhere(edit dice: random.Rng) -> point.Point { point(dice.float(), dice.float()) * mesh.side }
 
 test "however wild a layout is, if it has no flaw then its pins hold and it never gets one" {
   set_time_limit(3m)

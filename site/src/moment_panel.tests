@@ -124,7 +124,7 @@ test "a still print that's given other angles is a new moment" {
   tab.type("Wind back", "1")
   expect shows(tab, Rig().snapshots(), Ink.all, :fanned)
   tab.type("Wind back", "0")
-  expect shows(tab, Rig().snapshots(), Ink.all, :hairline)
+  expect visitor.shows_flat_sheets(tab)
 }
 
 test "a moment is stacked as the present is" {

@@ -5,7 +5,7 @@ import ./ink { Ink }
 import ./point { Point, point }
 import ./shelving { distance_between, keep_and_read, keep_study }
 import ./tool { Tool }
-import ./visitor { open_phone, pin_a_pull, settle, tap_at }
+import ./visitor { head_of, open_phone, pin_a_pull, settle, tap_at }
 
 with test_tabs
 
@@ -69,13 +69,8 @@ fn pin_black(tab: BrowserTab) {
   settle()
 }
 
-fn black_head() -> Text { css(".pin.ink-black") }
-
-// Where the black pin's head is, in pixels from the print's corner.
-fn head_on(tab: BrowserTab) -> Point {
-  (head, frame) = (tab.bounding_box(black_head()), tab.bounding_box(visitor.print()))
-  point(head.x + head.width / 2.0 - frame.x, head.y + head.height / 2.0 - frame.y)
-}
+// That pin's head, in pixels from the print's corner.
+fn black_head(tab: BrowserTab) -> Point { head_of(tab, :black) * visitor.scale(tab) }
 
 type Pointer = mouse | finger
 
@@ -113,10 +108,10 @@ test "a short rub from a pin's head bonds and leaves the pin in, and a click on 
   set_time_limit(2m)
   tab = Pointer.mouse.open()
   pin_black(tab)
-  head = head_on(tab)
+  head = black_head(tab)
   tab.click("Press")
   Pointer.mouse.drag(tab, head, point(570.0, 500.0) * visitor.scale(tab))
-  expect has_pins(tab, 1) and head_on(tab) == head
+  expect has_pins(tab, 1) and black_head(tab) == head
   clinging = cling_report(tab)
   expect clinging.starts_with("Black clings at")
 
@@ -131,12 +126,11 @@ test "another sheet can be pulled from a pin's head, and pinned" {
   pointer = each(Pointer.all)
   tab = pointer.open()
   pin_black(tab)
-  head = head_on(tab)
+  head = black_head(tab)
   tab.click("Cyan")
   pointer.drag(tab, head, point(560.0, 600.0) * visitor.scale(tab))
-  expect has_pins(tab, 2) and head_on(tab) == head
-  expect tab.bounding_box(css(".pin.ink-cyan")).y - tab.bounding_box(black_head()).y
-    > 85.0 * visitor.scale(tab)
+  expect has_pins(tab, 2) and black_head(tab) == head
+  expect head_of(tab, :cyan).y - head_of(tab, :black).y > 85.0
 }
 
 type Hiding = shown | frozen | wound_back | lifted
@@ -183,7 +177,7 @@ fn set_up(tab: BrowserTab, gesture: Gesture) -> Point {
   Pointer.mouse.press(tab, point(500.0, 500.0) * visitor.scale(tab))
   Pointer.mouse.release(tab)
   wait(300ms)
-  head = head_on(tab)
+  head = black_head(tab)
   tab.click(gesture.ink.label)
   tab.click(gesture.tool.label)
   if not gesture.leaves_pins { tab.press("p") }
@@ -241,7 +235,7 @@ test "a drag from a head leaves the same table as it does where the head is hidd
   [from_head, from_print] = [false, true].map(freezes => {
     tab = pointer.open(browser: "{freezes}")
     pin_black(tab)
-    head = head_on(tab)
+    head = black_head(tab)
     tab.click("Cyan")
     tab.click(tool.label)
     if freezes { tab.click("Freeze") }
@@ -260,7 +254,7 @@ test "a drag from a head goes on when the head is hidden, and ends outside the p
   pointer = each(Pointer.all)
   tab = pointer.open()
   pin_black(tab)
-  head = head_on(tab)
+  head = black_head(tab)
   tab.click("Cyan")
   pointer.press(tab, head)
   tab.press("f")
@@ -276,7 +270,7 @@ test "Space takes hold after a drag from a head, and doesn't pull out its pin" {
   tab = Pointer.mouse.open()
   pin_black(tab)
   tab.press("p")
-  Pointer.mouse.drag(tab, head_on(tab), head_on(tab) + point(8.0, 0.0))
+  Pointer.mouse.drag(tab, black_head(tab), black_head(tab) + point(8.0, 0.0))
   tab.press("space")
   expect has_pins(tab, 1) and tab.count(css(".fingertip")) == 1
 }
@@ -285,7 +279,7 @@ test "a long press on a head isn't a tap" {
   tab = Pointer.finger.open()
   pin_black(tab)
   tab.press("p")
-  Pointer.finger.press(tab, head_on(tab))
+  Pointer.finger.press(tab, black_head(tab))
   tab.fire_event(visitor.stage(), "contextmenu")
   Pointer.finger.release(tab)
   wait(1s)
@@ -295,7 +289,7 @@ test "a long press on a head isn't a tap" {
 test "Smooth makes a pointer that's on a head let go, before it has strayed" {
   tab = Pointer.mouse.open()
   pin_black(tab)
-  head = head_on(tab)
+  head = black_head(tab)
   Pointer.mouse.press(tab, head)
   tab.press("x")
   Pointer.mouse.move(tab, head + point(60.0, 0.0))

@@ -3,7 +3,7 @@ import test_tabs { BrowserTab, TestColor, css, wait }
 import ./ink { Ink }
 import ./ruling { Ruling }
 import ./shelving
-import ./visitor { open_studio }
+import ./visitor { moments, open_studio }
 
 with test_tabs
 
@@ -30,11 +30,7 @@ type Step =
   | freeze_or_resume
   | wind_back(Int)
 
-fn end_of_slider(tab: BrowserTab) -> Int {
-  (tab.attribute("Wind back", "max") else "").to_int() else panic("the slider has no end")
-}
-
-fn shows_the_past(tab: BrowserTab) -> Bool { tab.value("Wind back") != "{end_of_slider(tab)}" }
+fn shows_the_past(tab: BrowserTab) -> Bool { tab.value("Wind back") != "{moments(tab)}" }
 
 fn take_step(tab: BrowserTab, step: Step) {
   match step {
@@ -46,9 +42,7 @@ fn take_step(tab: BrowserTab, step: Step) {
     :start_over => tab.click("Start over")
     :smooth => tab.press("x")
     :freeze_or_resume => tab.click(css(".freeze"))
-    :wind_back(by) => if end_of_slider(tab) > 0 {
-      tab.type("Wind back", "{max(end_of_slider(tab) - by, 0)}")
-    }
+    :wind_back(by) => if moments(tab) > 0 { tab.type("Wind back", "{max(moments(tab) - by, 0)}") }
   }
 }
 
@@ -67,21 +61,21 @@ fn expect_a_true_record(steps: [Step]) {
 
   take_step(tab, :wind_back(0))
   seen.push(picture_on(tab))
-  var moments = List<Picture>()
-  for back in reverse 0..=end_of_slider(tab) {
-    if end_of_slider(tab) > 0 { tab.type("Wind back", "{end_of_slider(tab) - back}") }
-    moments.push(picture_on(tab))
+  var wound = List<Picture>()
+  for back in reverse 0..=moments(tab) {
+    if moments(tab) > 0 { tab.type("Wind back", "{moments(tab) - back}") }
+    wound.push(picture_on(tab))
   }
 
   // The moments are pictures that were seen, in the order that they were seen.
   var at = 0
-  for moment in moments {
+  for moment in wound {
     expect seen[at..].has(moment)
     at += seen[at..].find(moment) else 0
   }
 
   // No angles and no lifted sheets that were seen are missing, and the present is as it was left.
-  expect looks_of(moments) == looks_of(seen) and moments.last() == seen.last()
+  expect looks_of(wound) == looks_of(seen) and wound.last() == seen.last()
   tab.close()
 }
 
@@ -166,7 +160,7 @@ test "on a full reel, new angles push out the oldest moment, but not while it's 
     tab.click("Put cyan back")
   }
 
-  expect end_of_slider(tab) == 400
+  expect moments(tab) == 400
   tab.type("Wind back", "0")
   oldest = picture_on(tab)
   tab.click("Fanned")
@@ -176,7 +170,7 @@ test "on a full reel, new angles push out the oldest moment, but not while it's 
 
   tab.click("Resume")
   tab.type("Wind back", "399")
-  expect end_of_slider(tab) == 400 and picture_on(tab) == oldest
+  expect moments(tab) == 400 and picture_on(tab) == oldest
   tab.type("Wind back", "0")
   expect picture_on(tab).desk.has("Cyan")
 }

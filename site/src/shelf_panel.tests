@@ -1,22 +1,18 @@
 import test_tabs { BrowserTab, css, wait }
-import ./ink { Ink }
 import ./rig { Rig }
 import ./shelving {
   add_file, distance_between, expect_shelf, expect_toast, keep_study, keep_and_read, poster_of,
 }
-import ./tools_panel { strained_cling }
-import ./visitor { fingerprint, hold, open_studio, pin_a_pull, press_at, settle, shows }
+import ./visitor {
+  fingerprint, heads_on, hold, open_studio, pin_a_pull, press_at, settle, shows, shows_flat_sheets,
+  strain_the_cling,
+}
 
 with test_tabs
 
-// Where the pins are on the print, however the page is scrolled.
-fn pins_on(tab: BrowserTab) -> List<Text?> {
-  List.filled_by(tab.count(css(".pin")), i => {
-    tab.attribute(css(".pin:nth-of-type({i + 1})"), "style")
-  })
+fn position_of_slider(tab: BrowserTab) -> Int {
+  tab.value("Wind back").to_int() else panic("the slider has no value")
 }
-
-fn is_flat(tab: BrowserTab) -> Bool { shows(tab, Rig().snapshots(), Ink.all, :hairline) }
 
 test "a study opens after a reload as the picture that was kept, with its pins holding" {
   set_time_limit(5m)
@@ -30,11 +26,12 @@ test "a study opens after a reload as the picture that was kept, with its pins h
   tab.click("Lift yellow off")
   tab.drag("Move Black", "Move Cyan")
   settle()
-  (kept, pins, print, poster) = (keep_and_read(tab), pins_on(tab), fingerprint(tab), poster_of(tab))
+  (kept, pins, print, poster) =
+    (keep_and_read(tab), heads_on(tab), fingerprint(tab), poster_of(tab))
 
   tab.reload()
   expect_shelf(tab, ["Study 1"])
-  expect is_flat(tab)
+  expect shows_flat_sheets(tab)
   tab.click("Open Study 1")
   expect tab.is_visible("Frozen") and fingerprint(tab) == print and poster_of(tab) == poster
   expect shows(tab, kept.work.still().sheets, [:black, :cyan, :magenta], :fanned)
@@ -46,7 +43,7 @@ test "a study opens after a reload as the picture that was kept, with its pins h
   for _ in 0..3 {
     wait(200ms)
     expect pins.size == 2
-      and pins_on(tab) == pins
+      and heads_on(tab) == pins
       and distance_between(keep_and_read(tab), kept) < 0.5
   }
 
@@ -58,7 +55,8 @@ test "a study opens after a reload as the picture that was kept, with its pins h
 
 test "a study's cling holds and peels as it did, and peeling it doesn't change the study" {
   set_time_limit(5m)
-  tab = strained_cling()
+  tab = open_studio()
+  strain_the_cling(tab)
   settle()
   _ = keep_study(tab)
   for _ in 0..2 {
@@ -83,7 +81,7 @@ test "a moment that's wound back to is kept with its own pins, cling and Cling s
   pin_a_pull(tab, (300, 300), (330, 310))
   settle()
   noted = keep_and_read(tab)
-  start = (tab.value("Wind back").to_int() else panic("the slider has no value"))
+  start = position_of_slider(tab)
   tab.click("Pin where I let go")
   tab.click("Yellow")
   hold(tab, (600, 600), (660, 600))
@@ -124,10 +122,7 @@ test "after Start over, the last moment has its pin, but not a later press that 
   noted = fingerprint(tab)
   tab.click("Start over")
   expect fingerprint(tab) != noted
-  tab.type(
-    "Wind back",
-    "{(tab.value("Wind back").to_int() else panic("the slider has no value")) - 1}",
-  )
+  tab.type("Wind back", "{position_of_slider(tab) - 1}")
   expect fingerprint(tab) == noted
   layout = keep_and_read(tab).work.layout
   expect layout.pins.size == 1 and layout.bonds.is_empty()
@@ -146,12 +141,12 @@ test "a trick that's kept halfway plays on, and its pins become the visitor's wo
   tab.click("Open Study 1")
   expect not tab.is_visible("Undo")
   tab.click("Resume")
-  pins = pins_on(tab)
+  pins = heads_on(tab)
   expect pins.size == 3 and tab.count(css(".fingertip")) == 0
   tab.click("Start over")
   expect tab.is_visible("No pins")
   tab.click("Undo")
-  expect pins_on(tab) == pins
+  expect heads_on(tab) == pins
 }
 
 test "what a study replaces can be wound back to, and had back with Undo" {
@@ -168,18 +163,15 @@ test "what a study replaces can be wound back to, and had back with Undo" {
   }
 
   settle()
-  (pins, print) = (pins_on(tab), fingerprint(tab))
+  (pins, print) = (heads_on(tab), fingerprint(tab))
   tab.click("Open Study 1")
-  expect is_flat(tab)
-  tab.type(
-    "Wind back",
-    "{(tab.value("Wind back").to_int() else panic("the slider has no value")) - 1}",
-  )
+  expect shows_flat_sheets(tab)
+  tab.type("Wind back", "{position_of_slider(tab) - 1}")
   expect fingerprint(tab) == print
   tab.click("Undo")
-  expect pins.size == 3 and pins_on(tab) == pins and not tab.is_visible("Redo")
+  expect pins.size == 3 and heads_on(tab) == pins and not tab.is_visible("Redo")
   tab.click("Open Study 1")
-  expect is_flat(tab)
+  expect shows_flat_sheets(tab)
 }
 
 test "Undo after opening offers Redo for the study's own cling" {
@@ -209,7 +201,7 @@ test "the key keeps a drag without letting go of it, and a touch starts the open
   expect visitor.is_black_at(tab, visitor.neck)
   tab.click(visitor.print())
   settle()
-  expect is_flat(tab) and tab.count(css(".fingertip")) == 0
+  expect shows_flat_sheets(tab) and tab.count(css(".fingertip")) == 0
 }
 
 test "a moment is kept as it's shown, stacked as the present is, with no lifted sheet in hand" {
@@ -242,9 +234,10 @@ test "the print is as large with a shelf as without, and is in sight once a stud
 
 test "a study goes to another browser as a file, and other files are refused and change nothing" {
   set_time_limit(5m)
-  tab = strained_cling()
+  tab = open_studio()
+  strain_the_cling(tab)
   settle()
-  (print, pins, poster) = (fingerprint(tab), pins_on(tab), poster_of(tab))
+  (print, pins, poster) = (fingerprint(tab), heads_on(tab), poster_of(tab))
   shelving.rename_study(tab, keep_study(tab), "Blue / bands")
   expect_shelf(tab, ["Blue / bands"])
   file = shelving.download(tab, "Download Blue / bands")
@@ -253,7 +246,7 @@ test "a study goes to another browser as a file, and other files are refused and
   other = open_studio(browser: "other")
   add_file(other, "blue.json", file.body)
   expect_shelf(other, ["Blue / bands"])
-  expect is_flat(other) and other.is_visible("No pins") and not other.is_visible("Frozen")
+  expect shows_flat_sheets(other) and other.is_visible("No pins") and not other.is_visible("Frozen")
   other.click("Open Blue / bands")
   expect fingerprint(other) == print and poster_of(other) == poster
   other.click("Resume")
@@ -274,7 +267,7 @@ test "a study goes to another browser as a file, and other files are refused and
     expect_toast(other, "“{name}” wasn’t added. {reason}")
     expect shelving.names_on(other) == ["Blue / bands"] and fingerprint(other) == print
     expect pins.size == 1
-      and pins_on(other) == pins
+      and heads_on(other) == pins
       and other.is_visible("Black clings at 37 spots")
   }
 

@@ -1,5 +1,6 @@
 // What the tests of the shelf share.
 import test_tabs { BrowserTab, TestFile, becomes_true, css }
+import ./handling { distance_of }
 import ./study { Study }
 
 pub fn names_on(tab: BrowserTab) -> List<Text> { tab.texts(css(".shelf li b")) }
@@ -39,10 +40,7 @@ pub fn keep_and_read(tab: BrowserTab) -> Study {
 pub fn distance_between(a: Study, b: Study) -> F64 {
   var furthest = 0.0
   for i, sheet in a.work.layout.sheets {
-    other = b.work.layout.sheets[i].shape()
-    for node, at in sheet.shape().nodes {
-      furthest = max(furthest, at.distance_to(other.nodes[node]))
-    }
+    furthest = max(furthest, distance_of(sheet.shape(), b.work.layout.sheets[i].shape()))
   }
 
   furthest

@@ -1,30 +1,21 @@
 // Smooth, as a visitor uses it.
 import test_tabs { BrowserTab, css, role, wait }
-import ./handling { distance_of, straying_of }
+import ./handling { distance_of, is_flat, straying_of }
 import ./ink { Ink }
 import ./mesh { Shape }
 import ./point { Point }
-import ./rig { Rig }
 import ./shelving { distance_between, keep_and_read, keep_study, poster_of }
 import ./study { Study }
-import ./tools_panel { strained_cling }
-import ./visitor { fingerprint, hold, open_studio, pin_a_pull, point_at, settle, shows }
+import ./visitor {
+  fingerprint, heads_on, hold, moments, open_studio, pin_a_pull, point_at, settle,
+  shows_flat_sheets, strain_the_cling,
+}
 
 with test_tabs
 
 fn shape_of(kept: Study, ink: Ink) -> Shape { kept.work.layout.sheets[Int(ink)].shape() }
 
-fn is_flat(tab: BrowserTab, ink: Ink) -> Bool { shape_of(keep_and_read(tab), ink) == Shape.flat() }
-
-// Where the pins' heads are on the print, however the page is scrolled.
-fn pins_on(tab: BrowserTab) -> List<(F64, F64)> {
-  print = tab.bounding_box(visitor.print())
-  tab.bounding_boxes(css(".pin")).map(box => (box.x - print.x, box.y - print.y))
-}
-
-fn moments(tab: BrowserTab) -> Int {
-  (tab.attribute("Wind back", "max") else "").to_int() else panic("the slider has no end")
-}
+fn shape_on_show(tab: BrowserTab, ink: Ink) -> Shape { shape_of(keep_and_read(tab), ink) }
 
 // One pin in cyan, and two in black, which is left in hand.
 fn three_pins() -> BrowserTab {
@@ -44,14 +35,14 @@ fn three_pins() -> BrowserTab {
 test "Smooth flattens the sheet in hand, and leaves another's pin and rubber where they were" {
   set_time_limit(3m)
   tab = three_pins()
-  (pins, cyan) = (pins_on(tab), shape_of(keep_and_read(tab), :cyan))
-  expect pins.size == 3 and not is_flat(tab, :black)
+  (pins, cyan) = (heads_on(tab), shape_on_show(tab, :cyan))
+  expect pins.size == 3 and not is_flat(shape_on_show(tab, :black))
   tab.click("Smooth black")
   for _ in 0..2 {
     wait(1s)
     now = keep_and_read(tab)
-    expect shape_of(now, :black) == Shape.flat()
-    expect pins_on(tab) == [pins[0]] and tab.is_visible("Pull out this cyan pin")
+    expect is_flat(shape_of(now, :black))
+    expect heads_on(tab) == [pins[0]] and tab.is_visible("Pull out this cyan pin")
     for node, at in shape_of(now, :cyan).nodes { expect at.distance_to(cyan.nodes[node]) < 0.5 }
   }
 
@@ -62,14 +53,14 @@ test "Smooth flattens the sheet in hand, and leaves another's pin and rubber whe
 test "Undo brings back the table, and the pin that stayed is neither counted nor a cause for Redo" {
   set_time_limit(3m)
   tab = three_pins()
-  (pins, before) = (pins_on(tab), keep_and_read(tab))
+  (pins, before) = (heads_on(tab), keep_and_read(tab))
   tab.click("Smooth black")
   wait(1s)
   expect tab.is_visible("2 pins were pulled out.")
   tab.click("Undo")
   expect not tab.is_visible("Redo")
   for _ in 0..2 {
-    expect pins_on(tab) == pins and distance_between(keep_and_read(tab), before) < 0.5
+    expect heads_on(tab) == pins and distance_between(keep_and_read(tab), before) < 0.5
     wait(1s)
   }
 }
@@ -89,15 +80,15 @@ fn two_pins() -> BrowserTab {
 test "a newer pin that Undo pulls out can be had back, whichever sheet it's in" {
   set_time_limit(2m)
   tab = two_pins()
-  older = pins_on(tab)
+  older = heads_on(tab)
   tab.press("x")
   tab.click(each("Black", "Cyan"))
   pin_a_pull(tab, (780, 280), (780, 320))
-  newer = pins_on(tab)
+  newer = heads_on(tab)
   tab.click("Undo")
-  expect pins_on(tab) == older and tab.is_visible("Undo pulled out your newer pins.")
+  expect heads_on(tab) == older and tab.is_visible("Undo pulled out your newer pins.")
   tab.click("Redo")
-  expect pins_on(tab) == newer and newer != older and tab.is_visible("1 pin was pulled out.")
+  expect heads_on(tab) == newer and newer != older and tab.is_visible("1 pin was pulled out.")
 }
 
 test "a pin that's on its way is counted if it's the smoothed sheet's, and is never a newer one" {
@@ -132,7 +123,7 @@ test "Undo brings back cling that peeled as the sheet was smoothed" {
   visitor.press_at(tab, (700, 550))
   tab.click("Smooth black")
   wait(1s)
-  expect tab.is_visible("Black is free") and is_flat(tab, :black)
+  expect tab.is_visible("Black is free") and is_flat(shape_on_show(tab, :black))
   tab.click("Undo")
   expect tab.is_visible("Black clings at 37 spots") and tab.is_visible("Pull out 1 pin")
   expect not tab.is_visible("Redo")
@@ -140,7 +131,7 @@ test "Undo brings back cling that peeled as the sheet was smoothed" {
 
 // How far right of its home the middle of magenta is.
 fn swing_of_magenta(tab: BrowserTab) -> F64 {
-  shape_of(keep_and_read(tab), :magenta).position_of(mesh.place_at(mesh.middle)).x - 500.0
+  shape_on_show(tab, :magenta).position_of(mesh.place_at(mesh.middle)).x - 500.0
 }
 
 fn pluck(tab: BrowserTab) {
@@ -184,7 +175,7 @@ test "a trick plays on without its hand on the smoothed sheet" {
   expect tab.count(css(".fingertip")) == 2 and not tab.is_visible("Undo")
   wait(4s)
   layout = keep_and_read(tab).work.layout
-  expect layout.sheets[0].shape() == Shape.flat() and tab.count(css(".pin")) == 2
+  expect is_flat(layout.sheets[0].shape()) and tab.count(css(".pin")) == 2
   expect layout.pins.map(pin => pin.ink) == [:magenta, :black]
   for i, at in [Point { x: 330.0, y: 720.0 }, mesh.middle] {
     pin = layout.pins[i]
@@ -209,7 +200,7 @@ test "the key makes a hand let go of the sheet, and its release leaves no pin an
   expect tab.count(css(".fingertip")) == 0
   tab.pointer_up()
   wait(1s)
-  expect tab.is_visible("No pins") and shows(tab, Rig().snapshots(), Ink.all, :hairline)
+  expect tab.is_visible("No pins") and shows_flat_sheets(tab)
 }
 
 test "a hand on another sheet keeps its hold, and leaves its pin" {
@@ -229,17 +220,17 @@ test "Smooth starts an opened study, and doesn't change the one on the shelf" {
   tab = open_studio()
   tab.click("Bands")
   settle()
-  (name, print, pins) = (keep_study(tab), fingerprint(tab), pins_on(tab))
+  (name, print, pins) = (keep_study(tab), fingerprint(tab), heads_on(tab))
   tab.click("Open {name}")
   expect tab.is_visible("Frozen")
   tab.click("Smooth black")
   wait(1s)
-  expect not tab.is_visible("Frozen") and shows(tab, Rig().snapshots(), Ink.all, :hairline)
+  expect not tab.is_visible("Frozen") and shows_flat_sheets(tab)
   expect tab.is_visible("2 pins were pulled out.") and tab.is_visible("Undo")
   tab.click("Open {name}")
   expect fingerprint(tab) == print
   tab.click("Resume")
-  expect pins.size == 2 and pins_on(tab) == pins
+  expect pins.size == 2 and heads_on(tab) == pins
 }
 
 test "a sheet that's flat and still gets no new pixel or moment, whatever is pinned beside it" {
@@ -290,23 +281,24 @@ test "Smooth goes back to the present, and the picture that was left there stays
   pinned = fingerprint(tab)
   tab.type("Wind back", "2")
   tab.click("Smooth black")
-  expect not tab.is_visible("Frozen") and shows(tab, Rig().snapshots(), Ink.all, :hairline)
+  expect not tab.is_visible("Frozen") and shows_flat_sheets(tab)
   tab.type("Wind back", "{moments(tab) - 1}")
   expect fingerprint(tab) == pinned and keep_and_read(tab).work.layout.pins.size == 2
 }
 
 test "Smooth parts no cling that's under strain, whichever sheet is in hand" {
   set_time_limit(3m)
-  tab = strained_cling()
+  tab = open_studio()
+  strain_the_cling(tab)
   tab.click("Cyan")
   tab.click("Smooth cyan")
   wait(1s)
-  expect tab.is_visible("Cyan clings at 37 spots") and not is_flat(tab, :cyan)
+  expect tab.is_visible("Cyan clings at 37 spots") and not is_flat(shape_on_show(tab, :cyan))
   tab.click("Black")
   tab.click("Smooth black")
   wait(1s)
   expect tab.is_visible("Black clings at 37 spots")
-  expect shows(tab, Rig().snapshots(), Ink.all, :hairline)
+  expect shows_flat_sheets(tab)
 }
 
 test "Smooth is in view on a laptop, beside a print that's as large as ever, and has its key listed" {
@@ -327,7 +319,7 @@ test "Smooth works on a phone" {
   wait(3500ms)
   tab.tap("Magenta")
   tab.tap("Smooth magenta")
-  expect tab.count(css(".pin")) == 2 and is_flat(tab, :magenta)
+  expect tab.count(css(".pin")) == 2 and is_flat(shape_on_show(tab, :magenta))
   expect not tab.overflows_horizontally(css("html"))
 }
 
@@ -338,30 +330,26 @@ test "a smoothed sheet that clings doesn't swing past flat, and is flat in a sec
   tab.click(each("Twist", "Pull"))
   pin_a_pull(tab, (600, 600), (800, 600))
   settle()
-  (start, first) = (shape_of(keep_and_read(tab), :black), moments(tab))
+  (start, first) = (shape_on_show(tab, :black), moments(tab))
   tab.click("Smooth black")
   wait(1s)
   tab.click("Freeze")
-  expect distance_of(shape_of(keep_and_read(tab), :black), Shape.flat()) < 0.2
+  expect distance_of(shape_on_show(tab, :black), Shape.flat()) < 0.2
   for position in first..moments(tab) {
     tab.type("Wind back", "{position}")
-    expect straying_of(shape_of(keep_and_read(tab), :black), start, Shape.flat()) < 1.0
+    expect straying_of(shape_on_show(tab, :black), start, Shape.flat()) < 1.0
   }
 
   tab.click("Resume")
   settle()
-  expect distance_of(shape_of(keep_and_read(tab), :black), Shape.flat()) < 0.2
+  expect distance_of(shape_on_show(tab, :black), Shape.flat()) < 0.2
   expect tab.is_visible("Black clings at 37 spots")
 }
 
 test "Smooth moves nothing where cling holds the sheet to a pinned one that's lifted" {
   set_time_limit(3m)
   tab = visitor.open_laptop()
-  tab.type("Cling", "10")
-  visitor.press_at(tab, (500, 500))
-  tab.click("Pin where I let go")
-  visitor.pull_slowly(tab, (500, 500), (540, 500))
-  tab.pointer_up()
+  strain_the_cling(tab)
   settle()
   tab.click("Lift black off")
   tab.click("Cyan")
@@ -381,12 +369,12 @@ test "Undo after smoothing a frozen print puts the pin back, and leaves time run
   tab.click("Pin where I let go")
   pin_a_pull(tab, (500, 500), (540, 500))
   settle()
-  pins = pins_on(tab)
+  pins = heads_on(tab)
   tab.click("Freeze")
   expect tab.is_visible("Frozen")
   tab.click("Smooth black")
   expect tab.is_visible("No pins")
   tab.click("Undo")
-  expect pins.size == 1 and pins_on(tab) == pins
+  expect pins.size == 1 and heads_on(tab) == pins
   expect tab.is_visible("Freeze") and not tab.is_visible("Frozen")
 }

@@ -3,7 +3,8 @@ import random
 import ./grip { Pose }
 import ./hand { Leaving }
 import ./handling {
-  Drag, Handling, Tenth, distance_of, dragged, handled, on_grid, pin_a_drag, straying_of,
+  Drag, Handling, Tenth, anywhere, distance_of, dragged, handled, is_flat, on_grid, pin_a_drag,
+  straying_of,
 }
 import ./ink { Ink }
 import ./mesh { Shape, middle }
@@ -14,7 +15,7 @@ import ./thumb { Stickiness, cling_for }
 import ./tool { Stroke, Tool }
 import ./trick { Trick }
 
-fn is_flat(rig: Rig, ink: Ink) -> Bool { rig.sheets[Int(ink)].shape == Shape.flat() }
+fn Rig.shape_of(self, ink: Ink) -> Shape { @sheets[Int(ink)].shape }
 
 test "however a free sheet was handled, it's as good as new at once, and no other is touched" {
   var rig = handled(each(Handling.all), :magenta)
@@ -31,7 +32,7 @@ test "a pin that's on its way into the sheet never arrives, and the others do" {
   rig.smooth(:cyan)
   expect rig.hand_marks().map(hand => hand.ink) == [:black, :magenta]
   _ = run(edit rig, 3.0)
-  expect rig.pin_marks().map(pin => pin.ink) == [:magenta, :black] and is_flat(rig, :cyan)
+  expect rig.pin_marks().map(pin => pin.ink) == [:magenta, :black] and is_flat(rig.shape_of(:cyan))
 }
 
 // All four sheets are pressed together at the middle, and then one is pulled there and pinned.
@@ -50,7 +51,7 @@ test "sheets that only followed the smoothed one go flat with it, and keep the w
   var rig = pressed_and_pulled(ink)
   rig.smooth(ink)
   expect run(edit rig, 0.5, cling: cling_for(1)) == 0
-  expect rig.bonds.all.size == 3 * 37 and Ink.all.all(it => is_flat(rig, it))
+  expect rig.bonds.all.size == 3 * 37 and Ink.all.all(it => is_flat(rig.shape_of(it)))
 }
 
 test "a sheet that clings to a pinned one, even by way of others, isn't torn from it" {
@@ -58,7 +59,7 @@ test "a sheet that clings to a pinned one, even by way of others, isn't torn fro
   (pins, still) = (rig.pin_marks(), rig.snapshots())
   rig.smooth(:black)
   expect run(edit rig, 1.0, cling: cling_for(10)) == 0
-  expect rig.pin_marks() == pins and not is_flat(rig, :black)
+  expect rig.pin_marks() == pins and not is_flat(rig.shape_of(:black))
   for i, sheet in rig.snapshots() { expect sheet.furthest_from(still[i]) < 0.1 }
 }
 
@@ -111,7 +112,7 @@ test "cling that can't take the smoothed sheet's pull peels, and then the sheet 
   (by, stickiness) = each((200.0, 3), (40.0, 2))
   var rig = pressed_out_of_register(by)
   rig.smooth(:black)
-  expect rig.bonds.all.size == 3 * 37 and not is_flat(rig, :black)
+  expect rig.bonds.all.size == 3 * 37 and not is_flat(rig.shape_of(:black))
   expect run(edit rig, 0.75, cling: cling_for(stickiness)) == 37
   expect rig.sheets[3] == Rig().sheets[3]
 }
@@ -125,8 +126,8 @@ test "a sheet that another's hand is dragging is flat as soon as it's let go" {
   _ = run(edit rig, 0.5, cling: cling_for(6))
   rig.smooth(:cyan)
   expect run(edit rig, 0.4, cling: cling_for(6)) == 0
-  expect rig.hands.size == 1 and not is_flat(rig, :cyan)
-  expect run(edit rig, 0.2, cling: cling_for(6)) == 0 and is_flat(rig, :cyan)
+  expect rig.hands.size == 1 and not is_flat(rig.shape_of(:cyan))
+  expect run(edit rig, 0.2, cling: cling_for(6)) == 0 and is_flat(rig.shape_of(:cyan))
 }
 
 const corner = Point { x: 250.0, y: 750.0 }
@@ -209,11 +210,11 @@ test "a pin isn't taken for another rig's that has its id and its place, but ano
 // Smooths a sheet and watches it for four seconds. Returns how many bonds parted. If none did, it
 // has to have gone straight to where it ends up, and been there from a second on.
 fn expect_to_ease(take rig: Rig, ink: Ink, cling: F64) -> Int {
-  var shapes: List<Shape> = [rig.sheets[Int(ink)].shape], parted = 0
+  var shapes: List<Shape> = [rig.shape_of(ink)], parted = 0
   rig.smooth(ink)
   for _ in 0..160 {
     for _ in 0..6 { parted += rig.step(cling).size }
-    shapes.push(rig.sheets[Int(ink)].shape)
+    shapes.push(rig.shape_of(ink))
   }
 
   if parted > 0 { return parted }
@@ -245,8 +246,6 @@ test "however a sheet clings, it goes straight to rest in a second, and parts no
     expect parted <= parted_under_drag(rig, last.ink, cling, 960)
   }
 }
-
-fn anywhere(edit dice: random.Rng) -> Point { point(dice.float(), dice.float()) * mesh.side }
 
 fn pin_a_random_drag(edit rig: Rig, edit dice: random.Rng, ink: Ink, longest: F64) {
   from = anywhere(edit dice)

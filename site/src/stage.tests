@@ -1,14 +1,9 @@
 import test_tabs { BrowserTab, css, wait }
-import ./visitor { fingerprint, hold, is_black_at, jaw, neck, open_studio, print, settle }
+import ./visitor {
+  fingerprint, head_of, heads_on, hold, is_black_at, jaw, neck, open_studio, print, settle,
+}
 
 with test_tabs
-
-// Where the only pin is, in the print's units.
-fn pin_position(tab: BrowserTab) -> Point {
-  (head, frame) = (tab.bounding_box(css(".pin")), tab.bounding_box(print()))
-  point(head.x + head.width / 2.0 - frame.x, head.y + head.height / 2.0 - frame.y)
-    / visitor.scale(tab)
-}
 
 test "a pin holds a pull until it's clicked" {
   set_time_limit(2m)
@@ -19,7 +14,7 @@ test "a pin holds a pull until it's clicked" {
   tab.pointer_up()
   settle()
   expect is_black_at(tab, neck)
-  expect pin_position(tab).distance_to(point(585.0, 465.0)) < 35.0
+  expect head_of(tab, :black).distance_to(point(585.0, 465.0)) < 35.0
   tab.click("Pull out this black pin")
   settle()
   expect fingerprint(tab) == before and tab.is_disabled("No pins")
@@ -31,10 +26,10 @@ test "a click pins the sheet just there, and a later pull doesn't move the pin" 
   hold(tab, (310, 690), (310, 690))
   tab.pointer_up()
   wait(500ms)
-  pinned = pin_position(tab)
+  pinned = head_of(tab, :black)
   expect pinned.distance_to(point(310.0, 690.0)) < 2.0
   hold(tab, (400, 600), (700, 300))
-  expect pin_position(tab) == pinned
+  expect head_of(tab, :black) == pinned
 }
 
 test "pins are counted across the sheets, hidden with a lifted one, and all pulled out at once" {
@@ -95,8 +90,8 @@ test "two fingers each pull, and each leave a pin" {
   tab.finger_up()
   tab.finger_up(finger: 2)
   wait(1s)
-  [first, second] = tab.bounding_boxes(css(".pin")) else panic("there should be two pins")
-  expect second.y - first.y > 140.0
+  [first, second] = heads_on(tab) else panic("there should be two pins")
+  expect (second.y - first.y) * visitor.scale(tab) > 140.0
 }
 
 fn press_the_middle(tab: BrowserTab) { visitor.press_at(tab, (500, 500)) }
@@ -217,11 +212,11 @@ test "clicking a pin pulls out that one, and the earlier and later ones go on ho
     wait(1s)
   }
 
-  [first, second, third] = tab.bounding_boxes(css(".pin")) else panic("there should be three pins")
+  [first, second, third] = heads_on(tab) else panic("there should be three pins")
   expect first.x < third.x < second.x
   tab.click(css(".pin:nth-of-type(2)"))
   wait(3s)
-  expect tab.bounding_boxes(css(".pin")) == [first, third] and is_black_at(tab, neck)
+  expect heads_on(tab) == [first, third] and is_black_at(tab, neck)
 }
 
 test "a pull that one setting of the slider holds is too much for the next one down" {
@@ -256,7 +251,7 @@ test "a pin goes on holding through lifting, restacking, new angles and winding 
   hold(tab, jaw, neck)
   tab.pointer_up()
   wait(1s)
-  pinned = pin_position(tab)
+  pinned = head_of(tab, :black)
   tab.click("Lift black off")
   tab.drag("Move Cyan", "Move Black")
   tab.click("Fanned")
@@ -264,7 +259,9 @@ test "a pin goes on holding through lifting, restacking, new angles and winding 
   tab.click("Resume")
   tab.click("Put black back")
   wait(3s)
-  expect tab.is_visible("Pull out 1 pin") and pin_position(tab) == pinned and is_black_at(tab, neck)
+  expect tab.is_visible("Pull out 1 pin")
+    and head_of(tab, :black) == pinned
+    and is_black_at(tab, neck)
 }
 
 test "a twenty-fifth pin is refused with a word, and costs none of the others" {

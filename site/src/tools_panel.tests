@@ -1,5 +1,8 @@
 import test_tabs { BrowserTab, css, wait }
-import ./visitor { fingerprint, hold, jaw, neck, open_studio, pin_a_pull, press_at, settle }
+import ./visitor {
+  fingerprint, heads_on, hold, jaw, neck, open_studio, pin_a_pull, press_at, settle,
+  strain_the_cling,
+}
 
 with test_tabs
 
@@ -12,15 +15,15 @@ test "pulling out all the pins can be undone" {
   }
 
   settle()
-  (pins, print) = (tab.bounding_boxes(css(".pin")), fingerprint(tab))
+  (pins, print) = (heads_on(tab), fingerprint(tab))
   tab.click("Pull out 3 pins")
   wait(3s)
   expect tab.is_visible("No pins") and fingerprint(tab) != print
   expect tab.is_visible("3 pins were pulled out.")
   tab.click("Undo")
-  expect tab.bounding_boxes(css(".pin")) == pins and fingerprint(tab) == print
+  expect heads_on(tab) == pins and fingerprint(tab) == print
   wait(1s)
-  expect tab.bounding_boxes(css(".pin")) == pins and fingerprint(tab) == print
+  expect heads_on(tab) == pins and fingerprint(tab) == print
   expect not tab.is_visible("Redo")
 }
 
@@ -68,18 +71,18 @@ test "cling that was there all along is no reason for a Redo" {
 test "newer pins that Undo pulls out can be had back" {
   set_time_limit(2m)
   tab = pressed_and_pinned()
-  older = tab.bounding_boxes(css(".pin"))
+  older = heads_on(tab)
   tab.click("Pull out 1 pin")
   pin_a_pull(tab, (200, 200), (220, 200))
   pin_a_pull(tab, (800, 800), (820, 800))
-  newer = tab.bounding_boxes(css(".pin"))
+  newer = heads_on(tab)
   tab.click("Undo")
-  expect tab.bounding_boxes(css(".pin")) == older
+  expect heads_on(tab) == older
   expect tab.is_visible("Undo pulled out your newer pins.")
   tab.click("Redo")
-  expect tab.bounding_boxes(css(".pin")) == newer and tab.is_visible("1 pin was pulled out.")
+  expect heads_on(tab) == newer and tab.is_visible("1 pin was pulled out.")
   tab.click("Undo")
-  expect tab.bounding_boxes(css(".pin")) == older
+  expect heads_on(tab) == older
 }
 
 test "newer cling that Undo clears can be had back" {
@@ -116,21 +119,10 @@ test "Undo brings back a pin that was still on its way in" {
   expect tab.is_visible("Pull out 2 pins")
 }
 
-// Strong cling, which a pin holds under a strain that the weakest cling wouldn't take.
-pub fn strained_cling() -> BrowserTab {
-  tab = open_studio()
-  tab.type("Cling", "10")
-  press_at(tab, (500, 500))
-  tab.click("Pin where I let go")
-  visitor.pull_slowly(tab, (500, 500), (540, 500))
-  tab.pointer_up()
-  wait(4s)
-  tab
-}
-
 test "pulling out a pin parts no cling that's strong enough for the swing" {
   set_time_limit(3m)
-  tab = strained_cling()
+  tab = open_studio()
+  strain_the_cling(tab)
   tab.click(each("Pull out 1 pin", "Pull out this black pin"))
   settle()
   expect tab.is_visible("No pins") and tab.is_visible("Black clings at 37 spots")
@@ -138,7 +130,8 @@ test "pulling out a pin parts no cling that's strong enough for the swing" {
 
 test "of the controls that keep the table, only the slider parts cling that's under strain" {
   set_time_limit(3m)
-  tab = strained_cling()
+  tab = open_studio()
+  strain_the_cling(tab)
   tab.drag("Move Cyan", "Move Black")
   tab.type("Wind back", "3")
   for labels in [

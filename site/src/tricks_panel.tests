@@ -1,5 +1,5 @@
 import test_tabs { BrowserTab, css, open_tab, wait }
-import ./visitor { fingerprint, hold, is_black_at, jaw, neck, open_studio }
+import ./visitor { fingerprint, heads_on, hold, is_black_at, jaw, neck, open_studio }
 
 with test_tabs
 
@@ -55,7 +55,7 @@ fn desk_of(tab: BrowserTab) -> List<Text> {
     + tab.texts(css("[aria-pressed=true]"))
     + [tab.value("Cling")]
     + tab.texts(css(".bonds"))
-    + tab.bounding_boxes(css(".pin")).map(box => "{box.x.round()}, {box.y.round()}")
+    + heads_on(tab).map(head => "{head.x}, {head.y}")
 }
 
 test "Undo brings back the order, the lifted sheets, the angles, the cling and the sheet in hand" {
@@ -160,7 +160,7 @@ test "whichever button on the desk takes pins away, Undo brings each back where 
     wait(1s)
   }
 
-  pins = tab.bounding_boxes(css(".pin"))
+  pins = heads_on(tab)
   var undone = List<Text>()
   for label in tab.texts(css(".smooth button, .tools button, .tricks button, .angles button")) {
     tab.click(label)
@@ -171,7 +171,7 @@ test "whichever button on the desk takes pins away, Undo brings each back where 
       undone.push(label)
     }
 
-    expect tab.bounding_boxes(css(".pin")) == pins
+    expect heads_on(tab) == pins
   }
 
   expect undone

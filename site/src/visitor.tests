@@ -2,7 +2,9 @@
 import test_tabs { BrowserTab, TestColor, css, open_blank_tab, wait }
 import ./ink { Ink }
 import ./plate { Frame }
+import ./point { Point, point }
 import ./printer { Job }
+import ./rig { Rig }
 import ./ruling { Ruling }
 import ./snapshot { Snapshot }
 
@@ -95,6 +97,39 @@ pub fn shows(tab: BrowserTab, sheets: List<Snapshot>, inks: List<Ink>, ruling: R
   })
 }
 
+pub fn shows_flat_sheets(tab: BrowserTab) -> Bool {
+  shows(tab, Rig().snapshots(), Ink.all, :hairline)
+}
+
+// How many moments there are to wind back to.
+pub fn moments(tab: BrowserTab) -> Int {
+  (tab.attribute("Wind back", "max") else "").to_int() else panic("the slider has no end")
+}
+
+// Where each pin's head is, in the print's units, however the page is scrolled. There has to be one.
+pub fn heads_on(tab: BrowserTab) -> List<Point> {
+  count = tab.count(css(".pin"))
+  expect count > 0
+  List.filled_by(count, i => middle_of(tab, css(".pin:nth-of-type({i + 1})")))
+}
+
+// The same for the only pin in one sheet.
+pub fn head_of(tab: BrowserTab, ink: Ink) -> Point { middle_of(tab, css(".pin.ink-{ink.name}")) }
+
+// A head's style is finer than the browser's layout, so this reads that, and sees that they agree.
+fn middle_of(tab: BrowserTab, head: Str) -> Point {
+  style = tab.attribute(head, "style") else ""
+  styled = point(percent_in(style, "left"), percent_in(style, "top")) * 10.0
+  (box, frame) = (tab.bounding_box(head), tab.bounding_box(print()))
+  drawn = point(box.x + box.width / 2.0 - frame.x, box.y + box.height / 2.0 - frame.y)
+  expect drawn.distance_to(styled * (frame.width / 1000.0)) < 0.03
+  styled
+}
+
+fn percent_in(style: Str, side: Str) -> F64 {
+  (style.cut_text("{side}: ").1 else "").cut('%').0.to_float() else panic("it has no {side}")
+}
+
 pub const pupil = (450, 302)
 
 // Only solid black ink is this dark in red light.
@@ -133,4 +168,14 @@ pub fn cling_beside_a_pin(tab: BrowserTab) {
   settle()
   press_at(tab, (150, 150))
   tab.click("Black")
+}
+
+// Makes strong cling, which a pin holds under a strain that the weakest cling wouldn't take.
+pub fn strain_the_cling(tab: BrowserTab) {
+  tab.type("Cling", "10")
+  press_at(tab, (500, 500))
+  tab.click("Pin where I let go")
+  pull_slowly(tab, (500, 500), (540, 500))
+  tab.pointer_up()
+  wait(4s)
 }
