@@ -84,7 +84,7 @@ The print is 1,000 units across, and time moves in ticks of 1/240 s. A bond is o
 
 **A touch pulls out a pin only if it's a click or a tap that began on that pin's head while it was shown.**
 
-- Proved: a touch begins as a tap only within reach of a pin whose sheet is on show, with time running (`put_down`). It stays one only while each move is within its limit, and meanwhile it bonds and moves nothing. No move turns a drag into a tap (`drag`). Lifting a tap pulls out the pin that it began on, and lifting any other touch pulls out none (`end_touch`). The only other way to pull out one pin is its button's click (app.stet).
+- Proved: a touch begins as a tap only within reach of a pin whose sheet is on show, with time running (`put_down`). It stays one only while each move is within its limit, and meanwhile it bonds and moves nothing. No move turns a drag into a tap (`drag`). Releasing a tap pulls out the pin that it began on, and releasing any other touch pulls out none (`end_touch`). The only other way to pull out one pin is its button's click (app.stet).
 - Only tested: that the button heeds only the keyboard's click, the limits in pixels, that a tap on a head does count, and that a drag from one works as it does on bare print. Gestures are drawn at random, for a mouse and for a finger. Touch was emulated, and no real phone or pen was tried.
 
 Start over, a trick, Undo and Open replace the sheets altogether, so they're outside the rules about cling and pins. The sheets that they put on the table keep them. It isn't proved that nothing else on the page replaces the sheets.
@@ -105,8 +105,8 @@ Start over, a trick, Undo and Open replace the sheets altogether, so they're out
 
 **You can wind back to exactly any picture that you froze or let settle,** until the reel forgets it as its oldest.
 
-- Proved: Freeze marks the present's picture, and adds no moment by itself (`freeze`). The picture before a Smooth is marked or already kept, unless there was nothing to smooth (`studio.smooth`). Whatever is done next, a marked picture stays marked or becomes the newest moment (`Timeline`). A frame that moves the print a second or more after the last one that did keeps the picture before it (`playback.advance`).
-- Only tested: the clock behind that, which sheets count as moving the print, that a picture which appears while time is frozen is marked too, and the pixels. Sessions of random steps note each such picture, and then look for it on the reel.
+- Proved: Freeze makes the present's picture owed to the reel, and adds no moment by itself (`freeze`). The picture before a Smooth is owed or already kept, unless there was nothing to smooth (`studio.smooth`). Whatever is done next, an owed picture stays owed or becomes the newest moment (`Timeline`). A frame that moves the print a second or more after the last one that did keeps the picture before it (`playback.advance`).
+- Only tested: the clock behind that, which sheets count as moving the print, that a picture which appears while time is frozen is owed too, and the pixels. Sessions of random steps note each such picture, and then look for it on the reel.
 
 **Any moment can be saved as a poster.**
 

@@ -1,5 +1,5 @@
-// Shows a bead at each spot where the sheets cling, and a ring where they've just parted. The beads
-// are bright where it's the sheet in hand that clings.
+// The marks that cling leaves: a bead at each spot where the sheets cling, and a ring where they've
+// just parted. The beads are bright where it's the sheet in hand that clings.
 import browser
 import math { tau }
 import ./mesh

@@ -60,7 +60,7 @@ const slow_ticks = 24
 fn at_rest(terms: Terms, sheets: [Sheet], hands: Map<Int, Hand>) -> List<Sheet>? {
   var trial: List<Sheet> = copy sheets, holding = copy hands, slow = 0
   holding.retain((_, hand) => terms.inks.has(hand.ink))
-  if holding.any((_, hand) => hand.is_slow()) { return none }
+  if holding.any((_, hand) => hand.belongs_to_a_trick()) { return none }
   for _ in 0..most_ticks {
     for _, edit hand in holding { hand.move(sheet.tick) }
     before = terms.inks.map(ink => (ink, trial[Int(ink)].shape))

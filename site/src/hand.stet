@@ -38,7 +38,9 @@ pub fn Hand.move(edit self, seconds: F64) {
   if edit @leaving is some(leaving) { leaving.seconds -= seconds }
 }
 
-pub fn Hand.is_slow(self) -> Bool { @pace < usual_pace }
+// Its pace is all that tells a trick's hand from a person's.
+pub fn Hand.belongs_to_a_trick(self) -> Bool { @pace < usual_pace }
+
 pub fn Hand.has_left(self) -> Bool { @leaving is some(leaving) and leaving.seconds <= 0.0 }
 
 // Whether a hand could have this grip. A pull stops at the frame, and a twist at a quarter turn.

@@ -92,7 +92,7 @@ fn move_hand(step: Point) {
 }
 
 fn take_hold_or_let_go() {
-  if studio.is_down(key_pointer) { return studio.lift(key_pointer) }
+  if studio.is_down(key_pointer) { return studio.release(key_pointer) }
   @hand = loupe.target
   studio.touch(key_pointer, @hand)
 }

@@ -59,9 +59,9 @@ test "a pin that's on its way is put in where its hand has got to" {
   _ = run(edit rig, 1.0)
   var again = laid_out_again(rig)
   _ = run(edit again, 1.0)
-  expect rig.pin_marks().is_empty() and again.pin_marks().size == 3
-  for hand in rig.hand_marks() {
-    expect again.pin_marks().any(pin => pin.ink == hand.ink and pin.position == hand.position)
+  expect rig.located_pins().is_empty() and again.located_pins().size == 3
+  for hand in rig.located_hands() {
+    expect again.located_pins().any(pin => pin.ink == hand.ink and pin.position == hand.position)
   }
 }
 
@@ -165,7 +165,7 @@ test "however wild a layout is, if it has no flaw then its pins hold and it neve
   expect layout.flaw() is none
   var rig = Rig.laid_out(layout, 10.0)
   expect rig.layout().sheets == layout.sheets and rig.bonds.all == layout.bonds
-  pins = rig.pin_marks()
+  pins = rig.located_pins()
   _ = run(edit rig, 1.0, cling: 10.0)
-  expect pins.size == 24 and rig.pin_marks() == pins and rig.layout().flaw() is none
+  expect pins.size == 24 and rig.located_pins() == pins and rig.layout().flaw() is none
 }

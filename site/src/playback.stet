@@ -12,7 +12,7 @@ pub var timeline = Timeline(Scene {
 
 pub var is_frozen = false
 
-tested claim if @is_frozen { @timeline.is_marked }
+tested claim if @is_frozen { @timeline.is_owed }
 
 pub live last_position = @timeline.reel.moments.size
 pub live position = @timeline.position()
@@ -40,7 +40,7 @@ pub fn advance(take next: List<Snapshot>, now: F64) {
   }
 
   if @timeline.present.still.is_moved_by(next) {
-    if now - @moved_at >= settled_ms { mark() }
+    if now - @moved_at >= settled_ms { owe_present() }
     @moved_at = now
   }
 
@@ -53,14 +53,14 @@ pub fn cut_to(take next: Still) { @timeline.cut_to(next, studio.backing()) }
 pub fn retouch(change: Retouch) { @timeline.retouch(change, studio.backing()) }
 
 // Makes sure that the present's picture is a moment, once the print moves on from it.
-pub fn mark() { @timeline.mark() }
+pub fn owe_present() { @timeline.owe_present() }
 
 pub fn freeze() {
-  claim @is_frozen and @timeline.marked() == (old @timeline).last_seen()
+  claim @is_frozen and @timeline.owed() == (old @timeline).last_seen()
   claim identical(@timeline.reel, (old @timeline).reel)
 
   @is_frozen = true
-  mark()
+  owe_present()
 }
 
 pub fn wind_to(wanted: Int) {

@@ -210,15 +210,15 @@ pub fn Rig.remove_all_pins(edit self) {
   claim every sheet in @sheets { sheet.pins.is_empty() }
   claim every _, hand in @hands { hand.leaving?.leaves_pin != true }
 
-  marks = @pin_marks()
-  for at, mark in marks {
+  pins = @located_pins()
+  for at, pulled in pins {
     invariant every ink: Ink {
       every pin in @sheets[Int(ink)].pins {
-        any left in marks[at..] { left.id == pin.id }
+        any left in pins[at..] { left.id == pin.id }
       }
     }
 
-    @remove_pin(mark.id)
+    @remove_pin(pulled.id)
   }
 
   for _, edit hand in @hands {
@@ -303,35 +303,35 @@ fn can_lie_flat(sheets: [Sheet], bonds: Bonds, hands: Map<Int, Hand>, joined: [I
   not is_held and bonds.are_in_register(joined)
 }
 
-// Where a pin or a hand is on the print.
-pub data Mark { key id: Int, ink: Ink, position: Point }
+// A pin or a hand, and where it is on the print.
+pub data Located { key id: Int, ink: Ink, position: Point }
 
-pub fn Rig.pin_marks(self) -> List<Mark> {
+pub fn Rig.located_pins(self) -> List<Located> {
   // Every pin gets a head, which is on that pin and pulls out that pin.
   claim result.size == @sheets.sum(sheet => sheet.pins.size)
   claim every ink: Ink {
     every pin in @sheets[Int(ink)].pins {
-      any mark in result {
-        mark.id == pin.id
-          and mark.ink == ink
-          and identical(mark.position, @sheets[Int(ink)].shape.position_of(pin.place))
+      any head in result {
+        head.id == pin.id
+          and head.ink == ink
+          and identical(head.position, @sheets[Int(ink)].shape.position_of(pin.place))
       }
     }
   }
 
-  var marks = List<Mark>()
+  var located = List<Located>()
   for ink in Ink.all {
     sheet = @sheets[Int(ink)]
     for pin in sheet.pins {
-      marks.push(Mark { id: pin.id, ink, position: sheet.shape.position_of(pin.place) })
+      located.push(Located { id: pin.id, ink, position: sheet.shape.position_of(pin.place) })
     }
   }
 
-  marks
+  located
 }
 
-pub fn Rig.hand_marks(self) -> List<Mark> {
-  @hands.map((id, hand) => Mark {
+pub fn Rig.located_hands(self) -> List<Located> {
+  @hands.map((id, hand) => Located {
     id,
     ink: hand.ink,
     position: @sheets[Int(hand.ink)].shape.position_of(hand.place),

@@ -30,9 +30,10 @@ test "a pin that's on its way into the sheet never arrives, and the others do" {
   var rig = Trick.rosettes.set_up()
   _ = run(edit rig, 1.0)
   rig.smooth(:cyan)
-  expect rig.hand_marks().map(hand => hand.ink) == [:black, :magenta]
+  expect rig.located_hands().map(hand => hand.ink) == [:black, :magenta]
   _ = run(edit rig, 3.0)
-  expect rig.pin_marks().map(pin => pin.ink) == [:magenta, :black] and is_flat(rig.shape_of(:cyan))
+  expect rig.located_pins().map(pin => pin.ink) == [:magenta, :black]
+    and is_flat(rig.shape_of(:cyan))
 }
 
 // All four sheets are pressed together at the middle, and then one is pulled there and pinned.
@@ -56,10 +57,10 @@ test "sheets that only followed the smoothed one go flat with it, and keep the w
 
 test "a sheet that clings to a pinned one, even by way of others, isn't torn from it" {
   var rig = pressed_and_pulled(:cyan)
-  (pins, still) = (rig.pin_marks(), rig.snapshots())
+  (pins, still) = (rig.located_pins(), rig.snapshots())
   rig.smooth(:black)
   expect run(edit rig, 1.0, cling: cling_for(10)) == 0
-  expect rig.pin_marks() == pins and not is_flat(rig.shape_of(:black))
+  expect rig.located_pins() == pins and not is_flat(rig.shape_of(:black))
   for i, sheet in rig.snapshots() { expect sheet.furthest_from(still[i]) < 0.1 }
 }
 
@@ -82,7 +83,7 @@ fn held_by_cyan() -> Rig {
 
 // The slow way: black's pins are pulled out one by one, and it's left to shiver.
 fn left_to_shiver(take rig: Rig, cling: F64) -> Rig {
-  for pin in rig.pin_marks() {
+  for pin in rig.located_pins() {
     if pin.ink == :black { rig.remove_pin(pin.id) }
   }
 
@@ -189,12 +190,12 @@ test "however sheets are dragged and pressed, two that are smoothed soon lie sti
   thumb.rub(edit rig, Stack(), on_grid(last.from), on_grid(last.from))
   pin_a_drag(edit rig, :pull, last.ink, on_grid(last.from), on_grid(last.to))
   inks = [last.ink, drags[0].ink]
-  others = rig.pin_marks().filter(pin => not inks.has(pin.ink))
+  others = rig.located_pins().filter(pin => not inks.has(pin.ink))
   for ink in inks { rig.smooth(ink) }
   _ = run(edit rig, 2.0)
   still = rig.snapshots()
   _ = run(edit rig, 0.3)
-  expect rig.pin_marks() == others and rig.layout().flaw() is none
+  expect rig.located_pins() == others and rig.layout().flaw() is none
   for ink in inks {
     expect rig.snapshots()[Int(ink)].furthest_from(still[Int(ink)]) < 0.5
   }

@@ -8,7 +8,7 @@ import ./mesh
 import ./playback
 import ./point { Point, point }
 import ./proof_canvas { ProofCanvas }
-import ./rig { Mark }
+import ./rig { Located }
 import ./studio
 import ./tap { Pointer, head_pixels }
 
@@ -58,7 +58,7 @@ pub view Stage() {
       on.blur={keys.drop()}
       on.pointerdown={touch(event)}
       on.pointermove={move(event)}
-      on.pointerup={studio.lift(event.id)}
+      on.pointerup={studio.release(event.id)}
       on.contextmenu={keep_menu_shut(event)}
       on.pointercancel={studio.cancel(event.id)}
     >
@@ -91,7 +91,7 @@ pub view Stage() {
 
 fn percent(length: F64) -> F64 { 100.0 * length / mesh.side }
 
-view Fingertip(hand: Mark) {
+view Fingertip(hand: Located) {
   <div
     class="fingertip ink-{hand.ink.name}"
     style.left="{percent(hand.position.x)}%"
@@ -99,7 +99,7 @@ view Fingertip(hand: Mark) {
   ></div>
 }
 
-view PinHead(pin: Mark) {
+view PinHead(pin: Located) {
   <button
     class="plain pin ink-{pin.ink.name}"
     style.left="{percent(pin.position.x)}%"

@@ -98,7 +98,7 @@ fn press_the_middle(tab: BrowserTab) { visitor.press_at(tab, (500, 500)) }
 
 // Beads are 25 units apart, so this looks over a square of that size, closely enough for small
 // ones.
-fn is_marked_at(tab: BrowserTab, x: F64, y: F64) -> Bool {
+fn has_a_bead_at(tab: BrowserTab, x: F64, y: F64) -> Bool {
   scale = visitor.scale(tab)
   List
     .filled_by(49, i => point(x + F64(i % 7 - 3) * 4.0, y + F64(i / 7 - 3) * 4.0) * scale)
@@ -108,12 +108,12 @@ fn is_marked_at(tab: BrowserTab, x: F64, y: F64) -> Bool {
 test "pressing marks a patch and counts its spots, and changes nothing in the print" {
   tab = open_studio()
   before = fingerprint(tab)
-  expect tab.is_visible("Black is free") and not is_marked_at(tab, 500.0, 500.0)
+  expect tab.is_visible("Black is free") and not has_a_bead_at(tab, 500.0, 500.0)
   press_the_middle(tab)
 
   // There are 37 nodes under the thumb, and magenta has a sheet on each side of it.
   expect tab.is_visible("Black clings at 37 spots") and fingerprint(tab) == before
-  expect is_marked_at(tab, 560.0, 500.0) and not is_marked_at(tab, 640.0, 500.0)
+  expect has_a_bead_at(tab, 560.0, 500.0) and not has_a_bead_at(tab, 640.0, 500.0)
   tab.click("Magenta")
   expect tab.is_visible("Magenta clings at 74 spots")
 }
@@ -129,12 +129,12 @@ test "strong cling lets yellow drag the black along, and weakening it lets the b
   tab.pointer_up()
   settle()
   expect tab.is_visible("Yellow clings at 74 spots") and not is_black_at(tab, visitor.pupil)
-  expect is_marked_at(tab, 660.0, 500.0) and not is_marked_at(tab, 450.0, 500.0)
+  expect has_a_bead_at(tab, 660.0, 500.0) and not has_a_bead_at(tab, 450.0, 500.0)
 
   tab.type("Cling", "1")
   settle()
   expect tab.is_visible("Yellow is free") and is_black_at(tab, visitor.pupil)
-  expect not is_marked_at(tab, 660.0, 500.0)
+  expect not has_a_bead_at(tab, 660.0, 500.0)
 }
 
 test "sheets cling near the frame too" {
@@ -183,8 +183,8 @@ test "a rub follows the pointer round a corner" {
   hold(tab, (200, 200), (800, 200))
   visitor.point_at(tab, (800, 800))
   tab.pointer_up()
-  expect is_marked_at(tab, 500.0, 200.0) and is_marked_at(tab, 800.0, 500.0)
-  expect not is_marked_at(tab, 500.0, 500.0)
+  expect has_a_bead_at(tab, 500.0, 200.0) and has_a_bead_at(tab, 800.0, 500.0)
+  expect not has_a_bead_at(tab, 500.0, 500.0)
 }
 
 test "a rub bonds nothing while time is frozen, and goes on from where the pointer has got to" {
@@ -199,7 +199,7 @@ test "a rub bonds nothing while time is frozen, and goes on from where the point
   visitor.point_at(tab, (800, 200))
   tab.pointer_up()
   expect tab.is_visible("Black clings at 74 spots")
-  expect is_marked_at(tab, 800.0, 200.0) and not is_marked_at(tab, 500.0, 200.0)
+  expect has_a_bead_at(tab, 800.0, 200.0) and not has_a_bead_at(tab, 500.0, 200.0)
 }
 
 test "clicking a pin pulls out that one, and the earlier and later ones go on holding" {

@@ -75,8 +75,8 @@ pub live bonds_in_hand = @rig.bonds.all.count(bond => bond.upper == @ink or bond
 pub live is_touching = not @touches.is_empty()
 pub live is_twisting = @touches.any((_, it) => it.tool() == :twist)
 pub live is_hurried = @late_frames >= 5 and @is_moving and not playback.is_frozen
-pub live hands = @rig.hand_marks()
-pub live pins = @rig.pin_marks()
+pub live hands = @rig.located_hands()
+pub live pins = @rig.located_pins()
 pub live heads = shown_heads(@pins, playback.shown, playback.is_frozen)
 
 // What's behind the present's picture.
@@ -121,7 +121,7 @@ fn wake() {
 
 // The picture that's disturbed is kept, since it can look still while some rubber creeps unseen.
 fn stir() {
-  playback.mark()
+  playback.owe_present()
   @is_moving = true
   @quiet = 0.0
 }
@@ -212,7 +212,7 @@ fn rub(from: Point, to: Point) {
   if not playback.is_frozen { thumb.rub(edit @rig, @stack, from, to) }
 }
 
-pub fn lift(pointer: Int) {
+pub fn release(pointer: Int) {
   if not end_touch(pointer) {
     toasts.show("All {most_pins} pins are in. Click one to pull it out.")
   }
@@ -304,7 +304,7 @@ pub fn smooth() -> Setup {
   // The picture before is a moment, or will be once the print moves on.
   spec seen = (old playback.timeline).last_seen()
   claim if (old @stack).is_on_table(old @ink) and not is_at_rest {
-    playback.timeline.marked() == seen or playback.timeline.reel.ends_with(seen)
+    playback.timeline.owed() == seen or playback.timeline.reel.ends_with(seen)
   }
 
   claim playback.is_frozen == (old playback.is_frozen and not @stack.is_on_table(@ink))

@@ -3,7 +3,7 @@
 import ./ink { Ink }
 import ./point { Point }
 import ./reel { Still }
-import ./rig { Mark }
+import ./rig { Located }
 import ./tool { Tool }
 
 // A head is this many of the screen's pixels across.
@@ -28,7 +28,7 @@ pub data Tap { pin: Int, start: Point, stray: F64, tool: Tool, ink: Ink }
 
 pub fn Tap.allows(self, at: Point) -> Bool { at.distance_to(@start) <= @stray }
 
-pub fn shown_heads(pins: [Mark], shown: Still, is_frozen: Bool) -> List<Mark> {
+pub fn shown_heads(pins: [Located], shown: Still, is_frozen: Bool) -> List<Located> {
   claim every head in result {
     not is_frozen and shown.is_on_table(head.ink) and any pin in pins { identical(pin, head) }
   }
@@ -37,7 +37,7 @@ pub fn shown_heads(pins: [Mark], shown: Still, is_frozen: Bool) -> List<Mark> {
 }
 
 // Later heads are drawn over earlier ones.
-pub fn head_under(heads: [Mark], at: Point, leeway: Leeway) -> Mark? {
+pub fn head_under(heads: [Located], at: Point, leeway: Leeway) -> Located? {
   claim if result is some(head) {
     head.position.distance_to(at) <= leeway.head and any it in heads { identical(it, head) }
   } else {

@@ -14,11 +14,11 @@ pub type Timeline {
   visit: Visit?,
 
   // Whether the next frame has to keep the picture that it replaces, however little that has moved.
-  pub readonly is_marked: Bool = false,
+  pub readonly is_owed: Bool = false,
 }
-  // A picture that has been marked is still to be kept, or else it has just become a moment.
+  // A picture that was owed to the reel is still to be kept, or else it has just become a moment.
   claim every method {
-    if (old self).marked() is some(still) { @marked() == still or @reel.ends_with(still) }
+    if (old self).owed() is some(still) { @owed() == still or @reel.ends_with(still) }
   }
   // Nothing that's done in the present or in the past rewrites the reel.
   claim every method { carries_on(old @reel.moments, @reel.moments) }
@@ -45,15 +45,15 @@ pub fn Timeline.past_backing(self) -> Frozen<Backing>? { @visit?.shown.backing }
 pub spec fn Timeline.last_seen(self) -> Still { @visit?.left.still else @present.still }
 
 // That picture, if it's to be kept once the print moves on.
-pub spec fn Timeline.marked(self) -> Still? {
-  if @is_marked { @last_seen() } else { none }
+pub spec fn Timeline.owed(self) -> Still? {
+  if @is_owed { @last_seen() } else { none }
 }
 
-pub fn Timeline.mark(edit self) {
+pub fn Timeline.owe_present(edit self) {
   // That adds no moment by itself.
-  claim identical(self, Timeline { ..old self, is_marked: true })
+  claim identical(self, Timeline { ..old self, is_owed: true })
 
-  @is_marked = true
+  @is_owed = true
 }
 
 // Moves the present on by a frame. With `records`, the frame before is offered to the reel.
@@ -66,8 +66,8 @@ pub fn Timeline.advance(
   claim identical(@present.still.sheets, sheets) and identical(@present.backing, now)
 
   if @visit is none {
-    if @is_marked { @reel.keep(@present) } else if records { @reel.record(@present) }
-    @is_marked = false
+    if @is_owed { @reel.keep(@present) } else if records { @reel.record(@present) }
+    @is_owed = false
   }
 
   @present.still.sheets = sheets

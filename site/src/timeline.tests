@@ -41,10 +41,10 @@ test "a present that's changed out of sight and changed back is the same picture
   expect settings_on(timeline) == [1, 2]
 }
 
-test "a marked picture is kept by the next frame, however slight, and the frame after isn't" {
+test "a picture that's owed is kept by the next frame, however slight, and the frame after isn't" {
   var timeline = Timeline(Scene { still: shifted(0.0), backing: backing_at(1) })
   timeline.advance(shifted(0.1).sheets, backing_at(2), true)
-  timeline.mark()
+  timeline.owe_present()
   expect settings_on(timeline) == [1, 2]
   timeline.advance(shifted(0.2).sheets, backing_at(3), each(true, false))
   timeline.advance(shifted(0.3).sheets, backing_at(4), true)

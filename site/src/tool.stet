@@ -17,10 +17,11 @@ pub table Tool | label: Str | hint: Str {
 // `strayed` is the furthest that it has been from its start.
 pub data Stroke { tool: Tool, ink: Ink, hand: Int, start: Point, strayed: F64 = 0.0 }
 
-// A pointer that strays no further than this is a tap.
-const tap_reach = 8.0
+// A stroke that strays no further than this ends in a flick.
+const flick_reach = 8.0
 
-// A tap can pull a sheet by a whole dot, which changes the pattern. A pull this short hardly shows.
+// Even a stroke that would flick can pull a sheet by a whole dot, which changes the pattern. A pull
+// this short hardly shows.
 const faintest_pull = 1.5
 
 // A drag of this length twists a sheet as far as it goes, which is a quarter turn.
@@ -55,11 +56,11 @@ fn Stroke.pose_at(self, to: Point) -> Pose {
   Pose { turn: share * share.abs().sqrt() * pi / 2.0 }
 }
 
-// A tap gives the sheet a quick flick, so that even a click does something.
+// A short stroke gives the sheet a quick flick, so that even a click does something.
 pub fn Stroke.finish(self, edit rig: Rig) {
   claim identical(rig.sheets, old rig.sheets) and identical(rig.bonds, old rig.bonds)
 
-  if @strayed <= tap_reach {
+  if @strayed <= flick_reach {
     rig.steer(@hand, Pose { turn: 0.14 })
     rig.let_go(@hand, leaving: Leaving { seconds: 0.2 })
   } else {

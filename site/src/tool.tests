@@ -2,27 +2,27 @@ import ./handling { Tenth, on_grid }
 import ./point { point }
 import ./rig { run }
 
-fn tap_a_pin(edit rig: Rig, at: Point) -> Bool {
+fn tack_a_pin(edit rig: Rig, at: Point) -> Bool {
   Stroke.begin(edit rig, :pull, :cyan, at).pin(edit rig)
 }
 
 test "pins run out at the limit, counting those that aren't in yet" {
   var rig = Rig()
   for i in 0..most_pins {
-    expect tap_a_pin(edit rig, point(100.0 + 30.0 * F64(i), 500.0))
+    expect tack_a_pin(edit rig, point(100.0 + 30.0 * F64(i), 500.0))
   }
 
-  expect not tap_a_pin(edit rig, point(500.0, 200.0))
+  expect not tack_a_pin(edit rig, point(500.0, 200.0))
   _ = rig.step(1.0)
-  expect rig.pin_marks().size == 24 and rig.hands.is_empty()
+  expect rig.located_pins().size == 24 and rig.hands.is_empty()
 }
 
 test "pulling out all the pins stops one that was on its way" {
   var rig = Rig()
-  expect tap_a_pin(edit rig, mesh.middle)
+  expect tack_a_pin(edit rig, mesh.middle)
   rig.remove_all_pins()
   _ = rig.step(1.0)
-  expect rig.pin_marks().is_empty()
+  expect rig.located_pins().is_empty()
 }
 
 test "a pull stops at the frame, and a twist at a quarter turn" {
@@ -42,7 +42,7 @@ fn slip_after_pinning(tool: Tool, from: Point, by: Point) -> F64 {
   held = rig.snapshots()[0]
   expect stroke.pin(edit rig)
   _ = run(edit rig, 3.0)
-  expect rig.pin_marks().size == 1
+  expect rig.located_pins().size == 1
   rig.snapshots()[0].furthest_from(held)
 }
 
@@ -65,7 +65,7 @@ test "a pin holds a drag of any length, to within a unit all over the sheet" (
 test "a click on a fold puts its pin under the pointer" {
   var rig = handling.handled(:pull_across, :cyan)
   _ = run(edit rig, 6.0)
-  expect tap_a_pin(edit rig, point(700.0, 550.0))
+  expect tack_a_pin(edit rig, point(700.0, 550.0))
   _ = rig.step(1.0)
-  expect rig.pin_marks()[1].position.distance_to(point(700.0, 550.0)) < 0.001
+  expect rig.located_pins()[1].position.distance_to(point(700.0, 550.0)) < 0.001
 }
