@@ -1,9 +1,9 @@
 // Shows a moment as a poster, to give a title to and to download.
 import browser
 import icons { Icon }
-import worker
 import widgets/dialog
 import widgets/toasts
+import ./darkroom
 import ./plate { Frame }
 import ./playback
 import ./poster
@@ -40,7 +40,7 @@ view Preview(job: Job) {
 
   fn develop(preview: HTMLCanvasElement) {
     order = job
-    colors = (await worker.run(() => printer.print_once(order))) else printer.print_once(order)
+    colors = await darkroom.print_in_a_worker(order)
     sheet = OffscreenCanvas(poster.width, poster.height)
     pen = sheet.get_context("2d") else return
     poster.draw_print(pen, colors)
@@ -48,7 +48,7 @@ view Preview(job: Job) {
     loop {
       drawn = @title
       poster.draw_caption(pen, drawn, order)
-      shrink(sheet, preview)
+      darkroom.shrink(sheet, preview)
       await until @title != drawn
     }
   }
@@ -75,15 +75,6 @@ view Preview(job: Job) {
       </footer>
     </form>
   </dialog.Dialog>
-}
-
-// If CSS scaled a print down, it would skip pixels, and show a moiré that isn't there.
-pub fn shrink(sheet: OffscreenCanvas, preview: HTMLCanvasElement) {
-  preview.width = (F64(preview.client_width) * window.device_pixel_ratio).round()
-  preview.height = preview.width * sheet.height / sheet.width
-  pen = preview.get_context("2d") else return
-  pen.image_smoothing_quality = :high
-  pen.draw_image(sheet, 0, 0, preview.width, preview.height)
 }
 
 fn download(sheet: OffscreenCanvas) {

@@ -1,8 +1,7 @@
 // A study's small picture.
 import browser
-import worker
+import ./darkroom
 import ./plate { Frame }
-import ./poster_dialog
 import ./printer { Job }
 import ./study { Study }
 
@@ -15,7 +14,7 @@ data Order { canvas: HTMLCanvasElement, study: Frozen<Study> }
 // There's at most one for each id.
 var orders = Map<Text, Order>()
 
-// They're printed one at a time, and in a worker, so that plucking goes on meanwhile.
+// They're printed one at a time.
 task fill_orders {
   loop {
     await until not @orders.is_empty()
@@ -34,11 +33,11 @@ fn fill(order: Order) {
     frame: Frame { pixels: print_pixels },
   }
 
-  colors = (await worker.run(() => printer.print_once(job))) else printer.print_once(job)
+  colors = await darkroom.print_in_a_worker(job)
   print = OffscreenCanvas(print_pixels, print_pixels)
   pen = print.get_context("2d") else return
   pen.put_image_data(ImageData(Uint8ClampedArray(colors), print_pixels), 0, 0)
-  poster_dialog.shrink(print, order.canvas)
+  darkroom.shrink(print, order.canvas)
 }
 
 pub view StudyPicture(id: Text, study: Frozen<Study>) {
