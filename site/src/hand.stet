@@ -4,6 +4,7 @@ import ./grip { Grip, Pose }
 import ./ink { Ink }
 import ./mesh { Place, Shape }
 import ./point { Point }
+import ./sheet { Pin }
 
 // A twist is broad and firm, so that a wide disc of the screen turns as one.
 pub table Hold | reach: F64 | firmness: F64 {
@@ -42,6 +43,16 @@ pub fn Hand.move(edit self, seconds: F64) {
 pub fn Hand.belongs_to_a_trick(self) -> Bool { @pace < usual_pace }
 
 pub fn Hand.has_left(self) -> Bool { @leaving is some(leaving) and leaving.seconds <= 0.0 }
+
+// Whether a pin is on its way from this hand.
+pub fn Hand.leaves_pin(self) -> Bool {
+  claim result == (@leaving is some(leaving) and leaving.leaves_pin)
+
+  @leaving?.leaves_pin == true
+}
+
+// The pin that it would leave now.
+pub fn Hand.pin(self, id: Int) -> Pin { Pin { id, place: @place, grip: @grip } }
 
 // Whether a hand could have this grip. A pull stops at the frame, and a twist at a quarter turn.
 pub fn could_have(grip: Grip) -> Bool {

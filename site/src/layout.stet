@@ -35,7 +35,7 @@ pub fn Tracing.shape(self) -> Shape {
   }
 }
 
-// A pin gets its id from the rig that it's put into.
+// A pin as a study's file has it. It gets its id from the rig that it's put into.
 pub data KeptPin { ink: Ink, place: Place, grip: Grip }
 
 // The sheets are in the order of `Ink.all`.

@@ -60,6 +60,19 @@ pub fn Rig.new() -> Rig {
   Rig { sheets: Ink.all.map(_ => Sheet()), bonds: Bonds(), hands: Map(), next_id: 1 }
 }
 
+// The pins that are in, and then those that are on their way, each with its sheet.
+pub fn Rig.all_pins(self) -> List<(Ink, Pin)> {
+  claim result.size
+    == @sheets.sum(sheet => sheet.pins.size) + @hands.count((_, hand) => hand.leaves_pin())
+
+  put_in = Ink.all.flat_map(ink => @sheets[Int(ink)].pins.map(pin => (ink, pin)))
+  on_their_way =
+    @hands.filter((_, hand) => hand.leaves_pin()).map((id, hand) => (hand.ink, hand.pin(id)))
+  put_in + on_their_way
+}
+
+pub fn Rig.pin_count(self) -> Int { @all_pins().size }
+
 // No hand is kept, but a pin that's on its way is put in where its hand has got to.
 pub fn Rig.layout(self) -> Layout {
   claim every i in 0..Ink.all.size { identical(result.sheets[i].shape(), @sheets[i].shape) }
@@ -69,22 +82,12 @@ pub fn Rig.layout(self) -> Layout {
   }
 
   claim every _, hand in @hands {
-    if hand.leaving?.leaves_pin == true { result.has_pin(hand.ink, hand.place, hand.grip) }
+    if hand.leaves_pin() { result.has_pin(hand.ink, hand.place, hand.grip) }
   }
 
-  put_in = Ink.all.flat_map(ink => {
-    @sheets[Int(ink)].pins.map(pin => KeptPin { ink, place: pin.place, grip: pin.grip })
-  })
-
-  on_their_way = @hands.values()
-    .filter(hand => hand.leaving?.leaves_pin == true)
-    .map(hand => KeptPin { ink: hand.ink, place: hand.place, grip: hand.grip })
-
-  prove put_in.size == @sheets.sum(sheet => sheet.pins.size)
-  prove on_their_way.size == @hands.count((_, hand) => hand.leaving?.leaves_pin == true)
   Layout {
     sheets: @sheets.map(sheet => Tracing(sheet.shape)),
-    pins: put_in + on_their_way,
+    pins: @all_pins().map(((ink, pin)) => KeptPin { ink, place: pin.place, grip: pin.grip }),
     bonds: @bonds.all,
   }
 }
@@ -208,7 +211,7 @@ pub fn Rig.remove_pin(edit self, id: Int) {
 pub fn Rig.remove_all_pins(edit self) {
   claim identical(@bonds, old @bonds)
   claim every sheet in @sheets { sheet.pins.is_empty() }
-  claim every _, hand in @hands { hand.leaving?.leaves_pin != true }
+  claim every _, hand in @hands { not hand.leaves_pin() }
 
   pins = @located_pins()
   for at, pulled in pins {
@@ -338,44 +341,17 @@ pub fn Rig.located_hands(self) -> List<Located> {
   })
 }
 
-// Counts the pins that are in, and those that hands are about to leave.
-pub fn Rig.pin_count(self) -> Int {
-  @sheets.sum(sheet => sheet.pins.size)
-    + @hands.count((_, hand) => hand.leaving?.leaves_pin == true)
-}
-
-// What tells a pin from those of another rig, whose ids may be the same. One that's on its way has
-// no pose yet.
-data Tag { id: Int, ink: Ink, place: Place, pose: Pose? }
-
-fn Tag.matches(self, other: Tag) -> Bool {
-  (@id, @ink, @place) == (other.id, other.ink, other.place)
-    and (@pose is none or other.pose is none or @pose == other.pose)
-}
-
-fn Rig.tags(self) -> List<Tag> {
-  var tags = Ink.all.flat_map(ink => {
-    @sheets[Int(ink)].pins.map(pin => Tag {
-      id: pin.id,
-      ink,
-      place: pin.place,
-      pose: pin.grip.pose,
-    })
-  })
-
-  for id, hand in @hands {
-    if hand.leaving?.leaves_pin == true {
-      tags.push(Tag { id, ink: hand.ink, place: hand.place, pose: none })
-    }
-  }
-
-  tags
-}
-
 // Counts the pins, in or on their way, that this rig has and `other` doesn't.
 pub fn Rig.pins_missing_from(self, other: Rig) -> Int {
-  theirs = other.tags()
-  @tags().count(tag => not theirs.any(it => it.matches(tag)))
+  theirs = other.all_pins()
+  @all_pins().count(((ink, pin)) => {
+    // Two rigs may give one id to different pins. One that's on its way has no final pose yet.
+    is_on_its_way = @hands.has(pin.id) or other.hands.has(pin.id)
+    not theirs.any(((their_ink, their_pin)) => {
+      (ink, pin.id, pin.place) == (their_ink, their_pin.id, their_pin.place)
+        and (is_on_its_way or pin.grip.pose == their_pin.grip.pose)
+    })
+  })
 }
 
 // Moves everything on by one tick, and returns the bonds that gave way.
@@ -388,7 +364,7 @@ pub fn Rig.step(edit self, cling: F64) -> List<Bond> {
 
   // A hand that leaves a pin puts it through the rubber that it held, and hands it its grip.
   claim every id, hand in old @hands {
-    if hand.has_left() and hand.leaving?.leaves_pin == true {
+    if hand.has_left() and hand.leaves_pin() {
       any pin in @sheets[Int(hand.ink)].pins {
         identical(pin, Pin { id, place: hand.place, grip: hand.grip })
       }
@@ -472,8 +448,8 @@ fn Rig.dismiss_hands(edit self) {
       every pin in sheet.pins { not _rest.has(pin.id) }
     }
 
-    if hand.has_left() and hand.leaving?.leaves_pin == true {
-      @sheets[Int(hand.ink)].add_pin(Pin { id, place: hand.place, grip: hand.grip })
+    if hand.has_left() and hand.leaves_pin() {
+      @sheets[Int(hand.ink)].add_pin(hand.pin(id))
     }
   }
 
