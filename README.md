@@ -122,7 +122,7 @@ Start over, a trick, Undo and Open replace the sheets altogether, so they're out
 
 - Proved: what's taken from the table has each sheet's exact shape, every bond, every pin that's in or on its way, and no other pin (`Rig.layout`). A study takes that and the Cling setting from the present, or from the moment that's wound back to, with the angles and lifted sheets on show and the present's order (`work_on_show`). Changing the angles or an eye while wound back leaves that moment's pins, cling and setting alone (`Timeline`).
 - Proved: any study's file reads back as that study, with every number the same (`Study.file_text`, `read`).
-- Proved: opening puts just those shapes, pins and bonds on the table, with no hands, and with the study's setting, angles, stack and sheet in hand. Time is then frozen, and the work counts as yours (`Rig.laid_out`, `studio.open`).
+- Proved: opening puts just those shapes, pins and bonds on the table, with no hands, and with the study's setting, angles, stack and sheet in hand. Time is then frozen, and the work counts as yours (`opening.laid_out`, `studio.open`).
 - Only tested: that each moment is given the pins, cling and setting of when it first appeared, the way through the browser's storage, and the pixels. Posters are compared byte for byte after a reload and in another browser, and studies from sessions of random steps are opened and compared with what was on show.
 - Only tested: that a study that was kept at rest stays within a tenth of a unit and parts no cling, even where it strains at its bonds or at the frame.
 
@@ -150,7 +150,7 @@ It's all in site/src.
 |-|-|
 | The picture | art/, separation, ruling |
 | From dots to pixels, which runs as Wasm | screen, plate, ink, printer |
-| The rubber | point, mesh, sheet, grip, hand, cling, rig, glide, layout, and rounding, which has only lemmas |
+| The rubber | point, mesh, sheet, grip, hand, cling, motion, rig, glide, layout, opening, and rounding, which has only lemmas |
 | What can be done with it | stack, tool, tap, thumb, trick, snapshot, reel, timeline, study |
 | The page's state | studio, playback, undo, shelf |
 | The views | app, stage, proof_canvas, cling_marks, loupe, keys, darkroom, poster, poster_dialog, study_picture and the panels |

@@ -5,6 +5,7 @@ import ./angles_panel { AnglesPanel }
 import ./cling { Bonds }
 import ./keys { KeysHelp }
 import ./moment_panel { MomentPanel }
+import ./opening
 import ./poster_dialog { PosterDialog }
 import ./rig { Rig }
 import ./sheets_panel { SheetsPanel }
@@ -30,8 +31,8 @@ claim never uses studio.smooth except [sheets_panel.smooth]
 claim never uses Bonds.press except [studio.rub, Trick.set_up]
 
 // The only other bonds are those of a study that's opened.
-claim never uses Bonds.from_before except [Rig.laid_out]
-claim never uses Rig.laid_out except [studio.open]
+claim never uses Bonds.from_before except [opening.laid_out]
+claim never uses opening.laid_out except [studio.open]
 
 // Only these write to the shelf, and the first two claim that they remove nothing.
 claim never uses Storage.set_file except [shelf.shelve, shelf.store_renamed, shelf.delete]

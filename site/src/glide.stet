@@ -5,7 +5,8 @@ import ./cling { Bonds }
 import ./grip { Pose }
 import ./hand { Hand }
 import ./ink { Ink }
-import ./rig { move_sheets }
+import ./motion { move_sheets }
+import ./rig
 import ./sheet { Sheet, pins_held }
 
 // All that settles where some sheets come to rest. The pins and the hands are given by their ids.

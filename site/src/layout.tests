@@ -3,12 +3,13 @@ import ./grip { Pose }
 import ./hand { Leaving }
 import ./handling { Drag, Handling, anywhere, dragged, handled, on_grid, pin_a_drag }
 import ./mesh { middle }
+import ./opening
 import ./rig { Rig, run }
 import ./stack { Stack }
 import ./thumb { cling_for }
 import ./trick { Trick }
 
-fn laid_out_again(rig: Rig, cling: F64 = 3.0) -> Rig { Rig.laid_out(rig.layout(), cling) }
+fn laid_out_again(rig: Rig, cling: F64 = 3.0) -> Rig { opening.laid_out(rig.layout(), cling) }
 
 // Runs a copy of a rig that's at rest, and looks at it after every tick of a second.
 fn expect_to_stay_at_rest(rig: Rig, cling: F64) {
@@ -163,7 +164,7 @@ test "however wild a layout is, if it has no flaw then its pins hold and it neve
   set_time_limit(3m)
   layout = scattered(each(0..6))
   expect layout.flaw() is none
-  var rig = Rig.laid_out(layout, 10.0)
+  var rig = opening.laid_out(layout, 10.0)
   expect rig.layout().sheets == layout.sheets and rig.bonds.all == layout.bonds
   pins = rig.located_pins()
   _ = run(edit rig, 1.0, cling: 10.0)

@@ -6,6 +6,7 @@ import ./hand { Hand, Hold, Leaving, usual_pace }
 import ./ink { Ink }
 import ./layout { KeptPin, Layout, Tracing }
 import ./mesh { Place, Shape }
+import ./motion { move_sheets }
 import ./point { Point }
 import ./sheet { Pin, Sheet, pins_held, tick }
 import ./snapshot { Snapshot }
@@ -46,7 +47,7 @@ spec fn keeps_pins(before: Sheet, after: Sheet) -> Bool {
   }
 }
 
-spec fn ids_are_distinct(sheets: [Sheet]) -> Bool {
+pub spec fn ids_are_distinct(sheets: [Sheet]) -> Bool {
   every i in 0..sheets.size {
     every j in 0..sheets.size {
       every a, first in sheets[i].pins {
@@ -58,6 +59,16 @@ spec fn ids_are_distinct(sheets: [Sheet]) -> Bool {
 
 pub fn Rig.new() -> Rig {
   Rig { sheets: Ink.all.map(_ => Sheet()), bonds: Bonds(), hands: Map(), next_id: 1 }
+}
+
+// A rig that no hand is on. Its pins are numbered below `next_id`.
+pub fn Rig.of(take sheets: List<Sheet>, take bonds: Bonds, next_id: Int) -> Rig {
+  proved require sheets.size == Ink.all.size and ids_are_distinct(sheets)
+  proved require every sheet in sheets {
+    every pin in sheet.pins { pin.id < next_id }
+  }
+
+  Rig { sheets, bonds, hands: Map(), next_id }
 }
 
 // The pins that are in, and then those that are on their way, each with its sheet.
@@ -90,61 +101,6 @@ pub fn Rig.layout(self) -> Layout {
     pins: @all_pins().map(((ink, pin)) => KeptPin { ink, place: pin.place, grip: pin.grip }),
     bonds: @bonds.all,
   }
-}
-
-// The rubber starts from rest.
-pub fn Rig.laid_out(layout: Layout, cling: F64) -> Rig {
-  require layout.fits_the_frame()
-  claim result.is_laid_out_as(layout)
-
-  var rig = Rig {
-    sheets: layout.sheets.map(tracing => Sheet.stretched_to(tracing.shape())),
-    bonds: Bonds.from_before(layout.bonds),
-    hands: Map(),
-    next_id: 1,
-  }
-
-  for pin in layout.pins { rig.put_in(pin) }
-  brace(edit rig.sheets, rig.bonds.that_hold(rig.sheets, cling))
-  rig
-}
-
-// Whether the rig has just a layout's shapes, pins and bonds, and no hands.
-pub spec fn Rig.is_laid_out_as(self, layout: Layout) -> Bool {
-  @hands.is_empty()
-    and identical(@bonds.all, layout.bonds)
-    and @sheets.sum(sheet => sheet.pins.size) == layout.pins.size
-    and every i in 0..Ink.all.size { @sheets[i].shape == layout.sheets[i].shape() }
-    and every kept in layout.pins {
-      any pin in @sheets[Int(kept.ink)].pins {
-        identical(pin.place, kept.place) and identical(pin.grip, kept.grip)
-      }
-    }
-}
-
-// Rubber that strains at a bond or at the frame has a speed even when it's still, which each tick
-// takes back. Without that it would twitch by several units. So this tries ticks on a copy, and
-// keeps the part of each speed that moved nothing, until that stops changing.
-fn brace(edit sheets: [Sheet], bonds: Bonds) {
-  claim every i in 0..sheets.size {
-    identical(sheets[i].shape, old sheets[i].shape)
-      and identical(sheets[i].pins, old sheets[i].pins)
-  }
-
-  for _ in 0..most_trials {
-    var trial: List<Sheet> = copy sheets, change = 0.0
-    move_sheets(edit trial, bonds, Map())
-    for i, edit sheet in sheets { change = max(change, sheet.take_strain_from(trial[i])) }
-    if change < 0.1 { return }
-  }
-}
-
-// Bonds take two trials. Rubber at the frame takes as long as drag needs to steady its speed.
-const most_trials = 240
-
-fn Rig.put_in(edit self, pin: KeptPin) {
-  @sheets[Int(pin.ink)].add_pin(Pin { id: @next_id, place: pin.place, grip: pin.grip })
-  @next_id += 1
 }
 
 pub fn Rig.snapshots(self) -> List<Snapshot> { @sheets.map(sheet => Snapshot(sheet.shape)) }
@@ -454,13 +410,4 @@ fn Rig.dismiss_hands(edit self) {
   }
 
   @hands.retain((_, hand) => not hand.has_left())
-}
-
-pub fn move_sheets(edit sheets: [Sheet], bonds: Bonds, hands: Map<Int, Hand>) {
-  // No hand, bond or swing moves the rubber under a pin.
-  claim every i in 0..sheets.size { pins_held(old sheets[i], sheets[i]) }
-
-  bonds.close(edit sheets)
-  for _, hand in hands { sheets[Int(hand.ink)].feel(hand.grip) }
-  for edit sheet in sheets { sheet.swing() }
 }

@@ -3,6 +3,7 @@ import widgets/toasts
 import ./cling { Bond }
 import ./ink { Ink }
 import ./mesh
+import ./opening
 import ./playback
 import ./point { Point }
 import ./reel { Backing, Still }
@@ -432,7 +433,7 @@ pub fn work_on_show() -> Work {
 
 // Puts a study on the table with time frozen, and returns the setup that was there.
 pub fn open(chosen: Study) -> Setup {
-  claim @rig.is_laid_out_as(chosen.work.layout) and @stickiness == chosen.work.stickiness
+  claim opening.is_laid_out_as(@rig, chosen.work.layout) and @stickiness == chosen.work.stickiness
   claim identical(@stack, chosen.work.stack)
     and @ruling == chosen.work.ruling
     and @ink == chosen.work.ink
@@ -441,7 +442,7 @@ pub fn open(chosen: Study) -> Setup {
 
   work = chosen.work
   cleared = swap_in(Setup {
-    rig: Rig.laid_out(work.layout, thumb.cling_for(work.stickiness)),
+    rig: opening.laid_out(work.layout, thumb.cling_for(work.stickiness)),
     stack: work.stack,
     ruling: work.ruling,
     ink: work.ink,
