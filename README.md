@@ -150,7 +150,7 @@ It's all in site/src.
 |-|-|
 | The picture | art/, separation, ruling |
 | From dots to pixels, which runs as Wasm | screen, plate, ink, printer |
-| The rubber | point, mesh, sheet, grip, hand, cling, motion, rig, glide, layout, opening, and rounding, which has only lemmas |
+| The rubber | point, mesh, sheet, grip, hand, cling, motion, rig, easing, layout, opening, and rounding, which has only lemmas |
 | What can be done with it | stack, tool, tap, thumb, trick, snapshot, reel, timeline, study |
 | The page's state | studio, playback, undo, shelf |
 | The views | app, stage, proof_canvas, cling_marks, loupe, keys, darkroom, poster, poster_dialog, study_picture and the panels |

@@ -1,11 +1,10 @@
 // The four sheets on their frame, with the hands that hold them and the bonds between them.
 import ./cling { Bond, Bonds }
-import ./glide { Glide, Terms }
+import ./easing { Easing, is_spared }
 import ./grip { Pose }
 import ./hand { Hand, Hold, Leaving, usual_pace }
 import ./ink { Ink }
 import ./layout { KeptPin, Layout, Tracing }
-import ./mesh { Place, Shape }
 import ./motion { move_sheets }
 import ./point { Point }
 import ./sheet { Pin, Sheet, pins_held, tick }
@@ -17,10 +16,7 @@ pub type Rig {
   pub readonly bonds: Bonds,
   pub readonly hands: Map<Int, Hand>,
   next_id: Int,
-
-  // The sheets that have been smoothed, but that cling has so far kept from lying flat or still.
-  easing: List<Ink> = [],
-  glide: Glide? = none,
+  easing: Easing = Easing(),
 }
   claim @sheets.size == Ink.all.size
   // Nothing but a tick takes a bond away.
@@ -109,7 +105,7 @@ pub fn Rig.snapshots(self) -> List<Snapshot> { @sheets.map(sheet => Snapshot(she
 pub fn Rig.grab(edit self, ink: Ink, at: Point, hold: Hold, pace: F64 = usual_pace) -> Int {
   claim identical(@bonds, old @bonds) and identical(@sheets, old @sheets)
 
-  @stop_easing(ink)
+  @easing.stop(@bonds, ink)
   @hands[@next_id] = Hand { ..Hand(ink, @sheets[Int(ink)].shape, at, hold), pace }
   @next_id += 1
   @next_id - 1
@@ -118,13 +114,8 @@ pub fn Rig.grab(edit self, ink: Ink, at: Point, hold: Hold, pace: F64 = usual_pa
 pub fn Rig.steer(edit self, id: Int, goal: Pose) {
   claim identical(@bonds, old @bonds) and identical(@sheets, old @sheets)
 
-  if @hands.get(id)?.ink is some(ink) { @stop_easing(ink) }
+  if @hands.get(id)?.ink is some(ink) { @easing.stop(@bonds, ink) }
   if edit @hands.get(id) is some(hand) { hand.goal = goal }
-}
-
-// Whatever a hand moves is as springy as ever.
-fn Rig.stop_easing(edit self, held: Ink) {
-  @easing.retain(ink => not @bonds.joined_to([ink]).has(held))
 }
 
 pub fn Rig.let_go(edit self, id: Int, leaving: Leaving = Leaving { seconds: 0.0 }) {
@@ -185,8 +176,7 @@ pub fn Rig.remove_all_pins(edit self) {
   }
 }
 
-// Pulls out one sheet's pins, takes every hand off it, and lays it flat if its cling allows.
-// Otherwise it's left to ease to rest, since a jump would rip cling that nothing was pulling on.
+// Pulls out one sheet's pins, takes every hand off it, and leaves easing.stet to bring it to rest.
 pub fn Rig.smooth(edit self, ink: Ink) {
   claim is_smoothed(old self, self, ink)
 
@@ -200,8 +190,7 @@ pub fn Rig.smooth(edit self, ink: Ink) {
   }
 
   @hands.retain((_, hand) => hand.ink != ink)
-  @easing.retain(other => other != ink)
-  if not lay_flat(edit @sheets, @bonds, @hands, ink) { @easing.push(ink) }
+  @easing.start(edit @sheets, @bonds, @hands, ink)
 }
 
 pub spec fn is_smoothed(before: Rig, after: Rig, ink: Ink) -> Bool {
@@ -226,40 +215,6 @@ pub spec fn is_smoothed(before: Rig, after: Rig, ink: Ink) -> Bool {
         identical(after.sheets[i], if i == Int(ink) { Sheet() } else { before.sheets[i] })
       }
     }
-}
-
-// Whether a bond's pull is what it was, or else a tenth of the weakest cling at most.
-spec fn is_spared(bond: Bond, before: [Sheet], after: [Sheet]) -> Bool {
-  identical(bond.pull(after), bond.pull(before)) or bond.pull(after) <= 0.01
-}
-
-// Lays a sheet flat and still, with all that cling to it. Returns false, and changes nothing, if a
-// pin or a hand holds any of them, or if that would pull on a bond.
-fn lay_flat(edit sheets: [Sheet], bonds: Bonds, hands: Map<Int, Hand>, ink: Ink) -> Bool {
-  require sheets.size == Ink.all.size
-  claim every i in 0..sheets.size { pins_held(old sheets[i], sheets[i]) }
-  claim every bond in bonds.all { is_spared(bond, old sheets, sheets) }
-  claim if every bond in bonds.all { bond.upper != ink and bond.lower != ink }
-      and old sheets[Int(ink)].pins.is_empty()
-      and every _, hand in hands { hand.ink != ink } {
-    every i in 0..sheets.size {
-      identical(sheets[i], if i == Int(ink) { Sheet() } else { old sheets[i] })
-    }
-  }
-
-  joined = bonds.joined_to([ink])
-  if not can_lie_flat(sheets, bonds, hands, joined) { return false }
-  for it in Ink.all {
-    if joined.has(it) { sheets[Int(it)] = Sheet() }
-  }
-
-  true
-}
-
-fn can_lie_flat(sheets: [Sheet], bonds: Bonds, hands: Map<Int, Hand>, joined: [Ink]) -> Bool {
-  is_held = joined.any(it => not sheets[Int(it)].pins.is_empty())
-    or hands.any((_, hand) => joined.has(hand.ink))
-  not is_held and bonds.are_in_register(joined)
 }
 
 // A pin or a hand, and where it is on the print.
@@ -329,70 +284,12 @@ pub fn Rig.step(edit self, cling: F64) -> List<Bond> {
 
   parted = @bonds.part(@sheets, cling)
   @dismiss_hands()
-  @plan_glide(cling)
+  @easing.plan_glide(@sheets, @bonds, @hands, cling)
   for _, edit hand in @hands { hand.move(tick) }
-  before = @shapes_to_calm()
+  before = @easing.shapes_to_calm(@sheets, @bonds)
   move_sheets(edit @sheets, @bonds, @hands)
-  @ease(before)
+  @easing.advance(edit @sheets, @bonds, @hands, before)
   parted
-}
-
-// A glide is planned afresh whenever anything that it rests on has changed.
-fn Rig.plan_glide(edit self, cling: F64) {
-  claim identical(self, Rig { ..old self, glide: @glide })
-
-  held = @easing.filter(ink => not can_lie_flat(@sheets, @bonds, @hands, @bonds.joined_to([ink])))
-  if held.is_empty() {
-    @glide = none
-    return
-  }
-
-  inks = @bonds.joined_to(held)
-  terms = Terms {
-    inks,
-    bonds: @bonds.under(inks),
-    pins: inks.flat_map(ink => @sheets[Int(ink)].pins.map(pin => pin.id)),
-    goals: @hands.filter((_, hand) => inks.has(hand.ink)).map((id, hand) => (id, hand.goal)),
-    cling,
-  }
-
-  if @glide?.terms != terms { @glide = Glide(terms, @sheets, @hands) }
-}
-
-// The sheets that cling to one that's easing are calmed with it, or they'd go on shaking it.
-fn Rig.shapes_to_calm(self) -> List<(Ink, Shape)> {
-  if @easing.is_empty() { return [] }
-  @bonds.joined_to(@easing).map(ink => (ink, @sheets[Int(ink)].shape))
-}
-
-// Rubber that moves less than this in a tick has come to rest.
-const least_move = 1e-5
-
-// Calms the sheets that had these shapes a tick ago, and returns the furthest that any node moved.
-pub fn calm(edit sheets: [Sheet], before: [(Ink, Shape)]) -> F64 {
-  claim every i in 0..sheets.size { pins_held(old sheets[i], sheets[i]) }
-
-  var furthest = 0.0
-  for (ink, shape) in before { furthest = max(furthest, sheets[Int(ink)].calm(shape)) }
-  furthest
-}
-
-// Calms those sheets, or takes them along their glide, and lays flat any that now can be.
-fn Rig.ease(edit self, before: [(Ink, Shape)]) {
-  claim identical(@bonds, old @bonds)
-
-  var is_moving = calm(edit @sheets, before) >= least_move, still_easing = List<Ink>()
-  if edit @glide is some(glide) and glide.is_under_way() {
-    glide.advance(edit @sheets)
-    is_moving = true
-  }
-
-  for ink in @easing {
-    is_flat = lay_flat(edit @sheets, @bonds, @hands, ink)
-    if not is_flat and is_moving { still_easing.push(ink) }
-  }
-
-  @easing = still_easing
 }
 
 fn Rig.dismiss_hands(edit self) {
@@ -404,9 +301,7 @@ fn Rig.dismiss_hands(edit self) {
       every pin in sheet.pins { not _rest.has(pin.id) }
     }
 
-    if hand.has_left() and hand.leaves_pin() {
-      @sheets[Int(hand.ink)].add_pin(hand.pin(id))
-    }
+    if hand.has_left() and hand.leaves_pin() { @sheets[Int(hand.ink)].add_pin(hand.pin(id)) }
   }
 
   @hands.retain((_, hand) => not hand.has_left())

@@ -1,5 +1,6 @@
 // Smoothing a sheet of the rig. The page's button and key are tried in smooth_button.tests.
 import random
+import ./easing { parted_under_drag }
 import ./grip { Pose }
 import ./hand { Leaving }
 import ./handling {
@@ -9,7 +10,7 @@ import ./handling {
 import ./ink { Ink }
 import ./mesh { Shape, middle }
 import ./point { Point, point }
-import ./rig { Rig, parted_under_drag, run }
+import ./rig { Rig, run }
 import ./stack { Stack }
 import ./thumb { Stickiness, cling_for }
 import ./tool { Stroke, Tool }
