@@ -20,39 +20,21 @@ pub live position = @timeline.position()
 // Whatever pictures the sheets, or says what they're like, goes by this.
 pub live shown = @timeline.shown()
 
-// Recording every frame of a fast screen would fill the reel in a few seconds.
-const least_gap_ms = 30.0
-var recorded_at = -least_gap_ms
-
-// A print that stays this long has settled. It's well under a second, since a slow device shows a
-// frame for longer than the frames' times say.
-const settled_ms = 500.0
-var moved_at = 0.0
-
 // `now` is a frame's time, in milliseconds.
 pub fn advance(take next: List<Snapshot>, now: F64) {
   // A print that has stayed for a second is a moment as soon as it moves.
   spec before = old @timeline
-  claim if now - old @moved_at >= 1000.0
+  claim if now - before.moved_at >= 1000.0
       and before.past_backing() is none
       and before.present.still.is_moved_by(old next) {
     @timeline.reel.ends_with(before.present.still)
   }
 
-  if @timeline.present.still.is_moved_by(next) {
-    if now - @moved_at >= settled_ms { owe_present() }
-    @moved_at = now
-  }
-
-  records = now - @recorded_at >= least_gap_ms
-  if records { @recorded_at = now }
-  @timeline.advance(next, studio.backing(), records)
+  @timeline.advance(next, studio.backing(), now)
 }
 
 pub fn cut_to(take next: Still) { @timeline.cut_to(next, studio.backing()) }
 pub fn retouch(change: Retouch) { @timeline.retouch(change, studio.backing()) }
-
-// Makes sure that the present's picture is a moment, once the print moves on from it.
 pub fn owe_present() { @timeline.owe_present() }
 
 pub fn freeze() {

@@ -1,4 +1,4 @@
-// The last few hundred moments, to wind back through.
+// The last few hundred moments, to wind back through. timeline.stet chooses them.
 import ./ink { Ink }
 import ./layout { Layout }
 import ./ruling { Ruling }
@@ -37,10 +37,6 @@ pub data Scene { still: Still, backing: Frozen<Backing> }
 // With 24 pins and cling all over, this many came to 81 MB.
 pub const most_moments = 400
 
-// A moment is kept if some rubber has moved this far since the last, so the long tail of a shiver
-// doesn't crowd out its beginning.
-const least_move = 0.75
-
 // The oldest moment comes first.
 pub type Reel { pub readonly moments: List<Frozen<Scene>> }
   claim @moments.size <= most_moments
@@ -55,12 +51,6 @@ pub spec fn carries_on(before: [Frozen<Scene>], after: [Frozen<Scene>]) -> Bool 
 
 pub fn Reel.new() -> Reel { Reel { moments: [] } }
 
-// Keeps a frame of a movement, unless it's much like the last moment.
-pub fn Reel.record(edit self, scene: Scene) {
-  if @moments.last() is some(last) and is_much_like(last.still, scene.still) { return }
-  @keep(scene)
-}
-
 // Keeps a picture, however little it differs from the last moment.
 pub fn Reel.keep(edit self, scene: Scene) {
   claim @ends_with(scene.still)
@@ -73,12 +63,4 @@ pub fn Reel.keep(edit self, scene: Scene) {
 
 pub spec fn Reel.ends_with(self, still: Still) -> Bool {
   @moments.last() is some(last) and last.still == still
-}
-
-fn is_much_like(before: Still, after: Still) -> Bool {
-  for i, sheet in after.sheets {
-    if sheet.furthest_from(before.sheets[i]) >= least_move { return false }
-  }
-
-  before.ruling == after.ruling and before.lifted == after.lifted
 }

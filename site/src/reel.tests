@@ -3,9 +3,9 @@ import ./point { point }
 import ./rig { Rig }
 
 pub fn shifted(by: F64) -> Still {
-  Still {
-    sheets: [Snapshot(mesh.Shape.flat()), Snapshot(mesh.shape_of(home => home + point(0.0, by)))],
-  }
+  var sheets = Rig().snapshots()
+  sheets[1] = Snapshot(mesh.shape_of(home => home + point(0.0, by)))
+  Still { sheets }
 }
 
 // The Cling setting is enough to tell one backing from another.
@@ -14,26 +14,13 @@ pub fn backing_at(stickiness: Stickiness) -> Frozen<Backing> {
 }
 
 fn scene_of(still: Still) -> Scene { Scene { still, backing: backing_at(6) } }
-fn stills_on(reel: Reel) -> List<Still> { reel.moments.map(moment => moment.still) }
-
-test "a creeping sheet is recorded each time that it has gone far enough" {
-  var reel = Reel()
-  for by in [0.0, 0.25, 0.5, 0.75, 1.0, 1.25, 0.0] { reel.record(scene_of(shifted(by))) }
-  expect stills_on(reel) == [shifted(0.0), shifted(0.75), shifted(0.0)]
-}
+pub fn stills_on(reel: Reel) -> List<Still> { reel.moments.map(moment => moment.still) }
 
 test "a full reel forgets its oldest moment" {
   var reel = Reel()
-  for by in 0..=most_moments { reel.record(scene_of(shifted(F64(by)))) }
+  for by in 0..=most_moments { reel.keep(scene_of(shifted(F64(by)))) }
   expect reel.moments.size == 400
   expect stills_on(reel)[0] == shifted(1.0) and stills_on(reel)[399] == shifted(400.0)
-}
-
-test "the same shapes are recorded again if they have other angles or lifted sheets" {
-  var reel = Reel(), retouched = shifted(0.0)
-  retouched.retouch(each(Retouch.rule(:fanned), Retouch.lift(:cyan)))
-  for still in [shifted(0.0), retouched, retouched] { reel.record(scene_of(still)) }
-  expect stills_on(reel) == [shifted(0.0), retouched]
 }
 
 test "a picture that's kept needn't have moved far, but isn't kept twice running" {

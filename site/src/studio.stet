@@ -120,7 +120,7 @@ fn wake() {
   stir()
 }
 
-// The picture that's disturbed is kept, since it can look still while some rubber creeps unseen.
+// Sets the frames going, because something has disturbed the rubber.
 fn stir() {
   playback.owe_present()
   @is_moving = true
@@ -468,7 +468,7 @@ const longest_frame = 0.1
 const late_frame = 1.0 / 40.0
 
 // Once nothing has been seen to move for this many seconds, the frames stop.
-const settling_time = 0.4
+const idle_seconds = 0.4
 
 const tear_seconds = 0.35
 
@@ -494,7 +494,7 @@ task animate {
   run while @is_moving and not playback.is_frozen
 
   var last_frame = await Window.next_frame(), owed = 0.0
-  while @quiet < settling_time {
+  while @quiet < idle_seconds {
     now = await Window.next_frame()
     seconds = min((now - last_frame) / 1000.0, longest_frame)
     last_frame = now

@@ -1,7 +1,29 @@
 // The present, the moments before it, and which of them is on show.
+//
+// Only this file makes a picture a moment, and it does so as the print moves on from that picture.
+//
+// - It's kept if the print is changed at a stroke, as by Start over, other angles or an eye.
+// - It's kept if it's *owed*, however little the next frame moves. A picture is owed once it has
+//   settled, time has been frozen on it, or anything has disturbed the rubber behind it.
+// - Any other frame is kept only as a *sample* of a movement, if it's been long enough since the
+//   last that was considered, and it isn't much like the last moment.
+//
+// The same picture is never kept twice running, and nothing is kept while the past is on show. If
+// the present is changed meanwhile, it's kept as it was last seen, once the visit ends.
 import ./ink { Ink }
 import ./reel { Backing, Reel, Retouch, Scene, Still, carries_on }
 import ./snapshot { Snapshot }
+
+// A print that stays this long has settled. It's well under a second, since a slow device shows a
+// frame for longer than the frames' times say.
+const settled_ms = 500.0
+
+// Sampling every frame of a fast screen would fill the reel in a few seconds.
+const sample_gap_ms = 30.0
+
+// A sample needs some rubber to be this far from where it is in the last moment, so the long tail
+// of a shiver doesn't crowd out its beginning.
+const sample_move = 0.75
 
 // A visit to a position on the reel. `shown` is a copy of that moment, so it can be retouched.
 // `left` is the present as it was last seen.
@@ -15,6 +37,10 @@ pub type Timeline {
 
   // Whether the next frame has to keep the picture that it replaces, however little that has moved.
   pub readonly is_owed: Bool = false,
+
+  // The times of the last frame that moved the print, and the last that was considered as a sample.
+  pub readonly moved_at: F64 = 0.0,
+  sampled_at: F64 = -sample_gap_ms,
 }
   // A picture that was owed to the reel is still to be kept, or else it has just become a moment.
   claim every method {
@@ -49,6 +75,8 @@ pub spec fn Timeline.owed(self) -> Still? {
   if @is_owed { @last_seen() } else { none }
 }
 
+// This is for a freeze, and for whatever disturbs the rubber, since a print can look still while
+// some rubber creeps unseen.
 pub fn Timeline.owe_present(edit self) {
   // That adds no moment by itself.
   claim identical(self, Timeline { ..old self, is_owed: true })
@@ -56,22 +84,36 @@ pub fn Timeline.owe_present(edit self) {
   @is_owed = true
 }
 
-// Moves the present on by a frame. With `records`, the frame before is offered to the reel.
-pub fn Timeline.advance(
-  edit self,
-  take sheets: List<Snapshot>,
-  now: Frozen<Backing>,
-  records: Bool,
-) {
+// Moves the present on by a frame. `time` is that frame's, in milliseconds.
+pub fn Timeline.advance(edit self, take sheets: List<Snapshot>, now: Frozen<Backing>, time: F64) {
   claim identical(@present.still.sheets, sheets) and identical(@present.backing, now)
 
+  if @present.still.is_moved_by(sheets) {
+    if time - @moved_at >= settled_ms { @is_owed = true }
+    @moved_at = time
+  }
+
+  is_due = time - @sampled_at >= sample_gap_ms
+  if is_due { @sampled_at = time }
   if @visit is none {
-    if @is_owed { @reel.keep(@present) } else if records { @reel.record(@present) }
+    if @is_owed or (is_due and not is_much_like_the_last(@reel, @present.still)) {
+      @reel.keep(@present)
+    }
+
     @is_owed = false
   }
 
   @present.still.sheets = sheets
   @present.backing = now
+}
+
+fn is_much_like_the_last(reel: Reel, still: Still) -> Bool {
+  last = reel.moments.last() else return false
+  for i, sheet in still.sheets {
+    if sheet.furthest_from(last.still.sheets[i]) >= sample_move { return false }
+  }
+
+  last.still.ruling == still.ruling and last.still.lifted == still.lifted
 }
 
 // Changes the present at a stroke. If it was on show, it's kept as a moment.
