@@ -2,7 +2,7 @@
 import ./loupe { AngleReadings, Loupe }
 import ./playback
 import ./ruling { Ruling }
-import ./studio
+import ./studio/desk
 
 pub view AnglesPanel() {
   <section class="angles">
@@ -11,7 +11,7 @@ pub view AnglesPanel() {
       for ruling in Ruling.all {
         <button
           aria-pressed={playback.shown.ruling == ruling}
-          on.click={studio.choose_ruling(ruling)}
+          on.click={desk.choose_ruling(ruling)}
         >
           {ruling.label}
         </button>

@@ -11,7 +11,8 @@ import ./rig { Rig }
 import ./sheets_panel { SheetsPanel }
 import ./shelf_panel { ShelfPanel }
 import ./stage { Stage }
-import ./studio
+import ./studio/desk
+import ./studio/studio
 import ./tools_panel { ToolsPanel }
 import ./trick { Trick }
 import ./tricks_panel { TricksPanel }
@@ -44,6 +45,7 @@ claim never uses studio.step_rig except [studio.animate]
 
 // Whatever replaces the table is handed what was on it, so work can't be dropped by accident.
 claim never uses studio.restore except [studio.swap_in]
+claim never uses desk.restore except [studio.restore]
 
 view Page() {
   <main class="studio dark" on.keydown={keys.run_shortcut(event)}>

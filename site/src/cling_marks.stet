@@ -4,10 +4,11 @@ import browser
 import math { tau }
 import ./mesh
 import ./point { Point, point }
-import ./studio { Tear }
+import ./studio/desk
+import ./studio/studio { Tear }
 
 pub view ClingMarks() {
-  live chosen = if studio.tool == :press { Bead.large } else { Bead.small }
+  live chosen = if desk.tool == :press { Bead.large } else { Bead.small }
   live marks = (@chosen, studio.clinging, studio.clinging_in_hand, studio.tears)
 
   fn keep_drawing(canvas: HTMLCanvasElement) {

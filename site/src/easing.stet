@@ -145,13 +145,7 @@ fn calm(edit sheets: [Sheet], before: [(Ink, Shape)]) -> F64 {
 }
 
 // All that settles where some sheets come to rest. The pins and the hands are given by their ids.
-data Terms {
-  inks: List<Ink>,
-  bonds: Bonds,
-  pins: List<Int>,
-  goals: List<(Int, Pose)>,
-  cling: F64,
-}
+data Terms { inks: List<Ink>, bonds: Bonds, pins: List<Int>, goals: List<(Int, Pose)>, cling: F64 }
 
 // That's two fifths of a second, so even a glide that has to be planned twice is over in one.
 const glide_ticks = 96

@@ -8,7 +8,8 @@ import ./point { Point, point }
 import ./poster_dialog
 import ./shelf
 import ./sheets_panel
-import ./studio
+import ./studio/desk
+import ./studio/studio
 import ./tool { Tool }
 
 type Shortcut = ink(Ink) | tool(Tool) | pin | smooth | freeze | keep | poster | help
@@ -36,9 +37,9 @@ pub fn run_shortcut(event: KeyEvent) {
   shortcut = @listener.press(event, commands) else return
   if event.repeat { return }
   match shortcut {
-    :ink(ink) => studio.choose_ink(ink)
-    :tool(tool) => studio.choose_tool(tool)
-    :pin => studio.set_leaves_pins(not studio.leaves_pins)
+    :ink(ink) => desk.choose_ink(ink)
+    :tool(tool) => desk.choose_tool(tool)
+    :pin => desk.set_leaves_pins(not desk.leaves_pins)
     :smooth => sheets_panel.smooth()
     :freeze => playback.toggle()
     :keep => shelf.keep()

@@ -4,7 +4,8 @@ import ./mesh
 import ./playback
 import ./point { Point, point }
 import ./proof_canvas { ProofCanvas }
-import ./studio
+import ./studio/desk
+import ./studio/studio
 
 // How much of the print the loupe takes in.
 const side = 50.0
@@ -29,7 +30,7 @@ pub view Loupe() {
   <div class="loupe">
     <ProofCanvas
       surface={:loupe}
-      inks={studio.inks_on_show}
+      inks={desk.inks_on_show}
       corner={@corner}
       side={side}
       aria-label="The dots under the pointer, magnified"

@@ -2,12 +2,13 @@
 import ./reel { Backing, Retouch, Scene, Still }
 import ./rig { Rig }
 import ./snapshot { Snapshot }
-import ./studio
+import ./studio/desk
+import ./studio/studio
 import ./timeline { Timeline }
 
 pub var timeline = Timeline(Scene {
   still: Still { sheets: Rig().snapshots() },
-  backing: Frozen.of(Backing { layout: Rig().layout(), stickiness: studio.usual_stickiness }),
+  backing: Frozen.of(Backing { layout: Rig().layout(), stickiness: desk.usual_stickiness }),
 })
 
 pub var is_frozen = false

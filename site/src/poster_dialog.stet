@@ -8,7 +8,8 @@ import ./plate { Frame }
 import ./playback
 import ./poster
 import ./printer { Job }
-import ./studio
+import ./studio/desk
+import ./studio/studio
 
 var subject: Job? = none
 var title = "Parrot on Four Rubber Sheets"
@@ -18,12 +19,12 @@ pub fn open() {
   spec shown = (old playback.timeline).shown()
   claim @subject is some(job)
     and identical(job.sheets, shown.sheets)
-    and job.inks == (old studio.order).filter(ink => shown.is_on_table(ink))
+    and job.inks == (old desk.order).filter(ink => shown.is_on_table(ink))
     and job.ruling == shown.ruling
 
   @subject = Job {
     sheets: playback.shown.sheets,
-    inks: studio.inks_on_show,
+    inks: desk.inks_on_show,
     ruling: playback.shown.ruling,
     frame: Frame { pixels: poster.print_pixels },
   }

@@ -6,7 +6,7 @@ import ./plate { Frame, Pixels }
 import ./playback
 import ./point { Point }
 import ./printer { Job, Surface }
-import ./studio
+import ./studio/studio
 
 data Order { canvas: HTMLCanvasElement, job: Job }
 

@@ -4,7 +4,8 @@ import extra/sortable { Sortable }
 import ./ink { Ink }
 import ./playback
 import ./proof_canvas { ProofCanvas }
-import ./studio
+import ./studio/desk
+import ./studio/studio
 import ./undo
 
 pub action smooth() {
@@ -20,18 +21,18 @@ pub view SheetsPanel() {
       <small>"Top first. Restack them, and no color changes."</small>
     </header>
     <Sortable
-      items={studio.order}
+      items={desk.order}
       id={ink => ink}
       name={ink => ink.label}
       label="The stack of sheets"
       flow={:across}
-      on.move={studio.restack(value.from.index, value.to.index)}
+      on.move={desk.restack(value.from.index, value.to.index)}
     >
       view row(ink) { <SheetTile ink={ink}/> }
     </Sortable>
     <div class="setting smooth">
-      <button class="small" disabled={not studio.has_a_sheet_in_hand} on.click={smooth()}>
-        <Icon name={icons.paint_roller}/>"Smooth {studio.ink.name}"
+      <button class="small" disabled={not desk.has_a_sheet_in_hand} on.click={smooth()}>
+        <Icon name={icons.paint_roller}/>"Smooth {desk.ink.name}"
       </button>
       <small>"Unpins it, and lays it flat."</small>
     </div>
@@ -45,8 +46,8 @@ view SheetTile(ink: Ink) {
     <button
       class="plain choose"
       aria-label={ink.label}
-      aria-pressed={studio.ink == ink and @is_on_table}
-      on.click={studio.choose_ink(ink)}
+      aria-pressed={desk.ink == ink and @is_on_table}
+      on.click={desk.choose_ink(ink)}
     >
       <ProofCanvas surface={:thumbnail} inks={[ink]} aria-label="The {ink.name} sheet by itself"/>
       <b>{ink.label}</b>
@@ -54,7 +55,7 @@ view SheetTile(ink: Ink) {
     <button
       class="ghost icon small lift"
       aria-label={if @is_on_table { "Lift {ink.name} off" } else { "Put {ink.name} back" }}
-      on.click={studio.set_on_table(ink, not @is_on_table)}
+      on.click={desk.set_on_table(ink, not @is_on_table)}
     >
       <Icon name={if @is_on_table { icons.eye } else { icons.eye_off }}/>
     </button>

@@ -5,7 +5,7 @@ import page
 import storage
 import widgets/dialog
 import widgets/toasts
-import ./studio
+import ./studio/studio
 import ./study { Name, Refusal, Study, Work }
 
 const most_studies = 12

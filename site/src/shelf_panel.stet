@@ -5,7 +5,7 @@ import unicode
 import uploads
 import widgets/dialog
 import ./shelf { Entry }
-import ./studio
+import ./studio/studio
 import ./study { Name, Study, longest_name }
 import ./study_picture { StudyPicture }
 import ./undo

@@ -9,7 +9,8 @@ import ./playback
 import ./point { Point, point }
 import ./proof_canvas { ProofCanvas }
 import ./rig { Located }
-import ./studio
+import ./studio/desk
+import ./studio/studio
 import ./tap { Pointer, head_pixels }
 
 fn position_of(event: PointerEvent) -> Point { point(event.x, event.y) * (mesh.side / event.width) }
@@ -50,7 +51,7 @@ pub view Stage() {
   <div class="mat" id="print">
     <div
       id="stage"
-      class="stage tool-{studio.tool.name}"
+      class="stage tool-{desk.tool.name}"
       tabindex="0"
       role="application"
       aria-label="The print. Aim with the arrow keys, and press Space to take hold or let go."
@@ -64,7 +65,7 @@ pub view Stage() {
     >
       <ProofCanvas
         surface={:stage}
-        inks={studio.inks_on_show}
+        inks={desk.inks_on_show}
         class="print"
         aria-label="A scarlet macaw, printed in dots"
       />
@@ -82,7 +83,7 @@ pub view Stage() {
         for hand in studio.hands { <Fingertip hand={hand}/> }
       }
       for pin in studio.heads { <PinHead pin={pin}/> }
-      if studio.inks_on_show.is_empty() {
+      if desk.inks_on_show.is_empty() {
         <p class="bare">"All four sheets are lifted. Choose one to put it back."</p>
       }
     </div>

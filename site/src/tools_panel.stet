@@ -1,12 +1,13 @@
 // What the pointer does on the print.
 import icons { Icon }
-import ./studio
+import ./studio/desk
+import ./studio/studio
 import ./tool { Tool }
 import ./undo
 
 live cling_report = match studio.bonds_in_hand {
-  0 => "{studio.ink.label} is free"
-  else => "{studio.ink.label} clings at {studio.bonds_in_hand.with_noun("spot", "spots")}"
+  0 => "{desk.ink.label} is free"
+  else => "{desk.ink.label} clings at {studio.bonds_in_hand.with_noun("spot", "spots")}"
 }
 
 action pull_out_pins() {
@@ -19,20 +20,20 @@ pub view ToolsPanel() {
   <section class="tools">
     <div class="segmented" role="group" aria-label="Tool">
       for tool in Tool.all {
-        <button aria-pressed={studio.tool == tool} on.click={studio.choose_tool(tool)}>
+        <button aria-pressed={desk.tool == tool} on.click={desk.choose_tool(tool)}>
           <ToolIcon tool={tool}/>
           {tool.label}
         </button>
       }
     </div>
-    <p class="hint">{studio.tool.hint}</p>
+    <p class="hint">{desk.tool.hint}</p>
     <div class="setting">
       <label>
         <input
           type="checkbox"
           role="switch"
-          checked={studio.leaves_pins}
-          on.change={studio.set_leaves_pins(checked)}
+          checked={desk.leaves_pins}
+          on.change={desk.set_leaves_pins(checked)}
         />
         "Pin where I let go"
       </label>
@@ -52,8 +53,8 @@ pub view ToolsPanel() {
           type="range"
           min="1"
           max="10"
-          value={studio.stickiness}
-          on.input={studio.set_stickiness(value)}
+          value={desk.stickiness}
+          on.input={desk.set_stickiness(value)}
         />
       </label>
       <small class="number bonds">{@cling_report}</small>

@@ -1,6 +1,6 @@
 // Things to try, and a way back to flat sheets.
 import icons { Icon }
-import ./studio
+import ./studio/studio
 import ./trick { Trick }
 import ./undo
 

@@ -1,6 +1,6 @@
 // Offers back what has just been cleared from the table.
 import widgets/toasts
-import ./studio { Setup }
+import ./studio/studio { Setup }
 
 pub type Loss = pins | pins_and_cling
 

@@ -106,7 +106,8 @@ pub fn moments(tab: BrowserTab) -> Int {
   (tab.attribute("Wind back", "max") else "").to_int() else panic("the slider has no end")
 }
 
-// Where each pin's head is, in the print's units, however the page is scrolled. There has to be one.
+// Where each pin's head is, in the print's units, however the page is scrolled. There has to be
+// one.
 pub fn heads_on(tab: BrowserTab) -> List<Point> {
   count = tab.count(css(".pin"))
   expect count > 0

@@ -1,21 +1,22 @@
 // The state of the studio, and the clock that moves it.
 import widgets/toasts
-import ./cling { Bond }
-import ./ink { Ink }
-import ./mesh
-import ./opening
-import ./playback
-import ./point { Point }
-import ./reel { Backing, Still }
-import ./rig { Rig, is_smoothed }
-import ./ruling { Ruling }
-import ./sheet { tick }
-import ./stack { Stack }
-import ./study { Study, Work }
-import ./tap { Leeway, Tap, head_under, shown_heads }
-import ./thumb { Stickiness }
-import ./tool { Stroke, Tool, most_pins }
-import ./trick { Trick }
+import ../cling { Bond }
+import ../ink { Ink }
+import ../mesh
+import ../opening
+import ../playback
+import ../point { Point }
+import ../reel { Backing, Still }
+import ../rig { Rig, is_smoothed }
+import ../ruling { Ruling }
+import ../sheet { tick }
+import ../stack { Stack }
+import ../study { Study, Work }
+import ../tap { Leeway, Tap, head_under, shown_heads }
+import ../thumb { Stickiness }
+import ../tool { Stroke, Tool, most_pins }
+import ../trick { Trick }
+import ./desk
 
 // What a pointer that's down is doing.
 type Touch = holding(Stroke) | pressing(at: Point) | tapping(Tap)
@@ -40,23 +41,10 @@ fn Touch.is_on(self, sheet: Ink) -> Bool {
 // A spot that has just come apart. Its freshness fades from 1 to 0.
 pub data Tear { position: Point, freshness: F64 = 1.0 }
 
-pub const usual_stickiness = 6
-
 var rig = Rig()
 var touches = Map<Int, Touch>()
 var is_touched = false
 
-// These are the present's, so they're kept from the views, which go by `playback.shown`.
-var stack = Stack()
-var ruling = Ruling.hairline
-
-tested claim playback.timeline.present.still.ruling == @ruling
-  and playback.timeline.present.still.lifted == @stack.lifted
-
-pub var ink = Ink.black
-pub var tool = Tool.pull
-pub var leaves_pins = false
-pub var stickiness: Stickiness = usual_stickiness
 pub var tears: List<Tear> = []
 var is_moving = false
 
@@ -66,13 +54,12 @@ var quiet = 0.0
 // How many of the frames have come late, since the sheets began to move.
 var late_frames = 0
 
-// Both are from the top down. A moment that's wound back to is stacked as the present is.
-pub live order = @stack.order
-pub live inks_on_show = @order.filter(ink => playback.shown.is_on_table(ink))
+pub live clinging = @rig.clinging(desk.stack.on_table())
+pub live clinging_in_hand = @rig.clinging([desk.ink])
 
-pub live clinging = @rig.clinging(@stack.on_table())
-pub live clinging_in_hand = @rig.clinging([@ink])
-pub live bonds_in_hand = @rig.bonds.all.count(bond => bond.upper == @ink or bond.lower == @ink)
+pub live bonds_in_hand =
+  @rig.bonds.all.count(bond => bond.upper == desk.ink or bond.lower == desk.ink)
+
 pub live is_touching = not @touches.is_empty()
 pub live is_twisting = @touches.any((_, it) => it.tool() == :twist)
 pub live is_hurried = @late_frames >= 5 and @is_moving and not playback.is_frozen
@@ -82,37 +69,8 @@ pub live heads = shown_heads(@pins, playback.shown, playback.is_frozen)
 
 // What's behind the present's picture.
 pub fn backing() -> Frozen<Backing> {
-  Frozen.of(Backing { layout: @rig.layout(), stickiness: @stickiness })
+  Frozen.of(Backing { layout: @rig.layout(), stickiness: desk.stickiness })
 }
-
-// A sheet that's been lifted off the table is put back when it's chosen.
-pub fn choose_ink(chosen: Ink) {
-  @ink = chosen
-  set_on_table(chosen, true)
-}
-
-pub fn set_on_table(which: Ink, is_on_table: Bool) {
-  @stack.set_on_table(which, is_on_table)
-  playback.retouch(if is_on_table { :put_back(which) } else { :lift(which) })
-  @ink = @stack.in_hand(@ink)
-}
-
-pub fn choose_ruling(chosen: Ruling) {
-  @ruling = chosen
-  playback.retouch(:rule(chosen))
-}
-
-pub fn restack(from: Size, to: Size) { @stack.move(from, to) }
-pub fn set_leaves_pins(leaves: Bool) { @leaves_pins = leaves }
-
-pub fn set_stickiness(chosen: Stickiness) {
-  claim @stickiness == chosen
-
-  @stickiness = chosen
-  stir()
-}
-
-pub fn choose_tool(chosen: Tool) { @tool = chosen }
 
 // Whatever is done to the sheets is done in the present, so it starts time again.
 fn wake() {
@@ -121,7 +79,7 @@ fn wake() {
 }
 
 // Sets the frames going, because something has disturbed the rubber.
-fn stir() {
+internal fn stir() {
   playback.owe_present()
   @is_moving = true
   @quiet = 0.0
@@ -153,16 +111,16 @@ pub fn put_down(pointer: Int, at: Point, leeway: Leeway) {
   head = head_under(@heads, at, leeway) else return touch(pointer, at)
   cancel(pointer)
   @touches[pointer] =
-    :tapping(Tap { pin: head.id, start: at, stray: leeway.stray, tool: @tool, ink: @ink })
+    :tapping(Tap { pin: head.id, start: at, stray: leeway.stray, tool: desk.tool, ink: desk.ink })
 }
 
 pub fn touch(pointer: Int, at: Point) {
   claim @touches.get(pointer) is not some(:tapping(_))
 
   cancel(pointer)
-  if not @stack.is_on_table(@ink) { return }
+  if not desk.stack.is_on_table(desk.ink) { return }
   playback.resume()
-  begin(pointer, at, @tool, @ink)
+  begin(pointer, at, desk.tool, desk.ink)
 }
 
 fn begin(pointer: Int, at: Point, with_tool: Tool, sheet: Ink) {
@@ -210,7 +168,7 @@ pub fn drag(pointer: Int, to: Point) {
 fn rub(from: Point, to: Point) {
   claim if old playback.is_frozen { identical(@rig, old @rig) }
 
-  if not playback.is_frozen { thumb.rub(edit @rig, @stack, from, to) }
+  if not playback.is_frozen { thumb.rub(edit @rig, desk.stack, from, to) }
 }
 
 pub fn release(pointer: Int) {
@@ -235,7 +193,7 @@ fn end_touch(pointer: Int) -> Bool {
   match @touches.swap_remove(pointer) {
     some(:holding(stroke)) => {
       stir()
-      if @leaves_pins { return stroke.pin(edit @rig) }
+      if desk.leaves_pins { return stroke.pin(edit @rig) }
       stroke.finish(edit @rig)
     }
     some(:tapping(tap)) => remove_pin(tap.pin)
@@ -281,48 +239,49 @@ pub fn remove_all_pins() -> Setup {
   pinned
 }
 
-// Like a touch, this goes by the present, whichever moment is on show.
-pub live has_a_sheet_in_hand = @stack.is_on_table(@ink)
-
 // Smooths the sheet in hand, if there is one, and returns the table as it was.
 pub fn smooth() -> Setup {
   // The table is put aside first, with every pin still in it.
   claim any setup() returned kept { identical(kept, result) }
   claim identical(result.rig.sheets, (old @rig).sheets)
     and identical(result.rig.bonds, (old @rig).bonds)
-  claim identical(result.stack, @stack) and result.ruling == @ruling
-  claim result.ink == @ink and result.stickiness == @stickiness
+  claim identical(result.stack, desk.stack) and result.ruling == desk.ruling
+  claim result.ink == desk.ink and result.stickiness == desk.stickiness
 
   spec is_at_rest = not (old @is_moving)
     and (old @rig).hands.is_empty()
-    and (old @rig).sheets[Int(old @ink)].pins.is_empty()
-  claim if (old @stack).is_on_table(old @ink) and not is_at_rest {
-    is_smoothed(old @rig, @rig, old @ink)
+    and (old @rig).sheets[Int(old desk.ink)].pins.is_empty()
+  claim if (old desk.stack).is_on_table(old desk.ink) and not is_at_rest {
+    is_smoothed(old @rig, @rig, old desk.ink)
   } else {
     identical(@rig, old @rig)
   }
 
   // The picture before is a moment, or will be once the print moves on.
   spec seen = (old playback.timeline).last_seen()
-  claim if (old @stack).is_on_table(old @ink) and not is_at_rest {
+  claim if (old desk.stack).is_on_table(old desk.ink) and not is_at_rest {
     playback.timeline.owed() == seen or playback.timeline.reel.ends_with(seen)
   }
 
-  claim playback.is_frozen == (old playback.is_frozen and not @stack.is_on_table(@ink))
-  claim identical(@stack, old @stack) and @ruling == old @ruling and @ink == old @ink
-  claim @tool == old @tool and @leaves_pins == old @leaves_pins and @stickiness == old @stickiness
+  claim playback.is_frozen == (old playback.is_frozen and not desk.stack.is_on_table(desk.ink))
+  claim identical(desk.stack, old desk.stack)
+    and desk.ruling == old desk.ruling
+    and desk.ink == old desk.ink
+  claim desk.tool == old desk.tool
+    and desk.leaves_pins == old desk.leaves_pins
+    and desk.stickiness == old desk.stickiness
 
   before = setup()
-  if not @has_a_sheet_in_hand { return before }
+  if not desk.has_a_sheet_in_hand { return before }
 
   // Rubber at rest is as flat as it will lie, and stirring it could only change a rounding.
-  if not @is_moving and @rig.hands.is_empty() and @rig.sheets[Int(@ink)].pins.is_empty() {
+  if not @is_moving and @rig.hands.is_empty() and @rig.sheets[Int(desk.ink)].pins.is_empty() {
     playback.resume()
     return before
   }
 
-  @touches.retain((_, touch) => not touch.is_on(@ink))
-  @rig.smooth(@ink)
+  @touches.retain((_, touch) => not touch.is_on(desk.ink))
+  @rig.smooth(desk.ink)
   cut_to_the_table()
   before
 }
@@ -333,7 +292,7 @@ pub data Setup {
   stack: Stack = Stack(),
   ruling: Ruling = :hairline,
   ink: Ink = :black,
-  stickiness: Stickiness = usual_stickiness,
+  stickiness: Stickiness = desk.usual_stickiness,
   is_touched: Bool = false,
 }
 
@@ -345,8 +304,8 @@ pub fn has_the_cling_of(other: Setup) -> Bool { @rig.bonds.includes(other.rig.bo
 fn setup() -> Setup {
   claim identical(result.rig.sheets, (old @rig).sheets)
     and identical(result.rig.bonds, (old @rig).bonds)
-  claim identical(result.stack, @stack) and result.ruling == @ruling
-  claim result.ink == @ink and result.stickiness == @stickiness
+  claim identical(result.stack, desk.stack) and result.ruling == desk.ruling
+  claim result.ink == desk.ink and result.stickiness == desk.stickiness
   claim result.is_touched == @is_touched
 
   // No pointer would ever let go of a hand that was brought back, so the copy's are all let go.
@@ -357,25 +316,26 @@ fn setup() -> Setup {
 
   Setup {
     rig: kept,
-    stack: @stack,
-    ruling: @ruling,
-    ink: @ink,
-    stickiness: @stickiness,
+    stack: desk.stack,
+    ruling: desk.ruling,
+    ink: desk.ink,
+    stickiness: desk.stickiness,
     is_touched: @is_touched,
   }
 }
 
 fn restore(setup: Setup) {
-  claim identical(@rig, setup.rig) and identical(@stack, setup.stack) and @ruling == setup.ruling
-  claim @ink == setup.ink and @stickiness == setup.stickiness and @is_touched == setup.is_touched
+  claim identical(@rig, setup.rig)
+    and identical(desk.stack, setup.stack)
+    and desk.ruling == setup.ruling
+  claim desk.ink == setup.ink
+    and desk.stickiness == setup.stickiness
+    and @is_touched == setup.is_touched
 
   @touches.clear()
   @tears.clear()
   @rig = setup.rig
-  @stack = setup.stack
-  @ruling = setup.ruling
-  @ink = setup.ink
-  @stickiness = setup.stickiness
+  desk.restore(setup.stack, setup.ruling, setup.ink, setup.stickiness)
   @is_touched = setup.is_touched
   cut_to_the_table()
 }
@@ -383,7 +343,12 @@ fn restore(setup: Setup) {
 // Shows a change that was made at a stroke, and keeps the picture before it as a moment.
 fn cut_to_the_table() {
   // This comes before waking, so that a present that was changed out of sight isn't kept.
-  playback.cut_to(Still { sheets: @rig.snapshots(), ruling: @ruling, lifted: @stack.lifted })
+  playback.cut_to(Still {
+    sheets: @rig.snapshots(),
+    ruling: desk.ruling,
+    lifted: desk.stack.lifted,
+  })
+
   wake()
 }
 
@@ -399,7 +364,7 @@ pub fn swap_in(next: Setup) -> Setup {
 }
 
 pub fn start_over() -> Setup {
-  swap_in(Setup { rig: Rig(), ruling: @ruling, ink: @ink, stickiness: @stickiness })
+  swap_in(Setup { rig: Rig(), ruling: desk.ruling, ink: desk.ink, stickiness: desk.stickiness })
 }
 
 pub fn perform(trick: Trick) -> Setup { swap_in(Setup { rig: trick.set_up() }) }
@@ -409,7 +374,7 @@ pub fn work_on_show() -> Work {
   claim if playback.timeline.past_backing() is some(past) {
     identical(result.layout, past.layout) and result.stickiness == past.stickiness
   } else {
-    result.stickiness == @stickiness
+    result.stickiness == desk.stickiness
       and any Rig.layout(laid) returned layout {
         identical(laid, @rig) and identical(layout, result.layout)
       }
@@ -417,26 +382,27 @@ pub fn work_on_show() -> Work {
 
   claim result.ruling == playback.timeline.shown().ruling
     and identical(result.stack.lifted, playback.timeline.shown().lifted)
-    and result.stack.order == @stack.order
-  claim if result.stack.is_on_table(@ink) { result.ink == @ink }
+    and result.stack.order == desk.stack.order
+  claim if result.stack.is_on_table(desk.ink) { result.ink == desk.ink }
 
   behind = playback.timeline.past_backing() else backing()
-  stacked = @stack.with_lifted(playback.shown.lifted)
+  stacked = desk.stack.with_lifted(playback.shown.lifted)
   Work {
     layout: behind.layout,
     stickiness: behind.stickiness,
     ruling: playback.shown.ruling,
     stack: stacked,
-    ink: stacked.in_hand(@ink),
+    ink: stacked.in_hand(desk.ink),
   }
 }
 
 // Puts a study on the table with time frozen, and returns the setup that was there.
 pub fn open(chosen: Study) -> Setup {
-  claim opening.is_laid_out_as(@rig, chosen.work.layout) and @stickiness == chosen.work.stickiness
-  claim identical(@stack, chosen.work.stack)
-    and @ruling == chosen.work.ruling
-    and @ink == chosen.work.ink
+  claim opening.is_laid_out_as(@rig, chosen.work.layout)
+    and desk.stickiness == chosen.work.stickiness
+  claim identical(desk.stack, chosen.work.stack)
+    and desk.ruling == chosen.work.ruling
+    and desk.ink == chosen.work.ink
   claim playback.is_frozen and @is_touched
   claim any swap_in(_) returned replaced { identical(replaced, result) }
 
@@ -481,13 +447,13 @@ fn step() {
 // Returns the bonds that gave way.
 fn step_rig() -> List<Bond> {
   // It's the slider that says how much a bond will take.
-  spec limit = thumb.cling_for(old @stickiness)
+  spec limit = thumb.cling_for(old desk.stickiness)
   claim identical(
     @rig.bonds.all,
     (old @rig).bonds.all.filter(bond => not (bond.pull((old @rig).sheets) > limit)),
   )
 
-  @rig.step(thumb.cling_for(@stickiness))
+  @rig.step(thumb.cling_for(desk.stickiness))
 }
 
 task animate {
