@@ -12,6 +12,7 @@ import ./sheets_panel { SheetsPanel }
 import ./shelf_panel { ShelfPanel }
 import ./stage { Stage }
 import ./studio/desk
+import ./studio/clock
 import ./studio/studio
 import ./tools_panel { ToolsPanel }
 import ./trick { Trick }
@@ -41,7 +42,7 @@ claim never uses Storage.set_file except [shelf.shelve, shelf.store_renamed, she
 // Sheets part only in a tick, and the page only ticks by its clock, at the cling that's set.
 claim never uses Bonds.part except [Rig.step]
 claim never uses Rig.step except [studio.step_rig]
-claim never uses studio.step_rig except [studio.animate]
+claim never uses studio.step_rig except [clock.animate]
 
 // Whatever replaces the table is handed what was on it, so work can't be dropped by accident.
 claim never uses studio.restore except [studio.swap_in]

@@ -6,7 +6,7 @@ import ./plate { Frame, Pixels }
 import ./playback
 import ./point { Point }
 import ./printer { Job, Surface }
-import ./studio/studio
+import ./studio/clock
 
 data Order { canvas: HTMLCanvasElement, job: Job }
 
@@ -51,7 +51,7 @@ task follow_pixel_ratio {
 
 // A canvas has a pixel for each of the screen's, since scaling it would add a moiré of its own.
 fn pixels_for(width: Int) -> Pixels {
-  limit: Pixels = if studio.is_hurried { draft_pixels } else { most_pixels }
+  limit: Pixels = if clock.is_hurried { draft_pixels } else { most_pixels }
   (F64(width) * @pixel_ratio).round().to_int_clamped(1, limit)
 }
 

@@ -5,7 +5,7 @@ import ../ruling { Ruling }
 import ../stack { Stack }
 import ../thumb { Stickiness }
 import ../tool { Tool }
-import ./studio
+import ./clock
 
 pub const usual_stickiness = 6
 
@@ -52,7 +52,7 @@ pub fn set_stickiness(chosen: Stickiness) {
   claim @stickiness == chosen
 
   @stickiness = chosen
-  studio.stir()
+  clock.stir()
 }
 
 pub fn choose_tool(chosen: Tool) { @tool = chosen }

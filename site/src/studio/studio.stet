@@ -1,4 +1,4 @@
-// The state of the studio, and the clock that moves it.
+// The state of the studio.
 import widgets/toasts
 import ../cling { Bond }
 import ../ink { Ink }
@@ -16,6 +16,7 @@ import ../tap { Leeway, Tap, head_under, shown_heads }
 import ../thumb { Stickiness }
 import ../tool { Stroke, Tool, most_pins }
 import ../trick { Trick }
+import ./clock
 import ./desk
 
 // What a pointer that's down is doing.
@@ -41,18 +42,11 @@ fn Touch.is_on(self, sheet: Ink) -> Bool {
 // A spot that has just come apart. Its freshness fades from 1 to 0.
 pub data Tear { position: Point, freshness: F64 = 1.0 }
 
-var rig = Rig()
+internal var rig = Rig()
 var touches = Map<Int, Touch>()
 var is_touched = false
 
 pub var tears: List<Tear> = []
-var is_moving = false
-
-// How long it is, in seconds, since anything moved or was given a reason to.
-var quiet = 0.0
-
-// How many of the frames have come late, since the sheets began to move.
-var late_frames = 0
 
 pub live clinging = @rig.clinging(desk.stack.on_table())
 pub live clinging_in_hand = @rig.clinging([desk.ink])
@@ -62,7 +56,6 @@ pub live bonds_in_hand =
 
 pub live is_touching = not @touches.is_empty()
 pub live is_twisting = @touches.any((_, it) => it.tool() == :twist)
-pub live is_hurried = @late_frames >= 5 and @is_moving and not playback.is_frozen
 pub live hands = @rig.located_hands()
 pub live pins = @rig.located_pins()
 pub live heads = shown_heads(@pins, playback.shown, playback.is_frozen)
@@ -70,19 +63,6 @@ pub live heads = shown_heads(@pins, playback.shown, playback.is_frozen)
 // What's behind the present's picture.
 pub fn backing() -> Frozen<Backing> {
   Frozen.of(Backing { layout: @rig.layout(), stickiness: desk.stickiness })
-}
-
-// Whatever is done to the sheets is done in the present, so it starts time again.
-fn wake() {
-  playback.resume()
-  stir()
-}
-
-// Sets the frames going, because something has disturbed the rubber.
-internal fn stir() {
-  playback.owe_present()
-  @is_moving = true
-  @quiet = 0.0
 }
 
 pub fn is_down(pointer: Int) -> Bool { @touches.has(pointer) }
@@ -124,7 +104,7 @@ pub fn touch(pointer: Int, at: Point) {
 }
 
 fn begin(pointer: Int, at: Point, with_tool: Tool, sheet: Ink) {
-  stir()
+  clock.stir()
   @is_touched = true
   if with_tool == :press {
     @touches[pointer] = :pressing(at)
@@ -192,7 +172,7 @@ fn end_touch(pointer: Int) -> Bool {
 
   match @touches.swap_remove(pointer) {
     some(:holding(stroke)) => {
-      stir()
+      clock.stir()
       if desk.leaves_pins { return stroke.pin(edit @rig) }
       stroke.finish(edit @rig)
     }
@@ -207,7 +187,7 @@ pub fn cancel(pointer: Int) {
   claim identical(@rig.sheets, (old @rig).sheets) and identical(@rig.bonds, (old @rig).bonds)
 
   if @touches.swap_remove(pointer) is some(:holding(stroke)) {
-    stir()
+    clock.stir()
     stroke.cancel(edit @rig)
   }
 }
@@ -225,7 +205,7 @@ pub fn remove_pin(id: Int) {
   }
 
   @rig.remove_pin(id)
-  wake()
+  clock.wake()
 }
 
 // Returns the table as it was, with all its pins still in it.
@@ -235,7 +215,7 @@ pub fn remove_all_pins() -> Setup {
 
   pinned = setup()
   @rig.remove_all_pins()
-  wake()
+  clock.wake()
   pinned
 }
 
@@ -248,7 +228,7 @@ pub fn smooth() -> Setup {
   claim identical(result.stack, desk.stack) and result.ruling == desk.ruling
   claim result.ink == desk.ink and result.stickiness == desk.stickiness
 
-  spec is_at_rest = not (old @is_moving)
+  spec is_at_rest = not (old clock.is_moving)
     and (old @rig).hands.is_empty()
     and (old @rig).sheets[Int(old desk.ink)].pins.is_empty()
   claim if (old desk.stack).is_on_table(old desk.ink) and not is_at_rest {
@@ -275,7 +255,7 @@ pub fn smooth() -> Setup {
   if not desk.has_a_sheet_in_hand { return before }
 
   // Rubber at rest is as flat as it will lie, and stirring it could only change a rounding.
-  if not @is_moving and @rig.hands.is_empty() and @rig.sheets[Int(desk.ink)].pins.is_empty() {
+  if not clock.is_moving and @rig.hands.is_empty() and @rig.sheets[Int(desk.ink)].pins.is_empty() {
     playback.resume()
     return before
   }
@@ -349,7 +329,7 @@ fn cut_to_the_table() {
     lifted: desk.stack.lifted,
   })
 
-  wake()
+  clock.wake()
 }
 
 // Puts a setup on the table, and returns the one that was there.
@@ -428,17 +408,9 @@ task let_go_on_blur {
   }
 }
 
-// A hidden tab gets no frames, so a longer gap than this counts as this many seconds.
-const longest_frame = 0.1
-
-const late_frame = 1.0 / 40.0
-
-// Once nothing has been seen to move for this many seconds, the frames stop.
-const idle_seconds = 0.4
-
 const tear_seconds = 0.35
 
-fn step() {
+internal fn step() {
   for edit tear in @tears { tear.freshness -= tick / tear_seconds }
   @tears.retain(tear => tear.freshness > 0.0)
   for bond in step_rig() { @tears.push(Tear { position: bond.position(@rig.sheets) }) }
@@ -454,30 +426,4 @@ fn step_rig() -> List<Bond> {
   )
 
   @rig.step(thumb.cling_for(desk.stickiness))
-}
-
-task animate {
-  run while @is_moving and not playback.is_frozen
-
-  var last_frame = await Window.next_frame(), owed = 0.0
-  while @quiet < idle_seconds {
-    now = await Window.next_frame()
-    seconds = min((now - last_frame) / 1000.0, longest_frame)
-    last_frame = now
-    if seconds > late_frame { @late_frames += 1 }
-    owed += seconds
-    while owed >= tick {
-      step()
-      owed -= tick
-    }
-
-    seen = @rig.snapshots()
-    has_moved = seen != playback.timeline.present.still.sheets
-    if has_moved { playback.advance(seen, now) }
-    is_busy = has_moved or not @rig.hands.is_empty() or not @tears.is_empty()
-    @quiet = if is_busy { 0.0 } else { @quiet + seconds }
-  }
-
-  @is_moving = false
-  @late_frames = 0
 }
