@@ -13,6 +13,7 @@ import ./shelf_panel { ShelfPanel }
 import ./stage { Stage }
 import ./studio/desk
 import ./studio/clock
+import ./studio/pointers
 import ./studio/studio
 import ./tools_panel { ToolsPanel }
 import ./trick { Trick }
@@ -24,7 +25,7 @@ const config = site.Config { base: "./", wasm: ["site/src/printer"] }
 // The page pulls out pins only through the three functions that its pin controls call.
 claim never uses Rig.remove_all_pins except [studio.remove_all_pins]
 claim never uses Rig.remove_pin except [studio.remove_pin, studio.remove_all_pins]
-claim never uses studio.remove_pin except [studio.end_touch, stage.pull_out_by_key]
+claim never uses studio.remove_pin except [pointers.end_touch, stage.pull_out_by_key]
 claim never uses studio.remove_all_pins except [tools_panel.pull_out_pins]
 claim never uses Rig.smooth except [studio.smooth]
 claim never uses studio.smooth except [sheets_panel.smooth]

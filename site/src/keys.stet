@@ -9,7 +9,7 @@ import ./poster_dialog
 import ./shelf
 import ./sheets_panel
 import ./studio/desk
-import ./studio/studio
+import ./studio/pointers { keyboard }
 import ./tool { Tool }
 
 type Shortcut = ink(Ink) | tool(Tool) | pin | smooth | freeze | keep | poster | help
@@ -49,12 +49,10 @@ pub fn run_shortcut(event: KeyEvent) {
 }
 
 fn show_help() {
-  studio.let_go_of_everything()
+  pointers.let_go_of_everything()
   @shows_help = true
 }
 
-// No real pointer has this id.
-const key_pointer = -100
 const stride = 15.0
 
 fn direction_of(key: Str) -> Point? {
@@ -86,19 +84,19 @@ pub fn work_the_print(event: KeyEvent) {
 }
 
 fn move_hand(step: Point) {
-  from = if studio.is_down(key_pointer) { @hand } else { loupe.target }
-  @hand = studio.within_reach(key_pointer, from + step)
-  studio.drag(key_pointer, @hand)
+  from = if pointers.is_down(keyboard) { @hand } else { loupe.target }
+  @hand = pointers.within_reach(keyboard, from + step)
+  pointers.drag(keyboard, @hand)
   loupe.follow(@hand)
 }
 
 fn take_hold_or_let_go() {
-  if studio.is_down(key_pointer) { return studio.release(key_pointer) }
+  if pointers.is_down(keyboard) { return pointers.release(keyboard) }
   @hand = loupe.target
-  studio.touch(key_pointer, @hand)
+  pointers.keyboard_down(@hand)
 }
 
-pub fn drop() { studio.cancel(key_pointer) }
+pub fn drop() { pointers.cancel(keyboard) }
 
 pub view KeysHelp() {
   <button class="ghost small keys" on.click={show_help()}>"Keys"</button>

@@ -5,7 +5,7 @@ import ./playback
 import ./point { Point, point }
 import ./proof_canvas { ProofCanvas }
 import ./studio/desk
-import ./studio/studio
+import ./studio/pointers
 
 // How much of the print the loupe takes in.
 const side = 50.0
@@ -17,7 +17,7 @@ pub fn aim(at: Point) { @target = at.clamped(0.0, mesh.side) }
 
 // A twist turns round the spot where it began, so the loupe stays there to show the angle.
 pub fn follow(to: Point) {
-  if not studio.is_twisting { aim(to) }
+  if not pointers.is_twisting { aim(to) }
 }
 
 fn angle_of(ink: Ink) -> F64 {

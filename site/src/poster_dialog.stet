@@ -9,7 +9,7 @@ import ./playback
 import ./poster
 import ./printer { Job }
 import ./studio/desk
-import ./studio/studio
+import ./studio/pointers
 
 var subject: Job? = none
 var title = "Parrot on Four Rubber Sheets"
@@ -29,7 +29,7 @@ pub fn open() {
     frame: Frame { pixels: poster.print_pixels },
   }
 
-  studio.let_go_of_everything()
+  pointers.let_go_of_everything()
 }
 
 pub view PosterDialog() {

@@ -10,29 +10,34 @@ import ./point { Point, point }
 import ./proof_canvas { ProofCanvas }
 import ./rig { Located }
 import ./studio/desk
+import ./studio/pointers
 import ./studio/studio
 import ./tap { Pointer, head_pixels }
 
 fn position_of(event: PointerEvent) -> Point { point(event.x, event.y) * (mesh.side / event.width) }
 
-fn touch(event: PointerEvent) {
+fn hear_pointer_down(event: PointerEvent) {
   // A head can stick out over the frame, and a browser gives it a touch that just misses that.
   if event.button != 0 or not is_by_the_print(position_of(event)) { return }
   pointer: Pointer = if event.touch or event.pen { :finger } else { :mouse }
   loupe.aim(position_of(event))
-  studio.put_down(event.id, position_of(event), pointer.leeway(mesh.side / event.width))
+  pointers.mouse_or_finger_down(
+    event.id,
+    position_of(event),
+    pointer.leeway(mesh.side / event.width),
+  )
 }
 
-fn move(event: PointerEvent) {
-  studio.drag(event.id, position_of(event))
+fn hear_pointer_move(event: PointerEvent) {
+  pointers.drag(event.id, position_of(event))
   loupe.follow(position_of(event))
 }
 
 // A long press or a Ctrl-click would open a menu, which swallows the release and strands the hand.
 // Neither is a tap.
 fn keep_menu_shut(event: PointerEvent) {
-  if studio.is_touching { event.prevent_default() }
-  studio.rule_out_taps()
+  if pointers.is_touching { event.prevent_default() }
+  pointers.rule_out_taps()
 }
 
 // This is for the keyboard. A browser's click from a pointer can't be trusted, since it also ends a
@@ -57,11 +62,11 @@ pub view Stage() {
       aria-label="The print. Aim with the arrow keys, and press Space to take hold or let go."
       on.keydown={keys.work_the_print(event)}
       on.blur={keys.drop()}
-      on.pointerdown={touch(event)}
-      on.pointermove={move(event)}
-      on.pointerup={studio.release(event.id)}
+      on.pointerdown={hear_pointer_down(event)}
+      on.pointermove={hear_pointer_move(event)}
+      on.pointerup={pointers.release(event.id)}
       on.contextmenu={keep_menu_shut(event)}
-      on.pointercancel={studio.cancel(event.id)}
+      on.pointercancel={pointers.cancel(event.id)}
     >
       <ProofCanvas
         surface={:stage}

@@ -1,5 +1,4 @@
 // The state of the studio.
-import widgets/toasts
 import ../cling { Bond }
 import ../ink { Ink }
 import ../mesh
@@ -18,34 +17,12 @@ import ../tool { Stroke, Tool, most_pins }
 import ../trick { Trick }
 import ./clock
 import ./desk
-
-// What a pointer that's down is doing.
-type Touch = holding(Stroke) | pressing(at: Point) | tapping(Tap)
-
-fn Touch.tool(self) -> Tool {
-  match self {
-    :holding(stroke) => stroke.tool
-    :pressing(_) => :press
-    :tapping(tap) => tap.tool
-  }
-}
-
-// Whether it has hold of this sheet, or will have if it strays.
-fn Touch.is_on(self, sheet: Ink) -> Bool {
-  match self {
-    :holding(stroke) => stroke.ink == sheet
-    :pressing(_) => false
-    :tapping(tap) => tap.tool != :press and tap.ink == sheet
-  }
-}
+import ./pointers
 
 // A spot that has just come apart. Its freshness fades from 1 to 0.
 pub data Tear { position: Point, freshness: F64 = 1.0 }
 
 internal var rig = Rig()
-var touches = Map<Int, Touch>()
-var is_touched = false
-
 pub var tears: List<Tear> = []
 
 pub live clinging = @rig.clinging(desk.stack.on_table())
@@ -54,8 +31,6 @@ pub live clinging_in_hand = @rig.clinging([desk.ink])
 pub live bonds_in_hand =
   @rig.bonds.all.count(bond => bond.upper == desk.ink or bond.lower == desk.ink)
 
-pub live is_touching = not @touches.is_empty()
-pub live is_twisting = @touches.any((_, it) => it.tool() == :twist)
 pub live hands = @rig.located_hands()
 pub live pins = @rig.located_pins()
 pub live heads = shown_heads(@pins, playback.shown, playback.is_frozen)
@@ -65,137 +40,21 @@ pub fn backing() -> Frozen<Backing> {
   Frozen.of(Backing { layout: @rig.layout(), stickiness: desk.stickiness })
 }
 
-pub fn is_down(pointer: Int) -> Bool { @touches.has(pointer) }
-
-// A twist may go on past the frame, where anything else stops.
-pub fn within_reach(pointer: Int, to: Point) -> Point {
-  some(:holding(stroke)) = @touches.get(pointer) else return to.clamped(0.0, mesh.side)
-  stroke.within_reach(to)
+// Only this file can change the rig, so a pointer's stroke works on it through these.
+internal fn begin_stroke(tool: Tool, ink: Ink, at: Point) -> Stroke {
+  Stroke.begin(edit @rig, tool, ink, at)
 }
 
-// A mouse or a finger goes down, on a pin's head or on bare print.
-pub fn put_down(pointer: Int, at: Point, leeway: Leeway) {
-  // It's a tap only on a head that's shown, and then it has bonded nothing.
-  claim if @touches.get(pointer) is some(:tapping(tap)) {
-    not (old playback.is_frozen)
-      and identical(tap.start, at)
-      and identical(tap.stray, leeway.stray)
-      and identical(@rig.bonds, (old @rig).bonds)
-      and any pin in old @pins {
-        pin.id == tap.pin
-          and (old playback.timeline).shown().is_on_table(pin.ink)
-          and pin.position.distance_to(at) <= leeway.head
-      }
-  }
-
-  head = head_under(@heads, at, leeway) else return touch(pointer, at)
-  cancel(pointer)
-  @touches[pointer] =
-    :tapping(Tap { pin: head.id, start: at, stray: leeway.stray, tool: desk.tool, ink: desk.ink })
-}
-
-pub fn touch(pointer: Int, at: Point) {
-  claim @touches.get(pointer) is not some(:tapping(_))
-
-  cancel(pointer)
-  if not desk.stack.is_on_table(desk.ink) { return }
-  playback.resume()
-  begin(pointer, at, desk.tool, desk.ink)
-}
-
-fn begin(pointer: Int, at: Point, with_tool: Tool, sheet: Ink) {
-  clock.stir()
-  @is_touched = true
-  if with_tool == :press {
-    @touches[pointer] = :pressing(at)
-    rub(at, at)
-  } else {
-    @touches[pointer] = :holding(Stroke.begin(edit @rig, with_tool, sheet, at))
-  }
-}
-
-// Every pointer that's on a head goes on as it would on bare print.
-pub fn rule_out_taps() {
-  for pointer, touch in copy @touches {
-    if touch is :tapping(tap) { begin(pointer, tap.start, tap.tool, tap.ink) }
-  }
-}
-
-pub fn drag(pointer: Int, to: Point) {
-  // A tap that strays is a drag, and a drag never turns into a tap.
-  claim if @touches.get(pointer) is some(:tapping(tap)) {
-    identical((old @touches).get(pointer), some(Touch.tapping(tap)))
-      and to.distance_to(tap.start) <= tap.stray
-      and identical(@rig, old @rig)
-  }
-
-  if @touches.get(pointer) is some(:tapping(tap)) and not tap.allows(to) {
-    begin(pointer, tap.start, tap.tool, tap.ink)
-  }
-
-  edit touch = @touches.get(pointer) else return
-  match edit touch {
-    :holding(stroke) => stroke.follow(edit @rig, to)
-    :pressing(at) => {
-      rub(at, to)
-      at = to
-    }
-    :tapping(_) => {}
-  }
-}
+internal fn follow_stroke(edit stroke: Stroke, to: Point) { stroke.follow(edit @rig, to) }
+internal fn finish_stroke(stroke: Stroke) { stroke.finish(edit @rig) }
+internal fn pin_stroke(stroke: Stroke) -> Bool { stroke.pin(edit @rig) }
+internal fn cancel_stroke(stroke: Stroke) { stroke.cancel(edit @rig) }
 
 // Nothing bonds while time is frozen, though the thumb goes on following its pointer.
-fn rub(from: Point, to: Point) {
+internal fn rub(from: Point, to: Point) {
   claim if old playback.is_frozen { identical(@rig, old @rig) }
 
   if not playback.is_frozen { thumb.rub(edit @rig, desk.stack, from, to) }
-}
-
-pub fn release(pointer: Int) {
-  if not end_touch(pointer) {
-    toasts.show("All {most_pins} pins are in. Click one to pull it out.")
-  }
-}
-
-// Returns false if it was to leave a pin, and none is left.
-fn end_touch(pointer: Int) -> Bool {
-  // A tap pulls out the pin that it began on, and no other touch pulls out any.
-  claim every i in 0..Ink.all.size {
-    if (old @touches).get(pointer) is some(:tapping(tap)) {
-      identical(@rig.sheets[i].pins, (old @rig).sheets[i].pins.filter(pin => pin.id != tap.pin))
-    } else {
-      identical(@rig.sheets[i].pins, (old @rig).sheets[i].pins)
-    }
-  }
-
-  claim identical(@rig.bonds, (old @rig).bonds)
-
-  match @touches.swap_remove(pointer) {
-    some(:holding(stroke)) => {
-      clock.stir()
-      if desk.leaves_pins { return stroke.pin(edit @rig) }
-      stroke.finish(edit @rig)
-    }
-    some(:tapping(tap)) => remove_pin(tap.pin)
-    else => {}
-  }
-
-  true
-}
-
-pub fn cancel(pointer: Int) {
-  claim identical(@rig.sheets, (old @rig).sheets) and identical(@rig.bonds, (old @rig).bonds)
-
-  if @touches.swap_remove(pointer) is some(:holding(stroke)) {
-    clock.stir()
-    stroke.cancel(edit @rig)
-  }
-}
-
-pub fn let_go_of_everything() {
-  claim identical(@rig.sheets, (old @rig).sheets) and identical(@rig.bonds, (old @rig).bonds)
-
-  for pointer in @touches.keys() { cancel(pointer) }
 }
 
 pub fn remove_pin(id: Int) {
@@ -260,7 +119,7 @@ pub fn smooth() -> Setup {
     return before
   }
 
-  @touches.retain((_, touch) => not touch.is_on(desk.ink))
+  pointers.forget_those_on(desk.ink)
   @rig.smooth(desk.ink)
   cut_to_the_table()
   before
@@ -286,13 +145,11 @@ fn setup() -> Setup {
     and identical(result.rig.bonds, (old @rig).bonds)
   claim identical(result.stack, desk.stack) and result.ruling == desk.ruling
   claim result.ink == desk.ink and result.stickiness == desk.stickiness
-  claim result.is_touched == @is_touched
+  claim result.is_touched == pointers.is_touched
 
   // No pointer would ever let go of a hand that was brought back, so the copy's are all let go.
   var kept = @rig
-  for _, touch in @touches {
-    if touch is :holding(stroke) { stroke.cancel(edit kept) }
-  }
+  for stroke in pointers.strokes() { stroke.cancel(edit kept) }
 
   Setup {
     rig: kept,
@@ -300,7 +157,7 @@ fn setup() -> Setup {
     ruling: desk.ruling,
     ink: desk.ink,
     stickiness: desk.stickiness,
-    is_touched: @is_touched,
+    is_touched: pointers.is_touched,
   }
 }
 
@@ -310,13 +167,12 @@ fn restore(setup: Setup) {
     and desk.ruling == setup.ruling
   claim desk.ink == setup.ink
     and desk.stickiness == setup.stickiness
-    and @is_touched == setup.is_touched
+    and pointers.is_touched == setup.is_touched
 
-  @touches.clear()
+  pointers.start_afresh(setup.is_touched)
   @tears.clear()
   @rig = setup.rig
   desk.restore(setup.stack, setup.ruling, setup.ink, setup.stickiness)
-  @is_touched = setup.is_touched
   cut_to_the_table()
 }
 
@@ -383,7 +239,7 @@ pub fn open(chosen: Study) -> Setup {
   claim identical(desk.stack, chosen.work.stack)
     and desk.ruling == chosen.work.ruling
     and desk.ink == chosen.work.ink
-  claim playback.is_frozen and @is_touched
+  claim playback.is_frozen and pointers.is_touched
   claim any swap_in(_) returned replaced { identical(replaced, result) }
 
   work = chosen.work
@@ -398,14 +254,6 @@ pub fn open(chosen: Study) -> Setup {
 
   playback.freeze()
   cleared
-}
-
-// A button that's let go in another window is never reported.
-task let_go_on_blur {
-  loop {
-    await Window.wait_for(["blur"])
-    let_go_of_everything()
-  }
 }
 
 const tear_seconds = 0.35
