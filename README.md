@@ -71,7 +71,7 @@ The print is 1,000 units across, and time moves in ticks of 1/240 s. A bond is o
 
 - Proved: each tick removes exactly the bonds whose pull exceeds the cling that the slider is set to (`Rig.step`, `step_rig`), and nothing else that's done to the rig removes any (`Rig`). The page ticks the rig only from its clock, by way of `step_rig` (app.stet). The pull is the distance between a bond's ends (`pull_is_the_distance`), so a bond with no gap never parts.
 - Proved: a new bond starts with at most a tenth of the weakest cling, and joins two different sheets that are on the table (`rub`). Each step up the slider clings at least a fifth harder (`a_higher_setting_clings_harder`).
-- Proved: a rub changes nothing while time is frozen (`studio.rub`), and nothing else on the page makes bonds, but for a trick on its own fresh sheets and a study that's opened (app.stet).
+- Proved: a rub changes nothing while time is frozen (`rubber.rub`), and nothing else on the page makes bonds, but for a trick on its own fresh sheets and a study that's opened (app.stet).
 - Proved: each tick closes every bond that's left, and closing one makes its ends meet (`Bond.close`). They're proved to meet only if the gap is at most 10 units, which is the strongest cling, one end is clear of the pins, and the rubber has 41 units of room toward the frame. On flat sheets with no pins, every spot that's 50 units or more from the frame has that room (`flat_sheets_have_room`).
 - Only tested: the spots that are nearer to the frame than that. Each spot along the four edges is opened and closed on flat sheets, and a patch by each edge is pulled along it.
 - Only tested: what a whole patch does, since closing one bond reopens its neighbors a little. Folded sheets that are pressed while they lie still stay still and never part, a dragged patch moves as one and peels from its edge, and each setting of the slider takes a longer drag. That a press makes bonds is only tested too: each spot under the thumb gets one, however the sheets are stretched or stacked. In a fold, it bonds just one layer.
@@ -84,14 +84,14 @@ The print is 1,000 units across, and time moves in ticks of 1/240 s. A bond is o
 
 **A touch pulls out a pin only if it's a click or a tap that began on that pin's head while it was shown.**
 
-- Proved: a touch begins as a tap only within reach of a pin whose sheet is on show, with time running (`put_down`). It stays one only while each move is within its limit, and meanwhile it bonds and moves nothing. No move turns a drag into a tap (`drag`). Releasing a tap pulls out the pin that it began on, and releasing any other touch pulls out none (`end_touch`). The only other way to pull out one pin is its button's click (app.stet).
+- Proved: a touch begins as a tap only within reach of a pin whose sheet is on show, with time running (`mouse_or_finger_down`). It stays one only while each move is within its limit, and meanwhile it bonds and moves nothing. No move turns a drag into a tap (`drag`). Releasing a tap pulls out the pin that it began on, and releasing any other touch pulls out none (`end_touch`). The only other way to pull out one pin is its button's click (app.stet).
 - Only tested: that the button heeds only the keyboard's click, the limits in pixels, that a tap on a head does count, and that a drag from one works as it does on bare print. Gestures are drawn at random, for a mouse and for a finger. Touch was emulated, and no real phone or pen was tried.
 
 Start over, a trick, Undo and Open replace the sheets altogether, so they're outside the rules about cling and pins. The sheets that they put on the table keep them. It isn't proved that nothing else on the page replaces the sheets.
 
 **Smooth pulls out every pin of the sheet in hand, and no pin of any other.**
 
-- Proved: afterward that sheet has no pin, and no hand that could leave one. Every other sheet has the same hands and the same pins, with the rubber under them where it was (`is_smoothed`). The angles, stack, sheet in hand, tool and settings are unchanged, and time isn't frozen. With all four sheets lifted, Smooth leaves the sheets and the freeze alone (`studio.smooth`).
+- Proved: afterward that sheet has no pin, and no hand that could leave one. Every other sheet has the same hands and the same pins, with the rubber under them where it was (`is_smoothed`). The angles, stack, sheet in hand, tool and settings are unchanged, and time isn't frozen. With all four sheets lifted, Smooth leaves the sheets and the freeze alone (`setups.smooth`).
 - Proved: a sheet that clings to nothing is flat and still at once, and the other three aren't touched (`is_smoothed`). But if it has no pins and the whole table has come to rest, it's left as it is.
 - Proved: Smooth itself removes no bond, and leaves each with the pull that it had, or with at most a tenth of the weakest cling (`is_smoothed`). Cling can still peel afterward, by the rule above.
 - Only tested: how the rubber moves when the smoothed sheet clings. That includes which other sheets go flat with it, how it eases to rest, and that it's springy again for a hand. On tables that are drawn at random, each node has to keep within a unit of the straight way to its resting place, and no more cling may part than under drag alone. While the sheets glide, each bond's gap goes evenly from what it was to what it will be at rest.
@@ -105,7 +105,7 @@ Start over, a trick, Undo and Open replace the sheets altogether, so they're out
 
 **You can wind back to exactly any picture that you froze or let settle,** until the reel forgets it as its oldest.
 
-- Proved: Freeze makes the present's picture owed to the reel, and adds no moment by itself (`freeze`). The picture before a Smooth is owed or already kept, unless there was nothing to smooth (`studio.smooth`). Whatever is done next, an owed picture stays owed or becomes the newest moment (`Timeline`). A frame that moves the print a second or more after the last one that did keeps the picture before it (`playback.advance`).
+- Proved: Freeze makes the present's picture owed to the reel, and adds no moment by itself (`freeze`). The picture before a Smooth is owed or already kept, unless there was nothing to smooth (`setups.smooth`). Whatever is done next, an owed picture stays owed or becomes the newest moment (`Timeline`). A frame that moves the print a second or more after the last one that did keeps the picture before it (`playback.advance`).
 - Only tested: the clock behind that, which sheets count as moving the print, that a picture which appears while time is frozen is owed too, and the pixels. Sessions of random steps note each such picture, and then look for it on the reel.
 
 **Any moment can be saved as a poster.**
@@ -115,14 +115,14 @@ Start over, a trick, Undo and Open replace the sheets altogether, so they're out
 
 **Undo brings the work back.**
 
-- Proved: the sheets with their pins and bonds, the stacking order, the lifted sheets, the angles, the sheet in hand and the cling setting are all put aside (`setup`), and all put back (`restore`). Bringing a table back first puts aside the one that it replaces (`swap_in`, app.stet). Pulling out all the pins or smoothing a sheet first puts the table aside, with every pin where it was (`remove_all_pins`, `studio.smooth`).
+- Proved: the sheets with their pins and bonds, the stacking order, the lifted sheets, the angles, the sheet in hand and the cling setting are all put aside (`setup`), and all put back (`restore`). Bringing a table back first puts aside the one that it replaces (`swap_in`, app.stet). Pulling out all the pins or smoothing a sheet first puts the table aside, with every pin where it was (`remove_all_pins`, `setups.smooth`).
 - Only tested: when Undo and Redo are offered, what they say, that a pin on its way comes back, and that their buttons restore what was put aside. Each button on the desk that takes pins away is tried.
 
 **A study opens as the picture that you kept.**
 
 - Proved: what's taken from the table has each sheet's exact shape, every bond, every pin that's in or on its way, and no other pin (`Rig.layout`). A study takes that and the Cling setting from the present, or from the moment that's wound back to, with the angles and lifted sheets on show and the present's order (`work_on_show`). Changing the angles or an eye while wound back leaves that moment's pins, cling and setting alone (`Timeline`).
 - Proved: any study's file reads back as that study, with every number the same (`Study.file_text`, `read`).
-- Proved: opening puts just those shapes, pins and bonds on the table, with no hands, and with the study's setting, angles, stack and sheet in hand. Time is then frozen, and the work counts as yours (`opening.laid_out`, `studio.open`).
+- Proved: opening puts just those shapes, pins and bonds on the table, with no hands, and with the study's setting, angles, stack and sheet in hand. Time is then frozen, and the work counts as yours (`opening.laid_out`, `setups.open`).
 - Only tested: that each moment is given the pins, cling and setting of when it first appeared, the way through the browser's storage, and the pixels. Posters are compared byte for byte after a reload and in another browser, and studies from sessions of random steps are opened and compared with what was on show.
 - Only tested: that a study that was kept at rest stays within a tenth of a unit and parts no cling, even where it strains at its bonds or at the frame.
 
@@ -152,7 +152,7 @@ It's all in site/src.
 | From dots to pixels, which runs as Wasm | screen, plate, ink, printer |
 | The rubber | point, mesh, sheet, grip, hand, cling, motion, rig, easing, layout, opening, and rounding, which has only lemmas |
 | What can be done with it | stack, tool, tap, thumb, trick, snapshot, reel, timeline, study |
-| The page's state | studio, playback, undo, shelf |
+| The page's state | studio/, playback, undo, shelf |
 | The views | app, stage, proof_canvas, cling_marks, loupe, keys, darkroom, poster, poster_dialog, study_picture and the panels |
 
 The opening pluck is left out for anyone who has asked for reduced motion.

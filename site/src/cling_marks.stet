@@ -5,11 +5,11 @@ import math { tau }
 import ./mesh
 import ./point { Point, point }
 import ./studio/desk
-import ./studio/studio { Tear }
+import ./studio/rubber { Tear }
 
 pub view ClingMarks() {
   live chosen = if desk.tool == :press { Bead.large } else { Bead.small }
-  live marks = (@chosen, studio.clinging, studio.clinging_in_hand, studio.tears)
+  live marks = (@chosen, rubber.clinging, rubber.clinging_in_hand, rubber.tears)
 
   fn keep_drawing(canvas: HTMLCanvasElement) {
     pen = canvas.get_context("2d") else return

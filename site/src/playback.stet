@@ -3,7 +3,7 @@ import ./reel { Backing, Retouch, Scene, Still }
 import ./rig { Rig }
 import ./snapshot { Snapshot }
 import ./studio/desk
-import ./studio/studio
+import ./studio/rubber
 import ./timeline { Timeline }
 
 pub var timeline = Timeline(Scene {
@@ -31,11 +31,11 @@ pub fn advance(take next: List<Snapshot>, now: F64) {
     @timeline.reel.ends_with(before.present.still)
   }
 
-  @timeline.advance(next, studio.backing(), now)
+  @timeline.advance(next, rubber.backing(), now)
 }
 
-pub fn cut_to(take next: Still) { @timeline.cut_to(next, studio.backing()) }
-pub fn retouch(change: Retouch) { @timeline.retouch(change, studio.backing()) }
+pub fn cut_to(take next: Still) { @timeline.cut_to(next, rubber.backing()) }
+pub fn retouch(change: Retouch) { @timeline.retouch(change, rubber.backing()) }
 pub fn owe_present() { @timeline.owe_present() }
 
 pub fn freeze() {
@@ -48,12 +48,12 @@ pub fn freeze() {
 
 pub fn wind_to(wanted: Int) {
   freeze()
-  @timeline.wind_to(wanted.clamp(0, @last_position), studio.backing())
+  @timeline.wind_to(wanted.clamp(0, @last_position), rubber.backing())
 }
 
 pub fn resume() {
   @is_frozen = false
-  @timeline.return_to_present(studio.backing())
+  @timeline.return_to_present(rubber.backing())
 }
 
 pub fn toggle() {

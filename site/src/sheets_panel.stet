@@ -5,13 +5,13 @@ import ./ink { Ink }
 import ./playback
 import ./proof_canvas { ProofCanvas }
 import ./studio/desk
-import ./studio/studio
+import ./studio/setups
 import ./undo
 
 pub action smooth() {
   overlap if running
 
-  await undo.offer_back(studio.smooth(), :pins)
+  await undo.offer_back(setups.smooth(), :pins)
 }
 
 pub view SheetsPanel() {

@@ -5,7 +5,7 @@ import page
 import storage
 import widgets/dialog
 import widgets/toasts
-import ./studio/studio
+import ./studio/setups
 import ./study { Name, Refusal, Study, Work }
 
 const most_studies = 12
@@ -40,7 +40,7 @@ action tend(chore: Chore) {
 task first_look { tend(:look) }
 live other_tabs = storage.watch(prefix, on.outside_change: tend(:look))
 
-pub fn keep() { tend(:keep(studio.work_on_show())) }
+pub fn keep() { tend(:keep(setups.work_on_show())) }
 
 pub fn add(file: File) { tend(:add(file)) }
 pub fn rename(id: Text, name: Name) { tend(:rename(id, name)) }

@@ -5,7 +5,7 @@ import unicode
 import uploads
 import widgets/dialog
 import ./shelf { Entry }
-import ./studio/studio
+import ./studio/setups
 import ./study { Name, Study, longest_name }
 import ./study_picture { StudyPicture }
 import ./undo
@@ -13,7 +13,7 @@ import ./undo
 action open(chosen: Frozen<Study>) {
   overlap if running
 
-  cleared = studio.open(chosen)
+  cleared = setups.open(chosen)
 
   // On a small screen, the print may have scrolled out of sight.
   if page.rect("#print") is some(box) and box.y < 0.0 { Window.scroll_into_view("print") }

@@ -11,7 +11,7 @@ import ./proof_canvas { ProofCanvas }
 import ./rig { Located }
 import ./studio/desk
 import ./studio/pointers
-import ./studio/studio
+import ./studio/rubber
 import ./tap { Pointer, head_pixels }
 
 fn position_of(event: PointerEvent) -> Point { point(event.x, event.y) * (mesh.side / event.width) }
@@ -43,7 +43,7 @@ fn keep_menu_shut(event: PointerEvent) {
 // This is for the keyboard. A browser's click from a pointer can't be trusted, since it also ends a
 // drag, and goes to a head that has appeared under a finger since that went down.
 fn pull_out_by_key(event: PointerEvent, pin: Int) {
-  if event.click_count == 0 { studio.remove_pin(pin) }
+  if event.click_count == 0 { rubber.remove_pin(pin) }
 }
 
 // If a drag left the focus on a head, Space would pull out its pin.
@@ -85,9 +85,9 @@ pub view Stage() {
         <p class="frozen">"Frozen"</p>
       } else {
         <ClingMarks/>
-        for hand in studio.hands { <Fingertip hand={hand}/> }
+        for hand in rubber.hands { <Fingertip hand={hand}/> }
       }
-      for pin in studio.heads { <PinHead pin={pin}/> }
+      for pin in rubber.heads { <PinHead pin={pin}/> }
       if desk.inks_on_show.is_empty() {
         <p class="bare">"All four sheets are lifted. Choose one to put it back."</p>
       }

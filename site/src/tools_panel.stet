@@ -1,19 +1,20 @@
 // What the pointer does on the print.
 import icons { Icon }
 import ./studio/desk
-import ./studio/studio
+import ./studio/rubber
+import ./studio/setups
 import ./tool { Tool }
 import ./undo
 
-live cling_report = match studio.bonds_in_hand {
+live cling_report = match rubber.bonds_in_hand {
   0 => "{desk.ink.label} is free"
-  else => "{desk.ink.label} clings at {studio.bonds_in_hand.with_noun("spot", "spots")}"
+  else => "{desk.ink.label} clings at {rubber.bonds_in_hand.with_noun("spot", "spots")}"
 }
 
 action pull_out_pins() {
   overlap if running
 
-  await undo.offer_back(studio.remove_all_pins(), :pins)
+  await undo.offer_back(setups.remove_all_pins(), :pins)
 }
 
 pub view ToolsPanel() {
@@ -37,12 +38,12 @@ pub view ToolsPanel() {
         />
         "Pin where I let go"
       </label>
-      <button class="ghost small" disabled={studio.pins.is_empty()} on.click={pull_out_pins()}>
+      <button class="ghost small" disabled={rubber.pins.is_empty()} on.click={pull_out_pins()}>
         <Icon name={icons.pin_off}/>
-        if studio.pins.is_empty() {
+        if rubber.pins.is_empty() {
           "No pins"
         } else {
-          "Pull out {studio.pins.size.with_noun("pin", "pins")}"
+          "Pull out {rubber.pins.size.with_noun("pin", "pins")}"
         }
       </button>
     </div>

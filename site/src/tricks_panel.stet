@@ -1,6 +1,6 @@
 // Things to try, and a way back to flat sheets.
 import icons { Icon }
-import ./studio/studio
+import ./studio/setups
 import ./trick { Trick }
 import ./undo
 
@@ -13,7 +13,7 @@ task greet {
 action begin(trick: Trick?) {
   overlap if running
 
-  cleared = if trick is some(chosen) { studio.perform(chosen) } else { studio.start_over() }
+  cleared = if trick is some(chosen) { setups.perform(chosen) } else { setups.start_over() }
   await undo.offer_back(cleared, :pins_and_cling)
 }
 

@@ -1,6 +1,6 @@
 // Offers back what has just been cleared from the table.
 import widgets/toasts
-import ./studio/studio { Setup }
+import ./studio/setups { Setup }
 
 pub type Loss = pins | pins_and_cling
 
@@ -9,14 +9,14 @@ pub fn offer_back(take cleared: Setup, first_loss: Loss) {
   var is_redo = false
   loop {
     // The cling outlasts pulling out the pins, so it only counts if some of it has really gone.
-    loss: Loss = if first_loss == :pins and studio.has_the_cling_of(cleared) {
+    loss: Loss = if first_loss == :pins and setups.has_the_cling_of(cleared) {
       :pins
     } else {
       :pins_and_cling
     }
 
     // Likewise, the pins of the other sheets outlast smoothing one.
-    pins = studio.pins_gone_from(cleared)
+    pins = setups.pins_gone_from(cleared)
     has_lost_work = if loss == :pins { pins > 0 } else { cleared.has_work() }
 
     // What a trick left by itself isn't worth asking about.
@@ -24,7 +24,7 @@ pub fn offer_back(take cleared: Setup, first_loss: Loss) {
 
     words = notice(loss, is_redo, pins)
     if not await toasts.show_with_button(words, if is_redo { "Redo" } else { "Undo" }) { return }
-    cleared = studio.swap_in(cleared)
+    cleared = setups.swap_in(cleared)
     is_redo = not is_redo
   }
 }

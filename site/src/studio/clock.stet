@@ -1,7 +1,7 @@
 // The clock, which ticks the rubber and shows each frame for as long as anything moves.
 import ../playback
 import ../sheet { tick }
-import ./studio
+import ./rubber
 
 // A hidden tab gets no frames, so a longer gap than this counts as this many seconds.
 const longest_frame = 0.1
@@ -45,14 +45,14 @@ task animate {
     if seconds > late_frame { @late_frames += 1 }
     unticked += seconds
     while unticked >= tick {
-      studio.step()
+      rubber.step()
       unticked -= tick
     }
 
-    seen = studio.rig.snapshots()
+    seen = rubber.rig.snapshots()
     has_moved = seen != playback.timeline.present.still.sheets
     if has_moved { playback.advance(seen, now) }
-    is_busy = has_moved or not studio.rig.hands.is_empty() or not studio.tears.is_empty()
+    is_busy = has_moved or not rubber.rig.hands.is_empty() or not rubber.tears.is_empty()
     @quiet = if is_busy { 0.0 } else { @quiet + seconds }
   }
 

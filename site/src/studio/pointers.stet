@@ -12,7 +12,7 @@ import ../tap { Leeway, Tap, head_under }
 import ../tool { Stroke, Tool, most_pins }
 import ./clock
 import ./desk
-import ./studio
+import ./rubber
 
 // What a pointer that's down is doing.
 type Touch = holding(Stroke) | pressing(at: Point) | tapping(Tap)
@@ -59,15 +59,15 @@ pub fn mouse_or_finger_down(pointer: Int, at: Point, leeway: Leeway) {
     not (old playback.is_frozen)
       and identical(tap.start, at)
       and identical(tap.stray, leeway.stray)
-      and identical(studio.rig.bonds, (old studio.rig).bonds)
-      and any pin in old studio.pins {
+      and identical(rubber.rig.bonds, (old rubber.rig).bonds)
+      and any pin in old rubber.pins {
         pin.id == tap.pin
           and (old playback.timeline).shown().is_on_table(pin.ink)
           and pin.position.distance_to(at) <= leeway.head
       }
   }
 
-  head = head_under(studio.heads, at, leeway) else return down_on_bare_print(pointer, at)
+  head = head_under(rubber.heads, at, leeway) else return down_on_bare_print(pointer, at)
   cancel(pointer)
   @touches[pointer] =
     :tapping(Tap { pin: head.id, start: at, stray: leeway.stray, tool: desk.tool, ink: desk.ink })
@@ -90,9 +90,9 @@ fn start_tool(pointer: Int, at: Point, with_tool: Tool, sheet: Ink) {
   @is_touched = true
   if with_tool == :press {
     @touches[pointer] = :pressing(at)
-    studio.rub(at, at)
+    rubber.rub(at, at)
   } else {
-    @touches[pointer] = :holding(studio.begin_stroke(with_tool, sheet, at))
+    @touches[pointer] = :holding(rubber.begin_stroke(with_tool, sheet, at))
   }
 }
 
@@ -108,7 +108,7 @@ pub fn drag(pointer: Int, to: Point) {
   claim if @touches.get(pointer) is some(:tapping(tap)) {
     identical((old @touches).get(pointer), some(Touch.tapping(tap)))
       and to.distance_to(tap.start) <= tap.stray
-      and identical(studio.rig, old studio.rig)
+      and identical(rubber.rig, old rubber.rig)
   }
 
   if @touches.get(pointer) is some(:tapping(tap)) and not tap.allows(to) {
@@ -117,9 +117,9 @@ pub fn drag(pointer: Int, to: Point) {
 
   edit touch = @touches.get(pointer) else return
   match edit touch {
-    :holding(stroke) => studio.follow_stroke(edit stroke, to)
+    :holding(stroke) => rubber.follow_stroke(edit stroke, to)
     :pressing(at) => {
-      studio.rub(at, to)
+      rubber.rub(at, to)
       at = to
     }
     :tapping(_) => {}
@@ -138,23 +138,23 @@ fn end_touch(pointer: Int) -> Bool {
   claim every i in 0..Ink.all.size {
     if (old @touches).get(pointer) is some(:tapping(tap)) {
       identical(
-        studio.rig.sheets[i].pins,
-        (old studio.rig).sheets[i].pins.filter(pin => pin.id != tap.pin),
+        rubber.rig.sheets[i].pins,
+        (old rubber.rig).sheets[i].pins.filter(pin => pin.id != tap.pin),
       )
     } else {
-      identical(studio.rig.sheets[i].pins, (old studio.rig).sheets[i].pins)
+      identical(rubber.rig.sheets[i].pins, (old rubber.rig).sheets[i].pins)
     }
   }
 
-  claim identical(studio.rig.bonds, (old studio.rig).bonds)
+  claim identical(rubber.rig.bonds, (old rubber.rig).bonds)
 
   match @touches.swap_remove(pointer) {
     some(:holding(stroke)) => {
       clock.stir()
-      if desk.leaves_pins { return studio.pin_stroke(stroke) }
-      studio.finish_stroke(stroke)
+      if desk.leaves_pins { return rubber.pin_stroke(stroke) }
+      rubber.finish_stroke(stroke)
     }
-    some(:tapping(tap)) => studio.remove_pin(tap.pin)
+    some(:tapping(tap)) => rubber.remove_pin(tap.pin)
     else => {}
   }
 
@@ -162,18 +162,18 @@ fn end_touch(pointer: Int) -> Bool {
 }
 
 pub fn cancel(pointer: Int) {
-  claim identical(studio.rig.sheets, (old studio.rig).sheets)
-    and identical(studio.rig.bonds, (old studio.rig).bonds)
+  claim identical(rubber.rig.sheets, (old rubber.rig).sheets)
+    and identical(rubber.rig.bonds, (old rubber.rig).bonds)
 
   if @touches.swap_remove(pointer) is some(:holding(stroke)) {
     clock.stir()
-    studio.cancel_stroke(stroke)
+    rubber.cancel_stroke(stroke)
   }
 }
 
 pub fn let_go_of_everything() {
-  claim identical(studio.rig.sheets, (old studio.rig).sheets)
-    and identical(studio.rig.bonds, (old studio.rig).bonds)
+  claim identical(rubber.rig.sheets, (old rubber.rig).sheets)
+    and identical(rubber.rig.bonds, (old rubber.rig).bonds)
 
   for pointer in @touches.keys() { cancel(pointer) }
 }
