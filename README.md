@@ -152,7 +152,7 @@ It's all in site/src.
 | From dots to pixels, which runs as Wasm | screen, plate, ink, printer |
 | The rubber | point, mesh, sheet, grip, hand, cling, motion, rig, easing, layout, opening, and rounding, which has only lemmas |
 | What can be done with it | stack, tool, tap, thumb, trick, snapshot, reel, timeline, study |
-| The page's state | studio/, playback, undo, shelf |
+| The page's state | studio/, playback, shelf |
 | The views | app, stage, proof_canvas, cling_marks, loupe, keys, darkroom, poster, poster_dialog, study_picture and the panels |
 
 The opening pluck is left out for anyone who has asked for reduced motion.

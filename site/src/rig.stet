@@ -252,19 +252,6 @@ pub fn Rig.located_hands(self) -> List<Located> {
   })
 }
 
-// Counts the pins, in or on their way, that this rig has and `other` doesn't.
-pub fn Rig.pins_missing_from(self, other: Rig) -> Int {
-  theirs = other.all_pins()
-  @all_pins().count(((ink, pin)) => {
-    // Two rigs may give one id to different pins. One that's on its way has no final pose yet.
-    is_on_its_way = @hands.has(pin.id) or other.hands.has(pin.id)
-    not theirs.any(((their_ink, their_pin)) => {
-      (ink, pin.id, pin.place) == (their_ink, their_pin.id, their_pin.place)
-        and (is_on_its_way or pin.grip.pose == their_pin.grip.pose)
-    })
-  })
-}
-
 // Moves everything on by one tick, and returns the bonds that gave way.
 pub fn Rig.step(edit self, cling: F64) -> List<Bond> {
   // Pressed sheets come apart exactly where their pull exceeds their cling.

@@ -6,7 +6,7 @@ import ./playback
 import ./proof_canvas { ProofCanvas }
 import ./studio/desk
 import ./studio/setups
-import ./undo
+import ./studio/undo
 
 pub action smooth() {
   overlap if running

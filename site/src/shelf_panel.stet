@@ -6,9 +6,9 @@ import uploads
 import widgets/dialog
 import ./shelf { Entry }
 import ./studio/setups
+import ./studio/undo
 import ./study { Name, Study, longest_name }
 import ./study_picture { StudyPicture }
-import ./undo
 
 action open(chosen: Frozen<Study>) {
   overlap if running

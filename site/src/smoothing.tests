@@ -202,13 +202,6 @@ test "however sheets are dragged and pressed, two that are smoothed soon lie sti
   }
 }
 
-test "a pin isn't taken for another rig's that has its id and its place, but another pull" {
-  var rig = Rig(), other = Rig()
-  pin_a_drag(edit rig, :pull, :black, middle, point(540.0, 500.0))
-  pin_a_drag(edit other, :pull, :black, middle, point(460.0, 500.0))
-  expect rig.pins_missing_from(other) == 1 and rig.pins_missing_from(rig) == 0
-}
-
 // Smooths a sheet and watches it for four seconds. Returns how many bonds parted. If none did, it
 // has to have gone straight to where it ends up, and been there from a second on.
 fn expect_to_ease(take rig: Rig, ink: Ink, cling: F64) -> Int {

@@ -3,8 +3,8 @@ import icons { Icon }
 import ./studio/desk
 import ./studio/rubber
 import ./studio/setups
+import ./studio/undo
 import ./tool { Tool }
-import ./undo
 
 live cling_report = match rubber.bonds_in_hand {
   0 => "{desk.ink.label} is free"

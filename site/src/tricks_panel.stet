@@ -1,8 +1,8 @@
 // Things to try, and a way back to flat sheets.
 import icons { Icon }
 import ./studio/setups
+import ./studio/undo
 import ./trick { Trick }
-import ./undo
 
 // The page opens with a pluck, to show what it's for.
 task greet {

@@ -26,9 +26,6 @@ pub data Setup {
 
 pub fn Setup.has_work(self) -> Bool { @rig.pin_count() > 0 or not @rig.bonds.all.is_empty() }
 
-pub fn pins_gone_from(other: Setup) -> Int { other.rig.pins_missing_from(rubber.rig) }
-pub fn has_the_cling_of(other: Setup) -> Bool { rubber.rig.bonds.includes(other.rig.bonds) }
-
 fn setup() -> Setup {
   claim identical(result.rig.sheets, (old rubber.rig).sheets)
     and identical(result.rig.bonds, (old rubber.rig).bonds)
