@@ -3,7 +3,7 @@ import ./cling { Bonds }
 import ./ink { Ink }
 import ./layout { Layout }
 import ./motion { move_sheets }
-import ./rig { Rig }
+import ./rig { Rig, ids_are_distinct }
 import ./sheet { Pin, Sheet }
 
 // The rubber starts from rest.
@@ -13,6 +13,11 @@ pub fn laid_out(layout: Layout, cling: F64) -> Rig {
 
   var sheets = layout.sheets.map(tracing => Sheet.stretched_to(tracing.shape()))
   for at, pin in layout.pins {
+    invariant ids_are_distinct(sheets)
+    invariant every sheet in sheets {
+      every it in sheet.pins { it.id <= at }
+    }
+
     sheets[Int(pin.ink)].add_pin(Pin { id: at + 1, place: pin.place, grip: pin.grip })
   }
 

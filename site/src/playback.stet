@@ -34,7 +34,15 @@ pub fn advance(take next: List<Snapshot>, now: F64) {
   @timeline.advance(next, rubber.backing(), now)
 }
 
-pub fn cut_to(take next: Still) { @timeline.cut_to(next, rubber.backing()) }
+pub fn cut_to(take next: Still) {
+  // The picture that was last seen has become a moment, or else is still the one last seen.
+  spec seen = (old @timeline).last_seen()
+  claim @timeline.last_seen() == seen
+    or (@timeline.past_backing() is none and @timeline.reel.ends_with(seen))
+
+  @timeline.cut_to(next, rubber.backing())
+}
+
 pub fn retouch(change: Retouch) { @timeline.retouch(change, rubber.backing()) }
 pub fn owe_present() { @timeline.owe_present() }
 
@@ -52,6 +60,8 @@ pub fn wind_to(wanted: Int) {
 }
 
 pub fn resume() {
+  claim not @is_frozen
+
   @is_frozen = false
   @timeline.return_to_present(rubber.backing())
 }

@@ -69,8 +69,7 @@ pub fn Rig.of(take sheets: List<Sheet>, take bonds: Bonds, next_id: Int) -> Rig 
 
 // The pins that are in, and then those that are on their way, each with its sheet.
 pub fn Rig.all_pins(self) -> List<(Ink, Pin)> {
-  claim result.size
-    == @sheets.sum(sheet => sheet.pins.size) + @hands.count((_, hand) => hand.leaves_pin())
+  claim result.size == pins_spoken_for(self)
 
   put_in = Ink.all.flat_map(ink => @sheets[Int(ink)].pins.map(pin => (ink, pin)))
   on_their_way =
@@ -80,10 +79,15 @@ pub fn Rig.all_pins(self) -> List<(Ink, Pin)> {
 
 pub fn Rig.pin_count(self) -> Int { @all_pins().size }
 
+// How many there should be, which is counted here without listing them.
+pub spec fn pins_spoken_for(rig: Rig) -> Int {
+  rig.sheets.sum(sheet => sheet.pins.size) + rig.hands.count((_, hand) => hand.leaves_pin())
+}
+
 // No hand is kept, but a pin that's on its way is put in where its hand has got to.
 pub fn Rig.layout(self) -> Layout {
   claim every i in 0..Ink.all.size { identical(result.sheets[i].shape(), @sheets[i].shape) }
-  claim identical(result.bonds, @bonds.all) and result.pins.size == @pin_count()
+  claim identical(result.bonds, @bonds.all) and result.pins.size == pins_spoken_for(self)
   claim every ink: Ink {
     every pin in @sheets[Int(ink)].pins { result.has_pin(ink, pin.place, pin.grip) }
   }

@@ -4,7 +4,7 @@ import ./grip { Pose }
 import ./hand { Leaving }
 import ./ink { Ink }
 import ./point { Point }
-import ./rig { Rig }
+import ./rig { Rig, pins_spoken_for }
 import ./mesh
 
 pub table Tool | label: Str | hint: Str {
@@ -76,8 +76,8 @@ pub const most_pins = 24
 
 // Ends a stroke by pinning what it holds. Returns false, and just lets go, if no pins are left.
 pub fn Stroke.pin(self, edit rig: Rig) -> Bool {
-  claim result == (old rig.pin_count() < 24)
-  claim rig.pin_count() <= max(old rig.pin_count(), 24)
+  claim result == (pins_spoken_for(old rig) < 24)
+  claim pins_spoken_for(rig) <= max(pins_spoken_for(old rig), 24)
   claim identical(rig.sheets, old rig.sheets) and identical(rig.bonds, old rig.bonds)
 
   if rig.pin_count() >= most_pins {

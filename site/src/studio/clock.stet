@@ -23,6 +23,12 @@ pub live is_hurried = @late_frames >= 5 and @is_moving and not playback.is_froze
 
 // Whatever is done to the sheets is done in the present, so it starts time again.
 internal fn wake() {
+  spec before = old playback.timeline
+  claim not playback.is_frozen
+  claim playback.timeline.owed() == before.last_seen()
+    or playback.timeline.reel.ends_with(before.last_seen())
+  claim if before.past_backing() is none { identical(playback.timeline.reel, before.reel) }
+
   playback.resume()
   stir()
 }

@@ -59,6 +59,9 @@ pub fn choose_tool(chosen: Tool) { @tool = chosen }
 
 // Changes the settings that go with a table, and leaves the picture to its caller.
 internal fn restore(take stack: Stack, ruling: Ruling, ink: Ink, stickiness: Stickiness) {
+  claim identical(@stack, old stack) and @ruling == ruling
+  claim @ink == ink and @stickiness == stickiness
+
   @stack = stack
   @ruling = ruling
   @ink = ink

@@ -86,6 +86,8 @@ fn down_on_bare_print(pointer: Int, at: Point) {
 }
 
 fn start_tool(pointer: Int, at: Point, with_tool: Tool, sheet: Ink) {
+  claim @touches.get(pointer) is not some(:tapping(_))
+
   clock.stir()
   @is_touched = true
   if with_tool == :press {

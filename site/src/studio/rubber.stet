@@ -4,7 +4,7 @@ import ../ink { Ink }
 import ../playback
 import ../point { Point }
 import ../reel { Backing }
-import ../rig { Rig }
+import ../rig { Rig, is_smoothed }
 import ../sheet { tick }
 import ../tap { shown_heads }
 import ../thumb
@@ -30,6 +30,8 @@ pub live heads = shown_heads(@pins, playback.shown, playback.is_frozen)
 
 // What's behind the present's picture.
 pub fn backing() -> Frozen<Backing> {
+  claim result.stickiness == desk.stickiness
+
   Frozen.of(Backing { layout: @rig.layout(), stickiness: desk.stickiness })
 }
 
@@ -61,10 +63,21 @@ pub fn remove_pin(id: Int) {
 }
 
 // setups.stet puts the table aside before it calls any of these, and shows the change afterward.
-internal fn remove_all_pins() { @rig.remove_all_pins() }
-internal fn smooth(ink: Ink) { @rig.smooth(ink) }
+internal fn remove_all_pins() {
+  claim identical(@rig.bonds, (old @rig).bonds)
+
+  @rig.remove_all_pins()
+}
+
+internal fn smooth(ink: Ink) {
+  claim is_smoothed(old @rig, @rig, ink)
+
+  @rig.smooth(ink)
+}
 
 internal fn restore(take rig: Rig) {
+  claim identical(@rig, old rig)
+
   @rig = rig
   @tears.clear()
 }

@@ -63,6 +63,16 @@ fn restore(setup: Setup) {
 
 // Shows a change that was made at a stroke, and keeps the picture before it as a moment.
 fn cut_to_the_table() {
+  spec seen = (old playback.timeline).last_seen()
+  claim playback.timeline.owed() == seen or playback.timeline.reel.ends_with(seen)
+  claim not playback.is_frozen
+
+  // Only the picture changes.
+  claim identical(rubber.rig, old rubber.rig) and identical(desk.stack, old desk.stack)
+  claim desk.ruling == old desk.ruling and desk.ink == old desk.ink and desk.tool == old desk.tool
+  claim desk.leaves_pins == old desk.leaves_pins and desk.stickiness == old desk.stickiness
+  claim pointers.is_touched == old pointers.is_touched
+
   // This comes before waking, so that a present that was changed out of sight isn't kept.
   playback.cut_to(Still {
     sheets: rubber.rig.snapshots(),
