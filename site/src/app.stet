@@ -1,3 +1,4 @@
+// The page, and the claims that cover all of it.
 import site
 import widgets/dialog
 import widgets/toasts
